@@ -1,0 +1,41 @@
+// The smooth shape of a rail. The car and the picture both take their heights from here.
+import ./field { Joint, column_width }
+import ./track { Rail, Track }
+
+// The physics counts in thousandths of a unit. Whole numbers make every ride repeat exactly, and
+// leave no rounding error for the car to gain energy from.
+pub const fine = 1000
+pub const ceiling = 1000 * fine
+
+pub type FineHeight = Int where 0 <= it <= ceiling
+
+// Each slope is how far the rail would rise in one column, if it went on as it does at that end.
+pub data Curve { rail: Rail, left_slope: Int, right_slope: Int }
+
+pub fn Curve.new(track: Track, rail: Rail) -> Curve {
+  Curve {
+    rail,
+    left_slope: slope_at(track, rail.end(:left)),
+    right_slope: slope_at(track, rail.end(:right)),
+  }
+}
+
+// Only the oldest rail on each side counts, so a new branch peels away without bending the line.
+// Their harmonic mean keeps a level rail level, and puts the top of a hill at its joint.
+fn slope_at(track: Track, joint: Joint) -> Int {
+  before = track.rails.first_where(rail => rail.leaves(joint, :left))?.rise()
+  after = track.rails.first_where(rail => rail.leaves(joint, :right))?.rise()
+  match (before, after) {
+    (some(a), some(b)) => if a * b > 0 { 2 * a * b / (a + b) } else { 0 }
+    else => before else after else 0
+  }
+}
+
+// This is a cubic Hermite curve, with t running from 0 to `span` in place of 0 to 1.
+pub fn Curve.height_at(self, x: Int) -> FineHeight {
+  span = column_width
+  t = x - @rail.column * span
+  climb = @rail.rise() * t * t * (3 * span - 2 * t)
+  bulge = t * (span - t) * (@left_slope * (span - t) - @right_slope * t)
+  (@rail.left * fine + (climb + bulge) * fine / (span * span * span)).clamp(0, ceiling)
+}

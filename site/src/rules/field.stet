@@ -1,0 +1,34 @@
+// The fairground is measured in units, which are pixels when the picture is at its full size.
+// x runs from the left edge, and heights run up from the ground.
+
+pub const column_width = 40
+pub const last_column = 30
+pub const width = column_width * last_column
+pub const lowest = 20
+pub const highest = 580
+
+pub type Column = Int where 0 <= it <= last_column
+pub type Height = Int where lowest <= it <= highest
+
+pub type Heading = left | right
+
+pub table Heading.sign(self) -> Int {
+  :left  => -1
+  :right => 1
+}
+
+pub table Heading.opposite(self) -> Heading {
+  :left  => :right
+  :right => :left
+}
+
+// A place where rails can meet. Rails that cross anywhere else pass each other by.
+pub data Joint { column: Column, height: Height }
+
+pub data Point { x: F64, height: F64 }
+
+pub fn Joint.point(self) -> Point {
+  Point { x: F64(@column * column_width), height: F64(@height) }
+}
+
+pub fn Point.distance_to(self, other: Point) -> F64 { (@x - other.x).hypot(@height - other.height) }
