@@ -83,3 +83,10 @@ pub fn Track.switch(edit self, fork: Branch) {
     @shut.retain(branch => branch.start() != fork.start() or branch.heading != fork.heading)
   }
 }
+
+// Rails through these heights, one for each column from `column` rightward.
+pub fn line(column: Int, heights: [Int]) -> List<Rail> {
+  List.filled_by(heights.size - 1, i => {
+    Rail { column: column + i, left: heights[i], right: heights[i + 1] }
+  })
+}

@@ -1,0 +1,139 @@
+// The car moves sideways one unit at a time. Its energy is counted as the height that it could
+// still climb to, so its speed comes from how far it is below that.
+import ./curve { Curve, FineHeight, fine }
+import ./field { Column, Heading, Height, Point, column_width }
+import ./flight { Flight }
+import ./track { Rail, Track }
+
+// The wheels lose this much energy at every step.
+const wheel_friction = 55
+
+// The air takes one part in this many of the car's motion, for each unit that it travels.
+const drag_divisor = 4500
+
+pub const platform_rails = 4
+
+// `brakes` is the extra energy that each step along the platform takes.
+pub data Station { column: Column, height: Height, brakes: u16 = 2400 }
+
+pub fn Station.holds(self, car: Car) -> Bool {
+  car.footing is :rail(_)
+    and car.height == @height * fine
+    and @column * column_width <= car.x <= (@column + platform_rails) * column_width
+}
+
+pub type Footing = rail(Curve) | air(Flight) | ground
+
+pub type Car {
+  pub readonly x: Int,
+  pub readonly height: FineHeight,
+  pub readonly energy: FineHeight,
+  pub readonly heading: Heading,
+  pub readonly turns: Int,
+  pub readonly footing: Footing,
+}
+  claim @height <= @energy
+
+// A car at rest on the left end of a rail.
+pub fn Car.new(curve: Curve) -> Car {
+  height = curve.rail.left * fine
+  x = curve.rail.column * column_width
+  Car { x, height, energy: height, heading: :right, turns: 0, footing: :rail(curve) }
+}
+
+pub fn Car.point(self) -> Point { Point { x: F64(@x), height: F64(@height) / F64(fine) } }
+
+// The part of the car's energy that's in its speed.
+pub fn Car.motion(self) -> Int { @energy - @height }
+
+// What holds between each position of the car and the next.
+pub spec fn is_lawful_step(before: Car, after: Car) -> Bool {
+  has_turned = after.heading != before.heading
+  after.energy < before.energy
+    and after.x == before.x + after.heading.sign()
+    and after.turns == before.turns + (if has_turned { 1 } else { 0 })
+    // Nothing bounces. A car turns only by losing all of its speed and rolling back down.
+    and (not has_turned or after.energy < before.height)
+}
+
+// Returns none once the car has stopped for good.
+pub fn Car.next(self, track: Track, station: Station) -> Car? {
+  claim if result is some(after) { is_lawful_step(self, after) }
+
+  match @footing {
+    :rail(curve) => {
+      if @roll(curve, track, station) is some(onward) { return onward }
+      stalled = Car { ..self, energy: @height, heading: @heading.opposite(), turns: @turns + 1 }
+      stalled.roll(curve, track, station)
+    }
+    :air(flight) => @fly(flight, track)
+    :ground => none
+  }
+}
+
+spec fn is_step_onward(before: Car, after: Car) -> Bool {
+  after.heading == before.heading and is_lawful_step(before, after)
+}
+
+// Returns none if the car hasn't the energy for another step in this direction.
+fn Car.roll(self, curve: Curve, track: Track, station: Station) -> Car? {
+  claim if result is some(after) { is_step_onward(self, after) }
+
+  ahead = @curve_ahead(curve, track) else return @take_off(curve, track)
+  x = @x + @heading.sign()
+  height = ahead.height_at(x)
+  braking = if station.holds(self) { Int(station.brakes) } else { 0 }
+  energy = @energy - wheel_friction - braking - @drag(height - @height)
+  if energy < height { return none }
+  Car { ..self, x, height, energy, footing: :rail(ahead) }
+}
+
+fn Car.curve_ahead(self, curve: Curve, track: Track) -> Curve? {
+  end = curve.rail.end(@heading)
+  if @x != end.column * column_width { return curve }
+  Curve(track, try track.way_on(end, @heading))
+}
+
+fn Car.drag(self, rise: Int) -> Int {
+  claim result >= 1
+
+  distance = (fine * fine + rise * rise).isqrt()
+  1 + @motion() * distance / (drag_divisor * fine)
+}
+
+fn Car.take_off(self, curve: Curve, track: Track) -> Car? {
+  if @motion() == 0 { return none }
+  rise = @height - curve.height_at(@x - @heading.sign())
+  @fly(Flight(rise, @motion()), track)
+}
+
+fn Car.fly(self, flight: Flight, track: Track) -> Car? {
+  claim if result is some(after) { is_step_onward(self, after) }
+
+  energy = @energy - @drag(flight.rise())
+  if energy < 0 { return none }
+  height = (@height + flight.rise()).clamp(0, energy)
+  footing: Footing = if height == 0 { :ground } else { :air(flight.next()) }
+  flown = Car { ..self, x: @x + @heading.sign(), height, energy, footing }
+  curve = rail_struck(self, flown, track) else return flown
+  flown.land(curve, flight)
+}
+
+// The highest rail that a flying car comes down through in one step.
+fn rail_struck(before: Car, after: Car, track: Track) -> Curve? {
+  column = min(before.x, after.x).floor_div(column_width)
+  curves = track.rails.filter(rail => rail.column == column).map(rail => Curve(track, rail))
+  struck = curves.filter(curve => {
+    curve.height_at(before.x) <= before.height and after.height <= curve.height_at(after.x)
+  })
+
+  try struck.max_by(curve => curve.height_at(after.x))
+}
+
+fn Car.land(self, curve: Curve, flight: Flight) -> Car {
+  height = curve.height_at(@x)
+  if height > @energy { return self }
+  rise = height - curve.height_at(@x - @heading.sign())
+  energy = height + flight.motion_along(rise, @energy - height)
+  Car { ..self, height, energy, footing: :rail(curve) }
+}

@@ -1,0 +1,30 @@
+// The parabola that a car follows after it runs off a loose end.
+import ./curve { FineHeight, fine }
+
+// `climb` is the height gained in the next step, and `droop` is how much less each step gains than
+// the last. They're in millionths of a unit, since a fast car's path bends very slightly.
+pub type Flight { climb: Int, droop: Int }
+
+pub fn Flight.new(rise: Int, motion: Int) -> Flight {
+  require motion > 0
+
+  Flight { climb: rise * fine, droop: (fine * fine + rise * rise) * fine / (2 * motion) }
+}
+
+pub fn Flight.rise(self) -> Int { @climb / fine }
+
+// A car that topples off an end falls almost straight down, and this is as steep as that gets.
+const steepest_dive = -50 * fine * fine
+
+pub fn Flight.next(self) -> Flight {
+  Flight { ..self, climb: max(@climb - @droop, steepest_dive) }
+}
+
+// The share of a landing car's motion that's along the rail. The rest is lost in the bump.
+pub fn Flight.motion_along(self, rail_rise: Int, motion: FineHeight) -> Int {
+  claim 0 <= result <= motion
+
+  (a, b) = (F64(@rise()) / F64(fine), F64(rail_rise) / F64(fine))
+  overlap = max(0.0, 1.0 + a * b)
+  (F64(motion) * overlap * overlap / ((1.0 + a * a) * (1.0 + b * b))).to_int_clamped(0, motion)
+}
