@@ -1,0 +1,67 @@
+// A whole ride is worked out as the car is let go, and the page then plays it back.
+import ./car { Car, is_lawful_step }
+import ./curve { Curve, fine }
+import ./scene { Scene, Sighting, is_true_record, sightings }
+import ./tale { Tale }
+import ./track { Track }
+
+pub type Ending = in_station | stranded | fell
+
+// `trail` has the car at each step, from the top of the ramp to where it stopped.
+pub type Ride {
+  pub readonly trail: List<Car>,
+  pub readonly seen: List<Sighting>,
+  pub readonly ending: Ending,
+  pub readonly is_won: Bool,
+}
+  claim @trail.size > 0
+
+pub fn Ride.new(tale: Tale, track: Track) -> Ride {
+  // The car never climbs above its starting height, and every step takes energy away.
+  claim every car in result.trail { car.height <= tale.start * fine }
+  claim every i in 1..result.trail.size { is_lawful_step(result.trail[i - 1], result.trail[i]) }
+
+  // The ride goes on until the car has stopped for good, and records just what it passed.
+  claim result.last_car().next(track, tale.station) is none
+  claim is_true_record(result.seen, result.trail, tale.hoops)
+  claim result.is_won
+    == (result.scenes() == tale.scenes() and tale.station.holds(result.last_car()))
+
+  // Nobody wins in the air or on the grass, or with a scene too many or too few.
+  claim if result.is_won { result.last_car().footing is :rail(_) }
+  claim if result.is_won { result.seen.size == tale.beats.size }
+
+  trail = run(tale, track)
+  seen = sightings(trail, tale.hoops)
+  ending = ending_of(trail[trail.size - 1], tale)
+  is_won = ending == :in_station and seen.map(sighting => sighting.scene) == tale.scenes()
+  Ride { trail, seen, ending, is_won }
+}
+
+pub fn Ride.last_car(self) -> Car { @trail[@trail.size - 1] }
+
+pub fn Ride.scenes(self) -> List<Scene> { @seen.map(sighting => sighting.scene) }
+
+fn run(tale: Tale, track: Track) -> List<Car> {
+  claim terminates
+  claim result.size > 0 and result[result.size - 1].next(track, tale.station) is none
+  claim every car in result { car.energy <= tale.start * fine }
+  claim every i in 1..result.size { is_lawful_step(result[i - 1], result[i]) }
+
+  var car = Car(Curve(track, tale.ramp()))
+  var trail: List<Car> = [car]
+  loop {
+    decreases car.energy
+    invariant trail.size > 0 and identical(trail[trail.size - 1], car)
+    invariant every earlier in trail { earlier.energy <= tale.start * fine }
+    invariant every i in 1..trail.size { is_lawful_step(trail[i - 1], trail[i]) }
+
+    car = car.next(track, tale.station) else return trail
+    trail.push(car)
+  }
+}
+
+fn ending_of(car: Car, tale: Tale) -> Ending {
+  if tale.station.holds(car) { return :in_station }
+  if car.footing is :rail(_) { :stranded } else { :fell }
+}

@@ -1,0 +1,69 @@
+import ./car { Station }
+import ./scene { Hoop }
+import ./tale { Beat }
+import ./track { Branch, Rail, line }
+
+// The way out dips through the castle and climbs through the dragon. The way back forks off at
+// column 10, between the two, and runs down to a station under the castle.
+const way_out = line(3, [376, 340, 310, 300, 290, 280, 270, 270, 280, 300, 350, 420, 480])
+const way_back = line(6, [100, 130, 190, 250, 270])
+
+fn tale_of(scenes: [Scene]) -> Tale {
+  Tale {
+    title: "A test",
+    beats: scenes.map(scene => Beat { scene, words: "" }),
+    hoops: [
+      Hoop { scene: :dragon, x: 460, height: 290 },
+      Hoop { scene: :castle, x: 240, height: 300 },
+    ],
+    start: 400,
+    station: Station { column: 2, height: 100 },
+  }
+}
+
+const told = tale_of([:castle, :dragon, :dragon])
+
+fn track_of(rails: List<Rail>) -> Track { Track { rails: told.bare_track().rails + rails } }
+
+test "the tale, told in order and ending in the station, wins" {
+  ride = Ride(told, track_of(way_out + way_back))
+  expect ride.scenes() == [:castle, :dragon, :dragon]
+  expect ride.seen.map(sighting => sighting.turns) == [0, 0, 1]
+  expect ride.ending == :in_station and ride.is_won
+}
+
+test "stopping in the station doesn't win a shorter, longer or shuffled tale" {
+  track = track_of(way_out + way_back)
+  expect not Ride(tale_of([:castle, :dragon]), track).is_won
+  expect not Ride(tale_of([:castle, :dragon, :dragon, :castle]), track).is_won
+  expect not Ride(tale_of([:dragon, :castle, :dragon]), track).is_won
+}
+
+test "the right scenes don't win if the car stops short of the station" {
+  ride = Ride(told, track_of(way_out + line(7, [500, 100, 100, 270])))
+  expect ride.scenes()[..3] == told.scenes()
+  expect ride.ending == :stranded and not ride.is_won
+
+  fallen = Ride(told, Track { rails: [told.ramp()] + way_out + way_back })
+  expect fallen.scenes() == told.scenes()
+  expect fallen.ending == :fell and not fallen.is_won
+}
+
+test "with the fork switched, the scenes come back in reverse" {
+  var track = track_of(way_out + way_back)
+  track.switch(Branch { rail: way_back[3], heading: :left })
+  expect Ride(told, track).scenes()[..4] == [:castle, :dragon, :dragon, :castle]
+}
+
+test "weaving through a hoop's rim twice is one pass" {
+  hoop = Hoop { scene: :castle, x: 240, height: 300 }
+  ride = Ride(Tale { ..told, hoops: [hoop] }, track_of(line(3, [376, 330, 300, 250, 300, 300])))
+  expect List.filled_by(ride.trail.size, i => i).count(i => hoop.is_entered(ride.trail, i)) == 2
+  expect ride.scenes() == [:castle]
+}
+
+test "any hills make a ride that ends without a panic" (out: [u8; 20], back: [u8; 8]) {
+  hills = line(3, [376] + out.map(height => 20 + Int(height) * 2))
+  branch = line(2, back.map(height => 20 + Int(height) * 2) + [Int(hills[7].left)])
+  expect Ride(told, track_of(hills + branch)).trail.all(car => car.height <= 400_000)
+}

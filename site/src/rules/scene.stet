@@ -1,0 +1,112 @@
+// The scenes that tales are made of, and how a ride comes to see them.
+import ./car { Car }
+import ./curve { fine }
+import ./field { Point }
+
+// `hue` is a scene's color, in degrees round the color wheel.
+pub table Scene | title: Str | picture: Str | hue: Int {
+  castle        | "Castle"   | "🏰"         | 222
+  dragon        | "Dragon"   | "🐉"         | 12
+  wedding       | "Wedding"  | "💒"         | 322
+  home          | "Home"     | "🏡"         | 40
+  forest        | "Forest"   | "🌲"         | 85
+  wolf          | "Wolf"     | "🐺"         | 262
+  granny        | "Granny"   | "👵"         | 345
+  ship          | "Ship"     | "⛵"         | 195
+  whale         | "Whale"    | "🐳"         | 232
+  treasure      | "Treasure" | "💎"         | 285
+  storm         | "Storm"    | "⛈️"         | 212
+  frog          | "Frog"     | "🐸"         | 172
+  kiss          | "Kiss"     | "💋"         | 48
+  ghost         | "Ghost"    | "👻"         | 272
+  rocket        | "Rocket"   | "🚀"         | 24
+  moon          | "Moon"     | "🌙"         | 245
+  feast         | "Feast"    | "🍰"         | 160
+}
+
+pub const hoop_radius = 40
+
+// A scene hangs in a hoop, which the car rides through.
+pub data Hoop { scene: Scene, x: Int, height: Int }
+
+pub fn Hoop.center(self) -> Point { Point { x: F64(@x), height: F64(@height) } }
+
+pub fn Hoop.surrounds(self, car: Car) -> Bool {
+  across = (car.x - @x) * fine
+  up = car.height - @height * fine
+  across * across + up * up <= hoop_radius * fine * hoop_radius * fine
+}
+
+pub fn Hoop.is_entered(self, trail: [Car], step: Int) -> Bool {
+  0 < step < trail.size and @surrounds(trail[step]) and not @surrounds(trail[step - 1])
+}
+
+// `step` is where in the trail the car entered the hoop, and `turns` is how often it had turned.
+pub data Sighting { scene: Scene, step: Int, turns: Int }
+
+pub spec fn is_true_record(seen: [Sighting], trail: [Car], hoops: [Hoop]) -> Bool {
+  is_nothing_invented(seen, trail, hoops)
+    and is_in_order(seen)
+    and (every step in 0..trail.size { is_nothing_missed(seen, trail, hoops, step) })
+}
+
+spec fn is_nothing_invented(seen: [Sighting], trail: [Car], hoops: [Hoop]) -> Bool {
+  every sighting in seen {
+    0 < sighting.step < trail.size
+      and sighting.turns == trail[sighting.step].turns
+      and (any hoop in hoops {
+        hoop.scene == sighting.scene and hoop.is_entered(trail, sighting.step)
+      })
+  }
+}
+
+// A scene is only repeated if the car has turned since it was last seen.
+spec fn is_in_order(seen: [Sighting]) -> Bool {
+  every later in 0..seen.size {
+    every earlier in 0..later {
+      seen[earlier].step <= seen[later].step
+        and (seen[earlier].scene != seen[later].scene or seen[earlier].turns != seen[later].turns)
+    }
+  }
+}
+
+spec fn is_nothing_missed(seen: [Sighting], trail: [Car], hoops: [Hoop], step: Int) -> Bool {
+  every hoop in hoops {
+    if hoop.is_entered(trail, step) {
+      any sighting in seen {
+        sighting.scene == hoop.scene
+          and sighting.turns == trail[step].turns
+          and sighting.step <= step
+      }
+    }
+  }
+}
+
+pub fn sightings(trail: [Car], hoops: [Hoop]) -> List<Sighting> {
+  claim is_true_record(result, trail, hoops)
+
+  var seen = List<Sighting>()
+  for step, car in trail {
+    invariant is_nothing_invented(seen, trail, hoops) and is_in_order(seen)
+    invariant every sighting in seen { sighting.step <= step }
+    invariant every done in 0..step { is_nothing_missed(seen, trail, hoops, done) }
+
+    for at, hoop in hoops {
+      invariant is_nothing_invented(seen, trail, hoops) and is_in_order(seen)
+      invariant every sighting in seen { sighting.step <= step }
+      invariant every done in 0..step { is_nothing_missed(seen, trail, hoops, done) }
+      invariant is_nothing_missed(seen, trail, hoops[..at], step)
+
+      if not hoop.is_entered(trail, step) { continue }
+
+      // Weaving in and out of a hoop's rim is all one pass.
+      if seen.any(earlier => earlier.scene == hoop.scene and earlier.turns == car.turns) {
+        continue
+      }
+
+      seen.push(Sighting { scene: hoop.scene, step, turns: car.turns })
+    }
+  }
+
+  seen
+}
