@@ -1,12 +1,40 @@
 // A tale is a puzzle: a story to tell, and the fixed parts of the fairground to tell it with.
 import ./car { Station, platform_rails }
-import ./field { Height }
+import ./field { Heading, Height, Joint }
 import ./scene { Hoop, Scene }
 import ./track { Rail, Track, line }
 
 pub data Beat { scene: Scene, words: Text }
 
-pub data Tale { title: Text, beats: List<Beat>, hoops: List<Hoop>, start: Height, station: Station }
+// One line of a hint. It has a height for each column, starting at `column`.
+pub data Sketch { column: Int, heading: Heading, heights: List<Int> }
+
+pub fn Sketch.joints(self) -> List<Joint> {
+  List.filled_by(@heights.size, i => Joint {
+    column: @column + i * @heading.sign(),
+    height: @heights[i],
+  })
+}
+
+pub fn Sketch.rails(self) -> List<Rail> {
+  match @heading {
+    :right => line(@column, @heights)
+    :left => line(@column - @heights.size + 1, @heights.reversed())
+  }
+}
+
+// `id` names the tale in saved games and links. A win with at most `par` rails earns gold.
+pub data Tale {
+  key id: Text = "",
+  title: Text,
+  tip: Text = "",
+  beats: List<Beat>,
+  hoops: List<Hoop>,
+  start: Height,
+  station: Station,
+  par: Int = 0,
+  hint: List<Sketch> = [],
+}
 
 pub fn Tale.scenes(self) -> List<Scene> { @beats.map(beat => beat.scene) }
 
@@ -18,3 +46,12 @@ pub fn Tale.platform(self) -> List<Rail> {
 }
 
 pub fn Tale.bare_track(self) -> Track { Track { rails: [@ramp()] + @platform() } }
+
+pub fn Tale.hinted_track(self) -> Track {
+  Track { rails: @bare_track().rails + @hint.flat_map(sketch => sketch.rails()) }
+}
+
+pub fn Tale.is_fixed(self, rail: Rail) -> Bool { @bare_track().rails.has(rail) }
+
+// The ramp and the platform don't count against the player.
+pub fn Tale.rails_laid(self, track: Track) -> Int { track.rails.size - @bare_track().rails.size }
