@@ -1,5 +1,5 @@
 // The smooth shape of a rail. The car and the picture both take their heights from here.
-import ./field { Joint, column_width }
+import ./field { Joint, Point, column_width }
 import ./track { Rail, Track }
 
 // The physics counts in thousandths of a unit. Whole numbers make every ride repeat exactly, and
@@ -38,4 +38,12 @@ pub fn Curve.height_at(self, x: Int) -> FineHeight {
   climb = @rail.rise() * t * t * (3 * span - 2 * t)
   bulge = t * (span - t) * (@left_slope * (span - t) - @right_slope * t)
   (@rail.left * fine + (climb + bulge) * fine / (span * span * span)).clamp(0, ceiling)
+}
+
+// Enough points along the rail to draw it, or to tell what the pointer is near.
+pub fn Curve.points(self) -> List<Point> {
+  List.filled_by(column_width / 4 + 1, i => {
+    x = @rail.column * column_width + 4 * i
+    Point { x: F64(x), height: F64(@height_at(x)) / F64(fine) }
+  })
 }

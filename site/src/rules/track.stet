@@ -1,5 +1,5 @@
 // A track is a set of rails, and a fork is wherever several leave a joint on the same side.
-import ./field { Heading, Height, Joint, last_column }
+import ./field { Heading, Height, Joint, Point, last_column }
 
 pub type RailColumn = Int where 0 <= it < last_column
 
@@ -36,6 +36,9 @@ pub fn Rail.leaves(self, joint: Joint, heading: Heading) -> Bool {
 pub data Branch { rail: Rail, heading: Heading }
 
 pub fn Branch.start(self) -> Joint { @rail.end(@heading.opposite()) }
+
+// Where a fork's arrow is drawn, and can be pressed.
+pub fn Branch.arrow(self) -> Point { @rail.end(@heading).point() }
 
 // The rails are in the order that they were laid. A fork points along its newest branch, apart from
 // those that the player has switched it away from, which are `shut`.

@@ -1,0 +1,43 @@
+// The track, its trestles and the arrows on its forks.
+import browser
+import ../rules/curve { Curve }
+import ../rules/track { Branch, Track }
+import ./brush {
+  add_line, add_segment, cream, dashes, disc, ground_y, mint, night, outline, red, shape, y_of,
+}
+
+pub fn trestles(pen: CanvasRenderingContext2D, track: Track) {
+  bay = 40.0
+  pen.begin_path()
+  for rail in track.rails {
+    (left, right) = (rail.end(:left).point(), rail.end(:right).point())
+    add_segment(pen, left.x, y_of(left.height), left.x, ground_y)
+    add_segment(pen, right.x, y_of(right.height), right.x, ground_y)
+    add_segment(pen, left.x, y_of(left.height), right.x, y_of(max(right.height - bay, 0.0)))
+    add_segment(pen, right.x, y_of(right.height), left.x, y_of(max(left.height - bay, 0.0)))
+  }
+
+  outline(pen, "rgb(255 220 200 / 0.16)", 1.6)
+}
+
+pub fn paint(pen: CanvasRenderingContext2D, curves: [Curve]) {
+  pen.begin_path()
+  for curve in curves { add_line(pen, curve.points()) }
+
+  outline(pen, night, 11.0)
+  outline(pen, red, 7.5)
+  dashes(pen, cream, 2.6, 0.1, 13.5)
+}
+
+// An arrow sits on the branch that its fork points along.
+pub fn fork_arrow(pen: CanvasRenderingContext2D, fork: Branch) {
+  (from, at) = (fork.start().point(), fork.arrow())
+  pen.save()
+  pen.translate(at.x, y_of(at.height))
+  pen.rotate((from.height - at.height).atan2(at.x - from.x))
+  disc(pen, 0.0, 0.0, 16.0, night)
+  disc(pen, 0.0, 0.0, 14.0, mint)
+  shape(pen, "M-8 -2.5 h7 v-5 l10 7.5 l-10 7.5 v-5 h-7 z", night)
+  pen.restore()
+  disc(pen, from.x, y_of(from.height), 5.5, mint)
+}
