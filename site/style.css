@@ -90,9 +90,6 @@ h1 small {
   padding: 0;
 }
 
-.playbill { grid-area: playbill; display: flex; flex-wrap: wrap; align-items: center; gap: 0.4rem 1.25rem; }
-.playbill h2 { margin: 0; font-size: 1.35rem; }
-
 .frame {
   grid-area: frame;
   position: relative;

@@ -1,7 +1,10 @@
 import widgets/tabs
+import ./controls { Controls }
 import ./game
+import ./playbill { Playbill }
 import ./rules/tales { tales }
 import ./stage { Stage }
+import ./ticket { Ticket }
 
 const tale_numbers = List.filled_by(tales.size, number => Int(number))
 
@@ -21,8 +24,10 @@ view Page() {
     </header>
     <main>
       <tabs.Panel id="tales" class="booth">
-        <section class="playbill"><h2>{game.tale.title}</h2></section>
+        <Playbill/>
         <div class="frame"><Stage/></div>
+        <Controls/>
+        <Ticket/>
       </tabs.Panel>
     </main>
   </div>

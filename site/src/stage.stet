@@ -5,7 +5,12 @@ import ./paint/backdrop
 import ./paint/brush { picture_height, picture_width }
 import ./paint/fixtures
 import ./paint/rails
+import ./paint/train
 import ./rules/curve { Curve }
+import ./rules/field { Point }
+import ./rules/playback { Pose }
+import ./rules/scene { Hoop }
+import ./show
 
 live curves = game.track.rails.map(rail => Curve(game.track, rail))
 live forks = game.track.forks()
@@ -55,9 +60,29 @@ fn paint(pen: CanvasRenderingContext2D, seconds: F64) {
   fixtures.station(pen, game.tale.station)
   rails.paint(pen, @curves)
   for hoop in game.tale.hoops {
-    fixtures.scene(pen, hoop, 0.0, seconds)
+    fixtures.scene(pen, hoop, flash_of(hoop), seconds)
     fixtures.scene_name(pen, hoop)
   }
 
+  rails.lights(pen, @curves)
   for fork in @forks { rails.fork_arrow(pen, fork) }
+
+  train.paint(pen, car_pose())
+}
+
+fn car_pose() -> Pose {
+  if show.ride is some(ride) {
+    return playback.pose_at(ride.trail, show.times, show.seconds)
+  }
+
+  top = game.tale.ramp().end(:left).point()
+  Pose { point: Point { ..top, x: top.x - 18.0 } }
+}
+
+// A scene flashes as the car enters it, and fades over the next second.
+fn flash_of(hoop: Hoop) -> F64 {
+  ride = show.ride else return 0.0
+  step = show.step
+  seen = ride.seen.last_where(it => it.scene == hoop.scene and it.step <= step) else return 0.0
+  max(0.0, 1.0 - (show.seconds - show.times[seen.step]))
 }

@@ -26,7 +26,14 @@ pub fn paint(pen: CanvasRenderingContext2D, curves: [Curve]) {
 
   outline(pen, night, 11.0)
   outline(pen, red, 7.5)
-  dashes(pen, cream, 2.6, 0.1, 13.5)
+}
+
+// The track's lights are painted over the scenes, to show where it runs behind them.
+pub fn lights(pen: CanvasRenderingContext2D, curves: [Curve]) {
+  pen.begin_path()
+  for curve in curves { add_line(pen, curve.points()) }
+
+  dashes(pen, cream, 2.8, 0.1, 13.5)
 }
 
 // An arrow sits on the branch that its fork points along.

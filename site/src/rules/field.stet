@@ -32,3 +32,8 @@ pub fn Joint.point(self) -> Point {
 }
 
 pub fn Point.distance_to(self, other: Point) -> F64 { (@x - other.x).hypot(@height - other.height) }
+
+// A share of 0 gives this point, and 1 gives the other.
+pub fn Point.toward(self, other: Point, share: F64) -> Point {
+  Point { x: @x + (other.x - @x) * share, height: @height + (other.height - @height) * share }
+}

@@ -1,0 +1,14 @@
+.controls { grid-area: controls; display: flex; flex-wrap: wrap; align-items: center; gap: 0.5rem 0.75rem; }
+
+.go {
+  width: 7.5rem;
+  height: 2.75rem;
+  border: 0;
+  border-radius: 1.5rem;
+  background: var(--gold);
+  box-shadow: 0 3px 0 #b9791a;
+  color: var(--night);
+  font: 700 1.25rem var(--font-heading);
+}
+
+.go:hover { background: #ffdb85; }

@@ -1,0 +1,22 @@
+section { grid-area: playbill; display: flex; flex-wrap: wrap; align-items: center; gap: 0.4rem 1.25rem; }
+h2 { margin: 0; font-size: 1.3rem; }
+ol { display: flex; flex-wrap: wrap; gap: 0.3rem 0.9rem; margin: 0; padding: 0; list-style: none; }
+
+li {
+  position: relative;
+  display: flex;
+  align-items: center;
+  gap: 0.3rem;
+  margin: 0;
+  padding: 0.15rem 0.6rem 0.15rem 0.45rem;
+  border-radius: 1rem;
+  background: var(--plum);
+  font-size: 0.8rem;
+  transition: background-color 0.3s;
+}
+
+li span { font-size: 1.05rem; }
+li + li::before { content: "›" / ""; position: absolute; left: -0.6rem; color: var(--dim); font-size: 1rem; }
+.told { background: var(--mint); color: var(--night); }
+.missed { background: #a32733; }
+.missed b { text-decoration: line-through; }

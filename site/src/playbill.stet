@@ -1,0 +1,22 @@
+// The tale's title and its scenes, which light up as the ride tells them.
+import ./game
+import ./show
+
+pub view Playbill() {
+  <section>
+    <h2>{game.tale.title}</h2>
+    <ol class="beats" aria-label="The tale to tell">
+      for i, beat in game.tale.beats key i {
+        <li
+          class.told={i < @told}
+          class.missed={i == @told and (show.lines.size > i or show.is_over)}
+        >
+          <span aria-hidden="true">{beat.scene.picture}</span>
+          <b>{beat.scene.title}</b>
+        </li>
+      }
+    </ol>
+  </section>
+}
+
+live told = show.lines.count(line => not line.is_muddled)

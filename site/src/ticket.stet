@@ -1,0 +1,49 @@
+// The paper that prints the story as the passengers see it.
+import ./game
+import ./rules/ride { Ride }
+import ./rules/story
+import ./rules/tales { tales }
+import ./show
+
+pub view Ticket() {
+  <aside aria-label="Ticket">
+    <h3>"What the passengers saw"</h3>
+    <div class="paper" tabindex="0" follow={show.lines.size}>
+      if show.ride is none {
+        <p class="blank">"Nothing yet. Their story prints here as the car rolls."</p>
+        <p class="tip">{game.tale.tip}</p>
+      }
+      <ol>
+        for i, line in show.lines key i {
+          <li class.muddled={line.is_muddled}>
+            <span class="picture" aria-hidden="true">{line.scene.picture}</span>
+            <small>
+              {line.scene.title} if line.is_backward { ", backward" }
+            </small>
+            <span class="words">{line.words}</span>
+          </li>
+        }
+      </ol>
+      if show.is_over and show.ride is some(ride) {
+        <p class="last-line">{story.last_line(ride)}</p>
+      }
+    </div>
+    <div role="status">
+      if show.is_over and show.ride is some(ride) { <Verdict ride={ride}/> }
+    </div>
+  </aside>
+}
+
+view Verdict(ride: Ride) {
+  <div class="verdict" class.won={ride.is_won}>
+    if ride.is_won {
+      <strong>"A tale well told!"</strong>
+      if game.tale_number + 1 < tales.size {
+        <button on.click={game.open_tale(game.tale_number + 1)}>"Next tale"</button>
+      }
+    } else {
+      <strong>"Not quite"</strong>
+      <p>{story.advice(game.tale, ride)}</p>
+    }
+  </div>
+}
