@@ -1,0 +1,138 @@
+// Turns a freehand line into rails, with a joint at each column that the pointer crosses.
+//
+// A stroke that runs along a rail follows it and lays nothing, and where it leaves, it makes a
+// fork. So the car's whole journey, up a hill and back off it, can be drawn without lifting the
+// pen.
+import ./field { Column, Heading, Joint, Point, column_width, last_column }
+import ./pick
+import ./track { Rail, Track }
+
+pub const most_rails = 250
+
+// The pointer has to move this far sideways to count as going that way.
+const slack = 14.0
+
+// A pointer this close to a rail is following it.
+const groove = 13.0
+
+pub type Stroke {
+  pub readonly track: Track,
+  pub readonly tip: Joint,
+  fixed: Track,
+  reach: F64,
+  pointer: Point,
+  farthest: Point,
+  heading: Heading? = none,
+  is_tip_new: Bool = false,
+}
+
+pub fn Stroke.new(track: Track, fixed: Track, point: Point, reach: F64) -> Stroke {
+  column = (point.x / F64(column_width)).round().to_int_clamped(0, last_column)
+  tip = pick.joint_near(track, point, reach) else pick.free_joint(track, column, point.height)
+  Stroke { track, tip, fixed, reach, pointer: point, farthest: point }
+}
+
+pub fn Stroke.move_to(edit self, point: Point) {
+  @steer(point)
+  from = replace(edit @pointer, point)
+  heading = @heading else return
+  while @lead(point, heading) >= F64(column_width) {
+    x = F64((@tip.column + heading.sign()) * column_width)
+    share = if point.x == from.x {
+      1.0
+    } else {
+      ((x - from.x) / (point.x - from.x)).clamp(0.0, 1.0)
+    }
+
+    if not @advance(heading, from.toward(point, share).height) { return }
+  }
+}
+
+// The track as it would be if the pen were lifted now.
+pub fn Stroke.finished(self) -> Track {
+  var ended = copy self
+  heading: Heading = @heading else (if @pointer.x < @tip.point().x { :left } else { :right })
+  ended.reach_for(@pointer, heading)
+  ended.merge_tip()
+  ended.track
+}
+
+// How far a point is beyond the tip.
+fn Stroke.lead(self, point: Point, heading: Heading) -> F64 {
+  (point.x - @tip.point().x) * F64(heading.sign())
+}
+
+// Notices when the pointer sets off or doubles back, and finishes the hill that it turned on.
+fn Stroke.steer(edit self, point: Point) {
+  moved = point.x - @farthest.x
+  way: Heading = if moved < 0.0 { :left } else { :right }
+  if @heading is not none and (moved == 0.0 or @heading == way) {
+    @farthest = point
+  } else if moved.abs() >= slack {
+    if @heading is some(before) { @reach_for(copy @farthest, copy before) }
+    @heading = way
+    @farthest = point
+  }
+}
+
+// Adds one more rail if the pointer got well past the tip, or nearly to a loose end.
+fn Stroke.reach_for(edit self, point: Point, heading: Heading) {
+  lead = @lead(point, heading)
+  is_steep = lead > -slack and (point.height - F64(@tip.height)).abs() > 2.0 * @reach
+  if @loose_end_ahead(point, heading) is some(end) {
+    _ = @advance(heading, F64(end.height))
+  } else if lead >= slack or is_steep {
+    _ = @advance(heading, point.height)
+  }
+}
+
+fn Stroke.loose_end_ahead(self, point: Point, heading: Heading) -> Joint? {
+  ends = pick.loose_ends(@track, heading.opposite())
+  pick.nearest(ends.filter(end => end.column == @tip.column + heading.sign()), point, 1.4 * @reach)
+}
+
+// Moves the tip on by one column. Returns false if there's nowhere to go.
+fn Stroke.advance(edit self, heading: Heading, height: F64) -> Bool {
+  column = Column.of(@tip.column + heading.sign()) else return false
+  if @rail_to_follow(heading, height) is some(rail) {
+    @tip = rail.end(heading)
+    @is_tip_new = false
+    return true
+  }
+
+  // A rail on the top of the ramp could level it, and the car would never start.
+  if @track.rails.size >= most_rails or @fixed.rails.first()?.end(:left) == @tip { return false }
+  loose_end = @loose_end_ahead(Point { x: F64(column * column_width), height }, heading)
+  @lay_to(loose_end else pick.free_joint(@track, column, height))
+  @is_tip_new = loose_end is none
+  true
+}
+
+// The ramp and the platform are always followed, so that a wobble can't fork off them.
+fn Stroke.rail_to_follow(self, heading: Heading, height: F64) -> Rail? {
+  if @fixed.way_on(@tip, heading) is some(rail) { return rail }
+  exits = @track.exits(@tip, heading)
+  nearest = try exits.min_by(rail => (F64(rail.end(heading).height) - height).abs())
+
+  // On a slope, the same distance from the rail is a greater difference in height.
+  allowed = groove * (F64(nearest.rise()) / F64(column_width)).hypot(1.0)
+  if (F64(nearest.end(heading).height) - height).abs() <= allowed { nearest } else { none }
+}
+
+fn Stroke.lay_to(edit self, joint: Joint) {
+  rail = Rail.between(@tip, joint) else panic("a stroke moves one column at a time")
+  if not @track.rails.has(rail) { @track.rails.push(rail) }
+  @tip = joint
+}
+
+// A line that ends on another line joins it.
+fn Stroke.merge_tip(edit self) {
+  if not @is_tip_new { return }
+  off_limits = pick.joints(@fixed) + [@tip]
+  others =
+    pick.joints(@track).filter(joint => joint.column == @tip.column and not off_limits.has(joint))
+  joint = pick.nearest(others, @tip.point(), 0.7 * @reach) else return
+  last = @track.rails.pop() else return
+  @tip = last.end(if last.end(:left) == @tip { :right } else { :left })
+  @lay_to(joint)
+}

@@ -1,0 +1,80 @@
+import random
+import ./ride { Ride }
+import ./tales { tales }
+import ./track { line }
+
+// The ramp ends at (120, 476), and the platform runs from (120, 80) to (280, 80).
+const bare = tales[0].bare_track()
+
+fn draw(track: Track, path: [(F64, F64)], fixed: Track = bare) -> Track {
+  var stroke = Stroke(track, fixed, Point { x: path[0].0, height: path[0].1 }, 24.0)
+  for place in path[1..] { stroke.move_to(Point { x: place.0, height: place.1 }) }
+
+  stroke.finished()
+}
+
+fn laid(track: Track) -> List<Rail> { track.rails[bare.rails.size..] }
+
+test "a quick line from near the ramp gets a joint in every column" {
+  expect laid(draw(bare, [(120.0, 460.0), (280.0, 300.0)])) == line(3, [476, 420, 380, 340, 300])
+}
+
+test "a line can start at the car, and nothing is built behind it" {
+  expect laid(draw(bare, [(70.0, 510.0), (120.0, 440.0), (160.0, 400.0)])) == line(3, [476, 400])
+  expect draw(bare, [(80.0, 500.0), (0.0, 400.0)]) == bare
+}
+
+test "a line that stops short of the platform, or wobbles along it, joins it once" {
+  expected = [Rail { column: 8, left: 100, right: 100 }, Rail { column: 7, left: 80, right: 100 }]
+  expect laid(draw(bare, [(360.0, 100.0), (each(305.0, 270.0, 130.0), 100.0)])) == expected
+}
+
+test "doubling back follows the hill down, and forks where it leaves" {
+  track = draw(bare, [(400.0, 200.0), (520.0, 320.0), (480.0, 285.0), (440.0, 290.0)])
+  expect laid(track) == line(10, [200, 240, 280, 320]) + line(11, [290, 280])
+  expect track.forks().map(fork => (fork.start(), fork.heading))
+    == [(Joint { column: 12, height: 280 }, Heading.left)]
+}
+
+test "a line that crosses another passes by, and one that ends on it joins" {
+  level = draw(bare, [(400.0, 300.0), (640.0, 300.0)])
+  expect draw(level, [(440.0, 380.0), (600.0, 220.0)]).forks().is_empty()
+  expect draw(level, [(440.0, 380.0), (520.0, 308.0)]).forks().size == 1
+}
+
+test "a line straight up makes the steepest rail that there can be" {
+  expect laid(draw(bare, [(400.0, 200.0), (440.0, 200.0), (442.0, 500.0)]))
+    == line(10, [200, 200, 500])
+}
+
+test "a line that doubles back after the last rail is spent can still be finished" {
+  path: List<(F64, F64)> = [
+    (600.0, 300.0), (0.0, 0.0), (974.0, 0.0), (0.0, 0.0), (1174.0, 0.0), (0.0, 0.0), (1174.0, 0.0),
+    (0.0, 0.0), (694.0, 0.0), (0.0, 11204.0), (924.0, 0.0), (0.0, 0.0),
+  ]
+  expect draw(bare, path).rails.size == most_rails
+}
+
+test "a scribble, even far outside the picture, keeps what was there" (path: List<(i16, i16)>) {
+  set_time_limit(120s)
+  track = draw(bare, [(600.0, 300.0)] + path.map(place => (F64(place.0), F64(place.1))))
+  expect track.rails[..bare.rails.size] == bare.rails and track.rails.size <= most_rails
+  expect Set.of(track.rails).size == track.rails.size
+}
+
+test "an unsteady hand that traces a hint wins" {
+  tale = tales[each(0..tales.size)]
+  var hand = random.new(each(1, 2, 3, 4, 5))
+  var track = tale.bare_track()
+  for sketch in tale.hint {
+    var path = List<(F64, F64)>()
+    for joint in sketch.joints() {
+      point = joint.point()
+      path.push((point.x + 8.0 * hand.float() - 4.0, point.height + 8.0 * hand.float() - 4.0))
+    }
+
+    track = draw(track, path, fixed: tale.bare_track())
+  }
+
+  expect Ride(tale, track).is_won
+}
