@@ -1,0 +1,112 @@
+// One press, drag and release with a tool. The track that it began with isn't touched, so a gesture
+// that's interrupted can simply be dropped.
+import ./field { Heading, Joint, Point, highest, lowest }
+import ./pick
+import ./stroke { Stroke }
+import ./track { Rail, Track }
+
+pub type Tool = draw | bend | erase
+
+type Work = drawing(Stroke) | bending | erasing(Track)
+
+// A pointer that moves less than this has only tapped.
+const tap_distance = 8.0
+
+pub type Gesture {
+  before: Track,
+  fixed: Track,
+  reach: F64,
+  start: Point,
+  pointer: Point,
+  work: Work,
+  is_tap: Bool = true,
+}
+
+pub fn Gesture.new(tool: Tool, track: Track, fixed: Track, point: Point, reach: F64) -> Gesture {
+  work: Work = match tool {
+    :draw => :drawing(Stroke(track, fixed, point, reach))
+    :bend => :bending
+    :erase => :erasing(erased(track, fixed, point, point, reach))
+  }
+
+  Gesture { before: track, fixed, reach, start: point, pointer: point, work }
+}
+
+pub fn Gesture.move_to(edit self, point: Point) {
+  from = replace(edit @pointer, point)
+  if point.distance_to(@start) >= tap_distance { @is_tap = false }
+  match edit @work {
+    :drawing(stroke) => stroke.move_to(point)
+    :bending => {}
+    :erasing(track) => track = erased(track, @fixed, from, point, @reach)
+  }
+}
+
+// The track as it would be if the gesture ended now.
+pub fn Gesture.outcome(self) -> Track {
+  match @work {
+    :erasing(track) => track
+    _ if @is_tap => @tapped()
+    :drawing(stroke) => stroke.finished()
+    :bending => @bent()
+  }
+}
+
+fn Gesture.tapped(self) -> Track {
+  var track = copy @before
+  if pick.fork_near(track, @start, @reach) is some(fork) { track.switch(fork) }
+  track
+}
+
+fn erased(take track: Track, fixed: Track, from: Point, to: Point, reach: F64) -> Track {
+  // A quick swipe has long gaps between its events, so the eraser is tried all along it.
+  steps = (from.distance_to(to) / 10.0).to_int_clamped(1, 150)
+  for step in 1..=steps {
+    rail = pick.rail_near(track, from.toward(to, F64(step) / F64(steps)), 0.7 * reach) else continue
+    if fixed.rails.has(rail) { continue }
+    track.rails.retain(other => other != rail)
+    track.shut.retain(branch => branch.rail != rail)
+  }
+
+  track
+}
+
+// The share of a pull that's felt at the joint that's held, at its neighbors, and so on.
+const falloff = [1.0, 0.85, 0.5, 0.15]
+
+fn Gesture.bent(self) -> Track {
+  var track = copy @before
+  held = pick.joint_near(track, @start, @reach) else return track
+  var settled = pick.joints(@fixed)
+  var ring: List<Joint> = [held]
+  for share in falloff {
+    var next_ring = List<Joint>()
+    for joint in ring {
+      if settled.has(joint) { continue }
+      settled.push(joint)
+      next_ring.append(neighbors(@before, joint))
+      lift(edit track, joint, (@pointer.height - @start.height) * share)
+    }
+
+    ring = next_ring
+  }
+
+  track
+}
+
+fn neighbors(track: Track, joint: Joint) -> List<Joint> {
+  Heading.all.flat_map(heading => track.exits(joint, heading).map(rail => rail.end(heading)))
+}
+
+fn lift(edit track: Track, joint: Joint, distance: F64) {
+  height = (F64(joint.height) + distance).round().to_int_clamped(lowest, highest)
+  if height == joint.height { return }
+  moved = pick.free_joint(track, joint.column, F64(height))
+  for edit rail in track.rails { move_end(edit rail, joint, moved) }
+  for edit branch in track.shut { move_end(edit branch.rail, joint, moved) }
+}
+
+fn move_end(edit rail: Rail, from: Joint, to: Joint) {
+  if rail.end(:left) == from { rail.left = to.height }
+  if rail.end(:right) == from { rail.right = to.height }
+}

@@ -1,0 +1,44 @@
+import ./tales { tales }
+import ./track { line }
+
+const bare = tales[0].bare_track()
+const level = Track { rails: bare.rails + line(10, [300; 9]) }
+
+// Its fork's arrow is at (1000, 338), and moves to (1000, 295) when it's switched.
+const forked = tales[0].hinted_track()
+
+fn drag(tool: Tool, track: Track, from: (F64, F64), to: (F64, F64)) -> Track {
+  var gesture = Gesture(tool, track, bare, Point { x: from.0, height: from.1 }, 24.0)
+  gesture.move_to(Point { x: to.0, height: to.1 })
+  gesture.outcome()
+}
+
+expect drag(each(Tool.all), level, (800.0, 100.0), (803.0, 101.0)) == level
+
+test "a tap on an arrow switches its fork, and bending keeps it that way" {
+  switched = drag(:draw, forked, (1000.0, 338.0), (1002.0, 338.0))
+  expect switched.forks()[0].arrow() == Point { x: 1000.0, height: 295.0 }
+  bent = drag(:bend, switched, (1000.0, 295.0), (1000.0, 275.0))
+  expect bent.forks()[0].arrow() == Point { x: 1000.0, height: 275.0 }
+}
+
+test "bending pulls up a smooth hill" {
+  hill = line(10, [300, 315, 350, 385, 400, 385, 350, 315, 300])
+  expect drag(:bend, level, (560.0, 300.0), (590.0, 400.0)).rails == bare.rails + hill
+}
+
+test "a quick swipe erases the rail that it crosses" {
+  expect drag(:erase, level, (460.0, 400.0), (460.0, 200.0)).rails
+    == bare.rails + line(10, [300; 2]) + line(12, [300; 7])
+}
+
+test "no tool moves the ramp or the platform" {
+  from = each((100.0, 488.0), (160.0, 440.0), (200.0, 80.0), (320.0, 90.0))
+  expect drag(each(Tool.all), forked, from, (110.0, 300.0)).rails[..5] == bare.rails
+}
+
+test "bending never joins or parts rails, however hard it pulls" (at: u8, pull: i16) {
+  point = forked.rails[Int(at) % forked.rails.size].end(:left).point()
+  bent = drag(:bend, forked, (point.x, point.height), (point.x, point.height + F64(pull)))
+  expect Set.of(pick.joints(bent)).size == Set.of(pick.joints(forked)).size
+}
