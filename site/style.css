@@ -98,4 +98,4 @@ h1 small {
   box-shadow: 0 0 0 2px var(--edge), 0 12px 40px #0008;
 }
 
-canvas { display: block; width: 100%; aspect-ratio: 1200 / 680; touch-action: none; }
+canvas { display: block; width: 100%; aspect-ratio: 1200 / 680; cursor: crosshair; touch-action: none; }

@@ -1,4 +1,5 @@
 import widgets/tabs
+import widgets/tooltips
 import ./controls { Controls }
 import ./game
 import ./playbill { Playbill }
@@ -30,5 +31,6 @@ view Page() {
         <Ticket/>
       </tabs.Panel>
     </main>
+    <tooltips.Tooltips/>
   </div>
 }

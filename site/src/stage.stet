@@ -1,28 +1,39 @@
-// The canvas, which is painted afresh in every frame.
+// The canvas, which hears the pointer and is painted afresh in every frame.
 import browser
+import ./editor
 import ./game
-import ./paint/backdrop
-import ./paint/brush { picture_height, picture_width }
-import ./paint/fixtures
-import ./paint/rails
-import ./paint/train
-import ./rules/curve { Curve }
+import ./paint/brush { ground_y, picture_height, picture_width }
+import ./picture
 import ./rules/field { Point }
-import ./rules/playback { Pose }
-import ./rules/scene { Hoop }
-import ./show
-
-live curves = game.track.rails.map(rail => Curve(game.track, rail))
-live forks = game.track.forks()
 
 pub view Stage() {
+  live rails = game.tale.rails_laid(editor.built).with_noun("rail", "rails")
+  live forks = editor.built.forks().size.with_noun("fork", "forks")
+
   <canvas
     id="stage"
     role="img"
-    aria-label="The fairground"
+    aria-label="The fairground, with {@rails} and {@forks}"
     on.mount={await animate(element)}
+    on.pointerdown={
+      if event.button == 0 {
+        editor.press(event.id, point_of(event), reach_at(event.width))
+      }
+    }
+    on.pointermove={editor.move(event.id, point_of(event))}
+    on.pointerup={editor.release(event.id)}
+    on.pointercancel={editor.cancel()}
+    on.pointerleave={editor.hide_cursor()}
   ></canvas>
 }
+
+fn point_of(event: PointerEvent) -> Point {
+  scale = picture_width / event.width
+  Point { x: event.x * scale, height: ground_y - event.y * scale }
+}
+
+// On a small screen, a finger covers more of the picture.
+fn reach_at(canvas_width: F64) -> F64 { (14.0 * picture_width / canvas_width).clamp(24.0, 40.0) }
 
 fn animate(canvas: HTMLCanvasElement) {
   pen = canvas.get_context("2d") else return
@@ -30,7 +41,11 @@ fn animate(canvas: HTMLCanvasElement) {
     now = await Window.next_frame()
     is_still = Window.matches_media("(prefers-reduced-motion: reduce)")
     prepare(canvas, pen)
-    paint(pen, if is_still { 0.0 } else { now / 1000.0 })
+    picture.paint(
+      pen,
+      if is_still { 0.0 } else { now / 1000.0 },
+      reach_at(F64(canvas.client_width)),
+    )
   }
 }
 
@@ -49,40 +64,4 @@ fn prepare(canvas: HTMLCanvasElement, pen: CanvasRenderingContext2D) {
   pen.line_join = :round
   pen.text_align = :center
   pen.text_baseline = :middle
-}
-
-fn paint(pen: CanvasRenderingContext2D, seconds: F64) {
-  backdrop.paint(pen, seconds)
-  for hoop in game.tale.hoops { fixtures.rope(pen, hoop) }
-  rails.trestles(pen, game.track)
-  fixtures.starting_height(pen, game.tale)
-  fixtures.tower(pen, game.tale)
-  fixtures.station(pen, game.tale.station)
-  rails.paint(pen, @curves)
-  for hoop in game.tale.hoops {
-    fixtures.scene(pen, hoop, flash_of(hoop), seconds)
-    fixtures.scene_name(pen, hoop)
-  }
-
-  rails.lights(pen, @curves)
-  for fork in @forks { rails.fork_arrow(pen, fork) }
-
-  train.paint(pen, car_pose())
-}
-
-fn car_pose() -> Pose {
-  if show.ride is some(ride) {
-    return playback.pose_at(ride.trail, show.times, show.seconds)
-  }
-
-  top = game.tale.ramp().end(:left).point()
-  Pose { point: Point { ..top, x: top.x - 18.0 } }
-}
-
-// A scene flashes as the car enters it, and fades over the next second.
-fn flash_of(hoop: Hoop) -> F64 {
-  ride = show.ride else return 0.0
-  step = show.step
-  seen = ride.seen.last_where(it => it.scene == hoop.scene and it.step <= step) else return 0.0
-  max(0.0, 1.0 - (show.seconds - show.times[seen.step]))
 }

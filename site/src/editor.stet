@@ -1,0 +1,85 @@
+// The track that's being built, the gesture that's changing it, and its history.
+import extra/undo
+import ./game
+import ./rules/field { Point }
+import ./rules/gesture { Gesture, Tool }
+import ./rules/track { Track }
+import ./show
+
+pub var built = game.tale.bare_track()
+pub var tool = Tool.draw
+pub var history = undo.History<Track>.new(max_steps: 200)
+
+// `pointer` is the id of the mouse, pen or finger that's making the gesture.
+data Hold { pointer: Int, gesture: Gesture }
+
+var hold: Hold? = none
+pub var cursor: Point? = none
+
+pub live is_held = @hold is not none
+pub live shown = if @hold is some(hold) { hold.gesture.outcome() } else { @built }
+
+pub fn open(opened: Track) {
+  cancel()
+  @history.clear()
+  @built = opened
+}
+
+pub fn choose(chosen: Tool) {
+  cancel()
+  @tool = chosen
+}
+
+pub fn press(pointer: Int, point: Point, reach: F64) {
+  if @hold is some(hold) and hold.pointer != pointer { return }
+  @cursor = point
+  @hold = Hold { pointer, gesture: Gesture(@tool, @built, game.tale.bare_track(), point, reach) }
+}
+
+pub fn move(pointer: Int, point: Point) {
+  if edit @hold is some(hold) {
+    if hold.pointer != pointer { return }
+    hold.gesture.move_to(point)
+  }
+
+  @cursor = point
+  if @shown != @built { show.clear() }
+}
+
+pub fn release(pointer: Int) {
+  if @hold?.pointer == pointer { change_to(copy @shown) }
+}
+
+pub fn cancel() { @hold = none }
+
+pub fn hide_cursor() { @cursor = none }
+
+pub fn clear() { change_to(game.tale.bare_track()) }
+
+// In the middle of a gesture, this takes back just that gesture.
+pub fn take_back() {
+  if @is_held { return cancel() }
+  if @history.undo(edit @built) { after_change() }
+}
+
+pub fn redo() {
+  cancel()
+  if @history.redo(edit @built) { after_change() }
+}
+
+fn change_to(take changed: Track) {
+  cancel()
+  if changed == @built { return }
+  @history.record(replace(edit @built, changed))
+  after_change()
+}
+
+fn after_change() { show.clear() }
+
+// A button that's let go in another window is never reported.
+task cancel_on_blur {
+  loop {
+    await Window.wait_for(["blur"])
+    cancel()
+  }
+}

@@ -1,0 +1,53 @@
+import test_tabs { open_blank_tab, role }
+import ./helpers { drag, hold, open_fair, pixel_of, shows_track, stage, tally }
+
+with test_tabs
+
+const level = [(400.0, 560.0), (720.0, 560.0)]
+
+test "track appears where it's drawn, and Undo, Redo and Clear do as they say" {
+  tab = open_fair()
+  expect tab.is_disabled("Undo") and tab.is_disabled("Clear")
+  drag(tab, level)
+  expect tally(tab) == "8 rails" and shows_track(tab, (500.0, 560.0))
+  tab.click("Undo")
+  expect tally(tab) == "0 rails" and not shows_track(tab, (500.0, 560.0))
+  tab.click("Redo")
+  tab.click("Clear")
+  expect tally(tab) == "0 rails"
+  tab.click("Undo")
+  expect tally(tab) == "8 rails"
+}
+
+test "Bend moves track, and Erase removes it" {
+  tab = open_fair()
+  drag(tab, level)
+  tab.click("Bend")
+  drag(tab, [(560.0, 560.0), (700.0, 440.0)])
+  expect shows_track(tab, (560.0, 440.0)) and not shows_track(tab, (560.0, 560.0))
+  tab.click("Erase")
+  drag(tab, [(420.0, 555.0)])
+  expect tally(tab) == "7 rails"
+}
+
+test "each tale has its own history" {
+  tab = open_fair()
+  drag(tab, level)
+  tab.click(role(:tab, "2"))
+  expect tally(tab) == "0 rails" and tab.is_disabled("Undo")
+}
+
+test "a second finger is ignored, and a canceled touch draws nothing" {
+  tab = open_blank_tab()
+  tab.add_touch_screen()
+  tab.visit("/")
+  (from, to) = (pixel_of(tab, level[0]), pixel_of(tab, level[1]))
+  tab.finger_down(stage, from.0, from.1)
+  tab.finger_down(stage, 20.0, 20.0, finger: 2)
+  tab.finger_move(stage, to.0, to.1)
+  tab.finger_move(stage, 60.0, 90.0, finger: 2)
+  tab.finger_up(finger: 2)
+  expect tally(tab) == "8 rails" and tab.is_disabled("Undo")
+  tab.cancel_touch()
+  expect tally(tab) == "0 rails"
+}

@@ -1,0 +1,53 @@
+import test_tabs { BrowserTab, TestColor, css, open_tab, wait }
+import ./rules/tales { tales }
+
+pub const stage = css("#stage")
+
+pub fn open_fair(address: Str = "/", browser: Str = "tab") -> BrowserTab {
+  tab = open_tab(address, browser: browser)
+  tab.resize(1366, 800)
+  tab.set_frame_rate(4)
+  tab
+}
+
+// Turns an x and a height into pixels from the canvas's corner.
+pub fn pixel_of(tab: BrowserTab, place: (F64, F64)) -> (F64, F64) {
+  scale = tab.bounding_box(stage).width / 1200.0
+  (place.0 * scale, (634.0 - place.1) * scale)
+}
+
+// Presses at the first place and moves through the rest, without letting go.
+pub fn hold(tab: BrowserTab, path: [(F64, F64)]) {
+  for i, place in path {
+    (x, y) = pixel_of(tab, place)
+    tab.point_at(stage, x, y)
+    if i == 0 { tab.pointer_down() }
+  }
+}
+
+pub fn drag(tab: BrowserTab, path: [(F64, F64)]) {
+  hold(tab, path)
+  tab.pointer_up()
+}
+
+pub fn trace_hint(tab: BrowserTab, tale: Int = 0) {
+  for sketch in tales[tale].hint {
+    drag(tab, sketch.joints().map(joint => (joint.point().x, joint.point().height)))
+  }
+}
+
+pub fn ride_to_end(tab: BrowserTab) {
+  tab.click("Ride!")
+  tab.click("Skip")
+}
+
+pub fn tally(tab: BrowserTab) -> Text { tab.texts(css(".tally b"))[0] }
+
+pub fn color_at(tab: BrowserTab, place: (F64, F64)) -> TestColor {
+  wait(250ms)
+  (x, y) = pixel_of(tab, place)
+  tab.color_at(stage, x, y)
+}
+
+// Track is red, with pale lights along its middle.
+pub fn shows_track(tab: BrowserTab, place: (F64, F64)) -> Bool { color_at(tab, place).r > 215 }

@@ -1,0 +1,44 @@
+// The chalk marks that help the player, and aren't part of the ride.
+import browser
+import ../rules/curve { Curve }
+import ../rules/field { Point }
+import ../rules/tale { Tale }
+import ./brush { add_line, cream, dashes, disc, gold, night, ring, sign, write, y_of }
+
+pub fn hint(pen: CanvasRenderingContext2D, tale: Tale, seconds: F64) {
+  track = tale.hinted_track()
+  for i, sketch in tale.hint {
+    pen.begin_path()
+    add_line(pen, sketch.rails().flat_map(rail => Curve(track, rail).points()))
+    pen.line_dash_offset = -14.0 * seconds * F64(sketch.heading.sign())
+    dashes(pen, "rgb(255 243 214 / 0.6)", 3.0, 7.0, 10.0)
+    pen.line_dash_offset = 0
+
+    start = sketch.joints()[0].point()
+    (x, y) = (start.x - 22.0 * F64(sketch.heading.sign()), y_of(start.height) + 20.0)
+    disc(pen, start.x, y_of(start.height), 5.0, cream)
+    disc(pen, x, y, 12.0, gold)
+    write(pen, "{i + 1}", x, y, night)
+  }
+}
+
+// These go with the first tale's hint, and teach the game.
+pub fn lesson(pen: CanvasRenderingContext2D) {
+  sign(pen, "Drag from the ramp, along the dashes…", 290.0, y_of(462.0), gold, night)
+  sign(pen, "…and up a hill too tall to climb", 1050.0, y_of(546.0), gold, night)
+  sign(pen, "Then draw a way back off the hill", 880.0, y_of(376.0), gold, night)
+}
+
+// A ring that beckons from a place where the track could go on.
+pub fn loose_end(pen: CanvasRenderingContext2D, point: Point, seconds: F64) {
+  ring(pen, point.x, y_of(point.height), 10.0 + 1.5 * (seconds * 4.0).sin(), gold, 2.0)
+}
+
+pub fn grip(pen: CanvasRenderingContext2D, point: Point) {
+  disc(pen, point.x, y_of(point.height), 7.0, gold)
+}
+
+pub fn cursor(pen: CanvasRenderingContext2D, point: Point, radius: F64) {
+  ring(pen, point.x, y_of(point.height), radius, night, 4.0)
+  ring(pen, point.x, y_of(point.height), radius, cream, 2.0)
+}

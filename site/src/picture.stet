@@ -1,0 +1,78 @@
+// Paints one frame, from the back to the front.
+import browser
+import ./editor
+import ./game
+import ./paint/backdrop
+import ./paint/fixtures
+import ./paint/marks
+import ./paint/rails
+import ./paint/train
+import ./rules/curve { Curve }
+import ./rules/field { Heading, Point }
+import ./rules/pick
+import ./rules/playback { Pose }
+import ./rules/scene { Hoop }
+import ./show
+
+live curves = editor.shown.rails.map(rail => Curve(editor.shown, rail))
+live forks = editor.shown.forks()
+live ramp_top = game.tale.ramp().end(:left)
+live loose_ends = Heading.all.flat_map(heading => pick.loose_ends(editor.shown, heading))
+
+// `seconds` drives the twinkling, and `reach` is how near the pointer has to be to take hold.
+pub fn paint(pen: CanvasRenderingContext2D, seconds: F64, reach: F64) {
+  backdrop.paint(pen, seconds)
+  paint_course(pen, seconds)
+  if show.ride is none { paint_handles(pen, seconds, reach) }
+  train.paint(pen, car_pose())
+}
+
+fn paint_course(pen: CanvasRenderingContext2D, seconds: F64) {
+  for hoop in game.tale.hoops { fixtures.rope(pen, hoop) }
+
+  rails.trestles(pen, editor.shown)
+  fixtures.starting_height(pen, game.tale)
+  fixtures.tower(pen, game.tale)
+  fixtures.station(pen, game.tale.station)
+  is_hinting = game.shows_hint and show.ride is none
+  if is_hinting { marks.hint(pen, game.tale, seconds) }
+  if is_hinting and game.tale_number == 0 { marks.lesson(pen) }
+  rails.paint(pen, @curves)
+  for hoop in game.tale.hoops { fixtures.scene(pen, hoop, flash_of(hoop), seconds) }
+
+  rails.lights(pen, @curves)
+  for hoop in game.tale.hoops { fixtures.scene_name(pen, hoop) }
+  for fork in @forks { rails.fork_arrow(pen, fork) }
+}
+
+fn paint_handles(pen: CanvasRenderingContext2D, seconds: F64, reach: F64) {
+  for end in @loose_ends {
+    if end != @ramp_top { marks.loose_end(pen, end.point(), seconds) }
+  }
+
+  cursor = editor.cursor else return
+  marks.cursor(pen, cursor, if editor.tool == :erase { 0.7 * reach } else { 5.0 })
+  if editor.tool == :erase or editor.is_held { return }
+  if pick.fork_near(editor.shown, cursor, reach) is some(fork) {
+    marks.cursor(pen, fork.arrow(), 18.0)
+  } else if pick.joint_near(editor.shown, cursor, reach) is some(joint) {
+    marks.grip(pen, joint.point())
+  }
+}
+
+fn car_pose() -> Pose {
+  if show.ride is some(ride) {
+    return playback.pose_at(ride.trail, show.times, show.seconds)
+  }
+
+  top = @ramp_top.point()
+  Pose { point: Point { ..top, x: top.x - 18.0 } }
+}
+
+// A scene flashes as the car enters it, and fades over the next second.
+fn flash_of(hoop: Hoop) -> F64 {
+  ride = show.ride else return 0.0
+  step = show.step
+  seen = ride.seen.last_where(it => it.scene == hoop.scene and it.step <= step) else return 0.0
+  max(0.0, 1.0 - (show.seconds - show.times[seen.step]))
+}
