@@ -1,7 +1,9 @@
-import test_tabs { css, role, wait }
-import ./helpers { drag, open_fair, ride_to_end, trace_hint }
+import test_tabs { TestColor, css, role, wait }
+import ./helpers { color_at, drag, open_fair, ride_to_end, trace_hint }
 
 with test_tabs
+
+const car_paint = TestColor { r: 255, g: 201, b: 77, a: 255 }
 
 test "each tale has a tab" {
   tab = open_fair()
@@ -58,4 +60,25 @@ test "changing the track or the tale stops the ride" {
   tab.click(role(:tab, "2"))
   wait(3s)
   expect tab.is_visible("Ride!") and tab.count(css(".verdict")) == 0
+}
+
+test "a fork that's too high up its hill gets a word of advice" {
+  tab = open_fair()
+  drag(tab, [(120.0, 476.0), (200.0, 300.0), (320.0, 570.0)])
+  drag(tab, [(280.0, 480.0), (200.0, 540.0)])
+  ride_to_end(tab)
+  expect tab.is_visible("It stalled below a fork. Start that branch lower down the hill.")
+}
+
+test "the car is drawn on its tower, and then where it stopped" {
+  tab = open_fair()
+  on_tower = (62.0, 520.0)
+  expect color_at(tab, on_tower) == car_paint
+
+  // The car drops 480 units and loses about 150 on the way. The brakes take the rest in 135 steps.
+  tab.click(role(:tab, "4"))
+  drag(tab, [(120.0, 526.0), (200.0, 70.0), (1000.0, 70.0)])
+  ride_to_end(tab)
+  expect color_at(tab, (1140.0, 90.0)) == car_paint
+  expect color_at(tab, (62.0, 570.0)) != car_paint
 }

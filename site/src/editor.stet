@@ -54,7 +54,10 @@ pub fn cancel() { @hold = none }
 
 pub fn hide_cursor() { @cursor = none }
 
-pub fn clear() { change_to(game.tale.bare_track()) }
+pub fn clear() {
+  change_to(game.tale.bare_track())
+  show.forget()
+}
 
 // In the middle of a gesture, this takes back just that gesture.
 pub fn take_back() {

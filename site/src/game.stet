@@ -8,7 +8,7 @@ pub live tale = tales[@tale_number]
 pub var shows_hint = true
 
 pub fn open_tale(number: Int) {
-  show.clear()
+  show.forget()
   @tale_number = number
   @shows_hint = number == 0
   editor.open(@tale.bare_track())

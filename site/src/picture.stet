@@ -3,6 +3,7 @@ import browser
 import ./editor
 import ./game
 import ./paint/backdrop
+import ./paint/finale
 import ./paint/fixtures
 import ./paint/marks
 import ./paint/rails
@@ -19,12 +20,33 @@ live forks = editor.shown.forks()
 live ramp_top = game.tale.ramp().end(:left)
 live loose_ends = Heading.all.flat_map(heading => pick.loose_ends(editor.shown, heading))
 
-// `seconds` drives the twinkling, and `reach` is how near the pointer has to be to take hold.
-pub fn paint(pen: CanvasRenderingContext2D, seconds: F64, reach: F64) {
+// `frame_time` drives the twinkling, and `reach` is how near the pointer has to be to take hold.
+pub fn paint(pen: CanvasRenderingContext2D, frame_time: F64, reach: F64) {
+  is_still = Window.matches_media("(prefers-reduced-motion: reduce)")
+  seconds = if is_still { 0.0 } else { frame_time / 1000.0 }
   backdrop.paint(pen, seconds)
   paint_course(pen, seconds)
   if show.ride is none { paint_handles(pen, seconds, reach) }
+  paint_traces(pen)
   train.paint(pen, car_pose())
+  paint_ending(pen, is_still)
+}
+
+fn paint_traces(pen: CanvasRenderingContext2D) {
+  var turns = show.stalls.size
+  if show.ride is some(ride) {
+    marks.energy_line(pen, ride.trail[..show.step + 1])
+    turns = min(turns, ride.trail[show.step].turns)
+  }
+
+  for car in show.stalls[..turns] { marks.stall(pen, car) }
+}
+
+fn paint_ending(pen: CanvasRenderingContext2D, is_still: Bool) {
+  ride = show.ride else return
+  age = show.seconds - show.duration
+  if ride.ending == :fell { finale.haystack(pen, F64(ride.last_car().x), age) }
+  if ride.is_won and not is_still { finale.fireworks(pen, age) }
 }
 
 fn paint_course(pen: CanvasRenderingContext2D, seconds: F64) {

@@ -1,4 +1,5 @@
 // The ride that's being shown, and how far it has got.
+import ./rules/car { Car }
 import ./rules/playback
 import ./rules/ride { Ride }
 import ./rules/story { Line }
@@ -8,6 +9,9 @@ import ./rules/track { Track }
 pub var ride: Ride? = none
 pub var times: List<F64> = [0.0]
 var all_lines: List<Line> = []
+
+// These outlast their ride, so that the player can see them while mending the track.
+pub var stalls: List<Car> = []
 
 // The clock runs on for a while after the car stops, so that the lights can fade.
 const afterglow = 4.0
@@ -30,6 +34,7 @@ pub fn start(tale: Tale, track: Track) {
   started = Ride(tale, track)
   @times = playback.timetable(started.trail)
   @all_lines = story.lines(tale, started)
+  @stalls = started.stalls().filter(car => car.turns < playback.unhurried_turns)
   @ride = started
   @seconds = 0.0
 }
@@ -41,6 +46,11 @@ pub fn clear() {
   @times = [0.0]
   @all_lines = []
   @seconds = 0.0
+}
+
+pub fn forget() {
+  clear()
+  @stalls = []
 }
 
 task keep_time {

@@ -39,13 +39,8 @@ fn animate(canvas: HTMLCanvasElement) {
   pen = canvas.get_context("2d") else return
   loop {
     now = await Window.next_frame()
-    is_still = Window.matches_media("(prefers-reduced-motion: reduce)")
     prepare(canvas, pen)
-    picture.paint(
-      pen,
-      if is_still { 0.0 } else { now / 1000.0 },
-      reach_at(F64(canvas.client_width)),
-    )
+    picture.paint(pen, now, reach_at(F64(canvas.client_width)))
   }
 }
 

@@ -1,4 +1,5 @@
 // The paper that prints the story as the passengers see it.
+import ./editor
 import ./game
 import ./rules/ride { Ride }
 import ./rules/story
@@ -44,6 +45,9 @@ view Verdict(ride: Ride) {
     } else {
       <strong>"Not quite"</strong>
       <p>{story.advice(game.tale, ride)}</p>
+      if ride.fell_short_of_fork(editor.built) {
+        <p>"It stalled below a fork. Start that branch lower down the hill."</p>
+      }
     }
   </div>
 }

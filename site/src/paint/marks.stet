@@ -1,6 +1,7 @@
 // The chalk marks that help the player, and aren't part of the ride.
 import browser
-import ../rules/curve { Curve }
+import ../rules/car { Car }
+import ../rules/curve { Curve, fine }
 import ../rules/field { Point }
 import ../rules/tale { Tale }
 import ./brush { add_line, cream, dashes, disc, gold, night, ring, sign, write, y_of }
@@ -41,4 +42,21 @@ pub fn grip(pen: CanvasRenderingContext2D, point: Point) {
 pub fn cursor(pen: CanvasRenderingContext2D, point: Point, radius: F64) {
   ring(pen, point.x, y_of(point.height), radius, night, 4.0)
   ring(pen, point.x, y_of(point.height), radius, cream, 2.0)
+}
+
+// How high the car could still climb, at each place that it has been. The line only ever sinks.
+pub fn energy_line(pen: CanvasRenderingContext2D, trail: [Car]) {
+  pen.begin_path()
+  for step in 0..trail.size by 8 {
+    pen.line_to(trail[step].x, y_of(F64(trail[step].energy) / F64(fine)))
+  }
+
+  dashes(pen, "rgb(94 234 212 / 0.55)", 2.0, 0.1, 6.0)
+}
+
+pub fn stall(pen: CanvasRenderingContext2D, car: Car) {
+  (x, y) = (car.point().x, y_of(car.point().height))
+  disc(pen, x, y, 6.0, night)
+  disc(pen, x, y, 4.0, cream)
+  write(pen, "stalled", x + 38.0 * F64(car.heading.sign()), y + 6.0, cream)
 }

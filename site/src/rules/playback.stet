@@ -10,7 +10,7 @@ const gravity = 330.0
 const crawl = 14.0
 
 // No tale needs more turns than this. A car that goes on rocking is shown faster and faster.
-const unhurried_turns = 3
+pub const unhurried_turns = 3
 
 pub fn timetable(trail: [Car]) -> List<F64> {
   var times: List<F64> = [0.0]

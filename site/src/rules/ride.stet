@@ -1,6 +1,7 @@
 // A whole ride is worked out as the car is let go, and the page then plays it back.
 import ./car { Car, is_lawful_step }
 import ./curve { Curve, fine }
+import ./field { Joint }
 import ./scene { Scene, Sighting, is_true_record, sightings }
 import ./tale { Tale }
 import ./track { Track }
@@ -64,4 +65,30 @@ fn run(tale: Tale, track: Track) -> List<Car> {
 fn ending_of(car: Car, tale: Tale) -> Ending {
   if tale.station.holds(car) { return :in_station }
   if car.footing is :rail(_) { :stranded } else { :fell }
+}
+
+// The car at each place where it ran out of speed and turned back.
+pub fn Ride.stalls(self) -> List<Car> {
+  var stalls = List<Car>()
+  for i in 1..@trail.size {
+    if @trail[i].turns > @trail[i - 1].turns { stalls.push(@trail[i - 1]) }
+  }
+
+  stalls
+}
+
+// Whether the car stalled just short of a fork that would have taken it back another way.
+pub fn Ride.fell_short_of_fork(self, track: Track) -> Bool {
+  forks = track.forks().filter(fork => not @trail.any(car => car.point() == fork.start().point()))
+  @stalls().any(
+    car => forks.any(
+      fork => fork.heading != car.heading and is_just_ahead(fork.start(), car, track)
+    )
+  )
+}
+
+fn is_just_ahead(joint: Joint, car: Car, track: Track) -> Bool {
+  :rail(curve) = car.footing else return false
+  next = curve.rail.end(car.heading)
+  next == joint or track.way_on(next, car.heading)?.end(car.heading) == joint
 }

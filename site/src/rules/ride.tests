@@ -67,3 +67,13 @@ test "any hills make a ride that ends without a panic" (out: [u8; 20], back: [u8
   branch = line(2, back.map(height => 20 + Int(height) * 2) + [Int(hills[7].left)])
   expect Ride(told, track_of(hills + branch)).trail.all(car => car.height <= 400_000)
 }
+
+test "a fork above the stall is noticed, and one below it isn't" {
+  too_high = track_of(way_out + line(13, [440, 420]))
+  expect Ride(told, too_high).fell_short_of_fork(too_high)
+
+  track = track_of(way_out + way_back)
+  ride = Ride(told, track)
+  expect not ride.fell_short_of_fork(track)
+  expect ride.stalls().map(car => car.x / 40) == [13]
+}
