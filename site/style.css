@@ -99,3 +99,17 @@ h1 small {
 }
 
 canvas { display: block; width: 100%; aspect-ratio: 1200 / 680; cursor: crosshair; touch-action: none; }
+
+.medal {
+  position: absolute;
+  inset: auto -6px -6px auto;
+  width: 1.15rem;
+  border-radius: 50%;
+  background: var(--mint);
+  color: var(--night);
+  font-size: 0.8rem;
+  line-height: 1.15rem;
+  text-align: center;
+}
+
+.medal.gold { background: var(--gold); }

@@ -20,7 +20,14 @@ view Page() {
         selected={game.tale_number}
         on.select={game.open_tale(value)}
       >
-        view label(number) { "{number + 1}" }
+        view label(number) {
+          "{number + 1}"
+          match game.progress.medal(tales[number]) {
+            :untold => {}
+            :told => <span class="medal" role="img" aria-label="told">"✓"</span>
+            :gold => <span class="medal gold" role="img" aria-label="gold star">"★"</span>
+          }
+        }
       </tabs.Tabs>
     </header>
     <main>

@@ -3,6 +3,7 @@ import icons { Icon }
 import ./editor
 import ./game
 import ./rules/gesture { Tool }
+import ./rules/stroke { most_rails }
 import ./show
 
 pub view Controls() {
@@ -55,6 +56,13 @@ pub view Controls() {
     </div>
     <p class="tally">
       <b>{@laid.with_noun("rail", "rails")}</b>
+      <small>
+        if editor.shown.rails.size < most_rails {
+          "Gold star: {game.tale.par} or fewer"
+        } else {
+          "There are no more rails"
+        }
+      </small>
     </p>
   </div>
 }

@@ -6,7 +6,7 @@ import ./rules/gesture { Gesture, Tool }
 import ./rules/track { Track }
 import ./show
 
-pub var built = game.tale.bare_track()
+pub var built = game.progress.track(game.tale)
 pub var tool = Tool.draw
 pub var history = undo.History<Track>.new(max_steps: 200)
 
@@ -77,7 +77,10 @@ fn change_to(take changed: Track) {
   after_change()
 }
 
-fn after_change() { show.clear() }
+fn after_change() {
+  show.clear()
+  game.save(@built)
+}
 
 // A button that's let go in another window is never reported.
 task cancel_on_blur {

@@ -1,17 +1,33 @@
-// What the page knows about the game, and the ways in which that changes.
+// Which tale is open, and what the player has achieved.
+import storage
 import ./editor
+import ./rules/blueprint
+import ./rules/progress { Progress }
 import ./rules/tales { tales }
+import ./rules/track { Track }
 import ./show
 
-pub var tale_number = 0
+live saved = storage.slot("progress", Progress {})
+pub live progress = @saved.value
+
+pub var tale_number: Int = tales.find_where(tale => tale.id == @progress.open_tale) else 0
 pub live tale = tales[@tale_number]
-pub var shows_hint = true
+pub var shows_hint = needs_lesson()
+
+fn needs_lesson() -> Bool { @tale_number == 0 and @progress.medal(@tale) == :untold }
 
 pub fn open_tale(number: Int) {
+  if number == @tale_number { return }
   show.forget()
   @tale_number = number
-  @shows_hint = number == 0
-  editor.open(@tale.bare_track())
+  @shows_hint = needs_lesson()
+  editor.open(@progress.track(@tale))
+  @saved.change(it => it.open_tale = tales[number].id)
+}
+
+pub fn save(track: Track) {
+  (id, code) = (@tale.id, blueprint.encode(@tale, track))
+  @saved.change(it => it.blueprints[id] = code)
 }
 
 pub fn toggle_hint() {
@@ -22,4 +38,12 @@ pub fn toggle_hint() {
 pub fn ride_or_skip() {
   editor.cancel()
   if show.is_running { show.skip_to_end() } else { show.start(@tale, editor.built) }
+}
+
+task record_win {
+  run while show.is_over and show.ride?.is_won == true
+
+  (id, rails) = (@tale.id, @tale.rails_laid(editor.built))
+  @saved.change(it => it.record_win(id, rails))
+  @shows_hint = false
 }

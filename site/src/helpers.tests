@@ -1,4 +1,7 @@
+import json
 import test_tabs { BrowserTab, TestColor, css, open_tab, wait }
+import ./rules/blueprint
+import ./rules/progress { Progress }
 import ./rules/tales { tales }
 
 pub const stage = css("#stage")
@@ -6,6 +9,17 @@ pub const stage = css("#stage")
 pub fn open_fair(address: Str = "/", browser: Str = "tab") -> BrowserTab {
   tab = open_tab(address, browser: browser)
   tab.resize(1366, 800)
+  tab.set_frame_rate(4)
+  tab
+}
+
+pub fn open_with_hint_built(number: Int) -> BrowserTab {
+  tale = tales[number]
+  var saved = Progress { open_tale: tale.id }
+  saved.blueprints[tale.id] = blueprint.encode(tale, tale.hinted_track())
+  tab = open_fair()
+  tab.store(:local, "progress", json.encode(saved))
+  tab.reload()
   tab.set_frame_rate(4)
   tab
 }

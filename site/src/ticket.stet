@@ -39,6 +39,12 @@ view Verdict(ride: Ride) {
   <div class="verdict" class.won={ride.is_won}>
     if ride.is_won {
       <strong>"A tale well told!"</strong>
+      rails = game.tale.rails_laid(editor.built)
+      if rails <= game.tale.par {
+        <p>"You used {rails} rails, which earns a gold star."</p>
+      } else {
+        <p>"You used {rails} rails. Do it in {game.tale.par} for a gold star."</p>
+      }
       if game.tale_number + 1 < tales.size {
         <button on.click={game.open_tale(game.tale_number + 1)}>"Next tale"</button>
       }

@@ -1,0 +1,46 @@
+// A track as a short run of letters and digits, to save or to put in a link. Each rail that the
+// player laid is one number, whose bits hold its column, its two heights and how it's switched.
+import ./field { Heading, Height }
+import ./stroke { most_rails }
+import ./tale { Tale }
+import ./track { Branch, Rail, RailColumn, Track }
+
+const digits_per_rail = 6
+
+table shut_bit(heading: Heading) -> Int {
+  :left  => 1
+  :right => 2
+}
+
+pub fn encode(tale: Tale, track: Track) -> Text {
+  var code = ""
+  for rail in track.rails[tale.bare_track().rails.size..] {
+    shut = Heading.all.filter(heading => track.shut.has(Branch { rail, heading })).sum(shut_bit)
+    number = (rail.column << 22) | (rail.left << 12) | (rail.right << 2) | shut
+    code.add(number.to_radix(36, width: digits_per_rail))
+  }
+
+  code
+}
+
+// Returns none if the code has been damaged.
+pub fn decode(tale: Tale, code: Str) -> Track? {
+  var track = tale.bare_track()
+  if code.size % digits_per_rail != 0 { return none }
+  for digits in code.bytes.chunks(digits_per_rail) {
+    number = try (try digits.utf8()).parse_digits(36)
+    rail = Rail {
+      column: try RailColumn.of(number >> 22),
+      left: try Height.of((number >> 12) & 1023),
+      right: try Height.of((number >> 2) & 1023),
+    }
+
+    if track.rails.has(rail) or track.rails.size >= most_rails { return none }
+    track.rails.push(rail)
+    for heading in Heading.all {
+      if (number & shut_bit(heading)) != 0 { track.shut.push(Branch { rail, heading }) }
+    }
+  }
+
+  track
+}

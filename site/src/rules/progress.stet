@@ -1,0 +1,30 @@
+// What the browser remembers between visits. The maps are keyed by a tale's id.
+import json { Json }
+import ./blueprint
+import ./tale { Tale }
+import ./track { Track }
+
+pub data Progress is Json {
+  open_tale: Text = "",
+  blueprints: Map<Text, Text> = Map(),
+  fewest_rails: Map<Text, Int> = Map(),
+}
+
+pub type Medal = untold | told | gold
+
+pub fn Progress.track(self, tale: Tale) -> Track {
+  blueprint.decode(tale, @blueprints.get(tale.id) else "") else tale.bare_track()
+}
+
+pub fn Progress.record_win(edit self, id: Str, rails: Int) {
+  // A longer track never spoils a record.
+  claim @fewest_rails.get(id) == min(rails, (old @fewest_rails).get(id) else rails)
+
+  edit best = @fewest_rails.get_or_insert(id, rails)
+  if rails < best { best = rails }
+}
+
+pub fn Progress.medal(self, tale: Tale) -> Medal {
+  rails = @fewest_rails.get(tale.id) else return :untold
+  if rails <= tale.par { :gold } else { :told }
+}
