@@ -98,6 +98,10 @@ h1 small {
   box-shadow: 0 0 0 2px var(--edge), 0 12px 40px #0008;
 }
 
+.extras { display: flex; }
+
+.frame:has(:focus-visible) { outline: 3px solid var(--gold); }
+
 canvas { display: block; width: 100%; aspect-ratio: 1200 / 680; cursor: crosshair; touch-action: none; }
 
 .medal {

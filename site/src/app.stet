@@ -2,6 +2,8 @@ import widgets/tabs
 import widgets/tooltips
 import ./controls { Controls }
 import ./game
+import ./help { Help }
+import ./keys
 import ./playbill { Playbill }
 import ./rules/tales { tales }
 import ./stage { Stage }
@@ -10,7 +12,7 @@ import ./ticket { Ticket }
 const tale_numbers = List.filled_by(tales.size, number => Int(number))
 
 view Page() {
-  <div class="fair dark">
+  <div class="fair dark" on.keydown={keys.hear_shortcut(event)}>
     <header>
       <h1>"There " <em>"and"</em> " Back " <small>"Coaster"</small></h1>
       <tabs.Tabs
@@ -29,6 +31,7 @@ view Page() {
           }
         }
       </tabs.Tabs>
+      <div class="extras"><Help/></div>
     </header>
     <main>
       <tabs.Panel id="tales" class="booth">

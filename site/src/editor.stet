@@ -13,6 +13,9 @@ pub var history = undo.History<Track>.new(max_steps: 200)
 // `pointer` is the id of the mouse, pen or finger that's making the gesture.
 data Hold { pointer: Int, gesture: Gesture }
 
+pub const keyboard = -1
+pub const least_reach = 24.0
+
 var hold: Hold? = none
 pub var cursor: Point? = none
 
@@ -31,7 +34,8 @@ pub fn choose(chosen: Tool) {
 }
 
 pub fn press(pointer: Int, point: Point, reach: F64) {
-  if @hold is some(hold) and hold.pointer != pointer { return }
+  // A second finger is ignored, but any pointer can take over from the keyboard.
+  if @hold is some(hold) and hold.pointer != pointer and hold.pointer != keyboard { return }
   @cursor = point
   @hold = Hold { pointer, gesture: Gesture(@tool, @built, game.tale.bare_track(), point, reach) }
 }

@@ -2,6 +2,7 @@
 import browser
 import ./editor
 import ./game
+import ./keys
 import ./paint/brush { ground_y, picture_height, picture_width }
 import ./picture
 import ./rules/field { Point }
@@ -12,7 +13,8 @@ pub view Stage() {
 
   <canvas
     id="stage"
-    role="img"
+    role="application"
+    tabindex="0"
     aria-label="The fairground, with {@rails} and {@forks}"
     on.mount={await animate(element)}
     on.pointerdown={
@@ -20,6 +22,7 @@ pub view Stage() {
         editor.press(event.id, point_of(event), reach_at(event.width))
       }
     }
+    on.keydown={keys.steer_pen(event)}
     on.pointermove={editor.move(event.id, point_of(event))}
     on.pointerup={editor.release(event.id)}
     on.pointercancel={editor.cancel()}
@@ -33,7 +36,9 @@ fn point_of(event: PointerEvent) -> Point {
 }
 
 // On a small screen, a finger covers more of the picture.
-fn reach_at(canvas_width: F64) -> F64 { (14.0 * picture_width / canvas_width).clamp(24.0, 40.0) }
+fn reach_at(canvas_width: F64) -> F64 {
+  (14.0 * picture_width / canvas_width).clamp(editor.least_reach, 40.0)
+}
 
 fn animate(canvas: HTMLCanvasElement) {
   pen = canvas.get_context("2d") else return

@@ -1,0 +1,56 @@
+// The keyboard's shortcuts, and its way of drawing.
+import widgets/shortcuts { Command }
+import ./editor
+import ./game
+import ./rules/field { Point, column_width, highest, lowest }
+import ./show
+
+pub type Action = ride | draw | bend | erase | hint | undo | redo | cancel
+
+pub const commands: List<Command<Action>> = [
+  Command { id: :ride, label: "Ride, or skip to the end", keys: "r" },
+  Command { id: :draw, label: "Draw", keys: "d" },
+  Command { id: :bend, label: "Bend", keys: "b" },
+  Command { id: :erase, label: "Erase", keys: "e" },
+  Command { id: :hint, label: "Hint", keys: "h" },
+  Command { id: :undo, label: "Undo", keys: "mod+z" },
+  Command { id: :redo, label: "Redo", keys: "mod+shift+z" },
+  Command { id: :cancel, label: "Stop a stroke or a ride", keys: "escape" },
+]
+
+var listener = shortcuts.Listener()
+
+pub fn hear_shortcut(event: KeyEvent) {
+  match @listener.press(event, commands) else return {
+    :ride => game.ride_or_skip()
+    :draw => editor.choose(:draw)
+    :bend => editor.choose(:bend)
+    :erase => editor.choose(:erase)
+    :hint => game.toggle_hint()
+    :undo => editor.take_back()
+    :redo => editor.redo()
+    :cancel => if editor.is_held { editor.cancel() } else { show.clear() }
+  }
+}
+
+// The arrow keys move a pointer over the canvas, and Enter presses it and lets it go.
+pub fn steer_pen(event: KeyEvent) {
+  var point = copy editor.cursor else game.tale.ramp().end(:right).point()
+  lift = if event.shift { 50.0 } else { 10.0 }
+  match event.key {
+    "ArrowLeft" => point.x = max(point.x - F64(column_width), 0.0)
+    "ArrowRight" => point.x = min(point.x + F64(column_width), F64(field.width))
+    "ArrowUp" => point.height = min(point.height + lift, F64(highest))
+    "ArrowDown" => point.height = max(point.height - lift, F64(lowest))
+    "Enter" if not event.repeat => toggle_pen(point)
+    else => return
+  }
+
+  event.prevent_default()
+  editor.move(editor.keyboard, point)
+}
+
+fn toggle_pen(point: Point) {
+  if editor.is_held { return editor.release(editor.keyboard) }
+  editor.press(editor.keyboard, point, editor.least_reach)
+}

@@ -1,0 +1,41 @@
+import test_tabs { role }
+import ./helpers { drag, hold, open_fair, shows_track, stage, tally }
+
+with test_tabs
+
+test "the keyboard can draw from the ramp, undo and ride" {
+  tab = open_fair()
+  tab.focus(stage)
+  for key in ["enter", "shift+down", "right", "right", "right", "enter"] { tab.press(key) }
+
+  expect tally(tab) == "3 rails" and shows_track(tab, (220.0, 426.0))
+  tab.press("ctrl+z")
+  expect tally(tab) == "0 rails"
+  tab.press("r")
+  expect tab.is_visible("Skip")
+}
+
+test "a key in the middle of a stroke drops that stroke, and no more" {
+  tab = open_fair()
+  drag(tab, [(400.0, 560.0), (520.0, 560.0)])
+  hold(tab, [(600.0, 100.0), (800.0, 100.0)])
+  expect tally(tab) == "8 rails"
+  tab.press(each("escape", "ctrl+z", "e", "r"))
+  tab.pointer_up()
+  expect tally(tab) == "3 rails"
+}
+
+test "a stray Enter doesn't lock the mouse out" {
+  tab = open_fair()
+  tab.press_in(stage, "enter")
+  drag(tab, [(400.0, 560.0), (520.0, 560.0)])
+  expect tally(tab) == "3 rails"
+}
+
+test "the help opens and closes" {
+  tab = open_fair()
+  tab.click("How to play")
+  expect tab.is_visible(role(:dialog))
+  tab.click("Got it")
+  expect not tab.is_visible(role(:dialog))
+}
