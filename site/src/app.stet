@@ -1,4 +1,5 @@
 import widgets/tabs
+import widgets/toasts
 import widgets/tooltips
 import ./controls { Controls }
 import ./game
@@ -42,5 +43,6 @@ view Page() {
       </tabs.Panel>
     </main>
     <tooltips.Tooltips/>
+    <toasts.ToastList/>
   </div>
 }

@@ -28,6 +28,12 @@ pub fn open(opened: Track) {
   @built = opened
 }
 
+// Shows someone else's track. It isn't saved over the player's own until they change it.
+pub fn borrow(borrowed: Track) {
+  cancel()
+  if borrowed != @built { @history.record(replace(edit @built, borrowed)) }
+}
+
 pub fn choose(chosen: Tool) {
   cancel()
   @tool = chosen

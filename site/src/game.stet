@@ -43,6 +43,8 @@ pub fn ride_or_skip() {
 task record_win {
   run while show.is_over and show.ride?.is_won == true
 
+  // Watching a shared ride wins nothing.
+  if @progress.blueprints.get(@tale.id) != blueprint.encode(@tale, editor.built) { return }
   (id, rails) = (@tale.id, @tale.rails_laid(editor.built))
   @saved.change(it => it.record_win(id, rails))
   @shows_hint = false

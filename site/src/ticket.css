@@ -66,7 +66,8 @@ strong {
 }
 
 .won strong { color: #1f6b55; }
-button { border: 0; background: #1f6b55; color: #fff; font-family: var(--font-sans); }
+button { border: 1px solid #8a6a3c; background: none; color: inherit; font-family: var(--font-sans); }
+button.next { border-color: #1f6b55; background: #1f6b55; color: #fff; }
 
 @media (prefers-reduced-motion: no-preference) {
   li { animation: print 0.5s steps(14); }

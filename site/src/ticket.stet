@@ -4,6 +4,7 @@ import ./game
 import ./rules/ride { Ride }
 import ./rules/story
 import ./rules/tales { tales }
+import ./sharing
 import ./show
 
 pub view Ticket() {
@@ -45,9 +46,6 @@ view Verdict(ride: Ride) {
       } else {
         <p>"You used {rails} rails. Do it in {game.tale.par} for a gold star."</p>
       }
-      if game.tale_number + 1 < tales.size {
-        <button on.click={game.open_tale(game.tale_number + 1)}>"Next tale"</button>
-      }
     } else {
       <strong>"Not quite"</strong>
       <p>{story.advice(game.tale, ride)}</p>
@@ -55,5 +53,11 @@ view Verdict(ride: Ride) {
         <p>"It stalled below a fork. Start that branch lower down the hill."</p>
       }
     }
+    <div class="row">
+      <button on.click={sharing.copy_link()}>"Share this ride"</button>
+      if ride.is_won and game.tale_number + 1 < tales.size {
+        <button class="next" on.click={game.open_tale(game.tale_number + 1)}>"Next tale"</button>
+      }
+    </div>
   </div>
 }

@@ -1,0 +1,28 @@
+import test_tabs { css }
+import ./helpers { drag, open_fair, open_with_hint_built, ride_to_end, tally }
+
+with test_tabs
+
+test "a friend sees the same ride, keeps their own track, and gets no medal for watching" {
+  mine = open_with_hint_built(1)
+  ride_to_end(mine)
+  mine.click("Share this ride")
+  link = mine.copied() else panic("nothing was copied")
+
+  theirs = open_fair(browser: "friend")
+  theirs.click("2")
+  drag(theirs, [(400.0, 560.0), (520.0, 560.0)])
+  theirs.click("1")
+  theirs.visit("/#{link.cut('#').1 else ""}")
+  theirs.click("Skip")
+  expect theirs.texts(css("aside small")) == ["Frog", "Kiss", "Kiss, backward", "Feast, backward"]
+  expect mine.count(css(".medal")) == 1 and theirs.count(css(".medal")) == 0
+  expect tally(theirs) == "34 rails"
+  if each(true, false) { theirs.reload() } else { theirs.click("Undo") }
+  expect tally(theirs) == "3 rails"
+}
+
+test "a link that was cut off says so" {
+  tab = open_fair(address: "/#wedding.08n")
+  expect tab.is_visible("That link doesn't hold a whole track.") and tally(tab) == "0 rails"
+}
