@@ -5,6 +5,7 @@ import ./controls { Controls }
 import ./game
 import ./help { Help }
 import ./keys
+import ./organ { SoundButton }
 import ./playbill { Playbill }
 import ./rules/tales { tales }
 import ./stage { Stage }
@@ -32,7 +33,7 @@ view Page() {
           }
         }
       </tabs.Tabs>
-      <div class="extras"><Help/></div>
+      <div class="extras"><SoundButton/><Help/></div>
     </header>
     <main>
       <tabs.Panel id="tales" class="booth">

@@ -82,3 +82,10 @@ test "the car is drawn on its tower, and then where it stopped" {
   expect color_at(tab, (1140.0, 90.0)) == car_paint
   expect color_at(tab, (62.0, 570.0)) != car_paint
 }
+
+test "the sound stays off after a reload" {
+  tab = open_fair()
+  tab.click("Turn sound off")
+  tab.reload()
+  expect tab.is_visible("Turn sound on")
+}

@@ -1,6 +1,7 @@
 // Which tale is open, and what the player has achieved.
 import storage
 import ./editor
+import ./organ
 import ./rules/blueprint
 import ./rules/progress { Progress }
 import ./rules/tales { tales }
@@ -37,6 +38,7 @@ pub fn toggle_hint() {
 
 pub fn ride_or_skip() {
   editor.cancel()
+  organ.wake()
   if show.is_running { show.skip_to_end() } else { show.start(@tale, editor.built) }
 }
 
