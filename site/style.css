@@ -9,6 +9,7 @@
   --popover: #2c2252;
   --card: #2c2252;
   --border: #4a3d7a;
+  --muted-foreground: #bdb2d9;
   --cream: #fff3d6;
   --gold: #ffc94d;
   --red: #e5484d;
@@ -32,7 +33,7 @@ body::before {
 
 /* The page is never so wide that the canvas would push its controls out of the window. */
 .fair {
-  max-width: max(62rem, (100dvh - 17rem) * 1200 / 680 + 21rem);
+  max-width: max(68rem, (100dvh - 13rem) * 1200 / 680 + 22rem);
   margin: 0 auto;
   padding: 0.5rem 1rem 1rem;
 }
@@ -84,7 +85,7 @@ h1 small {
 
 .booth {
   display: grid;
-  grid-template: "playbill playbill" "frame ticket" "controls ticket" / minmax(0, 1fr) 18rem;
+  grid-template: "playbill playbill" "frame ticket" "controls ticket" / minmax(0, 1fr) clamp(16rem, 23vw, 20rem);
   gap: 0.75rem 1rem;
   margin: 0;
   padding: 0;
@@ -117,3 +118,18 @@ canvas { display: block; width: 100%; aspect-ratio: 1200 / 680; cursor: crosshai
 }
 
 .medal.gold { background: var(--gold); }
+
+.turn-phone { display: none; margin: 0; padding: 0.3rem; background: #191330; color: var(--dim); text-align: center; }
+
+@media (max-width: 60rem) {
+  h1 { font-size: 1.4rem; }
+  h1 small { font-size: 0.6rem; }
+  .booth { grid-template: "playbill" "frame" "controls" "ticket" / minmax(0, 1fr); }
+  .frame { justify-self: center; width: min(100%, (100dvh - 4.5rem) * 1200 / 680); }
+}
+
+@media (max-width: 40rem) and (orientation: portrait) {
+  .fair { padding-inline: 0.5rem; }
+  .turn-phone { display: block; }
+  [role="tablist"] { order: 1; justify-content: space-between; width: 100%; }
+}

@@ -38,7 +38,10 @@ view Page() {
     <main>
       <tabs.Panel id="tales" class="booth">
         <Playbill/>
-        <div class="frame"><Stage/></div>
+        <div class="frame">
+          <Stage/>
+          <p class="turn-phone">"Turn your phone sideways for more room to draw."</p>
+        </div>
         <Controls/>
         <Ticket/>
       </tabs.Panel>

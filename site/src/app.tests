@@ -89,3 +89,17 @@ test "the sound stays off after a reload" {
   tab.reload()
   expect tab.is_visible("Turn sound on")
 }
+
+test "the longest tale fits a phone, either way up" {
+  tab = open_fair()
+  tab.click(role(:tab, "8"))
+  (width, height) = each((360, 740), (844, 390))
+  tab.resize(width, height)
+  expect not tab.overflows_horizontally(css("html"))
+  expect tab.bounding_box(css("#stage")).height < F64(height)
+}
+
+test "clicking about at random breaks nothing" {
+  set_time_limit(120s)
+  open_fair().run_random_steps(40)
+}

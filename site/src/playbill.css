@@ -16,7 +16,7 @@ li {
 }
 
 li span { font-size: 1.05rem; }
-li + li::before { content: "›" / ""; position: absolute; left: -0.6rem; color: var(--dim); font-size: 1rem; }
+li:not(:last-child)::after { content: "›" / ""; position: absolute; right: -0.6rem; color: var(--dim); font-size: 1rem; }
 .told { background: var(--mint); color: var(--night); }
 .missed { background: #a32733; }
 .missed b { text-decoration: line-through; }
