@@ -19,6 +19,7 @@ pub type Ride {
 
 pub fn Ride.new(tale: Tale, track: Track) -> Ride {
   // The car never climbs above its starting height, and every step takes energy away.
+  claim result.trail[0].height == tale.start * fine and result.trail[0].motion() == 0
   claim every car in result.trail { car.height <= tale.start * fine }
   claim every i in 1..result.trail.size { is_lawful_step(result.trail[i - 1], result.trail[i]) }
 
@@ -28,7 +29,10 @@ pub fn Ride.new(tale: Tale, track: Track) -> Ride {
   claim result.is_won
     == (result.scenes() == tale.scenes() and tale.station.holds(result.last_car()))
 
-  // Nobody wins in the air or on the grass, or with a scene too many or too few.
+  // Nobody wins in the air, away from the platform, or with a scene too many or too few.
+  spec along_platform = result.last_car().x - tale.station.column * 40
+  claim if result.is_won { 0 <= along_platform <= 160 }
+  claim if result.is_won { result.last_car().height == tale.station.height * fine }
   claim if result.is_won { result.last_car().footing is :rail(_) }
   claim if result.is_won { result.seen.size == tale.beats.size }
 
@@ -46,6 +50,7 @@ pub fn Ride.scenes(self) -> List<Scene> { @seen.map(sighting => sighting.scene) 
 fn run(tale: Tale, track: Track) -> List<Car> {
   claim terminates
   claim result.size > 0 and result[result.size - 1].next(track, tale.station) is none
+  claim result[0].height == tale.start * fine
   claim every car in result { car.energy <= tale.start * fine }
   claim every i in 1..result.size { is_lawful_step(result[i - 1], result[i]) }
 
@@ -54,6 +59,7 @@ fn run(tale: Tale, track: Track) -> List<Car> {
   loop {
     decreases car.energy
     invariant trail.size > 0 and identical(trail[trail.size - 1], car)
+    invariant trail[0].height == tale.start * fine
     invariant every earlier in trail { earlier.energy <= tale.start * fine }
     invariant every i in 1..trail.size { is_lawful_step(trail[i - 1], trail[i]) }
 

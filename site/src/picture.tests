@@ -1,0 +1,38 @@
+import test_tabs { TestColor }
+import ./helpers { color_at, drag, open_fair, open_with_hint_built, ride_to_end }
+
+with test_tabs
+
+const mint = TestColor { r: 94, g: 234, b: 212, a: 255 }
+const cream = TestColor { r: 255, g: 243, b: 214, a: 255 }
+
+test "a fork's arrow is drawn on the branch that the car will take" {
+  tab = open_with_hint_built(0)
+  on_upper = (993.0, 346.0)
+  on_lower = (1010.0, 290.0)
+  expect color_at(tab, on_upper) == mint and color_at(tab, on_lower) != mint
+  drag(tab, [(1000.0, 338.0)])
+  expect color_at(tab, on_upper) != mint and color_at(tab, on_lower) == mint
+}
+
+test "a scene is drawn where its hoop hangs" {
+  // This is hsl(322 62% 70%), just inside the left of the wedding's hoop.
+  expect color_at(open_fair(), (809.0, 190.0)) == TestColor { r: 226, g: 131, b: 191, a: 255 }
+}
+
+test "the hint shows where its fork goes, until it's turned off" {
+  tab = open_fair()
+  expect color_at(tab, (1040.0, 365.0)) == cream
+  tab.click("Hint")
+  expect color_at(tab, (1040.0, 365.0)) != cream
+}
+
+test "a stall's mark stays while the track is mended" {
+  tab = open_with_hint_built(0)
+  ride_to_end(tab)
+  tab.click("Erase")
+  drag(tab, [(1055.0, 393.0)])
+  expect color_at(tab, (1064.0, 410.0)) == cream
+  tab.click("Clear")
+  expect color_at(tab, (1064.0, 410.0)) != cream
+}
