@@ -78,3 +78,17 @@ test "an unsteady hand that traces a hint wins" {
 
   expect Ride(tale, track).is_won
 }
+
+test "a slow, shaky hand can draw the whole journey without lifting the pen" {
+  var hand = random.new(each(1, 2, 3))
+  out = tales[0].hint[0].joints()
+  journey = out + [out[out.size - 2]] + tales[0].hint[1].joints()
+  var path = List<(F64, F64)>()
+  for step in 0..(journey.size - 1) * 10 {
+    point = journey[step / 10].point().toward(journey[step / 10 + 1].point(), F64(step % 10) / 10.0)
+    path.push((point.x + 6.0 * hand.float() - 3.0, point.height + 6.0 * hand.float() - 3.0))
+  }
+
+  track = draw(bare, path)
+  expect track.forks().size == 1 and Ride(tales[0], track).is_won
+}
