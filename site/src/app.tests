@@ -103,3 +103,12 @@ test "clicking about at random breaks nothing" {
   set_time_limit(120s)
   open_fair().run_random_steps(40)
 }
+
+test "a verdict goes when Undo changes the track that it was about" {
+  tab = open_fair()
+  drag(tab, [(400.0, 560.0), (720.0, 560.0)])
+  ride_to_end(tab)
+  expect tab.count(css(".verdict")) == 1
+  tab.click("Undo")
+  expect tab.count(css(".verdict")) == 0
+}

@@ -31,6 +31,7 @@ test "a win counts once the car has stopped, and a loss doesn't count" {
   tab.click("Skip")
   expect tab.is_visible("You used 44 rails. Do it in 39 for a gold star.")
   tab.click("Next tale")
+  drag(tab, [(400.0, 560.0), (520.0, 560.0)])
   ride_to_end(tab)
   tab.reload()
   expect tab.texts(css(".medal")) == ["✓"] and tab.is_visible("Gold star: 29 or fewer")

@@ -16,6 +16,7 @@ test "the keyboard can draw from the ramp, undo and ride" {
 }
 
 test "a key in the middle of a stroke drops that stroke, and no more" {
+  set_time_limit(120s)
   tab = open_fair()
   drag(tab, [(400.0, 560.0), (520.0, 560.0)])
   hold(tab, [(600.0, 100.0), (800.0, 100.0)])

@@ -1,5 +1,7 @@
 import test_tabs { TestColor }
 import ./helpers { color_at, drag, open_fair, open_with_hint_built, ride_to_end }
+import ./rules/ride { Ride }
+import ./rules/tales { tales }
 
 with test_tabs
 
@@ -35,4 +37,14 @@ test "a stall's mark stays while the track is mended" {
   expect color_at(tab, (1064.0, 410.0)) == cream
   tab.click("Clear")
   expect color_at(tab, (1064.0, 410.0)) != cream
+}
+
+test "the dotted line runs at the height that the car could still reach" {
+  // The dots are six units apart, so one of these places has one.
+  cars = Ride(tales[0], tales[0].hinted_track()).trail[600..607]
+  places = cars.map(car => (F64(car.x), F64(car.energy) / 1000.0))
+  tab = open_with_hint_built(0)
+  expect places.all(place => color_at(tab, place).g < 80)
+  ride_to_end(tab)
+  expect places.any(place => color_at(tab, place).g >= 80)
 }

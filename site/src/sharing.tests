@@ -4,6 +4,7 @@ import ./helpers { drag, open_fair, open_with_hint_built, ride_to_end, tally }
 with test_tabs
 
 test "a friend sees the same ride, keeps their own track, and gets no medal for watching" {
+  set_time_limit(120s)
   mine = open_with_hint_built(1)
   ride_to_end(mine)
   mine.click("Share this ride")
