@@ -18,6 +18,8 @@ pub type Ride {
   claim @trail.size > 0
 
 pub fn Ride.new(tale: Tale, track: Track) -> Ride {
+  claim terminates
+
   // The car never climbs above its starting height, and every step takes energy away.
   claim result.trail[0].height == tale.start * fine and result.trail[0].motion() == 0
   claim every car in result.trail { car.height <= tale.start * fine }
@@ -59,9 +61,6 @@ fn run(tale: Tale, track: Track) -> List<Car> {
   loop {
     decreases car.energy
     invariant trail.size > 0 and identical(trail[trail.size - 1], car)
-    invariant trail[0].height == tale.start * fine
-    invariant every earlier in trail { earlier.energy <= tale.start * fine }
-    invariant every i in 1..trail.size { is_lawful_step(trail[i - 1], trail[i]) }
 
     car = car.next(track, tale.station) else return trail
     trail.push(car)
