@@ -4,12 +4,12 @@
 
 :root {
   --font-heading: Georgia, "Times New Roman", serif;
-  --background: #120d26;
-  --foreground: #fff3d6;
-  --popover: #2c2252;
-  --card: #2c2252;
+  --background: light-dark(#fff, #120d26);
+  --foreground: light-dark(#38261c, #fff3d6);
+  --popover: light-dark(#fff, #2c2252);
+  --card: light-dark(#fff, #2c2252);
   --border: #4a3d7a;
-  --muted-foreground: #bdb2d9;
+  --muted-foreground: light-dark(#38261c, #bdb2d9);
   --cream: #fff3d6;
   --gold: #ffc94d;
   --red: #e5484d;
