@@ -1,3 +1,4 @@
+import ./ride { Ending, Ride }
 import ./tales { tales }
 
 test "a track reads back as it was, with its forks as they were switched" {
@@ -13,4 +14,24 @@ expect decode(tales[0], each("abc", "zzzzzz", "000000", "-8noyo", "🐉🐉🐉"
 test "a code that repeats a rail is refused" {
   code = encode(tales[0], tales[0].hinted_track())
   expect decode(tales[0], code + code[..6]) is none
+}
+
+// The start of three codes that the first version saved: tale 1, as far as Home.
+const as_far_as_home =
+  "08niuc0b3r2w0djzbc0g04e40igcmo0kwkw40ndifw0puj5c0sbgp40ushek0x9ey80zqci0127d7g14oaq0"
+    + "174cms19kejk1c0ggc1egid41gwkf01jgnuo1m0rc01om6801r7l401tt04g1whxk01rae8w1orslc1m96xs"
+    + "1jqla81h7zmo1epngg1c7bak19oz4o176mys14odyo123xy80zjl0s0wz83g0uev640rui8s"
+
+// How the ride ends, its number of steps, its last x, and the sum of its heights.
+fn path_of(rest: Str) -> (Ending, Int, Int, Int) {
+  track = decode(tales[0], as_far_as_home + rest) else panic("it didn't open")
+  ride = Ride(tales[0], track)
+  (ride.ending, ride.trail.size, ride.last_car().x, ride.trail.sum(car => Int(car.height)))
+}
+
+// An old track keeps its ride, even the two here that end on the platform without joining it.
+test path_of {
+  "0paxrg0mrggw0k7w0o0hobkc"                         => (:in_station, 1881, 174, 537273729)
+  "0pbzos0mte1c0kavjk0hs9w40f68z8"                   => (:fell, 1874, 181, 538958981)
+  "0pbzos0mte1c0kavjk0hs9w40f6igk0colz80a6pms07otac" => (:fell, 2219, -164, 561516893)
 }
