@@ -65,3 +65,12 @@ pub fn color_at(tab: BrowserTab, place: (F64, F64)) -> TestColor {
 
 // Track is red, with pale lights along its middle.
 pub fn shows_track(tab: BrowserTab, place: (F64, F64)) -> Bool { color_at(tab, place).r > 215 }
+
+// Draws tale 1's line out, and a way back that goes on from Home through these places.
+pub fn draw_wedding(tab: BrowserTab, rest: List<(F64, F64)>) {
+  drag(tab, [
+    (120.0, 476.0), (320.0, 380.0), (640.0, 295.0), (840.0, 190.0), (920.0, 240.0), (1040.0, 360.0),
+    (1120.0, 520.0),
+  ])
+  drag(tab, [(1040.0, 360.0), (840.0, 320.0), (640.0, 295.0), (440.0, 155.0)] + rest)
+}
