@@ -1,0 +1,119 @@
+// However a line comes to end on the platform, it's joined to it.
+import ./blueprint
+import ./curve { Curve }
+import ./field { Heading, Joint, Point }
+import ./gesture { Gesture, Tool }
+import ./pick
+import ./ride { Ride }
+import ./tale { Tale }
+import ./tales { tales }
+import ./track { Track }
+
+type TaleNumber = Int where 0 <= it < 8
+
+// These are measured from the platform's left end.
+type Along = Int where 0 <= it <= 160
+type Wobble = Int where -12 <= it <= 12
+type Across = Int where -100 <= it <= 260
+type Up = Int where -60 <= it <= 120
+type Path = List<(Across, Up)> where it.size <= 4
+
+data Move { tool: Tool, from: (Across, Up), through: Path }
+type Moves = List<Move> where it.size <= 12
+
+fn place(tale: Tale, across: Int, up: Int) -> Point {
+  Point { x: F64(tale.station.column * 40 + across), height: F64(tale.station.height + up) }
+}
+
+fn drag(tale: Tale, track: Track, path: [Point], tool: Tool = :draw) -> Track {
+  var gesture = Gesture(tool, track, tale.bare_track(), path[0], 24.0)
+  for point in path[1..] { gesture.move_to(point) }
+
+  gesture.outcome()
+}
+
+fn is_over_platform(tale: Tale, joint: Joint, within: Int) -> Bool {
+  0 <= joint.column - tale.station.column <= 4
+    and (joint.height - tale.station.height).abs() <= within
+}
+
+// The columns in which the player's rails meet the platform, counted from its left end.
+fn meetings(tale: Tale, track: Track) -> List<Int> {
+  joints = pick.joints(Track { rails: track.rails[5..] })
+  joints
+    .filter(it => is_over_platform(tale, it, 0))
+    .map(it => it.column - tale.station.column)
+    .sorted()
+}
+
+test "a line from the ramp that ends on the platform brings the car to it" (
+  along: Along,
+  up: Wobble,
+) {
+  tale = tales[each(0, 3, 5, 6, 7)]  // In the others, some of the platform is behind the ramp.
+  track = drag(tale, tale.bare_track(), [tale.ramp().end(:right).point(), place(tale, along, up)])
+  trail = Ride(tale, track).trail
+  arrival = trail.find_where(car => tale.station.holds(car)) else panic("it never got there")
+  expect trail[..arrival].all(car => car.footing is :rail(_))
+}
+
+test "a line from any direction that ends on the platform joins it once" (
+  number: TaleNumber,
+  from: Across,
+  along: Along,
+  up: Wobble,
+) {
+  tale = tales[number]
+  start = place(tale, from, each(-45, 45, 100, 300))
+  expect meetings(tale, drag(tale, tale.bare_track(), [start, place(tale, along, up)])).size == 1
+}
+
+test "a line that runs along the platform joins where it arrives, and lays no more" (
+  number: TaleNumber,
+  wobbles: [Wobble; 4],
+) {
+  tale = tales[number]
+  (first, sign) = each((0, 1), (4, -1))
+  var path: List<Point> = [place(tale, 40 * first, 60)]
+  for i in 0..each(1..=4) {
+    path.push(place(tale, 40 * (first + sign * (i + 1)), wobbles[i]))
+  }
+
+  track = drag(tale, tale.bare_track(), path)
+  expect tale.rails_laid(track) == 1 and meetings(tale, track) == [first + sign]
+}
+
+test "a line that crosses the platform and ends well clear passes by" (along: Along) {
+  tale = tales[6]  // Its platform has room below it.
+  (run, drop) = (each(-40, -15, 15, 40), each(-100, -45, 45, 100))
+
+  // This keeps away from the platform's loose ends, which join any line that meets them.
+  across = 60 + along / 4
+  path = [place(tale, across - run, drop), place(tale, across + run, -drop)]
+  expect meetings(tale, drag(tale, tale.bare_track(), path)) == []
+}
+
+test "no gesture leaves a loose end on the platform, tilts it, or turns a car off it" (
+  number: TaleNumber,
+  moves: Moves,
+) {
+  tale = tales[number]
+  var track = tale.bare_track()
+  for move in moves {
+    path = ([move.from] + move.through).map(it => place(tale, it.0, it.1))
+
+    // A tap on an arrow is meant to turn the car.
+    if move.tool != :erase and path.all(point => point.distance_to(path[0]) < 8.0) { continue }
+    track = drag(tale, track, path, tool: move.tool)
+    reopened = blueprint.decode(tale, blueprint.encode(tale, track)) else panic("it didn't open")
+    expect reopened.rails == track.rails and reopened.forks() == track.forks()
+    for heading in Heading.all {
+      ends = pick.loose_ends(track, heading).filter(end => is_over_platform(tale, end, 12))
+      expect ends.all(end => is_over_platform(tale, end, 0))
+      for rail in tale.platform() {
+        expect track.way_on(rail.end(heading.opposite()), heading) == rail
+        expect Curve(track, rail) == Curve { rail, left_slope: 0, right_slope: 0 }
+      }
+    }
+  }
+}
