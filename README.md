@@ -15,13 +15,23 @@ It's written in Stet, whose pages are experimental. It has been tried only in Ch
 - **Draw** from the ramp, through the scenes' hoops, and up a hill that's too tall to climb.
 - Draw off that hill, below where the car stalls, to make a **fork**. The car runs straight through
   it one way, and follows the arrow the other way. Tap an arrow to switch it.
-- End at the station, and press **Ride!** Then **Bend** or **Erase** what went wrong. **Hint** shows
+- End on the station's platform, and press **Ride!** Then **Bend** or **Erase** what went wrong. **Hint** shows
   a track that wins.
 - The car can jump gaps, and a win with few enough rails earns a gold star.
 - **Share this ride** copies a link that holds the track. The ? button lists the keys.
 
 Tracks and stars are saved in the browser. If two tabs edit the same tale, the later edit is kept.
 A track can have 250 rails, counting the ramp and the platform.
+
+### Joining the platform
+
+- A line that ends within 12 units of the platform joins it, at the nearest or the next joint. So
+  does a loose end that Bend or Erase leaves there.
+- A line that runs along the platform joins where it arrives, and lays no rails along it. One that
+  crosses it and ends well clear, which is over 24 units, passes by.
+- The fork that a join makes points along the platform, until its arrow is tapped.
+- Joins are made as a track is edited, and a saved or shared track opens just as it was. If it has
+  an end that lies loose on the platform, draw over that end to join it.
 
 ## The rules
 
@@ -37,7 +47,8 @@ These are **proved** for every tale and every track. The claims are on `Ride.new
 - A ride wins exactly when those scenes match the tale and the car stops on the platform.
 
 It's also proved that the story has one line for each recorded scene, in order, that the way on from
-a joint is a rail that leaves that joint, and that a longer win never spoils a record.
+a joint is a rail that leaves that joint, that joining a line to a joint of the platform keeps the
+way on from that joint, and that a longer win never spoils a record.
 
 These are **only tested**.
 
@@ -45,6 +56,7 @@ These are **only tested**.
   parabola and is slowed by the brakes. No ride panics.
 - A hoop is the circle that's drawn. It's the car's wheels that have to enter it.
 - Every tale can be won, by an unsteady hand too, and every gold star can be earned.
+- A line that ends on the platform joins it, and the platform stays level.
 - Drawing, bending, erasing, undo, the keys, saving and links.
 - What the ticket, the tally and the canvas show.
 

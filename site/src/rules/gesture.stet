@@ -1,9 +1,10 @@
 // One press, drag and release with a tool. The track that it began with isn't touched, so a gesture
 // that's interrupted can simply be dropped.
-import ./field { Heading, Joint, Point, highest, lowest }
+import ./field { Joint, Point, highest, lowest }
 import ./pick
+import ./platform { Platform }
 import ./stroke { Stroke }
-import ./track { Rail, Track }
+import ./track { Track }
 
 pub type Tool = draw | bend | erase
 
@@ -45,11 +46,16 @@ pub fn Gesture.move_to(edit self, point: Point) {
 // The track as it would be if the gesture ended now.
 pub fn Gesture.outcome(self) -> Track {
   match @work {
-    :erasing(track) => track
+    :erasing(track) => @with_ends_joined(track)
     _ if @is_tap => @tapped()
     :drawing(stroke) => stroke.finished()
-    :bending => @bent()
+    :bending => @with_ends_joined(@bent())
   }
+}
+
+fn Gesture.with_ends_joined(self, take track: Track) -> Track {
+  Platform(@fixed).join_new_ends(edit track, @before)
+  track
 }
 
 fn Gesture.tapped(self) -> Track {
@@ -63,9 +69,7 @@ fn erased(take track: Track, fixed: Track, from: Point, to: Point, reach: F64) -
   steps = (from.distance_to(to) / 10.0).to_int_clamped(1, 150)
   for step in 1..=steps {
     rail = pick.rail_near(track, from.toward(to, F64(step) / F64(steps)), 0.7 * reach) else continue
-    if fixed.rails.has(rail) { continue }
-    track.rails.retain(other => other != rail)
-    track.shut.retain(branch => branch.rail != rail)
+    if not fixed.rails.has(rail) { track.remove(rail) }
   }
 
   track
@@ -84,7 +88,7 @@ fn Gesture.bent(self) -> Track {
     for joint in ring {
       if settled.has(joint) { continue }
       settled.push(joint)
-      next_ring.append(neighbors(@before, joint))
+      next_ring.append(@before.neighbors(joint))
       lift(edit track, joint, (@pointer.height - @start.height) * share)
     }
 
@@ -94,19 +98,8 @@ fn Gesture.bent(self) -> Track {
   track
 }
 
-fn neighbors(track: Track, joint: Joint) -> List<Joint> {
-  Heading.all.flat_map(heading => track.exits(joint, heading).map(rail => rail.end(heading)))
-}
-
 fn lift(edit track: Track, joint: Joint, distance: F64) {
   height = (F64(joint.height) + distance).round().to_int_clamped(lowest, highest)
   if height == joint.height { return }
-  moved = pick.free_joint(track, joint.column, F64(height))
-  for edit rail in track.rails { move_end(edit rail, joint, moved) }
-  for edit branch in track.shut { move_end(edit branch.rail, joint, moved) }
-}
-
-fn move_end(edit rail: Rail, from: Joint, to: Joint) {
-  if rail.end(:left) == from { rail.left = to.height }
-  if rail.end(:right) == from { rail.right = to.height }
+  track.move_joint(joint, pick.free_joint(track, joint.column, F64(height)).height)
 }

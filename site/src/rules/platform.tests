@@ -1,13 +1,10 @@
-// However a line comes to end on the platform, it's joined to it.
 import ./blueprint
 import ./curve { Curve }
-import ./field { Heading, Joint, Point }
 import ./gesture { Gesture, Tool }
-import ./pick
 import ./ride { Ride }
 import ./tale { Tale }
 import ./tales { tales }
-import ./track { Track }
+import ./track { line }
 
 type TaleNumber = Int where 0 <= it < 8
 
@@ -116,4 +113,59 @@ test "no gesture leaves a loose end on the platform, tilts it, or turns a car of
       }
     }
   }
+}
+
+// Its platform runs from (120, 80) to (280, 80).
+const wedding = tales[0]
+
+fn wedding_with(rails: List<Rail>) -> Track { Track { rails: wedding.bare_track().rails + rails } }
+
+// The player's rails in tale 1, after a drag over these.
+fn rails_after(rails: List<Rail>, path: [(Int, Int)], tool: Tool = :draw) -> List<Rail> {
+  points = path.map(it => Point { x: F64(it.0), height: F64(it.1) })
+  drag(wedding, wedding_with(rails), points, tool: tool).rails[5..].sorted_by(rail => rail.column)
+}
+
+test "a line joins from 12 units away, and not from 13" {
+  (height, expected) = each((92, 80), (93, 93), (68, 80), (67, 67))
+  expect rails_after([], [(280, 125), (240, height)]) == line(6, [expected, 125])
+}
+
+test "a straight line from Home that ends 3 units low joins the platform's middle" {
+  tale = tales[each(2, 4)]
+  track = drag(tale, tale.bare_track(), [tale.hoops[3].center(), place(tale, 80, -3)])
+  expect meetings(tale, track) == [2]
+}
+
+test "a line that runs along the platform joins it, wherever it goes next" {
+  expect rails_after([], [(280, 125), (240, 80), (120, 78), (80, 40)])
+    == line(2, [40, 80]) + line(6, [80, 125])
+  expect rails_after([], [(280, 125), (240, 80), (200, 80), (160, 140)])
+    == line(4, [140, 80]) + line(6, [80, 125])
+  expect rails_after([], [(280, 240), (235, 80), (270, 80)]) == line(6, [80, 240])
+}
+
+test "a crossing passes by if it's steep, if it lingers, or if it leaves by the platform's end" {
+  expect rails_after([], [(280, 240), (228, 35)]) == line(5, [35, 82, 240])
+  expect rails_after([], [(280, 125), (240, 83), (200, 79), (160, 30)])
+    == line(4, [30, 79, 83, 125])
+  expect rails_after([], [(280, 121), (40, 61)]) == line(1, [61, 71, 81, 91, 101, 111, 121])
+}
+
+test "a line that ends where another crosses joins the platform, and the other still passes by" {
+  crossing = line(5, [30, 82, 140])
+  expect rails_after(crossing, [(280, 240), (240, 82)]) == crossing + line(6, [80, 240])
+}
+
+test "a loose end can be drawn, bent or erased back onto the platform" {
+  joined = line(6, [80, 140])
+  expect rails_after(line(6, [110, 140]), [(240, 110), (240, 82)]) == joined
+  expect rails_after(line(6, [98, 157]), [(240, 98), (240, 78)], tool: :bend) == joined
+  expect rails_after(line(5, [20, 78, 140]), [(205, 25)], tool: :erase) == joined
+}
+
+test "an end that was saved loose on the platform stays so until it's drawn over" {
+  saved = line(6, [78, 125])
+  expect rails_after(saved, [(400, 300), (440, 300)]) == saved + line(10, [300, 300])
+  expect rails_after(saved, [(280, 125), (240, 78)]) == line(6, [80, 125])
 }

@@ -5,6 +5,7 @@
 // pen.
 import ./field { Column, Heading, Joint, Point, column_width, last_column }
 import ./pick
+import ./platform { Platform }
 import ./track { Rail, Track }
 
 pub const most_rails = 250
@@ -18,7 +19,9 @@ const groove = 13.0
 pub type Stroke {
   pub readonly track: Track,
   pub readonly tip: Joint,
+  before: Track,
   fixed: Track,
+  platform: Platform,
   reach: F64,
   pointer: Point,
   farthest: Point,
@@ -29,7 +32,8 @@ pub type Stroke {
 pub fn Stroke.new(track: Track, fixed: Track, point: Point, reach: F64) -> Stroke {
   column = (point.x / F64(column_width)).round().to_int_clamped(0, last_column)
   tip = pick.joint_near(track, point, reach) else pick.free_joint(track, column, point.height)
-  Stroke { track, tip, fixed, reach, pointer: point, farthest: point }
+  platform = Platform(fixed)
+  Stroke { track, tip, before: track, fixed, platform, reach, pointer: point, farthest: point }
 }
 
 pub fn Stroke.move_to(edit self, point: Point) {
@@ -54,6 +58,9 @@ pub fn Stroke.finished(self) -> Track {
   heading: Heading = @heading else (if @pointer.x < @tip.point().x { :left } else { :right })
   ended.reach_for(@pointer, heading)
   ended.merge_tip()
+  laid = ended.track.rails.filter(rail => not @before.rails.has(rail))
+  @platform.join_runs(edit ended.track, laid)
+  @platform.join_new_ends(edit ended.track, @before)
   ended.track
 }
 
@@ -75,13 +82,16 @@ fn Stroke.steer(edit self, point: Point) {
   }
 }
 
-// Adds one more rail if the pointer got well past the tip, or nearly to a loose end.
+// Adds one more rail if the pointer got well past the tip, nearly to a loose end, or right through
+// the platform.
 fn Stroke.reach_for(edit self, point: Point, heading: Heading) {
+  if @platform.touches(point) { return @reach_platform(point, heading) }
   lead = @lead(point, heading)
   is_steep = lead > -slack and (point.height - F64(@tip.height)).abs() > 2.0 * @reach
+  is_through = lead > -slack and @platform.hides(@tip) and @platform.is_well_clear_of(point)
   if @loose_end_ahead(point, heading) is some(end) {
     _ = @advance(heading, F64(end.height))
-  } else if lead >= slack or is_steep {
+  } else if lead >= slack or is_steep or is_through {
     _ = @advance(heading, point.height)
   }
 }
@@ -100,12 +110,16 @@ fn Stroke.advance(edit self, heading: Heading, height: F64) -> Bool {
     return true
   }
 
-  // A rail on the top of the ramp could level it, and the car would never start.
-  if @track.rails.size >= most_rails or @fixed.rails.first()?.end(:left) == @tip { return false }
+  if not @can_lay() { return false }
   loose_end = @loose_end_ahead(Point { x: F64(column * column_width), height }, heading)
   @lay_to(loose_end else pick.free_joint(@track, column, height))
   @is_tip_new = loose_end is none
   true
+}
+
+// A rail on the top of the ramp could level it, and the car would never start.
+fn Stroke.can_lay(self) -> Bool {
+  @track.rails.size < most_rails and @fixed.rails.first()?.end(:left) != @tip
 }
 
 // The ramp and the platform are always followed, so that a wobble can't fork off them.
@@ -125,9 +139,36 @@ fn Stroke.lay_to(edit self, joint: Joint) {
   @tip = joint
 }
 
-// A line that ends on another line joins it.
+// The tip is brought onto the platform if it's the end of the line. Otherwise it takes one more
+// rail, which turns back if the platform goes no farther.
+fn Stroke.reach_platform(edit self, point: Point, heading: Heading) {
+  is_at_tip = @platform.spans(@tip) and @lead(point, heading).abs() < slack
+  if @platform.hides(@tip) or (is_at_tip and @is_tip_loose()) { return @join_platform() }
+
+  for way in [heading, heading.opposite()] {
+    column = Column.of(@tip.column + way.sign()) else continue
+    joint = pick.free_joint(@track, column, point.height)
+    if @platform.spans(joint) and @fixed.way_on(@tip, way) is none and @can_lay() {
+      @lay_to(joint)
+      return @join_platform()
+    }
+  }
+}
+
+fn Stroke.join_platform(edit self) {
+  @platform.join(edit @track, @tip)
+  @tip.height = @platform.left_end.height
+  @is_tip_new = false
+}
+
+fn Stroke.is_tip_loose(self) -> Bool {
+  Heading.all.any(heading => pick.loose_ends(@track, heading).has(@tip))
+    and not pick.joints(@fixed).has(@tip)
+}
+
+// A line that ends on another line joins it, unless the platform is there to be joined.
 fn Stroke.merge_tip(edit self) {
-  if not @is_tip_new { return }
+  if not @is_tip_new or @platform.hides(@tip) { return }
   off_limits = pick.joints(@fixed) + [@tip]
   others =
     pick.joints(@track).filter(joint => joint.column == @tip.column and not off_limits.has(joint))

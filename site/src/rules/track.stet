@@ -32,6 +32,11 @@ pub fn Rail.leaves(self, joint: Joint, heading: Heading) -> Bool {
   @end(heading.opposite()) == joint
 }
 
+fn Rail.with_joint_moved(self, joint: Joint, height: Height) -> Rail {
+  if @end(:left) == joint { return Rail { ..self, left: height } }
+  if @end(:right) == joint { Rail { ..self, right: height } } else { self }
+}
+
 // A rail, taken in one direction.
 pub data Branch { rail: Rail, heading: Heading }
 
@@ -41,11 +46,15 @@ pub fn Branch.start(self) -> Joint { @rail.end(@heading.opposite()) }
 pub fn Branch.arrow(self) -> Point { @rail.end(@heading).point() }
 
 // The rails are in the order that they were laid. A fork points along its newest branch, apart from
-// those that the player has switched it away from, which are `shut`.
+// those that it has been switched away from, which are `shut`.
 pub data Track { rails: List<Rail> = [], shut: List<Branch> = [] }
 
 pub fn Track.exits(self, joint: Joint, heading: Heading) -> List<Rail> {
   @rails.filter(rail => rail.leaves(joint, heading))
+}
+
+pub fn Track.neighbors(self, joint: Joint) -> List<Joint> {
+  Heading.all.flat_map(heading => @exits(joint, heading).map(rail => rail.end(heading)))
 }
 
 // The rail that a car takes from this joint, or none at a loose end.
@@ -85,6 +94,58 @@ pub fn Track.switch(edit self, fork: Branch) {
   if not @exits(fork.start(), fork.heading).any(rail => @is_open(rail, fork.heading)) {
     @shut.retain(branch => branch.start() != fork.start() or branch.heading != fork.heading)
   }
+}
+
+pub fn Track.remove(edit self, rail: Rail) {
+  @rails.retain(other => other != rail)
+  @shut.retain(branch => branch.rail != rail)
+}
+
+pub fn Track.move_joint(edit self, joint: Joint, height: Height) {
+  claim every rail in old @rails {
+    if rail.end(:left) != joint and rail.end(:right) != joint { @rails.has(rail) }
+  }
+
+  @rails = @rails.map(rail => rail.with_joint_moved(joint, height))
+  for edit branch in @shut { branch.rail = branch.rail.with_joint_moved(joint, height) }
+}
+
+// Moves a joint onto another in its column, and drops any rail that would then be there twice.
+pub fn Track.merge(edit self, joint: Joint, height: Height) {
+  require joint.height != height
+
+  // A car that had a way on from that other joint still takes it.
+  spec target = Joint { ..joint, height }
+  claim every heading: Heading {
+    if old @way_on(target, heading) is some(rail) { @way_on(target, heading) == rail }
+  }
+
+  before = copy self
+  for rail in before.rails {
+    invariant every kept in before.rails {
+      if kept.end(:left) != joint and kept.end(:right) != joint { @rails.has(kept) }
+    }
+
+    moved = rail.with_joint_moved(joint, height)
+    if moved != rail and before.rails.has(moved) { @remove(rail) }
+  }
+
+  @move_joint(joint, height)
+  into = Joint { ..joint, height }
+  if before.way_on(into, :left) is some(rail) { @point_along(Branch { rail, heading: :left }) }
+  if before.way_on(into, :right) is some(rail) { @point_along(Branch { rail, heading: :right }) }
+}
+
+fn Track.point_along(edit self, way: Branch) {
+  claim @rails == old @rails
+  claim if @rails.has(way.rail) { @way_on(way.start(), way.heading) == way.rail }
+  claim @way_on(way.start(), way.heading.opposite())
+    == old @way_on(way.start(), way.heading.opposite())
+
+  @shut.retain(branch => branch != way)
+  others = @exits(way.start(), way.heading)
+    .filter(rail => rail != way.rail and @is_open(rail, way.heading))
+  @shut.append(others.map(rail => Branch { ..way, rail }))
 }
 
 // Rails through these heights, one for each column from `column` rightward.

@@ -1,0 +1,89 @@
+// Joins lines to the platform. This is done as a track is edited, and not as it's ridden, so a
+// saved track keeps its ride.
+import ./car { platform_rails }
+import ./field { Heading, Joint, Point, column_width }
+import ./pick
+import ./track { Rail, Track }
+
+// A line this close to the platform is on it.
+const margin = 12
+
+pub type Platform { pub readonly left_end: Joint }
+
+// `fixed` is a tale's bare track, which has the ramp and then the platform.
+pub fn Platform.new(fixed: Track) -> Platform { Platform { left_end: fixed.rails[1].end(:left) } }
+
+// This is in whole units, as a joint's height is.
+fn Platform.distance_to(self, point: Point) -> F64 {
+  left = @left_end.point()
+  x = point.x.clamp(left.x, left.x + F64(platform_rails * column_width))
+  point.distance_to(Point { ..left, x }).round()
+}
+
+pub fn Platform.touches(self, point: Point) -> Bool { @distance_to(point) <= F64(margin) }
+
+pub fn Platform.is_well_clear_of(self, point: Point) -> Bool {
+  @distance_to(point) > F64(2 * margin)
+}
+
+// Whether a joint is in one of the platform's columns.
+pub fn Platform.spans(self, joint: Joint) -> Bool {
+  0 <= joint.column - @left_end.column <= platform_rails
+}
+
+// Whether a joint looks like one of the platform's own, but isn't.
+pub fn Platform.hides(self, joint: Joint) -> Bool {
+  @touches(joint.point()) and joint.height != @left_end.height
+}
+
+// Brings a joint onto the platform, and with it any of its line that runs along there.
+pub fn Platform.join(self, edit track: Track, joint: Joint) {
+  require @spans(joint)
+
+  for part in @stretch(track, joint) { track.merge(part, @left_end.height) }
+}
+
+// Joins each loose end that an edit has left on the platform.
+pub fn Platform.join_new_ends(self, edit track: Track, before: Track) {
+  for heading in Heading.all {
+    for end in pick.loose_ends(track, heading) {
+      if @hides(end) and not pick.loose_ends(before, heading).has(end) { @join(edit track, end) }
+    }
+  }
+}
+
+// Joins each line that these rails have run along the platform.
+pub fn Platform.join_runs(self, edit track: Track, laid: [Rail]) {
+  for rail in laid {
+    ends = Heading.all.map(side => rail.end(side))
+    if ends.all(end => @hides(end)) and not @is_crossed_at(track, ends[0]) {
+      @join(edit track, ends[0])
+    }
+  }
+}
+
+// A line crosses if it comes out on the other side, or would if the platform were longer, since it
+// slopes too steadily to stay on it from end to end.
+fn Platform.is_crossed_at(self, track: Track, joint: Joint) -> Bool {
+  stretch = @stretch(track, joint)
+  rails = track.rails.filter(rail => stretch.has(rail.end(:left)) or stretch.has(rail.end(:right)))
+  offsets =
+    pick.joints(Track { rails }).filter(it => @spans(it)).map(it => it.height - @left_end.height)
+  comes_out = offsets.any(up => up > margin) and offsets.any(up => up < -margin)
+  comes_out
+    or [-1, 1].any(sign => rails.all(rail => sign * rail.rise() * platform_rails > 2 * margin))
+}
+
+// A joint, and the hidden ones that its line goes on through.
+fn Platform.stretch(self, track: Track, joint: Joint) -> List<Joint> {
+  var found: List<Joint> = [joint], done = 0
+  while done < found.size {
+    for next in track.neighbors(found[done]) {
+      if @hides(next) and not found.has(next) { found.push(next) }
+    }
+
+    done += 1
+  }
+
+  found
+}
