@@ -156,3 +156,19 @@ test "a car rolls along the platform past a line that joins it" {
   ride_to_end(tab)
   expect tally(tab) == "45 rails" and tab.is_visible("A tale well told!")
 }
+
+test "a hoop that's entered again after another is listed again" {
+  tab = open_fair()
+  tab.click(role(:tab, "4"))
+  drag(tab, [(120.0, 526.0), (280.0, 480.0), (320.0, 250.0), (360.0, 470.0), (440.0, 420.0)])
+  ride_to_end(tab)
+  expect tab.texts(css("aside small")) == ["Ship", "Treasure", "Ship", "Whale"]
+}
+
+test "a hoop that the car dips out of and back into is listed once" {
+  tab = open_fair()
+  tab.click(role(:tab, "4"))
+  drag(tab, [(120.0, 526.0), (280.0, 450.0), (320.0, 385.0), (360.0, 450.0), (440.0, 420.0)])
+  ride_to_end(tab)
+  expect tab.texts(css("aside small")).count(scene => scene.starts_with("Ship")) == 1
+}
