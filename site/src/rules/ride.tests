@@ -77,3 +77,28 @@ test "a fork above the stall is noticed, and one below it isn't" {
   expect not ride.fell_short_of_fork(track)
   expect ride.stalls().map(car => car.x / 40) == [13]
 }
+
+test "the record goes from hoop to hoop just as the car does" (
+  hills: [u8; 6],
+  places: [(u8, u8); 3],
+) {
+  // The hoops hang one above another without touching, so that hills weave among them.
+  hoops = List.filled_by(3, i => Hoop {
+    scene: Scene.all[i],
+    x: 200 + Int(places[i].0) % 80,
+    height: 110 + 100 * i + Int(places[i].1) % 20,
+  })
+
+  ride = Ride(Tale { ..told, hoops }, track_of(line(3, [376] + hills.map(up => 100 + Int(up)))))
+  inside = ride.trail.flat_map(car => hoops.filter(hoop => hoop.surrounds(car)))
+  expect without_repeats(ride.scenes()) == without_repeats(inside.map(hoop => hoop.scene))
+}
+
+fn without_repeats(scenes: [Scene]) -> List<Scene> {
+  var kept = List<Scene>()
+  for scene in scenes {
+    if kept.last() != scene { kept.push(scene) }
+  }
+
+  kept
+}

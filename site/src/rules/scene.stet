@@ -60,23 +60,23 @@ spec fn is_nothing_invented(seen: [Sighting], trail: [Car], hoops: [Hoop]) -> Bo
   }
 }
 
-// A scene is only repeated if the car has turned since it was last seen.
+// A scene only comes twice running if the car has turned in between.
 spec fn is_in_order(seen: [Sighting]) -> Bool {
-  every later in 0..seen.size {
-    every earlier in 0..later {
-      seen[earlier].step <= seen[later].step
-        and (seen[earlier].scene != seen[later].scene or seen[earlier].turns != seen[later].turns)
-    }
+  every later in 1..seen.size {
+    (every earlier in 0..later { seen[earlier].step <= seen[later].step })
+      and (seen[later - 1].scene != seen[later].scene or seen[later - 1].turns != seen[later].turns)
   }
 }
 
+// As the car enters a hoop, the latest scene in the record is that one, seen since the last turn.
 spec fn is_nothing_missed(seen: [Sighting], trail: [Car], hoops: [Hoop], step: Int) -> Bool {
   every hoop in hoops {
     if hoop.is_entered(trail, step) {
-      any sighting in seen {
-        sighting.scene == hoop.scene
-          and sighting.turns == trail[step].turns
-          and sighting.step <= step
+      any i in 0..seen.size {
+        seen[i].scene == hoop.scene
+          and seen[i].turns == trail[step].turns
+          and seen[i].step <= step
+          and (i == seen.size - 1 or step <= seen[i + 1].step)
       }
     }
   }
