@@ -42,8 +42,8 @@ These are **proved** for every tale and every track. The claims are on `Ride.new
 - Its energy falls at every step, on the rails or in the air, and every ride comes to an end.
 - Nothing bounces. When the car turns, it keeps none of its speed, and goes downhill.
 - A scene is recorded when the car enters its hoop from either side, in the order entered, and at no
-  other time. Entering the same hoop again without having turned counts as the same pass, so a scene
-  can only be repeated by rolling back.
+  other time. Entering a hoop again is the same pass only if the car has neither turned nor entered
+  another hoop since.
 - A ride wins exactly when those scenes match the tale and the car stops on the platform.
 
 It's also proved that the story has one line for each recorded scene, in order, that the way on from
@@ -54,7 +54,8 @@ These are **only tested**.
 
 - The motion is believable: the car goes on while it has the energy, follows the arrows, flies in a
   parabola and is slowed by the brakes. No ride panics.
-- A hoop is the circle that's drawn. It's the car's wheels that have to enter it.
+- A hoop is the circle that's drawn. It's the car's wheels that have to enter it. No two hoops of a
+  tale touch or have the same scene, and the proof tells hoops apart by their scenes.
 - Every tale can be won, by an unsteady hand too, and every gold star can be earned.
 - A line that ends on the platform joins it, and the platform stays level.
 - Drawing, bending, erasing, undo, the keys, saving and links.

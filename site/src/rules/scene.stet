@@ -99,8 +99,8 @@ pub fn sightings(trail: [Car], hoops: [Hoop]) -> List<Sighting> {
 
       if not hoop.is_entered(trail, step) { continue }
 
-      // Weaving in and out of a hoop's rim is all one pass.
-      if seen.any(earlier => earlier.scene == hoop.scene and earlier.turns == car.turns) {
+      // Weaving in and out of a hoop's rim is all one pass, until a turn or another hoop.
+      if seen.last() is some(latest) and latest.scene == hoop.scene and latest.turns == car.turns {
         continue
       }
 

@@ -34,3 +34,8 @@ test "no two hoops touch, so there's never a tie for which came first" {
     expect hoops[..i].all(other => other.center().distance_to(hoop.center()) > F64(2 * hoop_radius))
   }
 }
+
+test "no two hoops have the same scene, so another hoop is always another scene" {
+  hoops = tales[each(0..tales.size)].hoops
+  expect Set.of(hoops.map(hoop => hoop.scene)).size == hoops.size
+}
