@@ -1,11 +1,12 @@
-import test_tabs { TestColor }
-import ./helpers { color_at, drag, open_fair, open_with_hint_built, ride_to_end }
+import test_tabs { TestColor, role, wait }
+import ./helpers { color_at, drag, draw_wedding, open_fair, open_with_hint_built, ride_to_end }
 import ./rules/ride { Ride }
 import ./rules/tales { tales }
 
 with test_tabs
 
 const mint = TestColor { r: 94, g: 234, b: 212, a: 255 }
+const gold = TestColor { r: 255, g: 201, b: 77, a: 255 }
 const cream = TestColor { r: 255, g: 243, b: 214, a: 255 }
 
 test "a fork's arrow is drawn on the branch that the car will take" {
@@ -47,4 +48,19 @@ test "the dotted line runs at the height that the car could still reach" {
   expect places.all(place => color_at(tab, place).g < 80)
   ride_to_end(tab)
   expect places.any(place => color_at(tab, place).g >= 80)
+}
+
+test "a sign at the left edge points after a car that overshot, until the ride is cleared" {
+  set_time_limit(120s)
+  tab = open_fair()
+  at_edge = (16.0, 57.0)
+  draw_wedding(tab, [(280.0, 125.0), (200.0, 125.0), (160.0, 78.0)])
+  tab.click("Ride!")
+  expect color_at(tab, at_edge) != gold
+  tab.click("Skip")
+  expect color_at(tab, at_edge) == gold
+  wait(5s)
+  expect color_at(tab, at_edge) == gold
+  tab.press("escape")
+  expect color_at(tab, at_edge) != gold
 }
