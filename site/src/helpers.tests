@@ -2,7 +2,9 @@ import json
 import test_tabs { BrowserTab, TestColor, css, open_tab, wait }
 import ./rules/blueprint
 import ./rules/progress { Progress }
+import ./rules/tale { Tale }
 import ./rules/tales { tales }
+import ./rules/track { Track }
 
 pub const stage = css("#stage")
 
@@ -14,9 +16,12 @@ pub fn open_fair(address: Str = "/", browser: Str = "tab") -> BrowserTab {
 }
 
 pub fn open_with_hint_built(number: Int) -> BrowserTab {
-  tale = tales[number]
+  open_with_built(tales[number], tales[number].hinted_track())
+}
+
+pub fn open_with_built(tale: Tale, track: Track) -> BrowserTab {
   var saved = Progress { open_tale: tale.id }
-  saved.blueprints[tale.id] = blueprint.encode(tale, tale.hinted_track())
+  saved.blueprints[tale.id] = blueprint.encode(tale, track)
   tab = open_fair()
   tab.store(:local, "progress", json.encode(saved))
   tab.reload()

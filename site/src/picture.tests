@@ -1,12 +1,16 @@
-import test_tabs { TestColor, role, wait }
-import ./helpers { color_at, drag, draw_wedding, open_fair, open_with_hint_built, ride_to_end }
+import test_tabs { TestColor, wait }
+import ./helpers {
+  color_at, drag, draw_wedding, open_fair, open_with_built, open_with_hint_built, ride_to_end,
+}
 import ./rules/ride { Ride }
 import ./rules/tales { tales }
+import ./rules/track { Track, line }
 
 with test_tabs
 
 const mint = TestColor { r: 94, g: 234, b: 212, a: 255 }
 const gold = TestColor { r: 255, g: 201, b: 77, a: 255 }
+const hay = TestColor { r: 226, g: 176, b: 74, a: 255 }
 const cream = TestColor { r: 255, g: 243, b: 214, a: 255 }
 
 test "a fork's arrow is drawn on the branch that the car will take" {
@@ -63,4 +67,23 @@ test "a sign at the left edge points after a car that overshot, until the ride i
   expect color_at(tab, at_edge) == gold
   tab.press("escape")
   expect color_at(tab, at_edge) != gold
+}
+
+test "a jump either way ends in a haystack that shows, or else in a sign where the car left" {
+  set_time_limit(120s)
+  lip = each(40, 150, 190, 330)
+  jumps = [
+    line(3, [526] + [150; 18] + [lip]),
+    line(3, [526, 300, 150, 150, 150, 150, 560]) + line(6, [lip, 149, 150]),
+  ]
+
+  track = Track { rails: tales[3].bare_track().rails + jumps[each(0, 1)] }
+  trail = Ride(tales[3], track).trail
+  tab = open_with_built(tales[3], track)
+  ride_to_end(tab)
+  if trail.first_where(car => car.x < 0 or car.x > 1200) is some(gone) {
+    expect color_at(tab, (if gone.x < 0 { 16.0 } else { 1184.0 }, gone.point().height)) == gold
+  } else {
+    expect color_at(tab, (F64(trail[trail.size - 1].x), -12.0)) == hay
+  }
 }
