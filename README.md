@@ -18,6 +18,8 @@ It's written in Stet, whose pages are experimental. It has been tried only in Ch
 - End on the station's platform, and press **Ride!** Then **Bend** or **Erase** what went wrong. **Hint** shows
   a track that wins.
 - The car can jump gaps, and a win with few enough rails earns a gold star.
+- If the car ends up outside the picture, a sign at that edge points after it until the ride is
+  cleared.
 - **Share this ride** copies a link that holds the track. The ? button lists the keys.
 
 Tracks and stars are saved in the browser. If two tabs edit the same tale, the later edit is kept.

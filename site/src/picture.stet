@@ -19,6 +19,7 @@ live curves = editor.shown.rails.map(rail => Curve(editor.shown, rail))
 live forks = editor.shown.forks()
 live ramp_top = game.tale.ramp().end(:left)
 live loose_ends = Heading.all.flat_map(heading => pick.loose_ends(editor.shown, heading))
+live departure = show.ride?.departure()
 
 // `frame_time` drives the twinkling, and `reach` is how near the pointer has to be to take hold.
 pub fn paint(pen: CanvasRenderingContext2D, frame_time: F64, reach: F64) {
@@ -46,6 +47,7 @@ fn paint_ending(pen: CanvasRenderingContext2D, is_still: Bool) {
   ride = show.ride else return
   age = show.seconds - show.duration
   if ride.ending == :fell { finale.haystack(pen, F64(ride.last_car().x), age) }
+  if show.is_over and @departure is some(car) { finale.signpost(pen, car) }
   if ride.is_won and not is_still { finale.fireworks(pen, age) }
 }
 

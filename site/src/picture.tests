@@ -69,21 +69,24 @@ test "a sign at the left edge points after a car that overshot, until the ride i
   expect color_at(tab, at_edge) != gold
 }
 
-test "a jump either way ends in a haystack that shows, or else in a sign where the car left" {
+test "a jump either way ends with the car or its haystack in sight, or a sign where it left" {
   set_time_limit(120s)
   lip = each(40, 150, 190, 330)
   jumps = [
     line(3, [526] + [150; 18] + [lip]),
-    line(3, [526, 300, 150, 150, 150, 150, 560]) + line(6, [lip, 149, 150]),
+    line(3, [526, 480, 440, 400, 400, 400, 560]) + line(2, [lip, 150, 150, 200, 300, 360, 400]),
   ]
 
   track = Track { rails: tales[3].bare_track().rails + jumps[each(0, 1)] }
   trail = Ride(tales[3], track).trail
+  end = trail[trail.size - 1].point()
   tab = open_with_built(tales[3], track)
   ride_to_end(tab)
   if trail.first_where(car => car.x < 0 or car.x > 1200) is some(gone) {
     expect color_at(tab, (if gone.x < 0 { 16.0 } else { 1184.0 }, gone.point().height)) == gold
+  } else if end.height == 0.0 {
+    expect color_at(tab, (end.x, -12.0)) == hay
   } else {
-    expect color_at(tab, (F64(trail[trail.size - 1].x), -12.0)) == hay
+    expect color_at(tab, (end.x, end.height + 20.0)) == gold
   }
 }

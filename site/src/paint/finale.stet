@@ -1,7 +1,8 @@
 // How a ride's ending is marked. `age` is the seconds since the car stopped.
 import browser
 import math { tau }
-import ./brush { add_segment, disc, glow, ground_y, outline, scatter, shape }
+import ../rules/car { Car }
+import ./brush { add_segment, disc, glow, gold, ground_y, night, outline, scatter, shape, write, y_of }
 
 pub fn fireworks(pen: CanvasRenderingContext2D, age: F64) {
   for i in 0..9 {
@@ -39,4 +40,17 @@ pub fn haystack(pen: CanvasRenderingContext2D, x: F64, age: F64) {
 
   outline(pen, "#ffe49a", 1.6)
   pen.restore()
+}
+
+// An arrow at the edge of the picture, which points after a car that left there. It's short, so
+// as not to hide a station near that edge.
+pub fn signpost(pen: CanvasRenderingContext2D, car: Car) {
+  (x, y, way) = (car.point().x, y_of(car.point().height), F64(car.heading.sign()))
+  pen.save()
+  pen.translate(x, y)
+  pen.scale(way, 1)
+  shape(pen, "M0 0 l-27 -27 h-53 v54 h53 z", night)
+  shape(pen, "M-4 0 l-24 -24 h-49 v48 h49 z", gold)
+  pen.restore()
+  write(pen, "Car", x - 48.0 * way, y, night, size: 24)
 }
