@@ -1,5 +1,7 @@
-import test_tabs { TestColor, css, role, wait }
-import ./helpers { color_at, drag, draw_wedding, open_fair, ride_to_end, tally, trace_hint }
+import test_tabs { BoundingBox, TestColor, css, role, wait }
+import ./helpers {
+  color_at, drag, draw_wedding, open_fair, open_with_hint_built, ride_to_end, tally, trace_hint,
+}
 
 with test_tabs
 
@@ -171,4 +173,49 @@ test "a hoop that the car dips out of and back into is listed once" {
   drag(tab, [(120.0, 526.0), (280.0, 450.0), (320.0, 385.0), (360.0, 450.0), (440.0, 420.0)])
   ride_to_end(tab)
   expect tab.texts(css("aside small")).count(scene => scene.starts_with("Ship")) == 1
+}
+
+fn encloses(outer: BoundingBox, inner: BoundingBox) -> Bool {
+  outer.x <= inner.x
+    and inner.x + inner.width <= outer.x + outer.width
+    and outer.y <= inner.y
+    and inner.y + inner.height <= outer.y + outer.height
+}
+
+const sideways = BoundingBox { x: 0.0, y: 0.0, width: 844.0, height: 390.0 }
+
+test "a phone held sideways shows all that's needed to play, and the verdict" {
+  set_time_limit(120s)
+  tab = open_fair()
+  tab.resize(844, 390)
+  for number in 1..=8 {
+    tab.click(role(:tab, "{number}"))
+    parts = "#stage, .beats li, .controls button, .tally, [role=tab], aside"
+    before = tab.bounding_boxes(css(parts))
+    for i, box in before {
+      expect encloses(sideways, box) and not before[..i].any(other => other.overlaps(box))
+    }
+
+    expect tab.bounding_box(css("#stage")).width >= 520.0
+    ride_to_end(tab)
+    wait(500ms)
+    expect tab.bounding_boxes(css(parts)) == before
+    expect encloses(sideways, tab.bounding_box(css("html")))
+    expect encloses(
+      tab.bounding_box(css("aside")),
+      tab.bounding_box(css("strong", text: "Not quite")),
+    )
+  }
+}
+
+test "a phone held sideways shows a win at once, however long the story" {
+  tab = open_with_hint_built(7)
+  tab.resize(844, 390)
+  ride_to_end(tab)
+  wait(500ms)
+  ticket = tab.bounding_box(css("aside"))
+  expect encloses(sideways, ticket)
+  expect encloses(ticket, tab.bounding_box(css("strong", text: "A tale well told!")))
+  tab.scroll_by(css("aside"), 0.0, 2000.0)
+  expect encloses(ticket, tab.bounding_box(css(".last-line")))
 }
