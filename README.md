@@ -61,7 +61,8 @@ These are **only tested**.
 - Every tale can be won, by an unsteady hand too, and every gold star can be earned.
 - A line that ends on the platform joins it, and the platform stays level.
 - Drawing, bending, erasing, undo, the keys, saving and links.
-- What the ticket, the tally and the canvas show.
+- What the ticket, the tally and the canvas show, and that every tale fits a phone at 844 by 390.
+- Tracks that the first version saved still open, and the car takes the same path on them.
 
 The sound is neither. Tests run its code, but nobody has listened to it.
 
@@ -72,4 +73,5 @@ canvas. `game`, `editor` and `show` hold the state, and the other files are the 
 
 The page uses Stet's look, icons, tabs, dialog, toasts, tooltips, shortcuts and extra/undo. It leaves
 out extra/zoomable, which pans by a drag and by the arrow keys, since here both of those draw track.
-So on a phone, it's best played sideways.
+So on a phone, it's best played sideways. The controls and the ticket are then beside the picture,
+and a verdict goes at the top of the ticket, with the story to scroll below it.

@@ -133,3 +133,23 @@ canvas { display: block; width: 100%; aspect-ratio: 1200 / 680; cursor: crosshai
   .turn-phone { display: block; }
   [role="tablist"] { order: 1; justify-content: space-between; width: 100%; }
 }
+
+/* A phone held sideways has the controls and the ticket beside the picture, so that all of it fits. */
+@media (max-height: 30rem) and (min-width: 40rem) {
+  body::before { display: none; }
+  .fair { display: grid; grid-template-rows: auto minmax(0, 1fr); height: 100dvh; padding: 0.25rem 0.5rem 0.4rem; }
+  .fair > header { margin-bottom: 0.25rem; }
+  h1 { font-size: 1.1rem; }
+  h1 small { font-size: 0.55rem; }
+  [role="tab"], .extras > button { width: 2rem; height: 2rem; min-height: 0; }
+
+  .booth {
+    grid-template:
+      "beats beats" auto "frame title" auto "frame controls" auto "frame ticket" minmax(0, 1fr)
+      / min(100% - 17.25rem, (100dvh - 5rem) * 1200 / 680) minmax(0, 1fr);
+    gap: 0.35rem 0.5rem;
+    height: 100%;
+  }
+
+  .frame { align-self: start; width: 100%; }
+}

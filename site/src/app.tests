@@ -218,4 +218,8 @@ test "a phone held sideways shows a win at once, however long the story" {
   expect encloses(ticket, tab.bounding_box(css("strong", text: "A tale well told!")))
   tab.scroll_by(css("aside"), 0.0, 2000.0)
   expect encloses(ticket, tab.bounding_box(css(".last-line")))
+
+  ride_to_end(tab)
+  wait(500ms)
+  expect encloses(ticket, tab.bounding_box(css("strong", text: "A tale well told!")))
 }

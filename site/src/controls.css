@@ -30,3 +30,11 @@
 
 .tally { display: grid; margin: 0 0 0 auto; line-height: 1.25; text-align: right; }
 .tally small { color: var(--dim); }
+
+@media (max-height: 30rem) and (min-width: 40rem) {
+  .controls { gap: 0.35rem; }
+  .go { order: -1; height: 2.25rem; min-height: 0; }
+  .tally { order: -1; }
+  .group { flex-grow: 1; padding: 2px; }
+  .group button { flex-grow: 1; height: 2.1rem; min-height: 0; }
+}

@@ -20,3 +20,11 @@ li:not(:last-child)::after { content: "›" / ""; position: absolute; right: -0.
 .told { background: var(--mint); color: var(--night); }
 .missed { background: #a32733; }
 .missed b { text-decoration: line-through; }
+
+@media (max-height: 30rem) and (min-width: 40rem) {
+  section { display: contents; }
+  h2 { grid-area: title; font-size: 0.95rem; }
+  ol { grid-area: beats; }
+  li { padding-block: 0; font-size: 0.75rem; }
+  li span { font-size: 0.9rem; }
+}

@@ -80,3 +80,15 @@ button.next { border-color: #1f6b55; background: #1f6b55; color: #fff; }
 @media (max-width: 60rem) {
   aside { contain: none; max-height: 34rem; }
 }
+
+/* There's room for only a few lines, so a verdict comes first, and the story scrolls below it. */
+@media (max-height: 30rem) and (min-width: 40rem) {
+  aside { padding: 0.4rem 0.6rem 0.7rem; overflow-y: auto; scrollbar-width: thin; }
+  aside:has(.verdict) .paper { flex: none; }
+  [role="status"] { order: -1; }
+  h3 { padding-bottom: 0.2rem; font-size: 0.7rem; }
+  .blank { display: none; }
+  .tip { padding: 0.4rem 0; border: 0; font-size: 0.9rem; }
+  .verdict { gap: 0.35rem; padding: 0.2rem 0 0.6rem; border: 0; font-size: 0.85rem; }
+  strong { font-size: 1rem; }
+}
