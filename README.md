@@ -30,7 +30,8 @@ A track can have 250 rails, counting the ramp and the platform.
 - A line that ends within 12 units of the platform joins it, at the nearest or the next joint. So
   does a loose end that Bend or Erase leaves there.
 - A line that runs along the platform joins where it arrives, and lays no rails along it. One that
-  crosses it and ends well clear, which is over 24 units, passes by.
+  crosses it and ends well clear, which is over 24 units, passes by, unless it meets one of the
+  platform's loose ends. From 13 to 24 units, it joins only if its last joint is within 12.
 - The fork that a join makes points along the platform, until its arrow is tapped.
 - Joins are made as a track is edited, and a saved or shared track opens just as it was. If it has
   an end that lies loose on the platform, draw over that end to join it.
