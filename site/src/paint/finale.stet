@@ -2,7 +2,9 @@
 import browser
 import math { tau }
 import ../rules/car { Car }
-import ./brush { add_segment, disc, glow, gold, ground_y, night, outline, scatter, shape, write, y_of }
+import ./brush {
+  add_segment, disc, glow, gold, ground_y, night, outline, scatter, shape, write, y_of,
+}
 
 pub fn fireworks(pen: CanvasRenderingContext2D, age: F64) {
   for i in 0..9 {

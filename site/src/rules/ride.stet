@@ -73,7 +73,9 @@ fn ending_of(car: Car, tale: Tale) -> Ending {
 }
 
 // The car as it left the picture, if it did. There are no rails out there to bring it back.
-pub fn Ride.departure(self) -> Car? { try @trail.first_where(car => car.x < 0 or car.x > field.width) }
+pub fn Ride.departure(self) -> Car? {
+  try @trail.first_where(car => car.x < 0 or car.x > field.width)
+}
 
 // The car at each place where it ran out of speed and turned back.
 pub fn Ride.stalls(self) -> List<Car> {
