@@ -1,5 +1,8 @@
 import test_tabs { css }
 import ./helpers { drag, open_fair, open_with_hint_built, ride_to_end, tally }
+import ./rules/blueprint
+import ./rules/tales { tales }
+import ./rules/track { Rail }
 
 with test_tabs
 
@@ -26,4 +29,17 @@ test "a friend sees the same ride, keeps their own track, and gets no medal for 
 test "a link that was cut off says so" {
   tab = open_fair(address: "/#wedding.08n")
   expect tab.is_visible("That link doesn't hold a whole track.") and tally(tab) == "0 rails"
+}
+
+test "a link with as many rails as it can hold, nearly all cliffs, rides to a verdict" {
+  var track = tales[0].bare_track()
+  track.rails.append(List.filled_by(245, i => {
+    (low, high) = (20 + i / 30, 580 - i / 30)
+    (left, right) = if i % 2 == 0 { (low, high) } else { (high, low) }
+    Rail { column: i % 30, left, right }
+  }))
+
+  tab = open_fair(address: "/#wedding.{blueprint.encode(tales[0], track)}")
+  tab.click("Skip")
+  expect tally(tab) == "245 rails" and tab.is_visible("Not quite")
 }

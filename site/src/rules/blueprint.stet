@@ -25,6 +25,8 @@ pub fn encode(tale: Tale, track: Track) -> Text {
 
 // Returns none if the code has been damaged.
 pub fn decode(tale: Tale, code: Str) -> Track? {
+  claim never panics
+
   var track = tale.bare_track()
   if code.size % digits_per_rail != 0 { return none }
   for digits in code.bytes.chunks(digits_per_rail) {

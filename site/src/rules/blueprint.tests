@@ -16,6 +16,13 @@ test "a code that repeats a rail is refused" {
   expect decode(tales[0], code + code[..6]) is none
 }
 
+test "a code can hold 250 rails with the ramp and the platform, and no more" {
+  (laid, opens) = each((245, true), (246, false))
+  shelves = List.filled_by(laid, i => Rail { column: 20, left: 100 + i, right: 100 + i })
+  track = Track { rails: tales[0].bare_track().rails + shelves }
+  expect decode(tales[0], encode(tales[0], track)) == if opens { some(track) } else { none }
+}
+
 // The start of three codes that the first version saved: tale 1, as far as Home.
 const as_far_as_home =
   "08niuc0b3r2w0djzbc0g04e40igcmo0kwkw40ndifw0puj5c0sbgp40ushek0x9ey80zqci0127d7g14oaq0"

@@ -1,8 +1,8 @@
 // The car moves sideways one unit at a time. Its energy is counted as the height that it could
 // still climb to, so its speed comes from how far it is below that.
-import ./curve { Curve, FineHeight, fine }
-import ./field { Column, Heading, Height, Point, column_width }
-import ./flight { Flight }
+import ./curve { Curve, FineHeight, ceiling, fine }
+import ./field { Heading, Height, Point, column_width, last_column }
+import ./flight { Flight, Rise }
 import ./track { Rail, Track }
 
 // The wheels lose this much energy at every step.
@@ -13,8 +13,11 @@ const drag_divisor = 4500
 
 pub const platform_rails = 4
 
+// The whole platform has to be in the field.
+pub type StationColumn = Int where 0 <= it <= last_column - platform_rails
+
 // `brakes` is the extra energy that each step along the platform takes.
-pub data Station { column: Column, height: Height, brakes: u16 = 2400 }
+pub data Station { column: StationColumn, height: Height, brakes: u16 = 2400 }
 
 pub fn Station.holds(self, car: Car) -> Bool {
   car.footing is :rail(_)
@@ -33,6 +36,14 @@ pub type Car {
   pub readonly footing: Footing,
 }
   claim @height <= @energy
+  claim match @footing {
+    :rail(curve) => curve.rail.spans(@x) and @height == curve.height_at(@x)
+    :air(_) => @height > 0
+    :ground => @height == 0
+  }
+  // Every step costs energy, which limits how far a car can get and how often it can turn.
+  claim @energy - ceiling <= @x <= field.width + ceiling - @energy
+  claim 0 <= @turns <= ceiling - @energy
 
 // A car at rest on the left end of a rail.
 pub fn Car.new(curve: Curve) -> Car {
@@ -58,13 +69,16 @@ pub spec fn is_lawful_step(before: Car, after: Car) -> Bool {
 
 // Returns none once the car has stopped for good.
 pub fn Car.next(self, track: Track, station: Station) -> Car? {
+  claim never panics
+  claim terminates
   claim if result is some(after) { is_lawful_step(self, after) }
 
   match @footing {
     :rail(curve) => {
       if @roll(curve, track, station) is some(onward) { return onward }
-      stalled = Car { ..self, energy: @height, heading: @heading.opposite(), turns: @turns + 1 }
-      stalled.roll(curve, track, station)
+      stalled = Car { ..self, energy: @height, heading: @heading.opposite() }
+      back = try stalled.roll(curve, track, station)
+      Car { ..back, turns: @turns + 1 }
     }
     :air(flight) => @fly(flight, track)
     :ground => none
@@ -77,6 +91,7 @@ spec fn is_step_onward(before: Car, after: Car) -> Bool {
 
 // Returns none if the car hasn't the energy for another step in this direction.
 fn Car.roll(self, curve: Curve, track: Track, station: Station) -> Car? {
+  proved require @footing == :rail(curve)
   claim if result is some(after) { is_step_onward(self, after) }
 
   ahead = @curve_ahead(curve, track) else return @take_off(curve, track)
@@ -94,7 +109,7 @@ fn Car.curve_ahead(self, curve: Curve, track: Track) -> Curve? {
   Curve(track, try track.way_on(end, @heading))
 }
 
-fn Car.drag(self, rise: Int) -> Int {
+fn Car.drag(self, rise: Rise) -> Int {
   claim result >= 1
 
   distance = (fine * fine + rise * rise).isqrt()

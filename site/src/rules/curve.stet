@@ -1,5 +1,5 @@
 // The smooth shape of a rail. The car and the picture both take their heights from here.
-import ./field { Joint, Point, column_width }
+import ./field { Joint, Point, column_width, highest, lowest }
 import ./track { Rail, Track }
 
 // The physics counts in thousandths of a unit. Whole numbers make every ride repeat exactly, and
@@ -9,8 +9,10 @@ pub const ceiling = 1000 * fine
 
 pub type FineHeight = Int where 0 <= it <= ceiling
 
-// Each slope is how far the rail would rise in one column, if it went on as it does at that end.
-pub data Curve { rail: Rail, left_slope: Int, right_slope: Int }
+// How far a rail would rise in one column, if it went on as it does at one end.
+pub type Slope = Int where lowest - highest <= it <= highest - lowest
+
+pub data Curve { rail: Rail, left_slope: Slope, right_slope: Slope }
 
 pub fn Curve.new(track: Track, rail: Rail) -> Curve {
   Curve {
@@ -22,7 +24,7 @@ pub fn Curve.new(track: Track, rail: Rail) -> Curve {
 
 // Only the oldest rail on each side counts, so a new branch peels away without bending the line.
 // Their harmonic mean keeps a level rail level, and puts the top of a hill at its joint.
-fn slope_at(track: Track, joint: Joint) -> Int {
+fn slope_at(track: Track, joint: Joint) -> Slope {
   before = track.rails.first_where(rail => rail.leaves(joint, :left))?.rise()
   after = track.rails.first_where(rail => rail.leaves(joint, :right))?.rise()
   match (before, after) {
@@ -33,6 +35,8 @@ fn slope_at(track: Track, joint: Joint) -> Int {
 
 // This is a cubic Hermite curve, with t running from 0 to `span` in place of 0 to 1.
 pub fn Curve.height_at(self, x: Int) -> FineHeight {
+  require @rail.spans(x)
+
   span = column_width
   t = x - @rail.column * span
   climb = @rail.rise() * t * t * (3 * span - 2 * t)

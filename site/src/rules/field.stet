@@ -8,6 +8,7 @@ pub const lowest = 20
 pub const highest = 580
 
 pub type Column = Int where 0 <= it <= last_column
+pub type Across = Int where 0 <= it <= width
 pub type Height = Int where lowest <= it <= highest
 
 pub type Heading = left | right

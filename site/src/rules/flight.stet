@@ -1,17 +1,21 @@
 // The parabola that a car follows after it runs off a loose end.
-import ./curve { FineHeight, fine }
+import ./curve { FineHeight, ceiling, fine }
+
+// The height gained in one step.
+pub type Rise = Int where -ceiling <= it <= ceiling
 
 // `climb` is the height gained in the next step, and `droop` is how much less each step gains than
 // the last. They're in millionths of a unit, since a fast car's path bends very slightly.
 pub type Flight { climb: Int, droop: Int }
+  claim -ceiling * fine <= @climb <= ceiling * fine and 0 <= @droop <= ceiling * ceiling * fine
 
-pub fn Flight.new(rise: Int, motion: Int) -> Flight {
+pub fn Flight.new(rise: Rise, motion: FineHeight) -> Flight {
   require motion > 0
 
   Flight { climb: rise * fine, droop: (fine * fine + rise * rise) * fine / (2 * motion) }
 }
 
-pub fn Flight.rise(self) -> Int { @climb / fine }
+pub fn Flight.rise(self) -> Rise { @climb / fine }
 
 // A car that topples off an end falls almost straight down, and this is as steep as that gets.
 const steepest_dive = -50 * fine * fine

@@ -13,6 +13,9 @@ const crawl = 14.0
 pub const unhurried_turns = 3
 
 pub fn timetable(trail: [Car]) -> List<F64> {
+  claim never panics
+  claim result.size == max(1, trail.size)
+
   var times: List<F64> = [0.0]
   for i in 1..trail.size {
     distance = trail[i - 1].point().distance_to(trail[i].point())
@@ -35,6 +38,10 @@ pub fn step_at(times: [F64], seconds: F64) -> Int {
 pub data Pose { point: Point, tilt: F64 = 0.0, velocity: F64 = 0.0 }
 
 pub fn pose_at(trail: [Car], times: [F64], seconds: F64) -> Pose {
+  require 0 < trail.size and times.size == trail.size
+
+  claim never panics
+
   step = step_at(times, seconds)
   next = min(step + 1, trail.size - 1)
   share = if next == step { 0.0 } else { (seconds - times[step]) / (times[next] - times[step]) }

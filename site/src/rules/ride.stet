@@ -18,6 +18,7 @@ pub type Ride {
   claim @trail.size > 0
 
 pub fn Ride.new(tale: Tale, track: Track) -> Ride {
+  claim never panics
   claim terminates
 
   // The car never climbs above its starting height, and every step takes energy away.
@@ -74,11 +75,15 @@ fn ending_of(car: Car, tale: Tale) -> Ending {
 
 // The car as it left the picture, if it did. There are no rails out there to bring it back.
 pub fn Ride.departure(self) -> Car? {
+  claim never panics
+
   try @trail.first_where(car => car.x < 0 or car.x > field.width)
 }
 
 // The car at each place where it ran out of speed and turned back.
 pub fn Ride.stalls(self) -> List<Car> {
+  claim never panics
+
   var stalls = List<Car>()
   for i in 1..@trail.size {
     if @trail[i].turns > @trail[i - 1].turns { stalls.push(@trail[i - 1]) }
@@ -89,6 +94,8 @@ pub fn Ride.stalls(self) -> List<Car> {
 
 // Whether the car stalled just short of a fork that would have taken it back another way.
 pub fn Ride.fell_short_of_fork(self, track: Track) -> Bool {
+  claim never panics
+
   forks = track.forks().filter(fork => not @trail.any(car => car.point() == fork.start().point()))
   @stalls().any(
     car => forks.any(

@@ -1,7 +1,7 @@
 // The scenes that tales are made of, and how a ride comes to see them.
 import ./car { Car }
 import ./curve { fine }
-import ./field { Point }
+import ./field { Across, Height, Point }
 
 // `hue` is a scene's color, in degrees round the color wheel.
 pub table Scene | title: Str | picture: Str | hue: Int {
@@ -27,7 +27,7 @@ pub table Scene | title: Str | picture: Str | hue: Int {
 pub const hoop_radius = 40
 
 // A scene hangs in a hoop, which the car rides through.
-pub data Hoop { scene: Scene, x: Int, height: Int }
+pub data Hoop { scene: Scene, x: Across, height: Height }
 
 pub fn Hoop.center(self) -> Point { Point { x: F64(@x), height: F64(@height) } }
 
@@ -38,6 +38,8 @@ pub fn Hoop.surrounds(self, car: Car) -> Bool {
 }
 
 pub fn Hoop.is_entered(self, trail: [Car], step: Int) -> Bool {
+  claim never panics
+
   0 < step < trail.size and @surrounds(trail[step]) and not @surrounds(trail[step - 1])
 }
 

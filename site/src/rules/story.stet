@@ -8,6 +8,7 @@ pub data Line { scene: Scene, words: Text, is_backward: Bool, is_muddled: Bool }
 
 // There's one line for each scene that was passed.
 pub fn lines(tale: Tale, ride: Ride) -> List<Line> {
+  claim never panics
   claim result.size == ride.seen.size
   claim every i in 0..result.size { result[i].scene == ride.seen[i].scene }
 
@@ -95,6 +96,8 @@ pub fn last_line(ride: Ride) -> Str {
 
 // What went wrong first, in a sentence or two for the player.
 pub fn advice(tale: Tale, ride: Ride) -> Text {
+  claim never panics
+
   scenes = ride.scenes()
   told = beats_told(tale, scenes)
   plot = match (tale.beats.get(told), scenes.get(told)) {

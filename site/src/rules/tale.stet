@@ -1,6 +1,6 @@
 // A tale is a puzzle: a story to tell, and the fixed parts of the fairground to tell it with.
 import ./car { Station, platform_rails }
-import ./field { Heading, Height, Joint }
+import ./field { Heading, Joint, highest, lowest }
 import ./scene { Hoop, Scene }
 import ./track { Rail, Track, line }
 
@@ -23,6 +23,11 @@ pub fn Sketch.rails(self) -> List<Rail> {
   }
 }
 
+const ramp_drop = 24
+
+// The foot of the ramp has to be in the field too.
+pub type StartHeight = Int where lowest + ramp_drop <= it <= highest
+
 // `id` names the tale in saved games and links. A win with at most `par` rails earns gold.
 pub data Tale {
   key id: Text = "",
@@ -30,7 +35,7 @@ pub data Tale {
   tip: Text = "",
   beats: List<Beat>,
   hoops: List<Hoop>,
-  start: Height,
+  start: StartHeight,
   station: Station,
   par: Int = 0,
   hint: List<Sketch> = [],
@@ -39,7 +44,7 @@ pub data Tale {
 pub fn Tale.scenes(self) -> List<Scene> { @beats.map(beat => beat.scene) }
 
 // The car starts from rest at the top of this rail.
-pub fn Tale.ramp(self) -> Rail { Rail { column: 2, left: @start, right: @start - 24 } }
+pub fn Tale.ramp(self) -> Rail { Rail { column: 2, left: @start, right: @start - ramp_drop } }
 
 pub fn Tale.platform(self) -> List<Rail> {
   line(@station.column, List.filled(platform_rails + 1, Int(@station.height)))

@@ -1,5 +1,5 @@
 // A track is a set of rails, and a fork is wherever several leave a joint on the same side.
-import ./field { Heading, Height, Joint, Point, last_column }
+import ./field { Heading, Height, Joint, Point, column_width, last_column }
 
 pub type RailColumn = Int where 0 <= it < last_column
 
@@ -27,6 +27,10 @@ pub fn Rail.end(self, side: Heading) -> Joint {
 }
 
 pub fn Rail.rise(self) -> Int { @right - @left }
+
+pub fn Rail.spans(self, x: Int) -> Bool {
+  @column * column_width <= x <= (@column + 1) * column_width
+}
 
 pub fn Rail.leaves(self, joint: Joint, heading: Heading) -> Bool {
   @end(heading.opposite()) == joint
