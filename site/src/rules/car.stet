@@ -1,7 +1,7 @@
 // The car moves sideways one unit at a time. Its energy is counted as the height that it could
 // still climb to, so its speed comes from how far it is below that.
 import ./curve { Curve, FineHeight, ceiling, fine }
-import ./field { Heading, Height, Point, column_width, last_column }
+import ./field { Heading, Height, Joint, Point, column_width, last_column }
 import ./flight { Flight, Rise }
 import ./track { Rail, Track }
 
@@ -67,11 +67,39 @@ pub spec fn is_lawful_step(before: Car, after: Car) -> Bool {
     and (not has_turned or after.energy < before.height)
 }
 
+// If the car is on a rail, that's one of this track's, and has the shape that's drawn for it.
+pub spec fn Car.keeps_to(self, track: Track) -> Bool {
+  if @footing is :rail(curve) {
+    track.rails.has(curve.rail) and curve == Curve(track, curve.rail)
+  }
+}
+
+pub spec fn Car.rail(self) -> Rail? {
+  if @footing is :rail(curve) { curve.rail } else { none }
+}
+
+pub spec fn Car.is_at(self, joint: Joint) -> Bool {
+  @footing is :rail(_) and @x == joint.column * column_width and @height == joint.height * fine
+}
+
+// The rail for a rolling car's next step this way: its own, or at the end of that, the way on.
+pub spec fn Car.rail_toward(self, heading: Heading, track: Track) -> Rail? {
+  rail = try @rail()
+  if @is_at(rail.end(heading)) { track.way_on(rail.end(heading), heading) } else { rail }
+}
+
+// A rolling car only changes rails at a joint, and only leaves them at a loose end.
+pub spec fn follows_rails(before: Car, after: Car, track: Track) -> Bool {
+  if before.rail_toward(after.heading, track) is some(rail) { after.rail() == rail }
+}
+
 // Returns none once the car has stopped for good.
 pub fn Car.next(self, track: Track, station: Station) -> Car? {
   claim never panics
   claim terminates
   claim if result is some(after) { is_lawful_step(self, after) }
+  claim if result is some(after) { follows_rails(self, after, track) }
+  claim if result is some(after) and @keeps_to(track) { after.keeps_to(track) }
 
   match @footing {
     :rail(curve) => {
@@ -123,7 +151,7 @@ fn Car.take_off(self, curve: Curve, track: Track) -> Car? {
 }
 
 fn Car.fly(self, flight: Flight, track: Track) -> Car? {
-  claim if result is some(after) { is_step_onward(self, after) }
+  claim if result is some(after) { is_step_onward(self, after) and after.keeps_to(track) }
 
   energy = @energy - @drag(flight.rise())
   if energy < 0 { return none }
@@ -136,6 +164,10 @@ fn Car.fly(self, flight: Flight, track: Track) -> Car? {
 
 // The highest rail that a flying car comes down through in one step.
 fn rail_struck(before: Car, after: Car, track: Track) -> Curve? {
+  claim if result is some(curve) {
+    track.rails.has(curve.rail) and curve == Curve(track, curve.rail)
+  }
+
   column = min(before.x, after.x).floor_div(column_width)
   curves = track.rails.filter(rail => rail.column == column).map(rail => Curve(track, rail))
   struck = curves.filter(curve => {

@@ -37,6 +37,13 @@ fn slope_at(track: Track, joint: Joint) -> Slope {
 pub fn Curve.height_at(self, x: Int) -> FineHeight {
   require @rail.spans(x)
 
+  // A curve meets both of its joints, and a level one stays level between them.
+  claim if x == @rail.column * column_width { result == @rail.left * fine }
+  claim if x == (@rail.column + 1) * column_width { result == @rail.right * fine }
+  claim if @rail.rise() == 0 and @left_slope == 0 and @right_slope == 0 {
+    result == @rail.left * fine
+  }
+
   span = column_width
   t = x - @rail.column * span
   climb = @rail.rise() * t * t * (3 * span - 2 * t)

@@ -1,5 +1,5 @@
 // A whole ride is worked out as the car is let go, and the page then plays it back.
-import ./car { Car, is_lawful_step }
+import ./car { Car, follows_rails, is_lawful_step }
 import ./curve { Curve, fine }
 import ./field { Joint }
 import ./scene { Scene, Sighting, is_true_record, sightings }
@@ -25,6 +25,22 @@ pub fn Ride.new(tale: Tale, track: Track) -> Ride {
   claim result.trail[0].height == tale.start * fine and result.trail[0].motion() == 0
   claim every car in result.trail { car.height <= tale.start * fine }
   claim every i in 1..result.trail.size { is_lawful_step(result.trail[i - 1], result.trail[i]) }
+
+  // The car sets off down the ramp, and all that's claimed of `Car.next` holds at each step.
+  claim result.trail[0].is_at(tale.ramp().end(:left)) and result.trail[0].rail() == tale.ramp()
+  claim result.trail[0].heading == :right and result.trail[0].turns == 0
+  claim every i in 1..result.trail.size {
+    result.trail[i - 1].next(track, tale.station) == result.trail[i]
+  }
+
+  // It keeps to the drawing.
+  claim if track.rails.has(tale.ramp()) {
+    every car in result.trail { car.keeps_to(track) }
+  }
+
+  claim every i in 1..result.trail.size {
+    follows_rails(result.trail[i - 1], result.trail[i], track)
+  }
 
   // The ride goes on until the car has stopped for good, and records just what it passed.
   claim result.last_car().next(track, tale.station) is none
@@ -53,7 +69,12 @@ pub fn Ride.scenes(self) -> List<Scene> { @seen.map(sighting => sighting.scene) 
 fn run(tale: Tale, track: Track) -> List<Car> {
   claim terminates
   claim result.size > 0 and result[result.size - 1].next(track, tale.station) is none
-  claim result[0].height == tale.start * fine
+  claim result[0] == Car(Curve(track, tale.ramp()))
+  claim every i in 1..result.size { result[i - 1].next(track, tale.station) == result[i] }
+  claim if track.rails.has(tale.ramp()) {
+    every car in result { car.keeps_to(track) }
+  }
+
   claim every car in result { car.energy <= tale.start * fine }
   claim every i in 1..result.size { is_lawful_step(result[i - 1], result[i]) }
 
