@@ -90,7 +90,8 @@ pub spec fn Car.rail_toward(self, heading: Heading, track: Track) -> Rail? {
 
 // A rolling car only changes rails at a joint, and only leaves them at a loose end.
 pub spec fn follows_rails(before: Car, after: Car, track: Track) -> Bool {
-  if before.rail_toward(after.heading, track) is some(rail) { after.rail() == rail }
+  (if before.rail_toward(after.heading, track) is some(rail) { after.rail() == rail })
+    and (if after.rail() is some(rail) { rail.spans(before.x) })
 }
 
 // Returns none once the car has stopped for good.

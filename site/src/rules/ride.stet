@@ -42,6 +42,18 @@ pub fn Ride.new(tale: Tale, track: Track) -> Ride {
     follows_rails(result.trail[i - 1], result.trail[i], track)
   }
 
+  // Whenever it rolls through a fork, it takes the branch that has the arrow.
+  claim every i in 2..result.trail.size {
+    every fork in track.forks() {
+      (before, after) = (result.trail[i - 1], result.trail[i])
+      if before.is_at(fork.start())
+          and before.heading == fork.heading
+          and after.heading == fork.heading {
+        after.rail() == fork.rail
+      }
+    }
+  }
+
   // The ride goes on until the car has stopped for good, and records just what it passed.
   claim result.last_car().next(track, tale.station) is none
   claim is_true_record(result.seen, result.trail, tale.hoops)

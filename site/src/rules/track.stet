@@ -65,21 +65,56 @@ pub fn Track.neighbors(self, joint: Joint) -> List<Joint> {
 pub fn Track.way_on(self, joint: Joint, heading: Heading) -> Rail? {
   claim (result is none) == (every rail in @rails { not rail.leaves(joint, heading) })
   claim if result is some(rail) { @rails.has(rail) and rail.leaves(joint, heading) }
+  claim every i, rail in @rails {
+    if @is_chosen(i, joint, heading) { result == rail }
+  }
 
   open = @rails.last_where(rail => rail.leaves(joint, heading) and @is_open(rail, heading))
   if open is some(rail) { return rail }
   try @rails.last_where(rail => rail.leaves(joint, heading))
 }
 
+// Whether this is the newest branch that isn't shut, or if they all are, the newest.
+spec fn Track.is_chosen(self, at: Int, joint: Joint, heading: Heading) -> Bool {
+  require 0 <= at < @rails.size
+
+  is_shut = @shut.has(Branch { rail: @rails[at], heading })
+  @rails[at].leaves(joint, heading)
+    and (every i, rail in @rails {
+      if rail.leaves(joint, heading) {
+        if @shut.has(Branch { rail, heading }) == is_shut { i <= at } else { not is_shut }
+      }
+    })
+}
+
 fn Track.is_open(self, rail: Rail, heading: Heading) -> Bool {
   not @shut.has(Branch { rail, heading })
 }
 
+// An arrow shows the way that a car goes, and there's one wherever there's a choice.
+spec fn Track.has_arrow(self, way: Branch) -> Bool {
+  @exits(way.start(), way.heading).size > 1 and @way_on(way.start(), way.heading) == way.rail
+}
+
 // The branch that each fork points along.
 pub fn Track.forks(self) -> List<Branch> {
+  claim every fork in result { @has_arrow(fork) }
+  claim every way: Branch {
+    if @has_arrow(way) { result.has(way) }
+  }
+
   var forks = List<Branch>()
-  for rail in @rails {
-    for heading in Heading.all {
+  for done, rail in @rails {
+    invariant every way: Branch {
+      if @has_arrow(way) and @rails[..done].has(way.rail) { forks.has(way) }
+    }
+
+    for sides, heading in Heading.all {
+      invariant every way: Branch {
+        is_done = @rails[..done].has(way.rail) or (way.rail == rail and Int(way.heading) < sides)
+        if @has_arrow(way) and is_done { forks.has(way) }
+      }
+
       joint = rail.end(heading.opposite())
       if @exits(joint, heading).size > 1 and @way_on(joint, heading) == rail {
         forks.push(Branch { rail, heading })
