@@ -129,8 +129,13 @@ pub fn Ride.stalls(self) -> List<Car> {
 pub fn Ride.fell_short_of_fork(self, track: Track) -> Bool {
   claim never panics
 
-  forks = track.forks().filter(fork => not @trail.any(car => car.point() == fork.start().point()))
-  @stalls().any(
+  // A car that stalls right on a fork's joint goes back the way it came.
+  stalls = @stalls()
+  forks = track.forks().filter(fork => {
+    not @trail.any(car => car.point() == fork.start().point() and not stalls.has(car))
+  })
+
+  stalls.any(
     car => forks.any(
       fork => fork.heading != car.heading and is_just_ahead(fork.start(), car, track)
     )

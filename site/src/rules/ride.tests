@@ -78,6 +78,14 @@ test "a fork above the stall is noticed, and one below it isn't" {
   expect ride.stalls().map(car => car.x / 40) == [13]
 }
 
+test "a car that stalls right on a fork's joint hasn't got through it, and that's noticed" {
+  branch = Rail { column: 4, left: 200, right: 388 }
+  track = track_of(line(3, [376, 300, 388, 560]) + [branch])
+  ride = Ride(told, track)
+  expect ride.stalls()[0].point() == branch.end(:right).point()
+  expect ride.ending == :stranded and ride.fell_short_of_fork(track)
+}
+
 test "the record goes from hoop to hoop just as the car does" (
   hills: [u8; 6],
   places: [(u8, u8); 3],
