@@ -3,6 +3,7 @@
 import ./curve { Curve, FineHeight, ceiling, fine }
 import ./field { Heading, Height, Joint, Point, column_width, last_column }
 import ./flight { Flight, Rise }
+import ./losses { can_go, flight_of, is_fair_flight, is_fair_roll, most_drag }
 import ./track { Rail, Track }
 
 // The wheels lose this much energy at every step.
@@ -102,6 +103,27 @@ pub fn Car.next(self, track: Track, station: Station) -> Car? {
   claim if result is some(after) { follows_rails(self, after, track) }
   claim if result is some(after) and @keeps_to(track) { after.keeps_to(track) }
 
+  // It turns only when it can't go on, and stops only on the ground or when it can't go either way.
+  claim if @keeps_to(track) and can_go(self, @heading, track, station) {
+    result?.heading == @heading
+  }
+
+  claim if @keeps_to(track) and can_go(self, @heading.opposite(), track, station) {
+    result is not none
+  }
+
+  claim if @footing is :air(_) { result?.heading == @heading }
+  claim if @footing is :ground { result is none }
+
+  // It loses no more than friction, the brakes and a landing take.
+  claim if result is some(after) and @rail_toward(after.heading, track) is not none {
+    is_fair_roll(self, after, station)
+  }
+
+  claim if result is some(after) and @rail_toward(after.heading, track) is none {
+    flight_of(self) is some(flight) and is_fair_flight(self, after, flight)
+  }
+
   match @footing {
     :rail(curve) => {
       if @roll(curve, track, station) is some(onward) { return onward }
@@ -121,7 +143,19 @@ spec fn is_step_onward(before: Car, after: Car) -> Bool {
 // Returns none if the car hasn't the energy for another step in this direction.
 fn Car.roll(self, curve: Curve, track: Track, station: Station) -> Car? {
   proved require @footing == :rail(curve)
-  claim if result is some(after) { is_step_onward(self, after) }
+  claim if result is some(after) {
+    is_step_onward(self, after) and follows_rails(self, after, track)
+  }
+
+  claim if result is some(after) and @keeps_to(track) { after.keeps_to(track) }
+  claim if @keeps_to(track) and can_go(self, @heading, track, station) { result is not none }
+  claim if result is some(after) and @rail_toward(@heading, track) is not none {
+    is_fair_roll(self, after, station)
+  }
+
+  claim if result is some(after) and @rail_toward(@heading, track) is none {
+    @motion() > 0 and flight_of(self) is some(flight) and is_fair_flight(self, after, flight)
+  }
 
   ahead = @curve_ahead(curve, track) else return @take_off(curve, track)
   x = @x + @heading.sign()
@@ -138,10 +172,13 @@ fn Car.curve_ahead(self, curve: Curve, track: Track) -> Curve? {
   Curve(track, try track.way_on(end, @heading))
 }
 
-fn Car.drag(self, rise: Rise) -> Int {
-  claim result >= 1
+pub fn Car.drag(self, rise: Rise) -> Int {
+  claim 1 <= result <= most_drag(@motion(), rise)
+  claim result <= 1 + @motion()
 
   distance = (fine * fine + rise * rise).isqrt()
+  prove distance <= fine + rise.abs()
+  prove @motion() * distance <= @motion() * (fine + rise.abs())
   1 + @motion() * distance / (drag_divisor * fine)
 }
 
@@ -153,6 +190,9 @@ fn Car.take_off(self, curve: Curve, track: Track) -> Car? {
 
 fn Car.fly(self, flight: Flight, track: Track) -> Car? {
   claim if result is some(after) { is_step_onward(self, after) and after.keeps_to(track) }
+  claim if result?.rail() is some(rail) { rail.spans(@x) }
+  claim if result is some(after) { is_fair_flight(self, after, flight) }
+  claim if @height > 0 { result is not none }
 
   energy = @energy - @drag(flight.rise())
   if energy < 0 { return none }

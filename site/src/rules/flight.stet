@@ -24,9 +24,18 @@ pub fn Flight.next(self) -> Flight {
   Flight { ..self, climb: max(@climb - @droop, steepest_dive) }
 }
 
+// Motion goes as the square of speed, so a landing keeps the squared cosine of the angle between
+// the flight and the rail. It keeps none if they meet head on.
+spec fn kept_in_landing(motion: Int, flight_rise: Int, rail_rise: Int) -> Int {
+  overlap = max(0, 1_000_000 + flight_rise * rail_rise)
+  motion * overlap * overlap
+    / ((1_000_000 + flight_rise * flight_rise) * (1_000_000 + rail_rise * rail_rise))
+}
+
 // The share of a landing car's motion that's along the rail. The rest is lost in the bump.
-pub fn Flight.motion_along(self, rail_rise: Int, motion: FineHeight) -> Int {
+pub fn Flight.motion_along(self, rail_rise: Rise, motion: FineHeight) -> Int {
   claim 0 <= result <= motion
+  tested claim (result - kept_in_landing(motion, @rise(), rail_rise)).abs() <= 1
 
   (a, b) = (F64(@rise()) / F64(fine), F64(rail_rise) / F64(fine))
   overlap = max(0.0, 1.0 + a * b)
