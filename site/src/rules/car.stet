@@ -95,6 +95,25 @@ pub spec fn follows_rails(before: Car, after: Car, track: Track) -> Bool {
     and (if after.rail() is some(rail) { rail.spans(before.x) })
 }
 
+spec fn starts_over(before: Car, after: Car, curve: Curve) -> Bool {
+  curve.rail.spans(before.x)
+    and curve.rail.spans(after.x)
+    and curve.height_at(before.x) <= before.height
+}
+
+spec fn drops_through(before: Car, after: Car, curve: Curve) -> Bool {
+  starts_over(before, after, curve) and after.height < curve.height_at(after.x)
+}
+
+// A flying car only drops through rails if it hasn't the energy to get onto the highest of them.
+spec fn lands_if_it_can(before: Car, after: Car, track: Track) -> Bool {
+  (every rail in track.rails { not drops_through(before, after, Curve(track, rail)) })
+    or (after.footing is not :rail(_) and any rail in track.rails {
+      drops_through(before, after, Curve(track, rail))
+        and Curve(track, rail).height_at(after.x) > after.energy
+    })
+}
+
 // Returns none once the car has stopped for good.
 pub fn Car.next(self, track: Track, station: Station) -> Car? {
   claim never panics
@@ -102,6 +121,9 @@ pub fn Car.next(self, track: Track, station: Station) -> Car? {
   claim if result is some(after) { is_lawful_step(self, after) }
   claim if result is some(after) { follows_rails(self, after, track) }
   claim if result is some(after) and @keeps_to(track) { after.keeps_to(track) }
+  claim if result is some(after) and @rail_toward(after.heading, track) is none {
+    lands_if_it_can(self, after, track)
+  }
 
   // It turns only when it can't go on, and stops only on the ground or when it can't go either way.
   claim if @keeps_to(track) and can_go(self, @heading, track, station) {
@@ -154,7 +176,10 @@ fn Car.roll(self, curve: Curve, track: Track, station: Station) -> Car? {
   }
 
   claim if result is some(after) and @rail_toward(@heading, track) is none {
-    @motion() > 0 and flight_of(self) is some(flight) and is_fair_flight(self, after, flight)
+    @motion() > 0
+      and flight_of(self) is some(flight)
+      and is_fair_flight(self, after, flight)
+      and lands_if_it_can(self, after, track)
   }
 
   ahead = @curve_ahead(curve, track) else return @take_off(curve, track)
@@ -192,6 +217,7 @@ fn Car.fly(self, flight: Flight, track: Track) -> Car? {
   claim if result is some(after) { is_step_onward(self, after) and after.keeps_to(track) }
   claim if result?.rail() is some(rail) { rail.spans(@x) }
   claim if result is some(after) { is_fair_flight(self, after, flight) }
+  claim if result is some(after) { lands_if_it_can(self, after, track) }
   claim if @height > 0 { result is not none }
 
   energy = @energy - @drag(flight.rise())
@@ -205,17 +231,45 @@ fn Car.fly(self, flight: Flight, track: Track) -> Car? {
 
 // The highest rail that a flying car comes down through in one step.
 fn rail_struck(before: Car, after: Car, track: Track) -> Curve? {
-  claim if result is some(curve) {
-    track.rails.has(curve.rail) and curve == Curve(track, curve.rail)
-  }
+  proved require (after.x - before.x).abs() == 1
+
+  claim is_highest_struck(result, before, after, track, track.rails)
 
   column = min(before.x, after.x).floor_div(column_width)
-  curves = track.rails.filter(rail => rail.column == column).map(rail => Curve(track, rail))
-  struck = curves.filter(curve => {
-    curve.height_at(before.x) <= before.height and after.height <= curve.height_at(after.x)
-  })
+  var highest: Curve? = none
+  for at, rail in track.rails {
+    invariant is_highest_struck(highest, before, after, track, track.rails[..at])
 
-  try struck.max_by(curve => curve.height_at(after.x))
+    if rail.column != column { continue }
+    curve = Curve(track, rail)
+    height = curve.height_at(after.x)
+    if curve.height_at(before.x) > before.height or after.height > height { continue }
+    if highest is some(best) and best.height_at(after.x) >= height { continue }
+    highest = curve
+  }
+
+  highest
+}
+
+spec fn is_highest_struck(
+  found: Curve?,
+  before: Car,
+  after: Car,
+  track: Track,
+  among: [Rail],
+) -> Bool {
+  curve =
+    found else return (every rail in among { not drops_through(before, after, Curve(track, rail)) })
+  track.rails.has(curve.rail)
+    and curve == Curve(track, curve.rail)
+    and starts_over(before, after, curve)
+    and after.height <= curve.height_at(after.x)
+    and (every rail in among {
+      other = Curve(track, rail)
+      if drops_through(before, after, other) {
+        other.height_at(after.x) <= curve.height_at(after.x)
+      }
+    })
 }
 
 fn Car.land(self, curve: Curve, flight: Flight) -> Car {

@@ -39,6 +39,14 @@ test "a car can jump a gap, and the landing costs it speed" {
   expect 40_000 < cars[at - 1].energy - cars[at].energy < 55_000
 }
 
+test "a car that comes down on two rails at once takes the higher" {
+  (height, landed_on) = each((151, 151), (149, 150))
+  jump = line(0, [300, 200, 200]) + line(4, [150, 150, 150, 150])
+  cars = run(jump + line(4, [height; 4]))
+  landing = cars.first_where(car => car.x > 80 and car.footing is :rail(_))
+  expect landing?.height == landed_on * 1000
+}
+
 test "the brakes hold a slow car, and a fast one overshoots" {
   station = Station { column: 1, height: 40 }
   expect station.holds(end_of(run(line(0, [200, 40, 40, 40, 40, 40]), station: station)))
