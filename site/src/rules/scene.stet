@@ -29,6 +29,41 @@ pub const hoop_radius = 40
 // A scene hangs in a hoop, which the car rides through.
 pub data Hoop { scene: Scene, x: Across, height: Height }
 
+// With no two touching there's never a tie for which came first, and another hoop is another scene.
+pub type Hoops = List<Hoop> where are_apart(it)
+
+fn are_apart(hoops: [Hoop]) -> Bool {
+  claim result == every i, hoop in hoops {
+    every j in 0..i { hoop.is_apart_from(hoops[j]) }
+  }
+
+  for i, hoop in hoops {
+    if not hoops[..i].all(other => hoop.is_apart_from(other)) { return false }
+  }
+
+  true
+}
+
+fn Hoop.is_apart_from(self, other: Hoop) -> Bool {
+  (across, up) = (@x - other.x, @height - other.height)
+  @scene != other.scene and across * across + up * up > 4 * hoop_radius * hoop_radius
+}
+
+proof fn is_never_in_both(car: Car, a: Hoop, b: Hoop) {
+  claim if a.is_apart_from(b) { not (a.surrounds(car) and b.surrounds(car)) }
+
+  square_of_gap((car.x - a.x) * fine, (car.x - b.x) * fine, b.x - a.x)
+  square_of_gap(car.height - a.height * fine, car.height - b.height * fine, b.height - a.height)
+}
+
+proof fn square_of_gap(a: Int, b: Int, gap: Int) {
+  require a - b == gap * fine
+
+  claim gap * gap * fine * fine <= 2 * a * a + 2 * b * b
+
+  prove (a + b) * (a + b) >= 0
+}
+
 pub fn Hoop.center(self) -> Point { Point { x: F64(@x), height: F64(@height) } }
 
 pub fn Hoop.surrounds(self, car: Car) -> Bool {
@@ -62,10 +97,10 @@ spec fn is_nothing_invented(seen: [Sighting], trail: [Car], hoops: [Hoop]) -> Bo
   }
 }
 
-// A scene only comes twice running if the car has turned in between.
+// No step is recorded twice, and a scene only comes twice running if the car has turned in between.
 spec fn is_in_order(seen: [Sighting]) -> Bool {
   every later in 1..seen.size {
-    (every earlier in 0..later { seen[earlier].step <= seen[later].step })
+    (every earlier in 0..later { seen[earlier].step < seen[later].step })
       and (seen[later - 1].scene != seen[later].scene or seen[later - 1].turns != seen[later].turns)
   }
 }
@@ -78,28 +113,35 @@ spec fn is_nothing_missed(seen: [Sighting], trail: [Car], hoops: [Hoop], step: I
         seen[i].scene == hoop.scene
           and seen[i].turns == trail[step].turns
           and seen[i].step <= step
-          and (i == seen.size - 1 or step <= seen[i + 1].step)
+          and (i == seen.size - 1 or step < seen[i + 1].step)
       }
     }
   }
 }
 
-pub fn sightings(trail: [Car], hoops: [Hoop]) -> List<Sighting> {
+pub fn sightings(trail: [Car], hoops: Hoops) -> List<Sighting> {
   claim is_true_record(result, trail, hoops)
 
   var seen = List<Sighting>()
   for step, car in trail {
     invariant is_nothing_invented(seen, trail, hoops) and is_in_order(seen)
-    invariant every sighting in seen { sighting.step <= step }
+    invariant every sighting in seen { sighting.step < step }
     invariant every done in 0..step { is_nothing_missed(seen, trail, hoops, done) }
 
     for at, hoop in hoops {
       invariant is_nothing_invented(seen, trail, hoops) and is_in_order(seen)
-      invariant every sighting in seen { sighting.step <= step }
+      invariant every sighting in seen {
+        sighting.step < step
+          or (sighting.step == step and any j in 0..at { hoops[j].surrounds(car) })
+      }
+
       invariant every done in 0..step { is_nothing_missed(seen, trail, hoops, done) }
       invariant is_nothing_missed(seen, trail, hoops[..at], step)
 
       if not hoop.is_entered(trail, step) { continue }
+      prove every j in 0..at { not hoops[j].surrounds(car) } by {
+        is_never_in_both(car, hoop, hoops[j])
+      }
 
       // Weaving in and out of a hoop's rim is all one pass, until a turn or another hoop.
       if seen.last() is some(latest) and latest.scene == hoop.scene and latest.turns == car.turns {

@@ -1,7 +1,7 @@
 // A tale is a puzzle: a story to tell, and the fixed parts of the fairground to tell it with.
 import ./car { Station, platform_rails }
 import ./field { Heading, Joint, highest, lowest }
-import ./scene { Hoop, Scene }
+import ./scene { Hoops, Scene }
 import ./track { Rail, Track, line }
 
 pub data Beat { scene: Scene, words: Text }
@@ -34,7 +34,7 @@ pub data Tale {
   title: Text,
   tip: Text = "",
   beats: List<Beat>,
-  hoops: List<Hoop>,
+  hoops: Hoops,
   start: StartHeight,
   station: Station,
   par: Int = 0,
