@@ -21,6 +21,11 @@ pub type StationColumn = Int where 0 <= it <= last_column - platform_rails
 pub data Station { column: StationColumn, height: Height, brakes: u16 = 2400 }
 
 pub fn Station.holds(self, car: Car) -> Bool {
+  claim result
+    == (car.footing is :rail(_)
+      and car.height == @height * 1000
+      and 0 <= car.x - @column * 40 <= 160)
+
   car.footing is :rail(_)
     and car.height == @height * fine
     and @column * column_width <= car.x <= (@column + platform_rails) * column_width

@@ -16,6 +16,13 @@ pub type Ride {
   pub readonly is_won: Bool,
 }
   claim @trail.size > 0
+  claim if @is_won { @ending == :in_station }
+  claim (@ending == :fell) == (@trail[@trail.size - 1].footing is :ground)
+  claim @trail[@trail.size - 1].footing is not :air(_)
+  claim every car in @trail { (car.heading == :left) == (car.turns % 2 == 1) }
+  claim every sighting in @seen {
+    0 <= sighting.step < @trail.size and sighting.turns == @trail[sighting.step].turns
+  }
 
 pub fn Ride.new(tale: Tale, track: Track) -> Ride {
   claim never panics
@@ -57,6 +64,7 @@ pub fn Ride.new(tale: Tale, track: Track) -> Ride {
   // The ride goes on until the car has stopped for good, and records just what it passed.
   claim result.last_car().next(track, tale.station) is none
   claim is_true_record(result.seen, result.trail, tale.hoops)
+  claim (result.ending == :in_station) == tale.station.holds(result.last_car())
   claim result.is_won
     == (result.scenes() == tale.scenes() and tale.station.holds(result.last_car()))
 
@@ -87,6 +95,7 @@ fn run(tale: Tale, track: Track) -> List<Car> {
     every car in result { car.keeps_to(track) }
   }
 
+  claim every car in result { (car.heading == :left) == (car.turns % 2 == 1) }
   claim every car in result { car.energy <= tale.start * fine }
   claim every i in 1..result.size { is_lawful_step(result[i - 1], result[i]) }
 

@@ -3,6 +3,7 @@
 import ./ride { Ride }
 import ./scene { Scene }
 import ./tale { Tale }
+import ./track { Track }
 
 pub data Line { scene: Scene, words: Text, is_backward: Bool, is_muddled: Bool }
 
@@ -11,6 +12,23 @@ pub fn lines(tale: Tale, ride: Ride) -> List<Line> {
   claim never panics
   claim result.size == ride.seen.size
   claim every i in 0..result.size { result[i].scene == ride.seen[i].scene }
+  claim every i, line in result {
+    line.is_backward == (ride.trail[ride.seen[i].step].heading == :left)
+  }
+
+  // The tale's own words are only for a scene that came in its turn, as all before it did.
+  claim every i, line in result { line.is_muddled == not is_in_turn(tale, ride, i) }
+  claim every i, line in result {
+    if is_in_turn(tale, ride, i) {
+      line.words == tale.beats[i].words
+    } else {
+      line.words == muddle(
+        line.scene,
+        line.is_backward,
+        ride.scenes()[..i].count(earlier => earlier == line.scene),
+      )
+    }
+  }
 
   scenes = ride.scenes()
   told = beats_told(tale, scenes)
@@ -23,8 +41,28 @@ pub fn lines(tale: Tale, ride: Ride) -> List<Line> {
   })
 }
 
+spec fn is_in_turn(tale: Tale, ride: Ride, at: Int) -> Bool {
+  at < tale.beats.size
+    and at < ride.seen.size
+    and (every i in 0..=at { ride.seen[i].scene == tale.beats[i].scene })
+}
+
+// Nobody wins and gets a muddled ticket, or reads the whole tale in the station and loses.
+pub proof fn ticket_agrees_with_verdict(tale: Tale, track: Track) {
+  spec ride = Ride(tale, track)
+  spec story = lines(tale, ride)
+  claim ride.is_won
+    == (ride.ending == :in_station
+      and story.size == tale.beats.size
+      and every line in story { not line.is_muddled })
+}
+
 // How many scenes match the tale before the first that doesn't.
 pub fn beats_told(tale: Tale, scenes: [Scene]) -> Int {
+  claim 0 <= result <= min(scenes.size, tale.beats.size)
+  claim every i in 0..result { scenes[i] == tale.beats[i].scene }
+  claim if result < min(scenes.size, tale.beats.size) { scenes[result] != tale.beats[result].scene }
+
   var told = 0
   while told < min(scenes.size, tale.beats.size) and scenes[told] == tale.beats[told].scene {
     told += 1
@@ -87,6 +125,10 @@ table seen_backward(scene: Scene) -> Str {
 }
 
 pub fn last_line(ride: Ride) -> Str {
+  claim (result == "The End.") == ride.is_won
+  claim (result == "And they all flew off and landed in the hay.")
+    == (ride.last_car().footing is :ground)
+
   match ride.ending {
     :in_station => if ride.is_won { "The End." } else { "The end, apparently." }
     :stranded => "And there they sit to this day."
