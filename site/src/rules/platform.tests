@@ -169,3 +169,15 @@ test "an end that was saved loose on the platform stays so until it's drawn over
   expect rails_after(saved, [(400, 300), (440, 300)]) == saved + line(10, [300, 300])
   expect rails_after(saved, [(280, 125), (240, 78)]) == line(6, [80, 125])
 }
+
+test "a fork points along the platform again once the branch that it was tapped to is erased" {
+  joint = place(wedding, 80, 0)
+  var track = drag(wedding, wedding.bare_track(), [place(wedding, 40, 80), joint])
+  track = drag(wedding, track, [place(wedding, 40, 0)])
+  track = drag(wedding, track, [place(wedding, 40, 220), joint])
+  expect track.forks().map(fork => fork.arrow()) == [place(wedding, 40, 80)]
+
+  track = drag(wedding, track, [place(wedding, 40, 80)], tool: :erase)
+  expect track.forks().map(fork => fork.arrow()) == [place(wedding, 40, 0)]
+  expect blueprint.decode(wedding, blueprint.encode(wedding, track)) == track
+}

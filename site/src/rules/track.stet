@@ -181,10 +181,15 @@ fn Track.point_along(edit self, way: Branch) {
   claim @way_on(way.start(), way.heading.opposite())
     == old @way_on(way.start(), way.heading.opposite())
 
+  // Older branches stay open. One may be the platform's, and a blueprint can't say that that's
+  // shut.
+  at = @rails.find(way.rail) else return
   @shut.retain(branch => branch != way)
-  others = @exits(way.start(), way.heading)
-    .filter(rail => rail != way.rail and @is_open(rail, way.heading))
-  @shut.append(others.map(rail => Branch { ..way, rail }))
+  newer = @rails[at + 1..].filter(rail => {
+    rail != way.rail and rail.leaves(way.start(), way.heading) and @is_open(rail, way.heading)
+  })
+
+  @shut.append(newer.map(rail => Branch { ..way, rail }))
 }
 
 // Rails through these heights, one for each column from `column` rightward.
