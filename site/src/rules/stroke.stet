@@ -117,10 +117,10 @@ fn Stroke.advance(edit self, heading: Heading, height: F64) -> Bool {
   true
 }
 
+fn Stroke.can_lay(self) -> Bool { @track.rails.size < most_rails and not @is_ramp_top(@tip) }
+
 // A rail on the top of the ramp could level it, and the car would never start.
-fn Stroke.can_lay(self) -> Bool {
-  @track.rails.size < most_rails and @fixed.rails.first()?.end(:left) != @tip
-}
+fn Stroke.is_ramp_top(self, joint: Joint) -> Bool { @fixed.rails.first()?.end(:left) == joint }
 
 // The ramp and the platform are always followed, so that a wobble can't fork off them.
 fn Stroke.rail_to_follow(self, heading: Heading, height: F64) -> Rail? {
@@ -135,7 +135,7 @@ fn Stroke.rail_to_follow(self, heading: Heading, height: F64) -> Rail? {
 
 fn Stroke.lay_to(edit self, joint: Joint) {
   rail = Rail.between(@tip, joint) else panic("a stroke moves one column at a time")
-  if not @track.rails.has(rail) { @track.rails.push(rail) }
+  if not @track.rails.has(rail) and not @is_ramp_top(joint) { @track.rails.push(rail) }
   @tip = joint
 }
 

@@ -24,6 +24,12 @@ test "a line can start at the car, and nothing is built behind it" {
   expect draw(bare, [(80.0, 500.0), (0.0, 400.0)]) == bare
 }
 
+test "a line from behind the car goes on down the ramp, and doesn't level its top" {
+  track = draw(bare, [(40.0, 500.0), (80.0, 500.0), (120.0, 476.0), (160.0, 400.0)])
+  expect laid(track) == line(3, [476, 400])
+  expect Ride(tales[0], draw(tales[0].hinted_track(), [(0.0, 500.0), (80.0, 500.0)])).is_won
+}
+
 test "a line that stops short of the platform, or wobbles along it, joins it once" {
   expected = [Rail { column: 8, left: 100, right: 100 }, Rail { column: 7, left: 80, right: 100 }]
   expect laid(draw(bare, [(360.0, 100.0), (each(305.0, 270.0, 130.0), 100.0)])) == expected
