@@ -3,7 +3,7 @@ import icons { Icon }
 import ./editor
 import ./game
 import ./rules/gesture { Tool }
-import ./rules/stroke { most_rails }
+import ./rules/track { most_rails }
 import ./show
 
 pub view Controls() {

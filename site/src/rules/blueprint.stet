@@ -1,9 +1,8 @@
 // A track as a short run of letters and digits, to save or to put in a link. Each rail that the
 // player laid is one number, whose bits hold its column, its two heights and how it's switched.
 import ./field { Heading, Height }
-import ./stroke { most_rails }
 import ./tale { Tale }
-import ./track { Branch, Rail, RailColumn, Track }
+import ./track { Branch, Rail, RailColumn, Track, most_rails }
 
 const digits_per_rail = 6
 
@@ -26,10 +25,13 @@ pub fn encode(tale: Tale, track: Track) -> Text {
 // Returns none if the code has been damaged.
 pub fn decode(tale: Tale, code: Str) -> Track? {
   claim never panics
+  claim if result is some(track) { track.is_built_on(tale.bare_track()) }
 
   var track = tale.bare_track()
   if code.size % digits_per_rail != 0 { return none }
   for digits in code.bytes.chunks(digits_per_rail) {
+    invariant track.is_built_on(tale.bare_track())
+
     number = try (try digits.utf8()).parse_digits(36)
     rail = Rail {
       column: try RailColumn.of(number >> 22),

@@ -6,9 +6,7 @@
 import ./field { Column, Heading, Joint, Point, column_width, last_column }
 import ./pick
 import ./platform { Platform }
-import ./track { Rail, Track }
-
-pub const most_rails = 250
+import ./track { Rail, Track, most_rails }
 
 // The pointer has to move this far sideways to count as going that way.
 const slack = 14.0

@@ -47,10 +47,21 @@ pub fn Tale.scenes(self) -> List<Scene> { @beats.map(beat => beat.scene) }
 pub fn Tale.ramp(self) -> Rail { Rail { column: 2, left: @start, right: @start - ramp_drop } }
 
 pub fn Tale.platform(self) -> List<Rail> {
+  claim result.size == 4
+  claim every i, rail in result {
+    rail.column == @station.column + i
+      and rail.left == @station.height
+      and rail.right == @station.height
+  }
+
   line(@station.column, List.filled(platform_rails + 1, Int(@station.height)))
 }
 
-pub fn Tale.bare_track(self) -> Track { Track { rails: [@ramp()] + @platform() } }
+pub fn Tale.bare_track(self) -> Track {
+  claim result.is_built_on(result)
+
+  Track { rails: [@ramp()] + @platform() }
+}
 
 pub fn Tale.hinted_track(self) -> Track {
   Track { rails: @bare_track().rails + @hint.flat_map(sketch => sketch.rails()) }

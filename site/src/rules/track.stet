@@ -36,6 +36,10 @@ pub fn Rail.leaves(self, joint: Joint, heading: Heading) -> Bool {
   @end(heading.opposite()) == joint
 }
 
+pub spec fn Rail.touches(self, joint: Joint) -> Bool {
+  @end(:left) == joint or @end(:right) == joint
+}
+
 fn Rail.with_joint_moved(self, joint: Joint, height: Height) -> Rail {
   if @end(:left) == joint { return Rail { ..self, left: height } }
   if @end(:right) == joint { Rail { ..self, right: height } } else { self }
@@ -52,6 +56,32 @@ pub fn Branch.arrow(self) -> Point { @rail.end(@heading).point() }
 // The rails are in the order that they were laid. A fork points along its newest branch, apart from
 // those that it has been switched away from, which are `shut`.
 pub data Track { rails: List<Rail> = [], shut: List<Branch> = [] }
+
+pub const most_rails = 250
+
+// What a blueprint relies on. It leaves out the first rails, which are the `fixed` ramp and
+// platform, so it can't say that one is shut. It won't open if it has too many rails, or one of
+// them twice.
+pub fn Track.is_built_on(self, fixed: Track) -> Bool {
+  fixed.rails.size <= @rails.size <= most_rails
+    and (every i, rail in fixed.rails { @rails[i] == rail })
+    and (every i, rail in @rails {
+      every earlier in 0..i { @rails[earlier] != rail }
+    })
+    and @shut.all(branch => @rails.has(branch.rail) and not fixed.rails.has(branch.rail))
+}
+
+pub spec fn Track.uses(self, joint: Joint) -> Bool {
+  any rail in @rails { rail.touches(joint) }
+}
+
+pub spec fn Track.has_no_fork(self) -> Bool {
+  every a in @rails {
+    every b in @rails {
+      a == b or (a.end(:left) != b.end(:left) and a.end(:right) != b.end(:right))
+    }
+  }
+}
 
 pub fn Track.exits(self, joint: Joint, heading: Heading) -> List<Rail> {
   @rails.filter(rail => rail.leaves(joint, heading))
@@ -128,6 +158,13 @@ pub fn Track.forks(self) -> List<Branch> {
 // Points a fork along its next older branch, or after the oldest, along the newest again.
 pub fn Track.switch(edit self, fork: Branch) {
   claim @rails == old @rails
+  claim every fixed: Track {
+    if old @is_built_on(fixed)
+        and fixed.has_no_fork()
+        and old @way_on(fork.start(), fork.heading) == fork.rail {
+      @is_built_on(fixed)
+    }
+  }
 
   @shut.push(fork)
   if not @exits(fork.start(), fork.heading).any(rail => @is_open(rail, fork.heading)) {
@@ -136,13 +173,40 @@ pub fn Track.switch(edit self, fork: Branch) {
 }
 
 pub fn Track.remove(edit self, rail: Rail) {
+  claim every other: Rail {
+    @rails.has(other) == (old @rails.has(other) and other != rail)
+  }
+
+  claim every fixed: Track {
+    if old @is_built_on(fixed) and not fixed.rails.has(rail) { @is_built_on(fixed) }
+  }
+
+  // The rails before this one stay where they are.
+  spec at = @rails.find(rail) else @rails.size
+  prove @rails == @rails[..at] + @rails[at..]
+  proof filter_join(@rails[..at], @rails[at..], other => other != rail)
+  proof filter_all(@rails[..at], other => other != rail)
+
   @rails.retain(other => other != rail)
   @shut.retain(branch => branch.rail != rail)
+}
+
+// Whether a joint can move without laying one rail on another.
+spec fn Track.can_move(self, joint: Joint, height: Height) -> Bool {
+  every rail in @rails {
+    if rail.touches(joint) { not @rails.has(rail.with_joint_moved(joint, height)) }
+  }
 }
 
 pub fn Track.move_joint(edit self, joint: Joint, height: Height) {
   claim every rail in old @rails {
     if rail.end(:left) != joint and rail.end(:right) != joint { @rails.has(rail) }
+  }
+
+  claim every fixed: Track {
+    if old @is_built_on(fixed) and not fixed.uses(joint) and old @can_move(joint, height) {
+      @is_built_on(fixed)
+    }
   }
 
   @rails = @rails.map(rail => rail.with_joint_moved(joint, height))
@@ -159,8 +223,25 @@ pub fn Track.merge(edit self, joint: Joint, height: Height) {
     if old @way_on(target, heading) is some(rail) { @way_on(target, heading) == rail }
   }
 
+  claim every fixed: Track {
+    if old @is_built_on(fixed) and fixed.has_no_fork() and not fixed.uses(joint) {
+      @is_built_on(fixed)
+    }
+  }
+
   before = copy self
-  for rail in before.rails {
+  for at, rail in before.rails {
+    invariant every fixed: Track {
+      if before.is_built_on(fixed) and not fixed.uses(joint) { @is_built_on(fixed) }
+    }
+
+    invariant every kept in @rails { before.rails.has(kept) }
+    invariant every done in before.rails[..at] {
+      if done.touches(joint) and before.rails.has(done.with_joint_moved(joint, height)) {
+        not @rails.has(done)
+      }
+    }
+
     invariant every kept in before.rails {
       if kept.end(:left) != joint and kept.end(:right) != joint { @rails.has(kept) }
     }
@@ -180,6 +261,9 @@ fn Track.point_along(edit self, way: Branch) {
   claim if @rails.has(way.rail) { @way_on(way.start(), way.heading) == way.rail }
   claim @way_on(way.start(), way.heading.opposite())
     == old @way_on(way.start(), way.heading.opposite())
+  claim every fixed: Track {
+    if old @is_built_on(fixed) and fixed.has_no_fork() { @is_built_on(fixed) }
+  }
 
   // Older branches stay open. One may be the platform's, and a blueprint can't say that that's
   // shut.
