@@ -10,6 +10,9 @@ pub var built = game.progress.track(game.tale)
 pub var tool = Tool.draw
 pub var history = undo.History<Track>.new(max_steps: 200)
 
+// Gestures and links are proved to keep this. Here it's tested that track and tale stay together.
+tested claim @built.is_built_on(game.tale.bare_track())
+
 // `pointer` is the id of the mouse, pen or finger that's making the gesture.
 data Hold { pointer: Int, gesture: Gesture }
 

@@ -2,7 +2,7 @@
 // that's interrupted can simply be dropped.
 import ./field { Joint, Point, highest, lowest }
 import ./pick
-import ./platform { Platform }
+import ./platform { Platform, is_bare }
 import ./stroke { Stroke }
 import ./track { Track }
 
@@ -22,8 +22,15 @@ pub type Gesture {
   work: Work,
   is_tap: Bool = true,
 }
+  claim is_bare(@fixed) and @before.is_built_on(@fixed)
+  claim if @work is :drawing(stroke) { stroke.fixed == @fixed }
+  claim if @work is :erasing(track) { track.is_built_on(@fixed) }
 
 pub fn Gesture.new(tool: Tool, track: Track, fixed: Track, point: Point, reach: F64) -> Gesture {
+  require is_bare(fixed), track.is_built_on(fixed)
+
+  claim result.before == track and result.fixed == fixed
+
   work: Work = match tool {
     :draw => :drawing(Stroke(track, fixed, point, reach))
     :bend => :bending
@@ -34,6 +41,8 @@ pub fn Gesture.new(tool: Tool, track: Track, fixed: Track, point: Point, reach: 
 }
 
 pub fn Gesture.move_to(edit self, point: Point) {
+  claim @before == old @before and @fixed == old @fixed
+
   from = replace(edit @pointer, point)
   if point.distance_to(@start) >= tap_distance { @is_tap = false }
   match edit @work {
@@ -45,6 +54,9 @@ pub fn Gesture.move_to(edit self, point: Point) {
 
 // The track as it would be if the gesture ended now.
 pub fn Gesture.outcome(self) -> Track {
+  // The ramp and the platform are still first, and the track can be saved.
+  claim result.is_built_on(@fixed)
+
   match @work {
     :erasing(track) => @with_ends_joined(track)
     _ if @is_tap => @tapped()
@@ -65,6 +77,10 @@ fn Gesture.tapped(self) -> Track {
 }
 
 fn erased(take track: Track, fixed: Track, from: Point, to: Point, reach: F64) -> Track {
+  proved require track.is_built_on(fixed)
+
+  claim result.is_built_on(fixed)
+
   // A quick swipe has long gaps between its events, so the eraser is tried all along it.
   steps = (from.distance_to(to) / 10.0).to_int_clamped(1, 150)
   for step in 1..=steps {
@@ -79,13 +95,23 @@ fn erased(take track: Track, fixed: Track, from: Point, to: Point, reach: F64) -
 const falloff = [1.0, 0.85, 0.5, 0.15]
 
 fn Gesture.bent(self) -> Track {
+  claim result.is_built_on(@fixed)
+
   var track = copy @before
   held = pick.joint_near(track, @start, @reach) else return track
   var settled = pick.joints(@fixed)
   var ring: List<Joint> = [held]
   for share in falloff {
+    invariant track.is_built_on(@fixed) and every joint: Joint {
+      if @fixed.uses(joint) { settled.has(joint) }
+    }
+
     var next_ring = List<Joint>()
     for joint in ring {
+      invariant track.is_built_on(@fixed) and every other: Joint {
+        if @fixed.uses(other) { settled.has(other) }
+      }
+
       if settled.has(joint) { continue }
       settled.push(joint)
       next_ring.append(@before.neighbors(joint))
@@ -99,6 +125,10 @@ fn Gesture.bent(self) -> Track {
 }
 
 fn lift(edit track: Track, joint: Joint, distance: F64) {
+  claim every fixed: Track {
+    if (old track).is_built_on(fixed) and not fixed.uses(joint) { track.is_built_on(fixed) }
+  }
+
   height = (F64(joint.height) + distance).round().to_int_clamped(lowest, highest)
   if height == joint.height { return }
   track.move_joint(joint, pick.free_joint(track, joint.column, F64(height)).height)

@@ -1,9 +1,11 @@
 // Finds the part of a track that a pointer means. `reach` is how far off the pointer may be.
 import ./curve { Curve }
-import ./field { Column, Heading, Joint, Point, highest, lowest }
-import ./track { Branch, Rail, Track }
+import ./field { Column, Heading, Height, Joint, Point, highest, lowest }
+import ./track { Branch, Rail, Track, most_rails }
 
 pub fn joints(track: Track) -> List<Joint> {
+  claim every joint: Joint { result.has(joint) == track.uses(joint) }
+
   track.rails.map(rail => rail.end(:left)) + track.rails.map(rail => rail.end(:right))
 }
 
@@ -13,6 +15,8 @@ pub fn loose_ends(track: Track, heading: Heading) -> List<Joint> {
 }
 
 pub fn nearest(among: [Joint], point: Point, reach: F64) -> Joint? {
+  claim if result is some(joint) { among.has(joint) }
+
   found = try among.min_by(joint => joint.point().distance_to(point))
   if found.point().distance_to(point) <= reach { found } else { none }
 }
@@ -35,6 +39,8 @@ pub fn joint_near(track: Track, point: Point, reach: F64) -> Joint? {
 }
 
 pub fn fork_near(track: Track, point: Point, reach: F64) -> Branch? {
+  claim if result is some(fork) { track.way_on(fork.start(), fork.heading) == fork.rail }
+
   forks = track.forks()
   found = try forks.min_by(fork => fork.arrow().distance_to(point))
   if found.arrow().distance_to(point) <= reach { found } else { none }
@@ -42,12 +48,37 @@ pub fn fork_near(track: Track, point: Point, reach: F64) -> Branch? {
 
 // The joint nearest to this height that no rail uses yet, so that lines don't join by accident.
 pub fn free_joint(track: Track, column: Column, height: F64) -> Joint {
+  claim result.column == column
+  claim if track.rails.size <= most_rails { not track.uses(result) }
+
   taken = joints(track)
   var joint = Joint { column, height: height.round().to_int_clamped(lowest, highest) }
   toward_middle = if joint.height > (lowest + highest) / 2 { -1 } else { 1 }
+  spec first = joint.height
   while taken.has(joint) and lowest < joint.height + toward_middle < highest {
+    invariant joint.column == column and (joint.height - first) * toward_middle >= 0
+    invariant every passed: Height {
+      if first <= passed < joint.height or joint.height < passed <= first {
+        track.uses(Joint { column, height: passed })
+      }
+    }
+
     joint.height += toward_middle
   }
 
+  // There are too few rails to fill half of a column.
+  proof each_joint_needs_a_rail(track, column, min(first, joint.height), max(first, joint.height))
   joint
+}
+
+proof fn each_joint_needs_a_rail(track: Track, column: Column, low: Height, high: Height) {
+  spec is_full = every height in low..=high { track.uses(Joint { column, height }) }
+  claim if is_full { high - low < track.rails.size }
+
+  if is_full and low <= high {
+    heights =
+      track.rails.map(rail => Int(if rail.column == column { rail.left } else { rail.right }))
+    prove every height in low..=high { heights.has(height) }
+    pigeonhole(range_list(low, high + 1), height => height, heights)
+  }
 }

@@ -10,8 +10,34 @@ const margin = 12
 
 pub type Platform { pub readonly left_end: Joint }
 
-// `fixed` is a tale's bare track, which has the ramp and then the platform.
-pub fn Platform.new(fixed: Track) -> Platform { Platform { left_end: fixed.rails[1].end(:left) } }
+// A tale's bare track has the ramp, and then the level platform, which is clear below it.
+pub fn is_bare(fixed: Track) -> Bool {
+  if fixed.rails.size != 1 + platform_rails { return false }
+  (ramp, first) = (fixed.rails[0], fixed.rails[1])
+  min(ramp.left, ramp.right) > first.left + margin
+    and (every i in 1..fixed.rails.size {
+      fixed.rails[i].column == first.column + i - 1
+        and fixed.rails[i].left == first.left
+        and fixed.rails[i].right == first.left
+    })
+}
+
+pub fn Platform.new(fixed: Track) -> Platform {
+  proved require is_bare(fixed)
+
+  claim result.is_part_of(fixed)
+
+  Platform { left_end: fixed.rails[1].end(:left) }
+}
+
+pub spec fn Platform.is_part_of(self, fixed: Track) -> Bool {
+  is_bare(fixed)
+    and @left_end == fixed.rails[1].end(:left)
+    and fixed.has_no_fork()
+    and (every joint: Joint {
+      if @hides(joint) { not fixed.uses(joint) }
+    })
+}
 
 // This is in whole units, as a joint's height is.
 fn Platform.distance_to(self, point: Point) -> F64 {
@@ -33,18 +59,28 @@ pub fn Platform.spans(self, joint: Joint) -> Bool {
 
 // Whether a joint looks like one of the platform's own, but isn't.
 pub fn Platform.hides(self, joint: Joint) -> Bool {
-  @touches(joint.point()) and joint.height != @left_end.height
+  @spans(joint) and 0 < (joint.height - @left_end.height).abs() <= margin
 }
 
 // Brings a joint onto the platform, and with it any of its line that runs along there.
 pub fn Platform.join(self, edit track: Track, joint: Joint) {
   require @spans(joint)
 
+  claim every fixed: Track {
+    if @is_part_of(fixed) and not fixed.uses(joint) and (old track).is_built_on(fixed) {
+      track.is_built_on(fixed)
+    }
+  }
+
   for part in @stretch(track, joint) { track.merge(part, @left_end.height) }
 }
 
 // Joins each loose end that an edit has left on the platform.
 pub fn Platform.join_new_ends(self, edit track: Track, before: Track) {
+  claim every fixed: Track {
+    if @is_part_of(fixed) and (old track).is_built_on(fixed) { track.is_built_on(fixed) }
+  }
+
   for heading in Heading.all {
     for end in pick.loose_ends(track, heading) {
       if @hides(end) and not pick.loose_ends(before, heading).has(end) { @join(edit track, end) }
@@ -54,6 +90,10 @@ pub fn Platform.join_new_ends(self, edit track: Track, before: Track) {
 
 // Joins each line that these rails have run along the platform.
 pub fn Platform.join_runs(self, edit track: Track, laid: [Rail]) {
+  claim every fixed: Track {
+    if @is_part_of(fixed) and (old track).is_built_on(fixed) { track.is_built_on(fixed) }
+  }
+
   for rail in laid {
     ends = Heading.all.map(side => rail.end(side))
     if ends.all(end => @hides(end)) and not @is_crossed_at(track, ends[0]) {
@@ -76,6 +116,8 @@ fn Platform.is_crossed_at(self, track: Track, joint: Joint) -> Bool {
 
 // A joint, and the hidden ones that its line goes on through.
 fn Platform.stretch(self, track: Track, joint: Joint) -> List<Joint> {
+  claim every part in result { part == joint or @hides(part) }
+
   var found: List<Joint> = [joint], done = 0
   while done < found.size {
     for next in track.neighbors(found[done]) {

@@ -43,6 +43,14 @@ fn meetings(tale: Tale, track: Track) -> List<Int> {
     .sorted()
 }
 
+expect tales.all(tale => is_bare(tale.bare_track()))
+
+test "a joint is hidden just where a pointer would touch the platform" {
+  platform = Platform(wedding.bare_track())
+  joint = Joint { column: each(2, 3, 7, 8), height: each(67, 68, 79, 81, 92, 93) }
+  expect platform.hides(joint) == platform.touches(joint.point())
+}
+
 test "a line from the ramp that ends on the platform brings the car to it" (
   along: Along,
   up: Wobble,

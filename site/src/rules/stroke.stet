@@ -5,8 +5,8 @@
 // pen.
 import ./field { Column, Heading, Joint, Point, column_width, last_column }
 import ./pick
-import ./platform { Platform }
-import ./track { Rail, Track, most_rails }
+import ./platform { Platform, is_bare }
+import ./track { Branch, Rail, Track, most_rails }
 
 // The pointer has to move this far sideways to count as going that way.
 const slack = 14.0
@@ -18,16 +18,23 @@ pub type Stroke {
   pub readonly track: Track,
   pub readonly tip: Joint,
   before: Track,
-  fixed: Track,
+  pub readonly fixed: Track,
   platform: Platform,
   reach: F64,
   pointer: Point,
   farthest: Point,
   heading: Heading? = none,
-  is_tip_new: Bool = false,
+  // The rail that has just been laid, if it made a new joint for the tip.
+  fresh: Branch? = none,
 }
+  claim @platform.is_part_of(@fixed) and @track.is_built_on(@fixed)
+  claim if @fresh is some(way) {
+    @track.rails.has(way.rail) and way.rail.end(way.heading) == @tip and not @fixed.uses(@tip)
+  }
 
 pub fn Stroke.new(track: Track, fixed: Track, point: Point, reach: F64) -> Stroke {
+  proved require is_bare(fixed) and track.is_built_on(fixed)
+
   column = (point.x / F64(column_width)).round().to_int_clamped(0, last_column)
   tip = pick.joint_near(track, point, reach) else pick.free_joint(track, column, point.height)
   platform = Platform(fixed)
@@ -52,6 +59,8 @@ pub fn Stroke.move_to(edit self, point: Point) {
 
 // The track as it would be if the pen were lifted now.
 pub fn Stroke.finished(self) -> Track {
+  claim result.is_built_on(@fixed)
+
   var ended = copy self
   heading: Heading = @heading else (if @pointer.x < @tip.point().x { :left } else { :right })
   ended.reach_for(@pointer, heading)
@@ -104,14 +113,14 @@ fn Stroke.advance(edit self, heading: Heading, height: F64) -> Bool {
   column = Column.of(@tip.column + heading.sign()) else return false
   if @rail_to_follow(heading, height) is some(rail) {
     @tip = rail.end(heading)
-    @is_tip_new = false
+    @fresh = none
     return true
   }
 
   if not @can_lay() { return false }
   loose_end = @loose_end_ahead(Point { x: F64(column * column_width), height }, heading)
-  @lay_to(loose_end else pick.free_joint(@track, column, height))
-  @is_tip_new = loose_end is none
+  rail = @lay_to(loose_end else pick.free_joint(@track, column, height))
+  if loose_end is none { @fresh = Branch { rail, heading } }
   true
 }
 
@@ -131,10 +140,14 @@ fn Stroke.rail_to_follow(self, heading: Heading, height: F64) -> Rail? {
   if (F64(nearest.end(heading).height) - height).abs() <= allowed { nearest } else { none }
 }
 
-fn Stroke.lay_to(edit self, joint: Joint) {
+fn Stroke.lay_to(edit self, joint: Joint) -> Rail {
+  proved require @track.rails.size < most_rails
+
   rail = Rail.between(@tip, joint) else panic("a stroke moves one column at a time")
   if not @track.rails.has(rail) and not @is_ramp_top(joint) { @track.rails.push(rail) }
   @tip = joint
+  @fresh = none
+  rail
 }
 
 // The tip is brought onto the platform if it's the end of the line. Otherwise it takes one more
@@ -147,16 +160,18 @@ fn Stroke.reach_platform(edit self, point: Point, heading: Heading) {
     column = Column.of(@tip.column + way.sign()) else continue
     joint = pick.free_joint(@track, column, point.height)
     if @platform.spans(joint) and @fixed.way_on(@tip, way) is none and @can_lay() {
-      @lay_to(joint)
+      _ = @lay_to(joint)
       return @join_platform()
     }
   }
 }
 
 fn Stroke.join_platform(edit self) {
+  proved require not @fixed.uses(@tip)
+
   @platform.join(edit @track, @tip)
   @tip.height = @platform.left_end.height
-  @is_tip_new = false
+  @fresh = none
 }
 
 fn Stroke.is_tip_loose(self) -> Bool {
@@ -166,12 +181,14 @@ fn Stroke.is_tip_loose(self) -> Bool {
 
 // A line that ends on another line joins it, unless the platform is there to be joined.
 fn Stroke.merge_tip(edit self) {
-  if not @is_tip_new or @platform.hides(@tip) { return }
+  last = copy @fresh else return
+  if @platform.hides(@tip) { return }
   off_limits = pick.joints(@fixed) + [@tip]
   others =
     pick.joints(@track).filter(joint => joint.column == @tip.column and not off_limits.has(joint))
   joint = pick.nearest(others, @tip.point(), 0.7 * @reach) else return
-  last = @track.rails.pop() else return
-  @tip = last.end(if last.end(:left) == @tip { :right } else { :left })
-  @lay_to(joint)
+  @track.remove(last.rail)
+  @tip = last.start()
+  @fresh = none
+  _ = @lay_to(joint)
 }

@@ -173,6 +173,7 @@ pub fn Track.switch(edit self, fork: Branch) {
 }
 
 pub fn Track.remove(edit self, rail: Rail) {
+  claim if old @rails.has(rail) { @rails.size < old @rails.size }
   claim every other: Rail {
     @rails.has(other) == (old @rails.has(other) and other != rail)
   }
