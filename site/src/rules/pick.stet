@@ -39,7 +39,7 @@ pub fn joint_near(track: Track, point: Point, reach: F64) -> Joint? {
 }
 
 pub fn fork_near(track: Track, point: Point, reach: F64) -> Branch? {
-  claim if result is some(fork) { track.way_on(fork.start(), fork.heading) == fork.rail }
+  claim if result is some(fork) { track.takes(fork) }
 
   forks = track.forks()
   found = try forks.min_by(fork => fork.arrow().distance_to(point))

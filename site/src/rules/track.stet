@@ -1,6 +1,8 @@
 // A track is a set of rails, and a fork is wherever several leave a joint on the same side.
 import ./field { Heading, Height, Joint, Point, column_width, last_column }
 
+part proofs/track
+
 pub type RailColumn = Int where 0 <= it < last_column
 
 // One length of track, from its column to the next. `left` and `right` are its ends' heights.
@@ -71,6 +73,8 @@ pub fn Track.is_built_on(self, fixed: Track) -> Bool {
     and @shut.all(branch => @rails.has(branch.rail) and not fixed.rails.has(branch.rail))
 }
 
+pub spec fn Track.is_tidy(self) -> Bool { @is_built_on(Track {}) }
+
 pub spec fn Track.uses(self, joint: Joint) -> Bool {
   any rail in @rails { rail.touches(joint) }
 }
@@ -104,6 +108,8 @@ pub fn Track.way_on(self, joint: Joint, heading: Heading) -> Rail? {
   try @rails.last_where(rail => rail.leaves(joint, heading))
 }
 
+pub spec fn Track.takes(self, way: Branch) -> Bool { @way_on(way.start(), way.heading) == way.rail }
+
 // Whether this is the newest branch that isn't shut, or if they all are, the newest.
 spec fn Track.is_chosen(self, at: Int, joint: Joint, heading: Heading) -> Bool {
   require 0 <= at < @rails.size
@@ -123,7 +129,7 @@ fn Track.is_open(self, rail: Rail, heading: Heading) -> Bool {
 
 // An arrow shows the way that a car goes, and there's one wherever there's a choice.
 spec fn Track.has_arrow(self, way: Branch) -> Bool {
-  @exits(way.start(), way.heading).size > 1 and @way_on(way.start(), way.heading) == way.rail
+  @exits(way.start(), way.heading).size > 1 and @takes(way)
 }
 
 // The branch that each fork points along.
@@ -159,11 +165,7 @@ pub fn Track.forks(self) -> List<Branch> {
 pub fn Track.switch(edit self, fork: Branch) {
   claim @rails == old @rails
   claim every fixed: Track {
-    if old @is_built_on(fixed)
-        and fixed.has_no_fork()
-        and old @way_on(fork.start(), fork.heading) == fork.rail {
-      @is_built_on(fixed)
-    }
+    if old @is_built_on(fixed) and fixed.has_no_fork() and old @takes(fork) { @is_built_on(fixed) }
   }
 
   @shut.push(fork)
@@ -182,6 +184,10 @@ pub fn Track.remove(edit self, rail: Rail) {
     if old @is_built_on(fixed) and not fixed.rails.has(rail) { @is_built_on(fixed) }
   }
 
+  claim every way: Branch {
+    if old @is_tidy() and old @takes(way) and way.rail != rail { @takes(way) }
+  }
+
   // The rails before this one stay where they are.
   spec at = @rails.find(rail) else @rails.size
   prove @rails == @rails[..at] + @rails[at..]
@@ -190,6 +196,11 @@ pub fn Track.remove(edit self, rail: Rail) {
 
   @rails.retain(other => other != rail)
   @shut.retain(branch => branch.rail != rail)
+  prove every way: Branch {
+    if old @is_tidy() and old @takes(way) and way.rail != rail { @takes(way) }
+  } by {
+    removing_keeps_way(old self, self, rail, way)
+  }
 }
 
 // Whether a joint can move without laying one rail on another.
@@ -210,8 +221,30 @@ pub fn Track.move_joint(edit self, joint: Joint, height: Height) {
     }
   }
 
+  claim if old @is_tidy() and old @can_move(joint, height) {
+    every way: Branch {
+      if old @takes(way)
+          and not way.rail.touches(joint)
+          and way.start() != (Joint { ..joint, height }) {
+        @takes(way)
+      }
+    }
+  }
+
   @rails = @rails.map(rail => rail.with_joint_moved(joint, height))
-  for edit branch in @shut { branch.rail = branch.rail.with_joint_moved(joint, height) }
+  @shut =
+    @shut.map(branch => Branch { ..branch, rail: branch.rail.with_joint_moved(joint, height) })
+  prove every way: Branch {
+    if old @is_tidy()
+        and old @can_move(joint, height)
+        and old @takes(way)
+        and not way.rail.touches(joint)
+        and way.start() != (Joint { ..joint, height }) {
+      @takes(way)
+    }
+  } by {
+    moving_keeps_way(old self, self, joint, height, way)
+  }
 }
 
 // Moves a joint onto another in its column, and drops any rail that would then be there twice.
@@ -230,10 +263,21 @@ pub fn Track.merge(edit self, joint: Joint, height: Height) {
     }
   }
 
+  claim if old @is_tidy() {
+    @is_tidy() and every way: Branch {
+      if old @takes(way) and not way.rail.touches(joint) { @takes(way) }
+    }
+  }
+
   before = copy self
   for at, rail in before.rails {
     invariant every fixed: Track {
       if before.is_built_on(fixed) and not fixed.uses(joint) { @is_built_on(fixed) }
+    }
+
+    invariant if before.is_tidy() { @is_tidy() }
+    invariant every way: Branch {
+      if before.is_tidy() and before.takes(way) and not way.rail.touches(joint) { @takes(way) }
     }
 
     invariant every kept in @rails { before.rails.has(kept) }
@@ -259,11 +303,15 @@ pub fn Track.merge(edit self, joint: Joint, height: Height) {
 
 fn Track.point_along(edit self, way: Branch) {
   claim @rails == old @rails
-  claim if @rails.has(way.rail) { @way_on(way.start(), way.heading) == way.rail }
+  claim if @rails.has(way.rail) { @takes(way) }
   claim @way_on(way.start(), way.heading.opposite())
     == old @way_on(way.start(), way.heading.opposite())
   claim every fixed: Track {
     if old @is_built_on(fixed) and fixed.has_no_fork() { @is_built_on(fixed) }
+  }
+
+  claim every other: Branch {
+    if old @takes(other) and other.start() != way.start() { @takes(other) }
   }
 
   // Older branches stay open. One may be the platform's, and a blueprint can't say that that's
