@@ -4,7 +4,7 @@ import ./field { Joint, Point, highest, lowest }
 import ./pick
 import ./platform { Platform, is_bare }
 import ./stroke { Stroke }
-import ./track { Track }
+import ./track { Branch, Track }
 
 pub type Tool = draw | bend | erase
 
@@ -23,8 +23,14 @@ pub type Gesture {
   is_tap: Bool = true,
 }
   claim is_bare(@fixed) and @before.is_built_on(@fixed)
-  claim if @work is :drawing(stroke) { stroke.fixed == @fixed }
-  claim if @work is :erasing(track) { track.is_built_on(@fixed) }
+  claim if @work is :drawing(stroke) { stroke.fixed == @fixed and stroke.before == @before }
+  claim if @work is :erasing(track) { keeps_fixed(@before, track, @fixed) }
+
+spec fn keeps_fixed(before: Track, after: Track, fixed: Track) -> Bool {
+  after.is_built_on(fixed) and every way: Branch {
+    if fixed.rails.has(way.rail) and before.takes(way) { after.takes(way) }
+  }
+}
 
 pub fn Gesture.new(tool: Tool, track: Track, fixed: Track, point: Point, reach: F64) -> Gesture {
   require is_bare(fixed), track.is_built_on(fixed)
@@ -57,6 +63,23 @@ pub fn Gesture.outcome(self) -> Track {
   // The ramp and the platform are still first, and the track can be saved.
   claim result.is_built_on(@fixed)
 
+  // Only a tap can turn a car off the ramp or the platform, where it used to roll along them.
+  claim if @work is :erasing(_) or not @is_tap {
+    every way: Branch {
+      if @fixed.rails.has(way.rail) and @before.takes(way) { result.takes(way) }
+    }
+  }
+
+  // Nor does a join turn a fork that points elsewhere, unless that branch is itself being joined.
+  claim match @work {
+    :erasing(track) => Platform(@fixed).keeps_ways(track, result)
+    _ if @is_tap => result.rails == @before.rails
+    :drawing(stroke) => every way: Branch {
+      if @before.takes(way) and stroke.spares(way) { result.takes(way) }
+    }
+    :bending => Platform(@fixed).keeps_ways(@bent(), result)
+  }
+
   match @work {
     :erasing(track) => @with_ends_joined(track)
     _ if @is_tap => @tapped()
@@ -79,11 +102,13 @@ fn Gesture.tapped(self) -> Track {
 fn erased(take track: Track, fixed: Track, from: Point, to: Point, reach: F64) -> Track {
   proved require track.is_built_on(fixed)
 
-  claim result.is_built_on(fixed)
+  claim keeps_fixed(old track, result, fixed)
 
   // A quick swipe has long gaps between its events, so the eraser is tried all along it.
   steps = (from.distance_to(to) / 10.0).to_int_clamped(1, 150)
   for step in 1..=steps {
+    invariant keeps_fixed(old track, track, fixed)
+
     rail = pick.rail_near(track, from.toward(to, F64(step) / F64(steps)), 0.7 * reach) else continue
     if not fixed.rails.has(rail) { track.remove(rail) }
   }
@@ -95,20 +120,22 @@ fn erased(take track: Track, fixed: Track, from: Point, to: Point, reach: F64) -
 const falloff = [1.0, 0.85, 0.5, 0.15]
 
 fn Gesture.bent(self) -> Track {
-  claim result.is_built_on(@fixed)
+  claim keeps_fixed(@before, result, @fixed)
 
   var track = copy @before
   held = pick.joint_near(track, @start, @reach) else return track
   var settled = pick.joints(@fixed)
   var ring: List<Joint> = [held]
   for share in falloff {
-    invariant track.is_built_on(@fixed) and every joint: Joint {
+    invariant keeps_fixed(@before, track, @fixed)
+    invariant every joint: Joint {
       if @fixed.uses(joint) { settled.has(joint) }
     }
 
     var next_ring = List<Joint>()
     for joint in ring {
-      invariant track.is_built_on(@fixed) and every other: Joint {
+      invariant keeps_fixed(@before, track, @fixed)
+      invariant every other: Joint {
         if @fixed.uses(other) { settled.has(other) }
       }
 
@@ -126,7 +153,9 @@ fn Gesture.bent(self) -> Track {
 
 fn lift(edit track: Track, joint: Joint, distance: F64) {
   claim every fixed: Track {
-    if (old track).is_built_on(fixed) and not fixed.uses(joint) { track.is_built_on(fixed) }
+    if (old track).is_built_on(fixed) and not fixed.uses(joint) {
+      keeps_fixed(old track, track, fixed)
+    }
   }
 
   height = (F64(joint.height) + distance).round().to_int_clamped(lowest, highest)

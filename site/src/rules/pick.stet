@@ -11,6 +11,8 @@ pub fn joints(track: Track) -> List<Joint> {
 
 // The joints from which no rail goes on in this direction.
 pub fn loose_ends(track: Track, heading: Heading) -> List<Joint> {
+  claim every end in result { track.way_on(end, heading) is none }
+
   track.rails.map(rail => rail.end(heading)).filter(end => track.way_on(end, heading) is none)
 }
 

@@ -3,7 +3,7 @@
 import ./car { platform_rails }
 import ./field { Heading, Joint, Point, column_width }
 import ./pick
-import ./track { Rail, Track }
+import ./track { Branch, Rail, Track }
 
 // A line this close to the platform is on it.
 const margin = 12
@@ -62,6 +62,18 @@ pub fn Platform.hides(self, joint: Joint) -> Bool {
   @spans(joint) and 0 < (joint.height - @left_end.height).abs() <= margin
 }
 
+// Whether a join could move this rail.
+pub spec fn Platform.hides_an_end_of(self, rail: Rail) -> Bool {
+  @hides(rail.end(:left)) or @hides(rail.end(:right))
+}
+
+// A car still takes each rail that it took, apart from those that a join could move.
+pub spec fn Platform.keeps_ways(self, before: Track, after: Track) -> Bool {
+  every way: Branch {
+    if before.takes(way) and not @hides_an_end_of(way.rail) { after.takes(way) }
+  }
+}
+
 // Brings a joint onto the platform, and with it any of its line that runs along there.
 pub fn Platform.join(self, edit track: Track, joint: Joint) {
   require @spans(joint)
@@ -72,11 +84,20 @@ pub fn Platform.join(self, edit track: Track, joint: Joint) {
     }
   }
 
+  claim if (old track).is_tidy() {
+    track.is_tidy() and every way: Branch {
+      if (old track).takes(way) and not way.rail.touches(joint) and not @hides_an_end_of(way.rail) {
+        track.takes(way)
+      }
+    }
+  }
+
   for part in @stretch(track, joint) { track.merge(part, @left_end.height) }
 }
 
 // Joins each loose end that an edit has left on the platform.
 pub fn Platform.join_new_ends(self, edit track: Track, before: Track) {
+  claim if (old track).is_tidy() { track.is_tidy() and @keeps_ways(old track, track) }
   claim every fixed: Track {
     if @is_part_of(fixed) and (old track).is_built_on(fixed) { track.is_built_on(fixed) }
   }
@@ -90,6 +111,7 @@ pub fn Platform.join_new_ends(self, edit track: Track, before: Track) {
 
 // Joins each line that these rails have run along the platform.
 pub fn Platform.join_runs(self, edit track: Track, laid: [Rail]) {
+  claim if (old track).is_tidy() { track.is_tidy() and @keeps_ways(old track, track) }
   claim every fixed: Track {
     if @is_part_of(fixed) and (old track).is_built_on(fixed) { track.is_built_on(fixed) }
   }

@@ -189,3 +189,10 @@ test "a fork points along the platform again once the branch that it was tapped 
   expect track.forks().map(fork => fork.arrow()) == [place(wedding, 40, 0)]
   expect blueprint.decode(wedding, blueprint.encode(wedding, track)) == track
 }
+
+test "a line that joins the platform's end leaves its way on, and one drawn from there takes it" {
+  (end, away) = (place(wedding, 0, 0), place(wedding, -40, 120))
+  track = wedding_with(line(2, [40, 80]))
+  expect drag(wedding, track, [away, end]).forks().map(fork => fork.rail) == line(2, [40, 80])
+  expect drag(wedding, track, [end, away]).forks().map(fork => fork.rail) == line(2, [200, 80])
+}

@@ -17,7 +17,7 @@ const groove = 13.0
 pub type Stroke {
   pub readonly track: Track,
   pub readonly tip: Joint,
-  before: Track,
+  pub readonly before: Track,
   pub readonly fixed: Track,
   platform: Platform,
   reach: F64,
@@ -26,14 +26,38 @@ pub type Stroke {
   heading: Heading? = none,
   // The rail that has just been laid, if it made a new joint for the tip.
   fresh: Branch? = none,
+  // The joints that the pen has laid a rail from, or brought onto the platform.
+  worked: ProofOnly<List<Joint>> = proof_only([]),
 }
+  claim every way: Branch {
+    if @before.takes(way) and is_spared(way, @fixed, @platform, @worked) { @track.takes(way) }
+  }
+  claim if @fresh is some(way) {
+    @worked.has(way.start()) and @fixed.way_on(way.start(), way.heading) is none
+  }
   claim @platform.is_part_of(@fixed) and @track.is_built_on(@fixed)
   claim if @fresh is some(way) {
     @track.rails.has(way.rail) and way.rail.end(way.heading) == @tip and not @fixed.uses(@tip)
   }
 
+// These are the ways along the ramp and the platform, and those off them that the pen hasn't
+// touched.
+spec fn is_spared(way: Branch, fixed: Track, platform: Platform, worked: [Joint]) -> Bool {
+  fixed.rails.has(way.rail)
+    or (fixed.uses(way.start())
+      and not platform.hides_an_end_of(way.rail)
+      and not worked.has(way.rail.end(:left))
+      and not worked.has(way.rail.end(:right)))
+}
+
+pub spec fn Stroke.spares(self, way: Branch) -> Bool {
+  is_spared(way, @fixed, @platform, @lifted().worked)
+}
+
 pub fn Stroke.new(track: Track, fixed: Track, point: Point, reach: F64) -> Stroke {
   proved require is_bare(fixed) and track.is_built_on(fixed)
+
+  claim result.before == track and result.fixed == fixed
 
   column = (point.x / F64(column_width)).round().to_int_clamped(0, last_column)
   tip = pick.joint_near(track, point, reach) else pick.free_joint(track, column, point.height)
@@ -60,15 +84,32 @@ pub fn Stroke.move_to(edit self, point: Point) {
 // The track as it would be if the pen were lifted now.
 pub fn Stroke.finished(self) -> Track {
   claim result.is_built_on(@fixed)
+  claim every way: Branch {
+    if @before.takes(way) and @spares(way) { result.takes(way) }
+  }
+
+  var track = copy @lifted().track
+  prove track.is_tidy()
+  prove every way: Branch {
+    if @before.takes(way) and @spares(way) {
+      track.takes(way) and not @platform.hides_an_end_of(way.rail)
+    }
+  }
+
+  laid = track.rails.filter(rail => not @before.rails.has(rail))
+  @platform.join_runs(edit track, laid)
+  @platform.join_new_ends(edit track, @before)
+  track
+}
+
+fn Stroke.lifted(self) -> Stroke {
+  claim result.before == @before and result.fixed == @fixed and result.platform == @platform
 
   var ended = copy self
   heading: Heading = @heading else (if @pointer.x < @tip.point().x { :left } else { :right })
   ended.reach_for(@pointer, heading)
   ended.merge_tip()
-  laid = ended.track.rails.filter(rail => not @before.rails.has(rail))
-  @platform.join_runs(edit ended.track, laid)
-  @platform.join_new_ends(edit ended.track, @before)
-  ended.track
+  ended
 }
 
 // How far a point is beyond the tip.
@@ -104,6 +145,10 @@ fn Stroke.reach_for(edit self, point: Point, heading: Heading) {
 }
 
 fn Stroke.loose_end_ahead(self, point: Point, heading: Heading) -> Joint? {
+  claim if result is some(end) {
+    end.column == @tip.column + heading.sign() and @track.way_on(end, heading.opposite()) is none
+  }
+
   ends = pick.loose_ends(@track, heading.opposite())
   pick.nearest(ends.filter(end => end.column == @tip.column + heading.sign()), point, 1.4 * @reach)
 }
@@ -143,7 +188,16 @@ fn Stroke.rail_to_follow(self, heading: Heading, height: F64) -> Rail? {
 fn Stroke.lay_to(edit self, joint: Joint) -> Rail {
   proved require @track.rails.size < most_rails
 
+  // The rail mustn't make a fork beside a fixed rail, or where it arrives at one.
+  proved require every heading: Heading {
+    if joint.column == @tip.column + heading.sign() {
+      @fixed.way_on(@tip, heading) is none
+        and (not @fixed.uses(joint) or @track.way_on(joint, heading.opposite()) is none)
+    }
+  }
+
   rail = Rail.between(@tip, joint) else panic("a stroke moves one column at a time")
+  @worked = proof_only(@worked + [@tip])
   if not @track.rails.has(rail) and not @is_ramp_top(joint) { @track.rails.push(rail) }
   @tip = joint
   @fresh = none
@@ -169,6 +223,7 @@ fn Stroke.reach_platform(edit self, point: Point, heading: Heading) {
 fn Stroke.join_platform(edit self) {
   proved require not @fixed.uses(@tip)
 
+  @worked = proof_only(@worked + [@tip])
   @platform.join(edit @track, @tip)
   @tip.height = @platform.left_end.height
   @fresh = none
