@@ -1,3 +1,5 @@
+import ./blueprint
+import ./ride { Ride }
 import ./tales { tales }
 import ./track { line }
 
@@ -41,4 +43,50 @@ test "bending never joins or parts rails, however hard it pulls" (at: u8, pull: 
   point = forked.rails[Int(at) % forked.rails.size].end(:left).point()
   bent = drag(:bend, forked, (point.x, point.height), (point.x, point.height + F64(pull)))
   expect Set.of(pick.joints(bent)).size == Set.of(pick.joints(forked)).size
+}
+
+type TaleNumber = Int where 0 <= it < 8
+type Offset = Int where -90 <= it <= 90
+
+// A gesture that's aimed at the track's own joints and arrows is likelier to change something.
+type Aim = near_joint(u8, Offset, Offset) | joint(u8) | arrow(u8)
+type Aims = List<Aim> where 1 <= it.size <= 3
+type Moves = List<(Tool, Aims)> where it.size <= 16
+
+fn Aim.point(self, track: Track) -> Point {
+  match self {
+    :near_joint(at, across, up) => {
+      joint = Aim.joint(at).point(track)
+      Point { x: joint.x + F64(across), height: joint.height + F64(up) }
+    }
+    :joint(at) => pick.joints(track)[Int(at) % (2 * track.rails.size)].point()
+    :arrow(at) => {
+      forks = track.forks()
+      if forks.is_empty() {
+        Aim.joint(at).point(track)
+      } else {
+        forks[Int(at) % forks.size].arrow()
+      }
+    }
+  }
+}
+
+test "after any gestures the car starts, and a save opens as the same track" (
+  number: TaleNumber,
+  moves: Moves,
+) {
+  set_time_limit(120s)
+  tale = tales[number]
+  var track = tale.bare_track()
+  for (tool, aims) in moves {
+    var gesture = Gesture(tool, track, tale.bare_track(), aims[0].point(track), 24.0)
+    for aim in aims[1..] { gesture.move_to(aim.point(track)) }
+
+    track = gesture.outcome()
+    reopened = blueprint.decode(tale, blueprint.encode(tale, track)) else panic("it didn't open")
+    expect reopened.rails == track.rails and Set.of(reopened.shut) == Set.of(track.shut)
+    expect track.way_on(tale.ramp().end(:left), :left) is none
+  }
+
+  expect Ride(tale, track).trail.size > 40
 }

@@ -1,6 +1,7 @@
 // Joins lines to the platform. This is done as a track is edited, and not as it's ridden, so a
 // saved track keeps its ride.
 import ./car { platform_rails }
+import ./curve { Curve, fine }
 import ./field { Heading, Joint, Point, column_width }
 import ./pick
 import ./track { Branch, Rail, Track }
@@ -37,6 +38,13 @@ pub spec fn Platform.is_part_of(self, fixed: Track) -> Bool {
     and (every joint: Joint {
       if @hides(joint) { not fixed.uses(joint) }
     })
+}
+
+// Whatever is joined to the platform, it's drawn and ridden level.
+pub proof fn stays_level(track: Track, fixed: Track, rail: Rail, x: Int) {
+  require is_bare(fixed), track.is_built_on(fixed), fixed.rails[1..].has(rail), rail.spans(x)
+
+  claim Curve(track, rail).height_at(x) == rail.left * fine
 }
 
 // This is in whole units, as a joint's height is.
