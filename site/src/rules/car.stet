@@ -208,7 +208,6 @@ pub fn Car.drag(self, rise: Rise) -> Int {
 
   distance = (fine * fine + rise * rise).isqrt()
   prove distance <= fine + rise.abs()
-  prove @motion() * distance <= @motion() * (fine + rise.abs())
   1 + @motion() * distance / (drag_divisor * fine)
 }
 

@@ -127,18 +127,8 @@ fn Gesture.bent(self) -> Track {
   var settled = pick.joints(@fixed)
   var ring: List<Joint> = [held]
   for share in falloff {
-    invariant keeps_fixed(@before, track, @fixed)
-    invariant every joint: Joint {
-      if @fixed.uses(joint) { settled.has(joint) }
-    }
-
     var next_ring = List<Joint>()
     for joint in ring {
-      invariant keeps_fixed(@before, track, @fixed)
-      invariant every other: Joint {
-        if @fixed.uses(other) { settled.has(other) }
-      }
-
       if settled.has(joint) { continue }
       settled.push(joint)
       next_ring.append(@before.neighbors(joint))

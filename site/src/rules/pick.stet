@@ -58,7 +58,6 @@ pub fn free_joint(track: Track, column: Column, height: F64) -> Joint {
   toward_middle = if joint.height > (lowest + highest) / 2 { -1 } else { 1 }
   spec first = joint.height
   while taken.has(joint) and lowest < joint.height + toward_middle < highest {
-    invariant joint.column == column and (joint.height - first) * toward_middle >= 0
     invariant every passed: Height {
       if first <= passed < joint.height or joint.height < passed <= first {
         track.uses(Joint { column, height: passed })

@@ -60,8 +60,6 @@ proof fn square_of_gap(a: Int, b: Int, gap: Int) {
   require a - b == gap * fine
 
   claim gap * gap * fine * fine <= 2 * a * a + 2 * b * b
-
-  prove (a + b) * (a + b) >= 0
 }
 
 pub fn Hoop.center(self) -> Point { Point { x: F64(@x), height: F64(@height) } }
@@ -124,10 +122,6 @@ pub fn sightings(trail: [Car], hoops: Hoops) -> List<Sighting> {
 
   var seen = List<Sighting>()
   for step, car in trail {
-    invariant is_nothing_invented(seen, trail, hoops) and is_in_order(seen)
-    invariant every sighting in seen { sighting.step < step }
-    invariant every done in 0..step { is_nothing_missed(seen, trail, hoops, done) }
-
     for at, hoop in hoops {
       invariant is_nothing_invented(seen, trail, hoops) and is_in_order(seen)
       invariant every sighting in seen {

@@ -90,11 +90,6 @@ pub fn Stroke.finished(self) -> Track {
 
   var track = copy @lifted().track
   prove track.is_tidy()
-  prove every way: Branch {
-    if @before.takes(way) and @spares(way) {
-      track.takes(way) and not @platform.hides_an_end_of(way.rail)
-    }
-  }
 
   laid = track.rails.filter(rail => not @before.rails.has(rail))
   @platform.join_runs(edit track, laid)

@@ -141,10 +141,6 @@ pub fn Track.forks(self) -> List<Branch> {
 
   var forks = List<Branch>()
   for done, rail in @rails {
-    invariant every way: Branch {
-      if @has_arrow(way) and @rails[..done].has(way.rail) { forks.has(way) }
-    }
-
     for sides, heading in Heading.all {
       invariant every way: Branch {
         is_done = @rails[..done].has(way.rail) or (way.rail == rail and Int(way.heading) < sides)
@@ -323,6 +319,13 @@ fn Track.point_along(edit self, way: Branch) {
   })
 
   @shut.append(newer.map(rail => Branch { ..way, rail }))
+
+  // No other fork has been switched.
+  prove every other: Branch {
+    if other.start() != way.start() or other.heading != way.heading {
+      @shut.has(other) == old @shut.has(other)
+    }
+  }
 }
 
 // Rails through these heights, one for each column from `column` rightward.

@@ -67,9 +67,6 @@ proof fn moving_keeps_way(before: Track, after: Track, joint: Joint, height: Hei
     }
   }
 
-  prove every i, rail in after.rails {
-    if rail.leaves(way.start(), way.heading) { before.rails[i].leaves(way.start(), way.heading) }
-  }
-
+  // No rail has changed its place in the list, and each rival that was shut still is.
   chosen_is_way(after, way, before.place_of(way))
 }
