@@ -23,7 +23,8 @@ It's written in Stet, whose pages are experimental. It has been tried only in Ch
 - **Share this ride** copies a link that holds the track. The ? button lists the keys.
 
 Tracks and stars are saved in the browser. If two tabs edit the same tale, the later edit is kept.
-A track can have 250 rails, counting the ramp and the platform.
+A track can have 250 rails, counting the ramp and the platform. No rail can be laid onto the top of
+the ramp, so a line from behind the car just goes on down it.
 
 ### Joining the platform
 
@@ -38,31 +39,68 @@ A track can have 250 rails, counting the ramp and the platform.
 
 ## The rules
 
-These are **proved** for every tale and every track. The claims are on `Ride.new`, in
-`site/src/rules/ride.stet`, and are about rides that are worked out without a panic.
+### Proved of every ride
 
-- The car starts at rest, and never climbs above its starting height.
+These hold for every tale, and every track that can be drawn, saved or put in a link. The claims are
+on `Ride.new` and `Car.next`, and in `story.stet`, all in `site/src/rules`.
+
+- Reading a link's track never panics, and nor does working out its ride, its story or its advice.
+- The car starts at rest on the ramp, and never climbs above its starting height.
 - Its energy falls at every step, on the rails or in the air, and every ride comes to an end.
+- It loses no more than the wheels, the air, the platform's brakes and a landing take. The air's
+  share is only bounded, by up to 1.42 times what it really takes. A landing's share is only tested.
+- It turns only when it hasn't the energy to go on, by that same bound, and stops only on the ground
+  or when it can't go either way.
 - Nothing bounces. When the car turns, it keeps none of its speed, and goes downhill.
-- A scene is recorded when the car enters its hoop from either side, in the order entered, and at no
-  other time. Entering a hoop again is the same pass only if the car has neither turned nor entered
-  another hoop since.
-- A ride wins exactly when those scenes match the tale and the car stops on the platform.
+- A rolling car is on a rail of this track, at the height of that rail's curve, which meets both of
+  its joints. It changes rails only at a joint, and leaves them only at a loose end.
+- A flying car doesn't drop through a rail, unless it meets one that it hasn't the energy to get onto.
+- Every fork has an arrow, on its newest branch that hasn't been switched away from, or on the newest
+  if they all have. A car that rolls through the fork takes that branch. One that stalls right on
+  the joint hasn't got through, and goes back the way it came.
+- A scene is recorded when the car enters its hoop from either side, once, in the order entered, and
+  at no other time. Entering a hoop again is the same pass only if the car has neither turned nor
+  entered another hoop since.
+- A ride wins exactly when those scenes match the tale and the car stops on the platform, or on
+  another rail at the very same spot. It ends in the hay exactly when the car is on the ground.
+- The story has one line for each recorded scene, in order, and it says "backward" exactly when the
+  car was going left. A line has the tale's own words if it and all before it came in turn, and is
+  muddled otherwise. "The End." is for a win, and nothing else.
 
-It's also proved that the story has one line for each recorded scene, in order, that the way on from
-a joint is a rail that leaves that joint, that joining a line to a joint of the platform keeps the
-way on from that joint, and that a longer win never spoils a record.
+It's also proved that a longer win never spoils a record.
 
-These are **only tested**.
+### Proved of every gesture
 
-- The motion is believable: the car goes on while it has the energy, follows the arrows, flies in a
-  parabola and is slowed by the brakes. No ride panics.
-- A hoop is the circle that's drawn. It's the car's wheels that have to enter it. No two hoops of a
-  tale touch or have the same scene, and the proof tells hoops apart by their scenes.
+The claims are on `Gesture.outcome`. They leave out a gesture that panics or never ends, and it's
+only tested that none does.
+
+- The ramp and the platform are unchanged and still first in the track, so the platform stays level.
+- The track has at most 250 rails, with none twice and nothing that a save has no room for. A track
+  from a save or a link is proved to be like that too.
+- If a car rolled on along the ramp or the platform, only a tap can turn it off them.
+- The joins at the end of a Bend or an Erase keep every way on, apart from a rail that has an end
+  within 12 units of the platform and could itself be joined. Draw keeps the ways off the platform
+  too, apart from such a rail, and one at a joint that the pen laid a rail from or brought onto the
+  platform.
+
+### Checked as it's built or run
+
+- No two hoops of a tale touch or have the same scene, and its hoops, ramp and platform are in the
+  field. A tale's type refuses any other, and the proofs rely on that.
+- Each press checks that its track begins with the open tale's ramp and platform and could be saved,
+  and that the platform is clear below the ramp. The proofs about gestures start from there.
+
+### Only tested
+
+- A flight is a parabola, and which rail it lands on. A landing keeps the speed that's along the rail.
+- The shape of a rail between its joints. The car and the picture use the same function for it.
+- A hoop is the circle that's drawn. It's the car's wheels that have to enter it.
 - Every tale can be won, by an unsteady hand too, and every gold star can be earned.
-- A line that ends on the platform joins it, and the platform stays level.
-- Drawing, bending, erasing, undo, the keys, saving and links.
-- What the ticket, the tally and the canvas show, and that every tale fits a phone at 844 by 390.
+- Which lines join the platform. No line joins the top of the ramp, so the car starts.
+- What drawing, bending, erasing and tapping do to the player's own rails, undo and the keys.
+- A save or a link opens as the same track, and the page keeps each track with its own tale.
+- What the advice says, what the ticket, the tally and the canvas show, and that every tale fits a
+  phone at 844 by 390.
 - Tracks that the first version saved still open, and the car takes the same path on them.
 
 The sound is neither. Tests run its code, but nobody has listened to it.
@@ -71,6 +109,7 @@ The sound is neither. Tests run its code, but nobody has listened to it.
 
 In `site/src`, `rules/` has the plain functions, with no vars or views, and `paint/` draws on the
 canvas. `game`, `editor` and `show` hold the state, and the other files are the views and their input.
+In `rules/`, `losses.stet` and `proofs/` are only for the proofs.
 
 The page uses Stet's look, icons, tabs, dialog, toasts, tooltips, shortcuts and extra/undo. It leaves
 out extra/zoomable, which pans by a drag and by the arrow keys, since here both of those draw track.
