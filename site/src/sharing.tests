@@ -2,7 +2,7 @@ import test_tabs { css }
 import ./helpers { drag, open_fair, open_with_hint_built, ride_to_end, tally }
 import ./rules/blueprint
 import ./rules/tales { tales }
-import ./rules/track { Rail }
+import ./rules/track { Rail, Track, line }
 
 with test_tabs
 
@@ -42,4 +42,19 @@ test "a link with as many rails as it can hold, nearly all cliffs, rides to a ve
   tab = open_fair(address: "/#wedding.{blueprint.encode(tales[0], track)}")
   tab.click("Skip")
   expect tally(tab) == "245 rails" and tab.is_visible("Not quite")
+}
+
+// A friend's track for tale 1, which has 20 rails.
+const shared = Track { rails: tales[0].bare_track().rails + line(8, [200; 21]) }
+const shared_link = "/#wedding.{blueprint.encode(tales[0], shared)}"
+
+test "going back to a shared ride with Redo doesn't save it over the player's own track" {
+  set_time_limit(120s)
+  tab = open_with_hint_built(0)
+  tab.visit(shared_link)
+  tab.click("Undo")
+  tab.click("Redo")
+  expect tally(tab) == "20 rails"
+  tab.reload()
+  expect tally(tab) == "44 rails"
 }
