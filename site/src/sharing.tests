@@ -1,5 +1,5 @@
 import test_tabs { css }
-import ./helpers { drag, open_fair, open_with_hint_built, ride_to_end, tally }
+import ./helpers { drag, open_fair, open_with_hint_built, ride_to_end, saved_rails, tally }
 import ./rules/blueprint
 import ./rules/tales { tales }
 import ./rules/track { Rail, Track, line }
@@ -57,4 +57,26 @@ test "going back to a shared ride with Redo doesn't save it over the player's ow
   expect tally(tab) == "20 rails"
   tab.reload()
   expect tally(tab) == "44 rails"
+}
+
+type Step = draw | clear | undo | redo
+type Steps = List<Step> where it.size <= 8
+
+test "the player's track stays saved whenever a shared one is on show" (steps: Steps) {
+  set_time_limit(120s)
+  tab = open_with_hint_built(0)
+  tab.visit(shared_link)
+  for i, step in steps {
+    height = 560.0 - 40.0 * F64(i)
+    match step {
+      :draw => drag(tab, [(1160.0, height), (1200.0, height)])
+      :clear => if tab.is_enabled("Clear") { tab.click("Clear") }
+      :undo => tab.press("ctrl+z")
+      :redo => tab.press("ctrl+shift+z")
+    }
+
+    // So few steps can't bring any other track to the shared one's 20 rails.
+    expect saved_rails(tab, tales[0])
+      == if tally(tab) == "20 rails" { "44 rails" } else { tally(tab) }
+  }
 }
