@@ -1,14 +1,16 @@
 // The track that's being built, the gesture that's changing it, and its history.
 import extra/undo
 import ./game
+import ./rules/bench { Bench }
 import ./rules/field { Point }
 import ./rules/gesture { Gesture, Tool }
 import ./rules/track { Track }
 import ./show
 
-pub var built = game.progress.track(game.tale)
+pub var bench = Bench(game.progress.track(game.tale))
+pub live built = @bench.track()
 pub var tool = Tool.draw
-pub var history = undo.History<Track>.new(max_steps: 200)
+pub var history = undo.History<Bench>.new(max_steps: 200)
 
 // Gestures and links are proved to keep this. Here it's tested that track and tale stay together.
 tested claim @built.is_built_on(game.tale.bare_track())
@@ -28,13 +30,15 @@ pub live shown = if @hold is some(hold) { hold.gesture.outcome() } else { @built
 pub fn open(opened: Track) {
   cancel()
   @history.clear()
-  @built = opened
+  @bench = Bench(opened)
 }
 
 // Shows someone else's track. It isn't saved over the player's own until they change it.
 pub fn borrow(borrowed: Track) {
   cancel()
-  if borrowed != @built { @history.record(replace(edit @built, borrowed)) }
+  if borrowed != @built {
+    @history.record(replace(edit @bench, @bench.showing(borrowed)))
+  }
 }
 
 pub fn choose(chosen: Tool) {
@@ -75,24 +79,24 @@ pub fn clear() {
 // In the middle of a gesture, this takes back just that gesture.
 pub fn take_back() {
   if @is_held { return cancel() }
-  if @history.undo(edit @built) { after_change() }
+  if @history.undo(edit @bench) { after_change() }
 }
 
 pub fn redo() {
   cancel()
-  if @history.redo(edit @built) { after_change() }
+  if @history.redo(edit @bench) { after_change() }
 }
 
 fn change_to(take changed: Track) {
   cancel()
   if changed == @built { return }
-  @history.record(replace(edit @built, changed))
+  @history.record(replace(edit @bench, Bench(changed)))
   after_change()
 }
 
 fn after_change() {
   show.clear()
-  game.save(@built)
+  game.save(@bench.own)
 }
 
 // A button that's let go in another window is never reported.

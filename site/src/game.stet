@@ -46,7 +46,7 @@ task record_win {
   run while show.is_over and show.ride?.is_won == true
 
   // Watching a shared ride wins nothing.
-  if @progress.blueprints.get(@tale.id) != blueprint.encode(@tale, editor.built) { return }
+  if editor.bench.is_borrowed() { return }
   (id, rails) = (@tale.id, @tale.rails_laid(editor.built))
   @saved.change(it => it.record_win(id, rails))
   @shows_hint = false

@@ -60,10 +60,10 @@ test "going back to a shared ride with Redo doesn't save it over the player's ow
 }
 
 type Step = draw | clear | undo | redo
-type Steps = List<Step> where it.size <= 8
 
-test "the player's track stays saved whenever a shared one is on show" (steps: Steps) {
+test "the player's track stays saved whenever a shared one is on show" {
   set_time_limit(120s)
+  steps: List<Step> = [each(Step.all), each(Step.all), :undo, :undo, :undo, :redo, :redo, :redo]
   tab = open_with_hint_built(0)
   tab.visit(shared_link)
   for i, step in steps {

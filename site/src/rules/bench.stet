@@ -1,0 +1,23 @@
+// What's on the workbench: the player's own track, and perhaps a shared one in front of it.
+import ./track { Track }
+
+// Only `own` is ever saved.
+pub type Bench { pub readonly own: Track, borrowed: Track? = none }
+
+pub fn Bench.new(own: Track) -> Bench {
+  claim result.own == own and result.track() == own and not result.is_borrowed()
+
+  Bench { own }
+}
+
+// The track that's seen, edited and ridden.
+pub fn Bench.track(self) -> Track { @borrowed else @own }
+
+pub fn Bench.is_borrowed(self) -> Bool { @borrowed is not none }
+
+pub fn Bench.showing(self, shared: Track) -> Bench {
+  claim result.own == @own and result.track() == shared
+  claim result.is_borrowed() == (shared != @own)
+
+  Bench { own: @own, borrowed: if shared == @own { none } else { shared } }
+}
