@@ -60,3 +60,12 @@ test "a damaged save opens as a bare fairground" {
   tab.reload()
   expect tab.is_visible("The Dragon at the Wedding") and tally(tab) == "0 rails"
 }
+
+test "a tab that was left open doesn't wipe out what was built in another" {
+  set_time_limit(120s)
+  (left_open, other) = (open_fair(), open_fair())
+  drag(other, [(400.0, 560.0), (720.0, 560.0)])
+  drag(left_open, [(400.0, 460.0), (520.0, 460.0)])
+  other.reload()
+  expect tally(other) == "11 rails"
+}
