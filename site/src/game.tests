@@ -1,5 +1,8 @@
 import test_tabs { css, role }
-import ./helpers { drag, open_fair, open_with_hint_built, ride_to_end, tally }
+import ./helpers {
+  drag, hold, open_fair, open_with_hint_built, ride_to_end, save_with, saved_rails, tally,
+}
+import ./rules/tales { tales }
 
 with test_tabs
 
@@ -68,4 +71,52 @@ test "a tab that was left open doesn't wipe out what was built in another" {
   drag(left_open, [(400.0, 460.0), (520.0, 460.0)])
   other.reload()
   expect tally(other) == "11 rails"
+}
+
+type Activity = has_drawn | has_undone | is_drawing | is_riding | is_watching
+
+test "whatever a tab was doing, it goes on from the track that another tab saved" {
+  set_time_limit(120s)
+  tab = open_fair()
+  drag(tab, [(400.0, 560.0), (520.0, 560.0)])
+  activity = each(Activity.all)
+  match activity {
+    :has_drawn => {}
+    :has_undone => tab.click("Undo")
+    :is_drawing => hold(tab, [(600.0, 560.0), (680.0, 560.0)])
+    :is_riding => ride_to_end(tab)
+    :is_watching => tab.visit("/#wedding.08niuc")
+  }
+
+  // A tab that's frozen in the background doesn't hear of the save.
+  is_frozen = each(false, true)
+  if is_frozen { tab.hide() }
+  tab.store(
+    :local,
+    "progress",
+    save_with(tales[0], tales[0].hinted_track()),
+    is_heard: not is_frozen,
+  )
+  if is_frozen { tab.show() }
+  if activity == :is_drawing { tab.pointer_up() }
+  expect tally(tab) == if activity == :is_watching { "1 rail" } else { "44 rails" }
+  expect tab.count(css(".verdict")) == 0
+
+  for key in ["ctrl+shift+z", "ctrl+z", "ctrl+z"] {
+    tab.press(key)
+    expect saved_rails(tab, tales[0]) == "44 rails"
+  }
+
+  drag(tab, [(400.0, 560.0), (520.0, 560.0)])
+  expect saved_rails(tab, tales[0]) == "47 rails"
+}
+
+test "a save of another tale leaves a tab its ride and its history" {
+  set_time_limit(120s)
+  (first, second) = (open_fair(), open_fair())
+  drag(first, [(400.0, 560.0), (720.0, 560.0)])
+  ride_to_end(first)
+  second.click(role(:tab, "2"))
+  drag(second, [(400.0, 560.0), (520.0, 560.0)])
+  expect first.is_visible("Not quite") and first.is_enabled("Undo")
 }

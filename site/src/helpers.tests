@@ -20,13 +20,17 @@ pub fn open_with_hint_built(number: Int) -> BrowserTab {
 }
 
 pub fn open_with_built(tale: Tale, track: Track) -> BrowserTab {
-  var saved = Progress { open_tale: tale.id }
-  saved.blueprints[tale.id] = blueprint.encode(tale, track)
   tab = open_fair()
-  tab.store(:local, "progress", json.encode(saved))
+  tab.store(:local, "progress", save_with(tale, track))
   tab.reload()
   tab.set_frame_rate(4)
   tab
+}
+
+pub fn save_with(tale: Tale, track: Track) -> Text {
+  var saved = Progress { open_tale: tale.id }
+  saved.blueprints[tale.id] = blueprint.encode(tale, track)
+  json.encode(saved)
 }
 
 // Turns an x and a height into pixels from the canvas's corner.
