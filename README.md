@@ -22,7 +22,8 @@ It's written in Stet, whose pages are experimental. It has been tried only in Ch
   cleared.
 - **Share this ride** copies a link that holds the track. The ? button lists the keys.
 
-Tracks and stars are saved in the browser. If two tabs edit the same tale, the later edit is kept.
+Tracks and stars are saved in the browser. A tab takes up what another saves of the same tale, and
+its Undo starts again from there.
 A track can have 250 rails, counting the ramp and the platform. No rail can be laid onto the top of
 the ramp, so a line from behind the car just goes on down it.
 

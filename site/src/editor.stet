@@ -41,6 +41,14 @@ pub fn borrow(borrowed: Track) {
   }
 }
 
+// Takes the player's track as another tab has left it. The history goes, since Undo would erase
+// that tab's work, but a shared ride stays on show.
+pub fn catch_up(saved: Track) {
+  shared = copy @bench.borrowed
+  open(saved)
+  if shared is some(track) { borrow(track) } else { show.forget() }
+}
+
 pub fn choose(chosen: Tool) {
   cancel()
   @tool = chosen

@@ -8,7 +8,7 @@ import ./rules/tales { tales }
 import ./rules/track { Track }
 import ./show
 
-live saved = storage.slot("progress", Progress {})
+live saved = storage.slot("progress", Progress {}, on.outside_change: follow_other_tab())
 pub live progress = @saved.value
 
 pub var tale_number: Int = tales.find_where(tale => tale.id == @progress.open_tale) else 0
@@ -31,6 +31,14 @@ pub fn save(track: Track) {
   @saved.change(it => it.blueprints[id] = code)
 }
 
+fn follow_other_tab() {
+  // Blueprints are compared, since a track may not come back with its `shut` in the same order.
+  latest = @progress.track(@tale)
+  if blueprint.encode(@tale, latest) != blueprint.encode(@tale, editor.bench.own) {
+    editor.catch_up(latest)
+  }
+}
+
 pub fn toggle_hint() {
   @shows_hint = not @shows_hint
   if @shows_hint { show.clear() }
@@ -50,4 +58,12 @@ task record_win {
   (id, rails) = (@tale.id, @tale.rails_laid(editor.built))
   @saved.change(it => it.record_win(id, rails))
   @shows_hint = false
+}
+
+// A tab that was frozen, or kept for the Back button, wasn't told of other tabs' saves.
+task read_on_waking {
+  loop {
+    await Window.wait_for(["visibilitychange", "pageshow", "focus"])
+    @saved.read_again()
+  }
 }

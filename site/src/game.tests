@@ -120,3 +120,14 @@ test "a save of another tale leaves a tab its ride and its history" {
   drag(second, [(400.0, 560.0), (520.0, 560.0)])
   expect first.is_visible("Not quite") and first.is_enabled("Undo")
 }
+
+test "a track that there's no room to save outlasts a look at another tab" {
+  tab = open_fair()
+  if each(false, true) { drag(tab, [(400.0, 460.0), (520.0, 460.0)]) }
+  tab.set_storage_full(true)
+  drag(tab, [(400.0, 560.0), (720.0, 560.0)])
+  built = tally(tab)
+  tab.hide()
+  tab.show()
+  expect tally(tab) == built and tab.is_enabled("Undo")
+}

@@ -2,7 +2,7 @@
 import ./track { Track }
 
 // Only `own` is ever saved.
-pub type Bench { pub readonly own: Track, borrowed: Track? = none }
+pub type Bench { pub readonly own: Track, pub readonly borrowed: Track? = none }
 
 pub fn Bench.new(own: Track) -> Bench {
   claim result.own == own and result.track() == own and not result.is_borrowed()
