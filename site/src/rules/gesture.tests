@@ -24,6 +24,15 @@ test "a tap on an arrow switches its fork, and bending keeps it that way" {
   expect bent.forks()[0].arrow() == Point { x: 1000.0, height: 275.0 }
 }
 
+test "a tap switches a fork whose branch has been erased and drawn again" {
+  var track = drag(:draw, forked, (1000.0, 338.0), (1000.0, 338.0))
+  track = drag(:erase, track, (1005.0, 300.0), (1005.0, 300.0))
+  track = drag(:draw, track, (1040.0, 365.0), (1000.0, 295.0))
+  expect track.forks().map(fork => fork.arrow()) == [Point { x: 1000.0, height: 295.0 }]
+  track = drag(:draw, track, (1000.0, 295.0), (1000.0, 295.0))
+  expect track.forks().map(fork => fork.arrow()) == [Point { x: 1000.0, height: 338.0 }]
+}
+
 test "bending pulls up a smooth hill" {
   hill = line(10, [300, 315, 350, 385, 400, 385, 350, 315, 300])
   expect drag(:bend, level, (560.0, 300.0), (590.0, 400.0)).rails == bare.rails + hill
