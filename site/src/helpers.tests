@@ -68,7 +68,8 @@ pub fn tally(tab: BrowserTab) -> Text { tab.texts(css(".tally b"))[0] }
 
 // What the tally would say after a reload.
 pub fn saved_rails(tab: BrowserTab, tale: Tale) -> Text {
-  saved = json.try_decode<Progress>(tab.stored(:local, "progress") else "\{}") else panic("it's damaged")
+  saved =
+    json.try_decode<Progress>(tab.stored(:local, "progress") else "\{}") else panic("it's damaged")
   tale.rails_laid(saved.track(tale)).with_noun("rail", "rails")
 }
 

@@ -164,6 +164,22 @@ pub fn Track.switch(edit self, fork: Branch) {
     if old @is_built_on(fixed) and fixed.has_no_fork() and old @takes(fork) { @is_built_on(fixed) }
   }
 
+  spec branches = old @exits(fork.start(), fork.heading)
+  claim every i, rail in branches {
+    if old @is_tidy() and rail == fork.rail {
+      @way_on(fork.start(), fork.heading)
+        == branches[if i == 0 { branches.size - 1 } else { i - 1 }]
+    }
+  }
+
+  // No tap is wasted, and none turns the car anywhere else.
+  claim if old @is_tidy() and old @has_arrow(fork) { not @takes(fork) }
+  claim every other: Branch {
+    if old @takes(other) and (other.start() != fork.start() or other.heading != fork.heading) {
+      @takes(other)
+    }
+  }
+
   @shut.push(fork)
   if not @exits(fork.start(), fork.heading).any(rail => @is_open(rail, fork.heading)) {
     @shut.retain(branch => branch.start() != fork.start() or branch.heading != fork.heading)
