@@ -180,10 +180,10 @@ pub fn Track.switch(edit self, fork: Branch) {
     }
   }
 
-  @shut.push(fork)
-  if not @exits(fork.start(), fork.heading).any(rail => @is_open(rail, fork.heading)) {
-    @shut.retain(branch => branch.start() != fork.start() or branch.heading != fork.heading)
-  }
+  proof no_exit_is_twice(@rails, fork.start(), fork.heading)
+  exits = @exits(fork.start(), fork.heading)
+  at = exits.find(fork.rail) else panic("a fork's branch is one of the track's rails")
+  @point_along(Branch { ..fork, rail: exits[if at == 0 { exits.size - 1 } else { at - 1 }] })
 }
 
 pub fn Track.remove(edit self, rail: Rail) {

@@ -70,3 +70,22 @@ proof fn moving_keeps_way(before: Track, after: Track, joint: Joint, height: Hei
   // No rail has changed its place in the list, and each rival that was shut still is.
   chosen_is_way(after, way, before.place_of(way))
 }
+
+spec fn has_none_twice(rails: [Rail]) -> Bool {
+  every i, rail in rails {
+    every earlier in 0..i { rails[earlier] != rail }
+  }
+}
+
+proof fn no_exit_is_twice(rails: [Rail], joint: Joint, heading: Heading) {
+  claim if has_none_twice(rails) {
+    has_none_twice(rails.filter(rail => rail.leaves(joint, heading)))
+  }
+
+  if rails.size > 0 {
+    (older, newest) = (rails[..rails.size - 1], rails[rails.size - 1..])
+    no_exit_is_twice(older, joint, heading)
+    prove rails == older + newest
+    filter_join(older, newest, rail => rail.leaves(joint, heading))
+  }
+}
