@@ -80,3 +80,19 @@ test "the player's track stays saved whenever a shared one is on show" {
       == if tally(tab) == "20 rails" { "44 rails" } else { tally(tab) }
   }
 }
+
+// Tale 1's hint, with two gaps to jump and no top to its hill, wins with just 39 rails.
+const on_par = Track {
+  rails: tales[0].hinted_track().rails.filter(rail => {
+    not [(11, 400), (12, 395), (13, 380), (15, 268), (27, 440)].has(
+      (Int(rail.column), Int(rail.left))
+    )
+  }),
+}
+
+test "a shared win doesn't tell the watcher that they've earned a gold star" {
+  tab = open_fair(address: "/#wedding.{blueprint.encode(tales[0], on_par)}")
+  tab.click("Skip")
+  expect tab.is_visible("A tale well told!") and tab.count(css(".medal")) == 0
+  expect not tab.has_text(css(".verdict"), "earns a gold star")
+}
