@@ -1,5 +1,7 @@
 import test_tabs { css }
-import ./helpers { drag, open_fair, open_with_hint_built, ride_to_end, saved_rails, tally }
+import ./helpers {
+  drag, open_fair, open_with_built, open_with_hint_built, ride_to_end, saved_rails, tally,
+}
 import ./rules/blueprint
 import ./rules/tales { tales }
 import ./rules/track { Rail, Track, line }
@@ -95,4 +97,21 @@ test "a shared win doesn't tell the watcher that they've earned a gold star" {
   tab.click("Skip")
   expect tab.is_visible("A tale well told!") and tab.count(css(".medal")) == 0
   expect not tab.has_text(css(".verdict"), "earns a gold star")
+}
+
+test "a verdict gives the player credit just when the tale's tab does" {
+  set_time_limit(120s)
+  track = each(on_par, tales[0].hinted_track())
+  tab = if each(true, false) {
+    open_with_built(tales[0], track)
+  } else {
+    open_fair(address: "/#wedding.{blueprint.encode(tales[0], track)}")
+  }
+
+  if tab.is_visible("Ride!") { tab.click("Ride!") }
+  tab.click("Skip")
+  (verdict, medals) = (css(".verdict"), tab.texts(css(".medal")))
+  expect tab.has_text(verdict, "A tale well told!") and tab.has_text(verdict, tally(tab))
+  expect tab.has_text(verdict, "You used") == not medals.is_empty()
+  expect tab.has_text(verdict, "earns a gold star") == (medals == ["★"])
 }
