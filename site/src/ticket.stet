@@ -41,7 +41,9 @@ view Verdict(ride: Ride) {
     if ride.is_won {
       <strong>"A tale well told!"</strong>
       rails = game.tale.rails_laid(editor.built)
-      if rails <= game.tale.par {
+      if editor.bench.is_borrowed() {
+        <p>"This shared ride has {rails} rails. Stars are for tracks of your own."</p>
+      } else if rails <= game.tale.par {
         <p>"You used {rails} rails, which earns a gold star."</p>
       } else {
         <p>"You used {rails} rails. Do it in {game.tale.par} for a gold star."</p>
