@@ -51,3 +51,12 @@ test "a second finger is ignored, and a canceled touch draws nothing" {
   tab.cancel_touch()
   expect tally(tab) == "0 rails"
 }
+
+test "a palm that the browser cancels doesn't take the mouse's line with it" {
+  tab = open_fair()
+  hold(tab, level)
+  tab.finger_down(stage, 20.0, 20.0)
+  tab.cancel_touch()
+  tab.pointer_up()
+  expect tally(tab) == "8 rails"
+}

@@ -1,5 +1,5 @@
 import test_tabs { role }
-import ./helpers { drag, hold, open_fair, shows_track, stage, tally }
+import ./helpers { drag, hold, open_fair, pixel_of, shows_track, stage, tally }
 
 with test_tabs
 
@@ -31,6 +31,27 @@ test "a stray Enter doesn't lock the mouse out" {
   tab.press_in(stage, "enter")
   drag(tab, [(400.0, 560.0), (520.0, 560.0)])
   expect tally(tab) == "3 rails"
+}
+
+test "the keyboard's pen stays where it is when the mouse leaves the picture" {
+  tab = open_fair()
+  (x, y) = pixel_of(tab, (600.0, 100.0))
+  tab.point_at(stage, x, y)
+  for key in ["enter", "right", "right"] { tab.press_in(stage, key) }
+
+  tab.hover("Hint")
+  for key in ["right", "enter"] { tab.press(key) }
+
+  expect tally(tab) == "3 rails"
+}
+
+test "a line that the keyboard is drawing outlasts a look at another tab" {
+  tab = open_fair()
+  for key in ["enter", "right", "right"] { tab.press_in(stage, key) }
+
+  tab.hide()
+  tab.show()
+  expect tally(tab) == "2 rails"
 }
 
 test "the help opens and closes" {
