@@ -75,9 +75,16 @@ pub fn release(pointer: Int) {
   if @hold?.pointer == pointer { change_to(copy @shown) }
 }
 
+pub fn abandon(pointer: Int) {
+  if @hold?.pointer == pointer { cancel() }
+}
+
 pub fn cancel() { @hold = none }
 
-pub fn hide_cursor() { @cursor = none }
+// During a gesture the cursor is its pen, which the keyboard goes on from.
+pub fn hide_cursor() {
+  if not @is_held { @cursor = none }
+}
 
 pub fn clear() {
   change_to(game.tale.bare_track())
@@ -107,10 +114,10 @@ fn after_change() {
   game.save(@bench.own)
 }
 
-// A button that's let go in another window is never reported.
+// A button that's let go in another window is never reported. The keyboard holds none down.
 task cancel_on_blur {
   loop {
     await Window.wait_for(["blur"])
-    cancel()
+    if @hold?.pointer != keyboard { cancel() }
   }
 }

@@ -25,7 +25,7 @@ pub view Stage() {
     on.keydown={keys.steer_pen(event)}
     on.pointermove={editor.move(event.id, point_of(event))}
     on.pointerup={editor.release(event.id)}
-    on.pointercancel={editor.cancel()}
+    on.pointercancel={editor.abandon(event.id)}
     on.pointerleave={editor.hide_cursor()}
   ></canvas>
 }
