@@ -1,6 +1,7 @@
 import test_tabs { TestColor, wait }
 import ./helpers {
   color_at, drag, draw_wedding, open_fair, open_with_built, open_with_hint_built, ride_to_end,
+  stage,
 }
 import ./rules/ride { Ride }
 import ./rules/tales { tales }
@@ -89,4 +90,11 @@ test "a jump either way ends with the car or its haystack in sight, or a sign wh
   } else {
     expect color_at(tab, (end.x, end.height + 20.0)) == gold
   }
+}
+
+test "the keyboard's pen can be seen after a ride" {
+  tab = open_fair()
+  for key in ["r", "r", "right", "right", "right", "right", "right"] { tab.press_in(stage, key) }
+
+  expect color_at(tab, (325.0, 476.0)) == cream
 }
