@@ -98,3 +98,19 @@ test "the keyboard's pen can be seen after a ride" {
 
   expect color_at(tab, (325.0, 476.0)) == cream
 }
+
+test "each tool's ring is where the keys have moved it, before, during and after a ride" {
+  set_time_limit(120s)
+  tab = open_fair()
+  tab.click("2")
+  for _ in 0..each(0, 1, 2) { tab.press("r") }
+
+  // The pen starts at the foot of the ramp, which is at (120, 456).
+  var x = 120.0
+  for (tool, radius) in [("d", 5.0), ("b", 5.0), ("e", 16.8)] {
+    for key in [tool, "right", "right"] { tab.press_in(stage, key) }
+
+    x += 80.0
+    expect color_at(tab, (x + radius, 456.0)).g > 200
+  }
+}
