@@ -27,6 +27,7 @@ pub fn paint(pen: CanvasRenderingContext2D, frame_time: F64, reach: F64) {
   seconds = if is_still { 0.0 } else { frame_time / 1000.0 }
   backdrop.paint(pen, seconds)
   paint_course(pen, seconds)
+  paint_cursor(pen, reach)
   if show.ride is none { paint_handles(pen, seconds, reach) }
   paint_traces(pen)
   train.paint(pen, car_pose())
@@ -69,13 +70,18 @@ fn paint_course(pen: CanvasRenderingContext2D, seconds: F64) {
   for fork in @forks { rails.fork_arrow(pen, fork) }
 }
 
+// This is all that the keyboard has to aim by, so it's there during a ride too.
+fn paint_cursor(pen: CanvasRenderingContext2D, reach: F64) {
+  cursor = editor.cursor else return
+  marks.cursor(pen, cursor, if editor.tool == :erase { 0.7 * reach } else { 5.0 })
+}
+
 fn paint_handles(pen: CanvasRenderingContext2D, seconds: F64, reach: F64) {
   for end in @loose_ends {
     if end != @ramp_top { marks.loose_end(pen, end.point(), seconds) }
   }
 
   cursor = editor.cursor else return
-  marks.cursor(pen, cursor, if editor.tool == :erase { 0.7 * reach } else { 5.0 })
   if editor.tool == :erase or editor.is_held { return }
   if pick.fork_near(editor.shown, cursor, reach) is some(fork) {
     marks.cursor(pen, fork.arrow(), 18.0)
