@@ -14,6 +14,7 @@ pub var history = undo.History<Bench>.new(max_steps: 200)
 
 // Gestures and links are proved to keep this. Here it's tested that track and tale stay together.
 tested claim @built.is_built_on(game.tale.bare_track())
+tested claim @bench.own.is_built_on(game.tale.bare_track())
 
 // `pointer` is the id of the mouse, pen or finger that's making the gesture.
 data Hold { pointer: Int, gesture: Gesture }

@@ -19,6 +19,9 @@ pub fn Progress.track(self, tale: Tale) -> Track {
 pub fn Progress.record_win(edit self, id: Str, rails: Int) {
   // A longer track never spoils a record.
   claim @fewest_rails.get(id) == min(rails, (old @fewest_rails).get(id) else rails)
+  claim every other, record in old @fewest_rails {
+    if other != id { @fewest_rails.get(other) == record }
+  }
 
   edit best = @fewest_rails.get_or_insert(id, rails)
   if rails < best { best = rails }
