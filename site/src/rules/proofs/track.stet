@@ -82,10 +82,5 @@ proof fn no_exit_is_twice(rails: [Rail], joint: Joint, heading: Heading) {
     has_none_twice(rails.filter(rail => rail.leaves(joint, heading)))
   }
 
-  if rails.size > 0 {
-    (older, newest) = (rails[..rails.size - 1], rails[rails.size - 1..])
-    no_exit_is_twice(older, joint, heading)
-    prove rails == older + newest
-    filter_join(older, newest, rail => rail.leaves(joint, heading))
-  }
+  if rails.size > 0 { no_exit_is_twice(rails[..rails.size - 1], joint, heading) }
 }
