@@ -10,6 +10,31 @@ It's written in Stet, whose pages are experimental. It has been tried only in Ch
     stet prove          # proves the claims
     stet test           # runs the tests, which need Node 22.15 and Chromium
 
+## Open questions for the owner
+
+To see one of the rides named here, put its `#…` after the page's address.
+
+1. **Should a car that stops in the station on the player's own rails win?** A dip that only touches
+   the platform, drawn or bent there, doesn't join it. The car can settle 1 unit above the middle of
+   the platform, and the ticket says that it "stopped outside the station". The alternative is to
+   count any stop within 12 units of the platform, which would turn some saved losses into wins.
+2. **Should a replaced track be kept for longer?** After Clear, only Undo has the old track, and a
+   change of tale or a reload forgets it. Changing a shared ride replaces the player's own track in
+   the same way, even by Clear, and one small change earns the star. The alternatives are to ask
+   first, or to save each tale's last replaced track.
+3. **Should R, a change of tool or a click finish a line that the keyboard is drawing?** They drop
+   it, and Undo can't bring it back.
+4. **Should a link say how long it is?** One that's cut off between two rails, as one cut in six is,
+   opens as a shorter track with no warning. Catching that needs a new form of link.
+5. **May a mend change the rare saved ride that shows one of these?** Both need a car that's all but
+   stopped as it leaves a loose end, and both are left so that saved rides stay the same.
+   - It can fall through a steep rail: `#wedding.08nit40b2shc0do7io`.
+   - It can fall through the edge of a hoop between two steps, and that scene isn't recorded. Here it
+     gets 7 units inside Whale's rim:
+     `#whale.08rwxs0b5ry80dp2tg0g5nq80imrog0l62is0nly7w0q52qw0sl4rw0v4izk`.
+6. **Should two arrows on one joint be moved apart?** When forks two columns apart point at each
+   other, one arrow hides the other, and only one can be tapped until it has moved.
+
 ## How to play
 
 - **Draw** from the ramp, through the scenes' hoops, and up a hill that's too tall to climb.
@@ -20,7 +45,9 @@ It's written in Stet, whose pages are experimental. It has been tried only in Ch
 - The car can jump gaps, and a win with few enough rails earns a gold star.
 - If the car ends up outside the picture, a sign at that edge points after it until the ride is
   cleared.
-- **Share this ride** copies a link that holds the track. The ? button lists the keys.
+- **Share this ride** copies a link that holds the track. Watching one earns nothing, and Undo goes
+  back to your own track, which stays saved unless you change the shared one.
+- The ? button lists the keys.
 
 Tracks and stars are saved in the browser. A tab takes up what another saves of the same tale, and
 its Undo starts again from there.
@@ -31,7 +58,7 @@ the ramp, so a line from behind the car just goes on down it.
 
 - A line that ends within 12 units of the platform joins it, at the nearest or the next joint. So
   does a loose end that Bend or Erase leaves there.
-- A line that runs along the platform joins where it arrives, and lays no rails along it. One that
+- A line that's drawn along the platform joins where it arrives, and lays no rails along it. One that
   crosses it and ends well clear, which is over 24 units, passes by, unless it meets one of the
   platform's loose ends. From 13 to 24 units, it joins only if its last joint is within 12.
 - The fork that a join makes points along the platform, until its arrow is tapped.
@@ -61,14 +88,20 @@ on `Ride.new` and `Car.next`, and in `story.stet`, all in `site/src/rules`.
   the joint hasn't got through, and goes back the way it came.
 - A scene is recorded when the car enters its hoop from either side, once, in the order entered, and
   at no other time. Entering a hoop again is the same pass only if the car has neither turned nor
-  entered another hoop since.
+  entered another hoop since. The car is only looked at after each step, which is 1 unit across and
+  can be 50 down, so a falling car can clip a hoop unrecorded.
 - A ride wins exactly when those scenes match the tale and the car stops on the platform, or on
   another rail at the very same spot. It ends in the hay exactly when the car is on the ground.
 - The story has one line for each recorded scene, in order, and it says "backward" exactly when the
   car was going left. A line has the tale's own words if it and all before it came in turn, and is
   muddled otherwise. "The End." is for a win, and nothing else.
 
-It's also proved that a longer win never spoils a record.
+Three smaller rules are proved too. Calling them at the right time is only tested.
+
+- A win never spoils a record, of its own tale or another.
+- Switching a fork moves its arrow to the next older branch, or from the oldest to the newest, and
+  turns no other fork.
+- Showing a shared track leaves the player's own as it was.
 
 ### Proved of every gesture
 
@@ -98,8 +131,10 @@ only tested that none does.
 - A hoop is the circle that's drawn. It's the car's wheels that have to enter it.
 - Every tale can be won, by an unsteady hand too, and every gold star can be earned.
 - Which lines join the platform. No line joins the top of the ramp, so the car starts.
-- What drawing, bending, erasing and tapping do to the player's own rails, undo and the keys.
-- A save or a link opens as the same track, and the page keeps each track with its own tale.
+- What drawing, bending and erasing do to the player's own rails, which arrow a tap means, undo and
+  the keys. Only the mouse, finger or keyboard that began a line steers it.
+- A save or a link opens as the same track, and the page keeps each track with its own tale. Neither
+  a shared ride that's left unchanged nor a tab that was left open is saved over the player's track.
 - What the advice says, what the ticket, the tally and the canvas show, and that every tale fits a
   phone at 844 by 390.
 - Tracks that the first version saved still open, and the car takes the same path on them.

@@ -22,7 +22,8 @@ pub fn encode(tale: Tale, track: Track) -> Text {
   code
 }
 
-// Returns none if the code has been damaged.
+// Returns none if the code isn't a track's. One that's cut off between two rails is a shorter
+// track's.
 pub fn decode(tale: Tale, code: Str) -> Track? {
   claim never panics
   claim if result is some(track) { track.is_built_on(tale.bare_track()) }
