@@ -26,8 +26,8 @@ To see one of the rides named here, put its `#…` after the page's address.
    it, and Undo can't bring it back.
 4. **Should a link say how long it is?** One that's cut off between two rails, as one cut in six is,
    opens as a shorter track with no warning. Catching that needs a new form of link.
-5. **May a mend change the rare saved ride that shows one of these?** Both need a car that's all but
-   stopped as it leaves a loose end, and both are left so that saved rides stay the same.
+5. **May a mend change the rare saved ride that shows one of these?** Both were seen only with a car
+   that creeps off a loose end, and both are left so that saved rides stay the same.
    - It can fall through a steep rail: `#wedding.08nit40b2shc0do7io`.
    - It can fall through the edge of a hoop between two steps, and that scene isn't recorded. Here it
      gets 7 units inside Whale's rim:
