@@ -1,6 +1,7 @@
 import test_tabs { BoundingBox, TestColor, css, role, wait }
 import ./helpers {
-  color_at, drag, draw_wedding, open_fair, open_with_hint_built, ride_to_end, tally, trace_hint,
+  color_at, drag, draw_dip, draw_wedding, open_fair, open_with_hint_built, ride_to_end, tally,
+  trace_hint,
 }
 
 with test_tabs
@@ -157,6 +158,26 @@ test "a car rolls along the platform past a line that joins it" {
   tab.reload()
   ride_to_end(tab)
   expect tally(tab) == "45 rails" and tab.is_visible("A tale well told!")
+}
+
+test "a car that settles in a dip just above or below the platform is in the station" {
+  set_time_limit(120s)
+  tab = open_fair()
+  draw_dip(tab, each(81.0, 74.0, 91.0))
+  ride_to_end(tab)
+  expect tally(tab) == "54 rails"
+  expect tab.texts(css("aside small"))
+    == ["Castle", "Dragon", "Wedding", "Dragon, backward", "Home, backward"]
+  expect tab.is_visible("The End.") and tab.texts(css(".medal")) == ["✓"]
+}
+
+test "a car that settles 14 units above the platform is outside the station" {
+  set_time_limit(120s)
+  tab = open_fair()
+  draw_dip(tab, 94.0)
+  ride_to_end(tab)
+  expect tab.is_visible("Every scene was right. The car stopped outside the station.")
+  expect tab.count(css(".medal")) == 0
 }
 
 test "a hoop that's entered again after another is listed again" {

@@ -90,3 +90,9 @@ pub fn draw_wedding(tab: BrowserTab, rest: List<(F64, F64)>) {
   ])
   drag(tab, [(1040.0, 360.0), (840.0, 320.0), (640.0, 295.0), (440.0, 155.0)] + rest)
 }
+
+// Draws tale 1 with a way back that dips to this height over the platform, and never joins it.
+pub fn draw_dip(tab: BrowserTab, height: F64) {
+  draw_wedding(tab, [(280.0, 125.0), (200.0, height), (120.0, 140.0), (0.0, 460.0)])
+  drag(tab, [(280.0, 125.0), (320.0, 200.0), (360.0, 330.0), (400.0, 560.0)])
+}
