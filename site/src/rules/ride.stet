@@ -64,14 +64,19 @@ pub fn Ride.new(tale: Tale, track: Track) -> Ride {
   // The ride goes on until the car has stopped for good, and records just what it passed.
   claim result.last_car().next(track, tale.station) is none
   claim is_true_record(result.seen, result.trail, tale.hoops)
-  claim (result.ending == :in_station) == tale.station.holds(result.last_car())
-  claim result.is_won
-    == (result.scenes() == tale.scenes() and tale.station.holds(result.last_car()))
+
+  // The station is any rail between the platform's ends that's within 12 units of its height.
+  spec along_platform = result.last_car().x - tale.station.column * 40
+  spec above_platform = result.last_car().height - tale.station.height * 1000
+  spec is_in_station = result.last_car().footing is :rail(_)
+    and 0 <= along_platform <= 160
+    and -12_000 <= above_platform <= 12_000
+  claim (result.ending == :in_station) == is_in_station
+  claim result.is_won == (result.scenes() == tale.scenes() and is_in_station)
 
   // Nobody wins in the air, away from the platform, or with a scene too many or too few.
-  spec along_platform = result.last_car().x - tale.station.column * 40
   claim if result.is_won { 0 <= along_platform <= 160 }
-  claim if result.is_won { result.last_car().height == tale.station.height * fine }
+  claim if result.is_won { above_platform.abs() <= 12 * fine }
   claim if result.is_won { result.last_car().footing is :rail(_) }
   claim if result.is_won { result.seen.size == tale.beats.size }
 

@@ -49,6 +49,27 @@ test "the right scenes don't win if the car stops short of the station" {
   expect fallen.ending == :fell and not fallen.is_won
 }
 
+// How a ride ends that rocks to a stop at this joint, beside a platform from (400, 100) to (560,
+// 100).
+fn ending_in_dip(column: Int, height: Int) -> Ending {
+  tale = Tale { ..told, station: Station { column: 10, height: 100 } }
+  slope = List.filled_by(column - 3, i => 376 - 15 * i)
+  ride = Ride(tale, Track { rails: tale.bare_track().rails + line(3, slope + [height, 400]) })
+  expect ride.last_car().x == column * 40 and ride.last_car().height == height * 1000
+  ride.ending
+}
+
+test ending_in_dip {
+  12, 112 => :in_station
+  12, 113 => :stranded
+  12, 88  => :in_station
+  12, 87  => :stranded
+  10, 112 => :in_station
+  14, 88  => :in_station
+  9, 101  => :stranded
+  15, 101 => :stranded
+}
+
 test "with the fork switched, the scenes come back in reverse" {
   var track = track_of(way_out + way_back)
   track.switch(Branch { rail: way_back[3], heading: :left })
