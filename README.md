@@ -14,10 +14,6 @@ It's written in Stet, whose pages are experimental. It has been tried only in Ch
 
 To see one of the rides named here, put its `#…` after the page's address.
 
-1. **Should a car that stops in the station on the player's own rails win?** A dip that only touches
-   the platform, drawn or bent there, doesn't join it. The car can settle 1 unit above the middle of
-   the platform, and the ticket says that it "stopped outside the station". The alternative is to
-   count any stop within 12 units of the platform, which would turn some saved losses into wins.
 2. **Should a replaced track be kept for longer?** After Clear, only Undo has the old track, and a
    change of tale or a reload forgets it. Changing a shared ride replaces the player's own track in
    the same way, even by Clear, and one small change earns the star. The alternatives are to ask
@@ -90,8 +86,10 @@ on `Ride.new` and `Car.next`, and in `story.stet`, all in `site/src/rules`.
   at no other time. Entering a hoop again is the same pass only if the car has neither turned nor
   entered another hoop since. The car is only looked at after each step, which is 1 unit across and
   can be 50 down, so a falling car can clip a hoop unrecorded.
-- A ride wins exactly when those scenes match the tale and the car stops on the platform, or on
-  another rail at the very same spot. It ends in the hay exactly when the car is on the ground.
+- A ride wins exactly when those scenes match the tale and the car stops in the station. That's on
+  any rail between the platform's two ends, ends included, and no more than 12 units above or below
+  it. The brakes act only at the platform's own height.
+- A ride ends in the hay exactly when the car is on the ground.
 - The story has one line for each recorded scene, in order, and it says "backward" exactly when the
   car was going left. A line has the tale's own words if it and all before it came in turn, and is
   muddled otherwise. "The End." is for a win, and nothing else.

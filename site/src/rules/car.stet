@@ -20,14 +20,26 @@ pub type StationColumn = Int where 0 <= it <= last_column - platform_rails
 // `brakes` is the extra energy that each step along the platform takes.
 pub data Station { column: StationColumn, height: Height, brakes: u16 = 2400 }
 
+// A car that stops no farther than this above or below the platform is in the station.
+const station_margin = 12
+
 pub fn Station.holds(self, car: Car) -> Bool {
+  @spans(car) and (car.height - @height * fine).abs() <= station_margin * fine
+}
+
+// The brakes only reach a car that's at the platform's very height.
+pub fn Station.slows(self, car: Car) -> Bool {
   claim result
     == (car.footing is :rail(_)
       and car.height == @height * 1000
       and 0 <= car.x - @column * 40 <= 160)
 
+  @spans(car) and car.height == @height * fine
+}
+
+// Whether a car is on any rail between the platform's two ends.
+fn Station.spans(self, car: Car) -> Bool {
   car.footing is :rail(_)
-    and car.height == @height * fine
     and @column * column_width <= car.x <= (@column + platform_rails) * column_width
 }
 
@@ -190,7 +202,7 @@ fn Car.roll(self, curve: Curve, track: Track, station: Station) -> Car? {
   ahead = @curve_ahead(curve, track) else return @take_off(curve, track)
   x = @x + @heading.sign()
   height = ahead.height_at(x)
-  braking = if station.holds(self) { Int(station.brakes) } else { 0 }
+  braking = if station.slows(self) { Int(station.brakes) } else { 0 }
   energy = @energy - wheel_friction - braking - @drag(height - @height)
   if energy < height { return none }
   Car { ..self, x, height, energy, footing: :rail(ahead) }

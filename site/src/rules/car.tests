@@ -49,6 +49,6 @@ test "a car that comes down on two rails at once takes the higher" {
 
 test "the brakes hold a slow car, and a fast one overshoots" {
   station = Station { column: 1, height: 40 }
-  expect station.holds(end_of(run(line(0, [200, 40, 40, 40, 40, 40]), station: station)))
+  expect station.slows(end_of(run(line(0, [200, 40, 40, 40, 40, 40]), station: station)))
   expect end_of(run(line(0, [560, 40, 40, 40, 40, 40]), station: station)).footing == :ground
 }

@@ -58,7 +58,7 @@ test "a line from the ramp that ends on the platform brings the car to it" (
   tale = tales[each(0, 3, 5, 6, 7)]  // In the others, some of the platform is behind the ramp.
   track = drag(tale, tale.bare_track(), [tale.ramp().end(:right).point(), place(tale, along, up)])
   trail = Ride(tale, track).trail
-  arrival = trail.find_where(car => tale.station.holds(car)) else panic("it never got there")
+  arrival = trail.find_where(car => tale.station.slows(car)) else panic("it never got there")
   expect trail[..arrival].all(car => car.footing is :rail(_))
 }
 

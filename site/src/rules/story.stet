@@ -152,7 +152,7 @@ pub fn advice(tale: Tale, ride: Ride) -> Text {
   match ride.ending {
     :in_station => plot
     :stranded => "{plot} The car stopped outside the station."
-    :fell if ride.trail.any(car => tale.station.holds(car)) =>
+    :fell if ride.trail.any(car => tale.station.slows(car)) =>
       "{plot} The car was too fast for the brakes."
     :fell => "{plot} The car ran off a loose end."
   }

@@ -42,6 +42,12 @@ test "advice tells a loose end from brakes that were overrun" {
     == "Every scene was right. The car was too fast for the brakes."
 }
 
+test "advice doesn't blame the brakes for a car that ran through the station above them" {
+  ride = Ride(wedding, Track { rails: wedding.bare_track().rails + line(3, [476, 85, 85, 85, 85]) })
+  expect ride.trail.any(car => wedding.station.holds(car))
+  expect advice(wedding, ride) == "Scene 1, Castle, never came. The car ran off a loose end."
+}
+
 test "advice names a scene that came after the end" {
   short = Tale { ..wedding, beats: wedding.beats[..4] }
   expect advice(short, Ride(short, short.hinted_track()))
