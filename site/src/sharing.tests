@@ -61,6 +61,25 @@ test "going back to a shared ride with Redo doesn't save it over the player's ow
   expect tally(tab) == "44 rails"
 }
 
+test "Clear puts a shared ride away, and only then clears the player's own track" {
+  set_time_limit(120s)
+  tab = open_fair()
+  tab.click("2")
+  drag(tab, [(120.0, 456.0), (320.0, 330.0)])
+  tab.visit("/#frog.08ll880b1drs0ksmdo0n597819la7w1c2glc1e0s901glls40rp8400u0jic")
+  for (button, rails) in [("Clear", "5 rails"), ("Undo", "10 rails"), ("Clear", "5 rails")] {
+    tab.click(button)
+    expect tally(tab) == rails and tab.is_visible("Ride!")
+  }
+
+  tab.reload()
+  expect tally(tab) == "5 rails"
+  tab.click("Clear")
+  expect tally(tab) == "0 rails"
+  tab.click("Undo")
+  expect tally(tab) == "5 rails"
+}
+
 type Step = draw | clear | undo | redo
 
 test "the player's track stays saved whenever a shared one is on show" {
