@@ -82,24 +82,53 @@ test "Clear puts a shared ride away, and only then clears the player's own track
 
 type Step = draw | clear | undo | redo
 
-test "the player's track stays saved whenever a shared one is on show" {
+// How many rails are on show, and how many a reload would bring back.
+data Counts { shown: Int, saved: Int }
+
+test "the player's track stays saved until they change a shared one, or clear their own" {
   set_time_limit(120s)
   steps: List<Step> = [each(Step.all), each(Step.all), :undo, :undo, :undo, :redo, :redo, :redo]
   tab = open_with_hint_built(0)
   tab.visit(shared_link)
+  var history: List<Counts> = [Counts { shown: 44, saved: 44 }, Counts { shown: 20, saved: 44 }]
+  var now = 1
   for i, step in steps {
-    height = 560.0 - 40.0 * F64(i)
+    Counts { shown, saved } = history[now]
     match step {
-      :draw => drag(tab, [(1160.0, height), (1200.0, height)])
-      :clear => if tab.is_enabled("Clear") { tab.click("Clear") }
-      :undo => tab.press("ctrl+z")
-      :redo => tab.press("ctrl+shift+z")
+      :draw | :clear => {
+        height = 560.0 - 40.0 * F64(i)
+        if step == :draw {
+          drag(tab, [(1160.0, height), (1200.0, height)])
+        } else {
+          tab.click("Clear")
+        }
+
+        rails = if step == :draw { shown + 1 } else if shown != saved { saved } else { 0 }
+        now += 1
+        history.truncate(now)
+        history.push(Counts { shown: rails, saved: rails })
+      }
+      :undo => {
+        tab.press("ctrl+z")
+        now = max(now - 1, 0)
+      }
+      :redo => {
+        tab.press("ctrl+shift+z")
+        now = min(now + 1, history.size - 1)
+      }
     }
 
-    // So few steps can't bring any other track to the shared one's 20 rails.
-    expect saved_rails(tab, tales[0])
-      == if tally(tab) == "20 rails" { "44 rails" } else { tally(tab) }
+    expect tally(tab) == history[now].shown.with_noun("rail", "rails")
+    expect saved_rails(tab, tales[0]) == history[now].saved.with_noun("rail", "rails")
   }
+}
+
+test "a shared ride with no rails can be put away too" {
+  tab = open_with_hint_built(0)
+  tab.visit("/#wedding.")
+  expect tally(tab) == "0 rails"
+  tab.click("Clear")
+  expect tally(tab) == "44 rails"
 }
 
 // Tale 1's hint, with two gaps to jump and no top to its hill, wins with just 39 rails.
