@@ -14,10 +14,6 @@ It's written in Stet, whose pages are experimental. It has been tried only in Ch
 
 To see one of the rides named here, put its `#…` after the page's address.
 
-2. **Should a replaced track be kept for longer?** After Clear, only Undo has the old track, and a
-   change of tale or a reload forgets it. Changing a shared ride replaces the player's own track in
-   the same way, even by Clear, and one small change earns the star. The alternatives are to ask
-   first, or to save each tale's last replaced track.
 3. **Should R, a change of tool or a click finish a line that the keyboard is drawing?** They drop
    it, and Undo can't bring it back.
 4. **Should a link say how long it is?** One that's cut off between two rails, as one cut in six is,
@@ -41,8 +37,12 @@ To see one of the rides named here, put its `#…` after the page's address.
 - The car can jump gaps, and a win with few enough rails earns a gold star.
 - If the car ends up outside the picture, a sign at that edge points after it until the ride is
   cleared.
-- **Share this ride** copies a link that holds the track. Watching one earns nothing, and Undo goes
-  back to your own track, which stays saved unless you change the shared one.
+- **Share this ride** copies a link that holds the track. Watching one earns nothing, and your own
+  track stays saved. Undo goes back to it, and so does **Clear**, which only puts the shared ride away.
+  A link to the very track that you have is just your own.
+- Clear on your own track, or any other change to a shared ride, replaces your track. Only Undo
+  brings it back, and a change of tale or a reload forgets it. A shared ride that you've changed is
+  yours, and can earn a star.
 - The ? button lists the keys.
 
 Tracks and stars are saved in the browser. A tab takes up what another saves of the same tale, and

@@ -42,8 +42,8 @@ pub view Controls() {
       </button>
       <button
         aria-label="Clear"
-        data-tip="Clear the track"
-        disabled={@laid == 0}
+        data-tip={if editor.bench.is_borrowed() { "Put this ride away" } else { "Clear the track" }}
+        disabled={@laid == 0 and not editor.bench.is_borrowed()}
         on.click={editor.clear()}
       >
         <Icon name={icons.trash}/>

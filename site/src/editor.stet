@@ -87,8 +87,9 @@ pub fn hide_cursor() {
   if not @is_held { @cursor = none }
 }
 
+// A shared ride is only put away, which shows the player's own track again.
 pub fn clear() {
-  change_to(game.tale.bare_track())
+  if @bench.is_borrowed() { go_to(Bench(@bench.own)) } else { change_to(game.tale.bare_track()) }
   show.forget()
 }
 
@@ -104,9 +105,12 @@ pub fn redo() {
 }
 
 fn change_to(take changed: Track) {
+  if changed == @built { cancel() } else { go_to(Bench(changed)) }
+}
+
+fn go_to(take next: Bench) {
   cancel()
-  if changed == @built { return }
-  @history.record(replace(edit @bench, Bench(changed)))
+  @history.record(replace(edit @bench, next))
   after_change()
 }
 
