@@ -196,6 +196,21 @@ test "a hoop that the car dips out of and back into is listed once" {
   expect tab.texts(css("aside small")).count(scene => scene.starts_with("Ship")) == 1
 }
 
+test "a hoop that a falling car gets into between two steps is listed" {
+  tab = open_fair(address: "/#whale.08rwxs0b5ry80dp2tg0g5nq80imrog0l62is0nly7w0q52qw0sl4rw0v4izk")
+  tab.click("Skip")
+  expect tab.texts(css("aside small")) == ["Whale"]
+  expect tab.is_visible("And they all flew off and landed in the hay.")
+  expect tab.is_visible("Scene 1 should be Ship, not Whale. The car ran off a loose end.")
+}
+
+test "a hoop that a falling car passes just outside isn't listed" {
+  tab = open_fair(address: "/#whale.08rwxs0b5ry80dp2tg0g5nq80imrog0l62is0nly7w0q52qw0sl4uo")
+  tab.click("Skip")
+  expect tab.count(css("aside small")) == 0
+  expect tab.is_visible("Scene 1, Ship, never came. The car ran off a loose end.")
+}
+
 fn encloses(outer: BoundingBox, inner: BoundingBox) -> Bool {
   outer.x <= inner.x
     and inner.x + inner.width <= outer.x + outer.width
