@@ -1,5 +1,5 @@
 import ./car { Station }
-import ./scene { Hoop }
+import ./scene { Hoop, Hoops }
 import ./tale { Beat }
 import ./track { Branch, Rail, line }
 
@@ -121,6 +121,84 @@ test "the record goes from hoop to hoop just as the car does" (
   ride = Ride(Tale { ..told, hoops }, track_of(line(3, [376] + hills.map(up => 100 + Int(up)))))
   inside = ride.trail.flat_map(car => hoops.filter(hoop => hoop.surrounds(car)))
   expect without_repeats(ride.scenes()) == without_repeats(inside.map(hoop => hoop.scene))
+}
+
+const high_start = Tale { ..told, start: 550 }
+
+// The car creeps off the end of this, and falls 50 units a step from (524, 438) to (532, 38).
+const topple = line(3, [526, 480, 496, 481, 472, 488, 465, 479, 458, 475, 520])
+
+// On this it climbs and drops some 20 units a step, both ways.
+const gorge = line(3, [526, 520, 20, 580])
+
+fn ride_among(hoops: Hoops, rails: List<Rail>) -> Ride {
+  Ride(Tale { ..high_start, hoops }, Track { rails: [high_start.ramp()] + rails })
+}
+
+test "two hoops that the car gets into in one step are recorded in the order passed" {
+  // One step goes from (527, 288) to (528, 238), through the frog and then into or through the
+  // kiss.
+  frog = Hoop { scene: :frog, x: 490, height: 273 }
+  kiss =
+    each(Hoop { scene: :kiss, x: 563, height: 239 }, Hoop { scene: :kiss, x: 566, height: 247 })
+  ride = ride_among(if each(true, false) { [frog, kiss] } else { [kiss, frog] }, topple)
+  expect ride.scenes() == [:frog, :kiss] and ride.seen[0].step == ride.seen[1].step
+}
+
+type Aside = Int where 33 <= it <= 41
+
+test "the record agrees with a walk along each step, with a hoop on either side of a steep way" (
+  is_falling: Bool,
+  at: u8,
+  asides: (Aside, Aside),
+  lifts: (i8, i8),
+) {
+  rails = if is_falling { topple } else { gorge }
+  trail = ride_among([], rails).trail
+  steps = List.filled_by(trail.size - 1, i => i + 1)
+  steep = steps.filter(i => (trail[i].height - trail[i - 1].height).abs() > 15_000)
+  car = trail[steep[Int(at) % steep.size]]
+  height = Int(car.height) / 1000
+  hoops = Hoops.of([
+    Hoop { scene: :frog, x: car.x - asides.0, height: (height + Int(lifts.0) / 3).clamp(20, 580) },
+    Hoop { scene: :kiss, x: car.x + asides.1, height: (height + Int(lifts.1) / 3).clamp(20, 580) },
+  ]) else return
+
+  // The last unit inside the rim may or may not count, between two steps.
+  (fewest, most) = (walk(trail, hoops, 39.0), walk(trail, hoops, 40.01))
+  recorded = ride_among(hoops, rails).seen.map(sighting => (sighting.scene, sighting.turns))
+  expect is_among(fewest, recorded) and is_among(recorded, most)
+}
+
+// Each pass through a hoop, and the turns before it, as seen from 250 places in every step.
+fn walk(trail: [Car], hoops: [Hoop], radius: F64) -> List<(Scene, Int)> {
+  var passes = List<(Scene, Int)>()
+  for step in 1..trail.size {
+    (from, to) = (trail[step - 1].point(), trail[step].point())
+    near =
+      hoops.filter(hoop => 40.0 < hoop.center().distance_to(from) <= 40.0 + from.distance_to(to))
+    if near.is_empty() { continue }
+    for part in 1..=250 {
+      point = from.toward(to, F64(part) / 250.0)
+      for hoop in near {
+        pass = (hoop.scene, trail[step].turns)
+        is_inside = hoop.center().distance_to(point) <= if part == 250 { 40.0 } else { radius }
+        if is_inside and passes.last() != pass { passes.push(pass) }
+      }
+    }
+  }
+
+  passes
+}
+
+// Whether all of these come in the other list, in the same order.
+fn is_among(these: [(Scene, Int)], others: [(Scene, Int)]) -> Bool {
+  var found = 0
+  for other in others {
+    if these.get(found) == other { found += 1 }
+  }
+
+  found == these.size
 }
 
 fn without_repeats(scenes: [Scene]) -> List<Scene> {

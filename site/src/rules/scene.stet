@@ -1,5 +1,5 @@
 // The scenes that tales are made of, and how a ride comes to see them.
-import ./car { Car }
+import ./car { Car, is_lawful_step }
 import ./curve { fine }
 import ./field { Across, Height, Point }
 
@@ -74,6 +74,25 @@ pub fn Hoop.is_entered(self, trail: [Car], step: Int) -> Bool {
   claim never panics
 
   0 < step < trail.size and @surrounds(trail[step]) and not @surrounds(trail[step - 1])
+}
+
+// A place on the straight line that the wheels take in one step, which is `part / whole` of the way.
+spec data Share { part: Int, whole: Int }
+
+spec fn Hoop.has_within(self, radius: Int, before: Car, after: Car, share: Share) -> Bool {
+  across = ((before.x - @x) * share.whole + (after.x - before.x) * share.part) * 1000
+  up = (before.height - @height * 1000) * share.whole + (after.height - before.height) * share.part
+  limit = radius * 1000 * share.whole
+  0 <= share.part <= share.whole and share.whole > 0 and across * across + up * up <= limit * limit
+}
+
+// Wheels that get 1 unit inside a hoop have entered it, wherever in a step that is.
+pub proof fn no_entry_is_missed(hoop: Hoop, trail: [Car], step: Int, share: Share) {
+  require 0 < step < trail.size, is_lawful_step(trail[step - 1], trail[step])
+
+  claim if hoop.has_within(39, trail[step - 1], trail[step], share) {
+    hoop.surrounds(trail[step - 1]) or hoop.is_entered(trail, step)
+  }
 }
 
 // `step` is where in the trail the car entered the hoop, and `turns` is how often it had turned.
