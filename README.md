@@ -21,9 +21,6 @@ To see one of the rides named here, put its `#…` after the page's address.
 5. **May a mend change the rare saved ride that shows one of these?** Both were seen only with a car
    that creeps off a loose end, and both are left so that saved rides stay the same.
    - It can fall through a steep rail: `#wedding.08nit40b2shc0do7io`.
-   - It can fall through the edge of a hoop between two steps, and that scene isn't recorded. Here it
-     gets 7 units inside Whale's rim:
-     `#whale.08rwxs0b5ry80dp2tg0g5nq80imrog0l62is0nly7w0q52qw0sl4rw0v4izk`.
 6. **Should two arrows on one joint be moved apart?** When forks two columns apart point at each
    other, one arrow hides the other, and only one can be tapped until it has moved.
 
@@ -66,7 +63,7 @@ the ramp, so a line from behind the car just goes on down it.
 ### Proved of every ride
 
 These hold for every tale, and every track that can be drawn, saved or put in a link. The claims are
-on `Ride.new` and `Car.next`, and in `story.stet`, all in `site/src/rules`.
+on `Ride.new` and `Car.next`, and in `scene.stet` and `story.stet`, all in `site/src/rules`.
 
 - Reading a link's track never panics, and nor does working out its ride, its story or its advice.
 - The car starts at rest on the ramp, and never climbs above its starting height.
@@ -84,8 +81,10 @@ on `Ride.new` and `Car.next`, and in `story.stet`, all in `site/src/rules`.
   the joint hasn't got through, and goes back the way it came.
 - A scene is recorded when the car enters its hoop from either side, once, in the order entered, and
   at no other time. Entering a hoop again is the same pass only if the car has neither turned nor
-  entered another hoop since. The car is only looked at after each step, which is 1 unit across and
-  can be 50 down, so a falling car can clip a hoop unrecorded.
+  entered another hoop since.
+- The wheels go straight from each step to the next, on rails or in the air. They have entered a
+  hoop if a step ends in it or gets 1 unit inside it, and haven't if they stay outside. A shallower
+  graze between two steps may or may not count.
 - A ride wins exactly when those scenes match the tale and the car stops in the station. That's on
   any rail between the platform's two ends, ends included, and no more than 12 units above or below
   it. The brakes act only at the platform's own height.

@@ -3,6 +3,8 @@ import ./car { Car, is_lawful_step }
 import ./curve { fine }
 import ./field { Across, Height, Point }
 
+part proofs/scene
+
 // `hue` is a scene's color, in degrees round the color wheel.
 pub table Scene | title: Str | picture: Str | hue: Int {
   castle        | "Castle"   | "🏰"         | 222
@@ -49,19 +51,6 @@ fn Hoop.is_apart_from(self, other: Hoop) -> Bool {
   @scene != other.scene and across * across + up * up > 4 * hoop_radius * hoop_radius
 }
 
-proof fn is_never_in_both(car: Car, a: Hoop, b: Hoop) {
-  claim if a.is_apart_from(b) { not (a.surrounds(car) and b.surrounds(car)) }
-
-  square_of_gap((car.x - a.x) * fine, (car.x - b.x) * fine, b.x - a.x)
-  square_of_gap(car.height - a.height * fine, car.height - b.height * fine, b.height - a.height)
-}
-
-proof fn square_of_gap(a: Int, b: Int, gap: Int) {
-  require a - b == gap * fine
-
-  claim gap * gap * fine * fine <= 2 * a * a + 2 * b * b
-}
-
 pub fn Hoop.center(self) -> Point { Point { x: F64(@x), height: F64(@height) } }
 
 pub fn Hoop.surrounds(self, car: Car) -> Bool {
@@ -70,13 +59,32 @@ pub fn Hoop.surrounds(self, car: Car) -> Bool {
   across * across + up * up <= hoop_radius * fine * hoop_radius * fine
 }
 
+// A steep step can go in at a hoop's side and out again. It's only 1 unit across, so if it gets any
+// deeper than that, it passes the height of the hoop's center.
+fn Hoop.is_crossed(self, before: Car, after: Car) -> Bool {
+  max((before.x - @x).abs(), (after.x - @x).abs()) <= hoop_radius
+    and min(before.height, after.height) < @height * fine < max(before.height, after.height)
+}
+
 pub fn Hoop.is_entered(self, trail: [Car], step: Int) -> Bool {
   claim never panics
 
-  0 < step < trail.size and @surrounds(trail[step]) and not @surrounds(trail[step - 1])
+  0 < step < trail.size
+    and not @surrounds(trail[step - 1])
+    and (@surrounds(trail[step]) or @is_crossed(trail[step - 1], trail[step]))
 }
 
-// A place on the straight line that the wheels take in one step, which is `part / whole` of the way.
+// How far the wheels had risen or dropped, in the step that entered this hoop, when they were in
+// it.
+fn Hoop.met_after(self, trail: [Car], step: Int) -> Int {
+  proved require 0 < step < trail.size
+
+  height: Int = if @surrounds(trail[step]) { trail[step].height } else { @height * fine }
+  (height - trail[step - 1].height).abs()
+}
+
+// A place on the straight line that the wheels take in one step, which is `part / whole` of the
+// way.
 spec data Share { part: Int, whole: Int }
 
 spec fn Hoop.has_within(self, radius: Int, before: Car, after: Car, share: Share) -> Bool {
@@ -93,10 +101,37 @@ pub proof fn no_entry_is_missed(hoop: Hoop, trail: [Car], step: Int, share: Shar
   claim if hoop.has_within(39, trail[step - 1], trail[step], share) {
     hoop.surrounds(trail[step - 1]) or hoop.is_entered(trail, step)
   }
+
+  deep_step_is_seen(hoop, trail[step - 1], trail[step], share)
 }
 
-// `step` is where in the trail the car entered the hoop, and `turns` is how often it had turned.
-pub data Sighting { scene: Scene, step: Int, turns: Int }
+// Wheels that stay outside a hoop haven't entered it, and they really were inside where it was met.
+pub proof fn no_entry_is_invented(hoop: Hoop, trail: [Car], step: Int) {
+  require hoop.is_entered(trail, step)
+
+  spec rise = (trail[step].height - trail[step - 1].height).abs()
+  spec share = if rise == 0 {
+    Share { part: 1, whole: 1 }
+  } else {
+    Share { part: hoop.met_after(trail, step), whole: rise }
+  }
+
+  claim hoop.has_within(40, trail[step - 1], trail[step], share)
+
+  if hoop.surrounds(trail[step]) {
+    end_is_within(hoop, trail[step - 1], trail[step], share.whole)
+  } else {
+    crossing_is_within(hoop, trail[step - 1], trail[step], share)
+  }
+}
+
+// `step` is where in the trail the car entered the hoop, and `met_after` is where in that step.
+// `turns` is how often it had turned.
+pub data Sighting { scene: Scene, step: Int, met_after: Int, turns: Int }
+
+spec fn Sighting.is_before(self, step: Int, met_after: Int) -> Bool {
+  @step < step or (@step == step and @met_after < met_after)
+}
 
 pub spec fn is_true_record(seen: [Sighting], trail: [Car], hoops: [Hoop]) -> Bool {
   is_nothing_invented(seen, trail, hoops)
@@ -109,15 +144,20 @@ spec fn is_nothing_invented(seen: [Sighting], trail: [Car], hoops: [Hoop]) -> Bo
     0 < sighting.step < trail.size
       and sighting.turns == trail[sighting.step].turns
       and (any hoop in hoops {
-        hoop.scene == sighting.scene and hoop.is_entered(trail, sighting.step)
+        hoop.scene == sighting.scene
+          and hoop.is_entered(trail, sighting.step)
+          and hoop.met_after(trail, sighting.step) == sighting.met_after
       })
   }
 }
 
-// No step is recorded twice, and a scene only comes twice running if the car has turned in between.
+// No entry is recorded twice, and a scene only comes twice running if the car has turned in
+// between.
 spec fn is_in_order(seen: [Sighting]) -> Bool {
   every later in 1..seen.size {
-    (every earlier in 0..later { seen[earlier].step < seen[later].step })
+    (every earlier in 0..later {
+      seen[earlier].is_before(seen[later].step, seen[later].met_after)
+    })
       and (seen[later - 1].scene != seen[later].scene or seen[later - 1].turns != seen[later].turns)
   }
 }
@@ -126,11 +166,12 @@ spec fn is_in_order(seen: [Sighting]) -> Bool {
 spec fn is_nothing_missed(seen: [Sighting], trail: [Car], hoops: [Hoop], step: Int) -> Bool {
   every hoop in hoops {
     if hoop.is_entered(trail, step) {
+      met_after = hoop.met_after(trail, step)
       any i in 0..seen.size {
         seen[i].scene == hoop.scene
           and seen[i].turns == trail[step].turns
-          and seen[i].step <= step
-          and (i == seen.size - 1 or step < seen[i + 1].step)
+          and seen[i].is_before(step, met_after + 1)
+          and (i == seen.size - 1 or not seen[i + 1].is_before(step, met_after + 1))
       }
     }
   }
@@ -140,30 +181,59 @@ pub fn sightings(trail: [Car], hoops: Hoops) -> List<Sighting> {
   claim is_true_record(result, trail, hoops)
 
   var seen = List<Sighting>()
-  for step, car in trail {
-    for at, hoop in hoops {
+  for step in 1..trail.size {
+    invariant is_nothing_invented(seen, trail, hoops) and is_in_order(seen)
+    invariant every sighting in seen { sighting.step < step }
+    invariant every done in 0..step { is_nothing_missed(seen, trail, hoops, done) }
+
+    turns = trail[step].turns
+    entered = hoops_entered(trail, step, hoops)
+    for at, hoop in entered {
       invariant is_nothing_invented(seen, trail, hoops) and is_in_order(seen)
       invariant every sighting in seen {
         sighting.step < step
-          or (sighting.step == step and any j in 0..at { hoops[j].surrounds(car) })
+          or (at > 0 and sighting.is_before(step, entered[at - 1].met_after(trail, step) + 1))
       }
 
       invariant every done in 0..step { is_nothing_missed(seen, trail, hoops, done) }
-      invariant is_nothing_missed(seen, trail, hoops[..at], step)
-
-      if not hoop.is_entered(trail, step) { continue }
-      prove every j in 0..at { not hoops[j].surrounds(car) } by {
-        is_never_in_both(car, hoop, hoops[j])
-      }
+      invariant is_nothing_missed(seen, trail, entered[..at], step)
 
       // Weaving in and out of a hoop's rim is all one pass, until a turn or another hoop.
-      if seen.last() is some(latest) and latest.scene == hoop.scene and latest.turns == car.turns {
+      if seen.last() is some(latest) and latest.scene == hoop.scene and latest.turns == turns {
         continue
       }
 
-      seen.push(Sighting { scene: hoop.scene, step, turns: car.turns })
+      seen.push(Sighting { scene: hoop.scene, step, met_after: hoop.met_after(trail, step), turns })
     }
   }
 
   seen
+}
+
+// A step that's long enough to go through one hoop can reach another too.
+fn hoops_entered(trail: [Car], step: Int, hoops: Hoops) -> List<Hoop> {
+  proved require 0 < step < trail.size
+
+  claim every hoop in result { hoops.has(hoop) and hoop.is_entered(trail, step) }
+  claim every hoop in hoops {
+    if hoop.is_entered(trail, step) { result.has(hoop) }
+  }
+
+  claim every later, hoop in result {
+    every earlier in 0..later {
+      result[earlier].met_after(trail, step) < hoop.met_after(trail, step)
+    }
+  }
+
+  var entered = hoops.filter(hoop => hoop.is_entered(trail, step))
+  prove every i, a in entered {
+    every j in 0..i {
+      a.met_after(trail, step) != entered[j].met_after(trail, step)
+    }
+  } by {
+    are_never_met_at_once(a, entered[j], trail, step)
+  }
+
+  entered.sort_by(hoop => hoop.met_after(trail, step))
+  entered
 }
