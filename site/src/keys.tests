@@ -1,5 +1,6 @@
 import test_tabs { role }
-import ./helpers { drag, hold, open_fair, pixel_of, shows_track, stage, tally }
+import ./helpers { drag, hold, open_fair, pixel_of, saved_rails, shows_track, stage, tally }
+import ./rules/tales { tales }
 
 with test_tabs
 
@@ -13,6 +14,19 @@ test "the keyboard can draw from the ramp, undo and ride" {
   expect tally(tab) == "0 rails"
   tab.press("r")
   expect tab.is_visible("Skip")
+}
+
+test "R finishes the keyboard's line, and rides on it" {
+  tab = open_fair()
+  for key in ["enter", "right", "right", "right", "r"] { tab.press_in(stage, key) }
+
+  expect tally(tab) == "3 rails" and saved_rails(tab, tales[0]) == "3 rails"
+
+  // With no rails, the car would drop into the station.
+  tab.click("Skip")
+  expect tab.is_visible("And they all flew off and landed in the hay.")
+  tab.click("Undo")
+  expect tally(tab) == "0 rails" and tab.is_disabled("Undo")
 }
 
 test "a key in the middle of a stroke drops that stroke, and no more" {
