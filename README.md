@@ -14,8 +14,6 @@ It's written in Stet, whose pages are experimental. It has been tried only in Ch
 
 To see one of the rides named here, put its `#…` after the page's address.
 
-3. **Should R, a change of tool or a click finish a line that the keyboard is drawing?** They drop
-   it, and Undo can't bring it back.
 4. **Should a link say how long it is?** One that's cut off between two rails, as one cut in six is,
    opens as a shorter track with no warning. Catching that needs a new form of link.
 5. **May a mend change the rare saved ride that shows one of these?** Both were seen only with a car
@@ -40,7 +38,8 @@ To see one of the rides named here, put its `#…` after the page's address.
 - Clear on your own track, or any other change to a shared ride, replaces your track. Only Undo
   brings it back, and a change of tale or a reload forgets it. A shared ride that you've changed is
   yours, and can earn a star.
-- The ? button lists the keys.
+- The ? button lists the keys. R, Ride!, a change of tool or tale, a press on the picture or a link
+  first finishes what the keyboard's pen is doing, as Enter would. Escape, Undo, Redo and Clear drop it.
 
 Tracks and stars are saved in the browser. A tab takes up what another saves of the same tale, and
 its Undo starts again from there.

@@ -36,7 +36,7 @@ pub fn open(opened: Track) {
 
 // Shows someone else's track. It isn't saved over the player's own until they change it.
 pub fn borrow(borrowed: Track) {
-  cancel()
+  wrap_up()
   if borrowed != @built {
     @history.record(replace(edit @bench, @bench.showing(borrowed)))
   }
@@ -51,13 +51,14 @@ pub fn catch_up(saved: Track) {
 }
 
 pub fn choose(chosen: Tool) {
-  cancel()
+  wrap_up()
   @tool = chosen
 }
 
 pub fn press(pointer: Int, point: Point, reach: F64) {
   // A second finger is ignored, but any pointer can take over from the keyboard.
   if @hold is some(hold) and hold.pointer != pointer and hold.pointer != keyboard { return }
+  wrap_up()
   @cursor = point
   @hold = Hold { pointer, gesture: Gesture(@tool, @built, game.tale.bare_track(), point, reach) }
 }
@@ -81,6 +82,13 @@ pub fn abandon(pointer: Int) {
 }
 
 pub fn cancel() { @hold = none }
+
+// Makes way for other work. The keyboard's gesture is finished, as Enter would finish it, and one
+// that a mouse or a finger is still holding is dropped.
+pub fn wrap_up() {
+  release(keyboard)
+  cancel()
+}
 
 // During a gesture the cursor is its pen, which the keyboard goes on from.
 pub fn hide_cursor() {

@@ -19,6 +19,7 @@ fn needs_lesson() -> Bool { @tale_number == 0 and @progress.medal(@tale) == :unt
 
 pub fn open_tale(number: Int) {
   if number == @tale_number { return }
+  editor.wrap_up()
   show.forget()
   @tale_number = number
   @shows_hint = needs_lesson()
@@ -45,7 +46,7 @@ pub fn toggle_hint() {
 }
 
 pub fn ride_or_skip() {
-  editor.cancel()
+  editor.wrap_up()
   organ.wake()
   if show.is_running { show.skip_to_end() } else { show.start(@tale, editor.built) }
 }
