@@ -66,11 +66,15 @@ pub fn ride_to_end(tab: BrowserTab) {
 
 pub fn tally(tab: BrowserTab) -> Text { tab.texts(css(".tally b"))[0] }
 
-// What the tally would say after a reload.
-pub fn saved_rails(tab: BrowserTab, tale: Tale) -> Text {
+pub fn saved_track(tab: BrowserTab, tale: Tale) -> Track {
   saved =
     json.try_decode<Progress>(tab.stored(:local, "progress") else "\{}") else panic("it's damaged")
-  tale.rails_laid(saved.track(tale)).with_noun("rail", "rails")
+  saved.track(tale)
+}
+
+// What the tally would say after a reload.
+pub fn saved_rails(tab: BrowserTab, tale: Tale) -> Text {
+  tale.rails_laid(saved_track(tab, tale)).with_noun("rail", "rails")
 }
 
 pub fn color_at(tab: BrowserTab, place: (F64, F64)) -> TestColor {

@@ -1,7 +1,7 @@
 import test_tabs { TestColor, wait }
 import ./helpers {
   color_at, drag, draw_wedding, open_fair, open_with_built, open_with_hint_built, ride_to_end,
-  stage,
+  saved_track, stage,
 }
 import ./rules/ride { Ride }
 import ./rules/tales { tales }
@@ -21,6 +21,21 @@ test "a fork's arrow is drawn on the branch that the car will take" {
   expect color_at(tab, on_upper) == mint and color_at(tab, on_lower) != mint
   drag(tab, [(1000.0, 338.0)])
   expect color_at(tab, on_upper) != mint and color_at(tab, on_lower) == mint
+}
+
+test "two arrows that point at each other are both seen, and each switches its own fork" {
+  set_time_limit(120s)
+  tab = open_fair(address: "/#wedding.08nisg0b298g0dgmy00dgn6w0g4osw0fzf680ii7k0")
+  tab.press("escape")
+
+  // Each has mint beside its tail, and ink the same way off its head.
+  expect color_at(tab, (214.0, 402.0)) == mint and color_at(tab, (220.0, 401.0)).g < 100
+  expect color_at(tab, (266.0, 412.0)) == mint and color_at(tab, (260.0, 413.0)).g < 100
+
+  (arrow, heights) = each(((220.0, 398.0), [330, 410]), ((260.0, 416.0), [410, 470]))
+  drag(tab, [arrow])
+  ways = saved_track(tab, tales[0]).forks().sorted_by(fork => fork.start().column)
+  expect ways.map(way => Int(way.rail.end(way.heading).height)) == heights
 }
 
 test "a scene is drawn where its hoop hangs" {
