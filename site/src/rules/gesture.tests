@@ -1,7 +1,7 @@
 import ./blueprint
 import ./ride { Ride }
 import ./tales { tales }
-import ./track { line }
+import ./track { Rail, line }
 
 const bare = tales[0].bare_track()
 const level = Track { rails: bare.rails + line(10, [300; 9]) }
@@ -31,6 +31,46 @@ test "a tap switches a fork whose branch has been erased and drawn again" {
   expect track.forks().map(fork => fork.arrow()) == [Point { x: 1000.0, height: 295.0 }]
   track = drag(:draw, track, (1000.0, 295.0), (1000.0, 295.0))
   expect track.forks().map(fork => fork.arrow()) == [Point { x: 1000.0, height: 338.0 }]
+}
+
+type Nearby = Int where -4 <= it <= 4
+
+// A fork on either side of column 11, with the heights of its joint and of where it points.
+data Pointer { is_on_left: Bool, from: Nearby, to: Nearby }
+
+fn track_of(pointers: [Pointer]) -> Track {
+  var track = copy bare
+  for i, pointer in pointers {
+    from = Joint {
+      column: if pointer.is_on_left { 10 } else { 12 },
+      height: 300 + 15 * pointer.from,
+    }
+
+    for height in [100 + i, 300 + 5 * pointer.to] {
+      rail = Rail.between(from, Joint { column: 11, height }) else panic("they're neighbors")
+      if not track.rails.has(rail) { track.rails.push(rail) }
+    }
+  }
+
+  track
+}
+
+test "wherever two forks point, no arrow covers any of another" (pointers: [Pointer; 2]) {
+  points = track_of(pointers).forks().map(fork => fork.arrow())
+  for i, point in points {
+    expect points[..i].all(other => other.distance_to(point) >= 32.0)
+  }
+}
+
+test "in a crowd of forks, a tap on each arrow switches its own and no other" (
+  pointers: [Pointer; 6],
+) {
+  track = track_of(pointers)
+  for fork in track.forks() {
+    place = (fork.arrow().x, fork.arrow().height)
+    tapped = drag(:draw, track, place, place)
+    expect track.forks().filter(other => not tapped.forks().has(other)) == [fork]
+  }
 }
 
 test "bending pulls up a smooth hill" {
