@@ -19,14 +19,13 @@ To see one of the rides named here, put its `#…` after the page's address.
 5. **May a mend change the rare saved ride that shows one of these?** Both were seen only with a car
    that creeps off a loose end, and both are left so that saved rides stay the same.
    - It can fall through a steep rail: `#wedding.08nit40b2shc0do7io`.
-6. **Should two arrows on one joint be moved apart?** When forks two columns apart point at each
-   other, one arrow hides the other, and only one can be tapped until it has moved.
 
 ## How to play
 
 - **Draw** from the ramp, through the scenes' hoops, and up a hill that's too tall to climb.
 - Draw off that hill, below where the car stalls, to make a **fork**. The car runs straight through
-  it one way, and follows the arrow the other way. Tap an arrow to switch it.
+  it one way, and follows the arrow the other way. Tap an arrow to switch it. Arrows that would
+  cover each other move back along their branches, as far apart as there's room for.
 - End on the station's platform, and press **Ride!** Then **Bend** or **Erase** what went wrong. **Hint** shows
   a track that wins.
 - The car can jump gaps, and a win with few enough rails earns a gold star.

@@ -8,6 +8,7 @@ import ./paint/fixtures
 import ./paint/marks
 import ./paint/rails
 import ./paint/train
+import ./rules/arrows { arrows }
 import ./rules/curve { Curve }
 import ./rules/field { Heading, Point }
 import ./rules/pick
@@ -16,7 +17,7 @@ import ./rules/scene { Hoop }
 import ./show
 
 live curves = editor.shown.rails.map(rail => Curve(editor.shown, rail))
-live forks = editor.shown.forks()
+live fork_arrows = arrows(editor.shown)
 live ramp_top = game.tale.ramp().end(:left)
 live loose_ends = Heading.all.flat_map(heading => pick.loose_ends(editor.shown, heading))
 live departure = show.ride?.departure()
@@ -67,7 +68,7 @@ fn paint_course(pen: CanvasRenderingContext2D, seconds: F64) {
 
   rails.lights(pen, @curves)
   for hoop in game.tale.hoops { fixtures.scene_name(pen, hoop) }
-  for fork in @forks { rails.fork_arrow(pen, fork) }
+  for arrow in @fork_arrows { rails.fork_arrow(pen, arrow) }
 }
 
 // This is all that the keyboard has to aim by, so it's there during a ride too.
@@ -83,8 +84,8 @@ fn paint_handles(pen: CanvasRenderingContext2D, seconds: F64, reach: F64) {
 
   cursor = editor.cursor else return
   if editor.tool == :erase or editor.is_held { return }
-  if pick.fork_near(editor.shown, cursor, reach) is some(fork) {
-    marks.cursor(pen, fork.arrow(), 18.0)
+  if pick.arrow_near(@fork_arrows, cursor, reach) is some(arrow) {
+    marks.cursor(pen, arrow.point, 18.0)
   } else if pick.joint_near(editor.shown, cursor, reach) is some(joint) {
     marks.grip(pen, joint.point())
   }

@@ -35,7 +35,7 @@ test "two arrows that point at each other are both seen, and each switches its o
   (arrow, heights) = each(((220.0, 398.0), [330, 410]), ((260.0, 416.0), [410, 470]))
   drag(tab, [arrow])
   ways = saved_track(tab, tales[0]).forks().sorted_by(fork => fork.start().column)
-  expect ways.map(way => Int(way.rail.end(way.heading).height)) == heights
+  expect ways.map(way => Int(way.end().height)) == heights
 }
 
 test "a scene is drawn where its hoop hangs" {

@@ -1,7 +1,8 @@
 // The track, its trestles and the arrows on its forks.
 import browser
+import ../rules/arrows { Arrow, arrow_radius }
 import ../rules/curve { Curve }
-import ../rules/track { Branch, Track }
+import ../rules/track { Track }
 import ./brush {
   add_line, add_segment, cream, dashes, disc, ground_y, mint, night, outline, red, shape, y_of,
 }
@@ -37,14 +38,14 @@ pub fn lights(pen: CanvasRenderingContext2D, curves: [Curve]) {
 }
 
 // An arrow sits on the branch that its fork points along.
-pub fn fork_arrow(pen: CanvasRenderingContext2D, fork: Branch) {
-  (from, at) = (fork.start().point(), fork.arrow())
+pub fn fork_arrow(pen: CanvasRenderingContext2D, arrow: Arrow) {
+  (from, to) = (arrow.fork.start().point(), arrow.fork.end().point())
+  disc(pen, from.x, y_of(from.height), 5.5, mint)
   pen.save()
-  pen.translate(at.x, y_of(at.height))
-  pen.rotate((from.height - at.height).atan2(at.x - from.x))
-  disc(pen, 0.0, 0.0, 16.0, night)
-  disc(pen, 0.0, 0.0, 14.0, mint)
+  pen.translate(arrow.point.x, y_of(arrow.point.height))
+  pen.rotate((from.height - to.height).atan2(to.x - from.x))
+  disc(pen, 0.0, 0.0, arrow_radius, night)
+  disc(pen, 0.0, 0.0, arrow_radius - 2.0, mint)
   shape(pen, "M-8 -2.5 h7 v-5 l10 7.5 l-10 7.5 v-5 h-7 z", night)
   pen.restore()
-  disc(pen, from.x, y_of(from.height), 5.5, mint)
 }

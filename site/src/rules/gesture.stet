@@ -1,5 +1,6 @@
 // One press, drag and release with a tool. The track that it began with isn't touched, so a gesture
 // that's interrupted can simply be dropped.
+import ./arrows { arrows }
 import ./field { Joint, Point, highest, lowest }
 import ./pick
 import ./platform { Platform, is_bare }
@@ -95,7 +96,7 @@ fn Gesture.with_ends_joined(self, take track: Track) -> Track {
 
 fn Gesture.tapped(self) -> Track {
   var track = copy @before
-  if pick.fork_near(track, @start, @reach) is some(fork) { track.switch(fork) }
+  if pick.arrow_near(arrows(track), @start, @reach) is some(arrow) { track.switch(arrow.fork) }
   track
 }
 

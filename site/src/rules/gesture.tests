@@ -19,18 +19,18 @@ expect drag(each(Tool.all), level, (800.0, 100.0), (803.0, 101.0)) == level
 
 test "a tap on an arrow switches its fork, and bending keeps it that way" {
   switched = drag(:draw, forked, (1000.0, 338.0), (1002.0, 338.0))
-  expect switched.forks()[0].arrow() == Point { x: 1000.0, height: 295.0 }
+  expect arrows(switched)[0].point == Point { x: 1000.0, height: 295.0 }
   bent = drag(:bend, switched, (1000.0, 295.0), (1000.0, 275.0))
-  expect bent.forks()[0].arrow() == Point { x: 1000.0, height: 275.0 }
+  expect arrows(bent)[0].point == Point { x: 1000.0, height: 275.0 }
 }
 
 test "a tap switches a fork whose branch has been erased and drawn again" {
   var track = drag(:draw, forked, (1000.0, 338.0), (1000.0, 338.0))
   track = drag(:erase, track, (1005.0, 300.0), (1005.0, 300.0))
   track = drag(:draw, track, (1040.0, 365.0), (1000.0, 295.0))
-  expect track.forks().map(fork => fork.arrow()) == [Point { x: 1000.0, height: 295.0 }]
+  expect arrows(track).map(arrow => arrow.point) == [Point { x: 1000.0, height: 295.0 }]
   track = drag(:draw, track, (1000.0, 295.0), (1000.0, 295.0))
-  expect track.forks().map(fork => fork.arrow()) == [Point { x: 1000.0, height: 338.0 }]
+  expect arrows(track).map(arrow => arrow.point) == [Point { x: 1000.0, height: 338.0 }]
 }
 
 type Nearby = Int where -4 <= it <= 4
@@ -55,10 +55,13 @@ fn track_of(pointers: [Pointer]) -> Track {
   track
 }
 
-test "wherever two forks point, no arrow covers any of another" (pointers: [Pointer; 2]) {
-  points = track_of(pointers).forks().map(fork => fork.arrow())
+test "wherever two forks point, their arrows are clear of each other" (pointers: [Pointer; 2]) {
+  points = arrows(track_of(pointers)).map(arrow => arrow.point)
+
+  // Branches that meet make a third fork. There may only be room then to show each arrow's middle.
+  gap = if points.size <= 2 { 32.0 } else { 20.0 }
   for i, point in points {
-    expect points[..i].all(other => other.distance_to(point) >= 32.0)
+    expect points[..i].all(other => other.distance_to(point) >= gap)
   }
 }
 
@@ -66,10 +69,10 @@ test "in a crowd of forks, a tap on each arrow switches its own and no other" (
   pointers: [Pointer; 6],
 ) {
   track = track_of(pointers)
-  for fork in track.forks() {
-    place = (fork.arrow().x, fork.arrow().height)
+  for arrow in arrows(track) {
+    place = (arrow.point.x, arrow.point.height)
     tapped = drag(:draw, track, place, place)
-    expect track.forks().filter(other => not tapped.forks().has(other)) == [fork]
+    expect track.forks().filter(other => not tapped.forks().has(other)) == [arrow.fork]
   }
 }
 
@@ -110,11 +113,11 @@ fn Aim.point(self, track: Track) -> Point {
     }
     :joint(at) => pick.joints(track)[Int(at) % (2 * track.rails.size)].point()
     :arrow(at) => {
-      forks = track.forks()
-      if forks.is_empty() {
+      placed = arrows(track)
+      if placed.is_empty() {
         Aim.joint(at).point(track)
       } else {
-        forks[Int(at) % forks.size].arrow()
+        placed[Int(at) % placed.size].point
       }
     }
   }

@@ -1,7 +1,8 @@
 // Finds the part of a track that a pointer means. `reach` is how far off the pointer may be.
+import ./arrows { Arrow }
 import ./curve { Curve }
 import ./field { Column, Heading, Height, Joint, Point, highest, lowest }
-import ./track { Branch, Rail, Track, most_rails }
+import ./track { Rail, Track, most_rails }
 
 pub fn joints(track: Track) -> List<Joint> {
   claim every joint: Joint { result.has(joint) == track.uses(joint) }
@@ -40,12 +41,11 @@ pub fn joint_near(track: Track, point: Point, reach: F64) -> Joint? {
   nearest([rail.end(:left), rail.end(:right)], point, F64.infinity())
 }
 
-pub fn fork_near(track: Track, point: Point, reach: F64) -> Branch? {
-  claim if result is some(fork) { track.takes(fork) }
+pub fn arrow_near(among: [Arrow], point: Point, reach: F64) -> Arrow? {
+  claim if result is some(arrow) { among.has(arrow) }
 
-  forks = track.forks()
-  found = try forks.min_by(fork => fork.arrow().distance_to(point))
-  if found.arrow().distance_to(point) <= reach { found } else { none }
+  found = try among.min_by(arrow => arrow.point.distance_to(point))
+  if found.point.distance_to(point) <= reach { found } else { none }
 }
 
 // The joint nearest to this height that no rail uses yet, so that lines don't join by accident.

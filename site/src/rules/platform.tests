@@ -1,3 +1,4 @@
+import ./arrows { arrows }
 import ./blueprint
 import ./curve { Curve }
 import ./gesture { Gesture, Tool }
@@ -183,10 +184,10 @@ test "a fork points along the platform again once the branch that it was tapped 
   var track = drag(wedding, wedding.bare_track(), [place(wedding, 40, 80), joint])
   track = drag(wedding, track, [place(wedding, 40, 0)])
   track = drag(wedding, track, [place(wedding, 40, 220), joint])
-  expect track.forks().map(fork => fork.arrow()) == [place(wedding, 40, 80)]
+  expect arrows(track).map(arrow => arrow.point) == [place(wedding, 40, 80)]
 
   track = drag(wedding, track, [place(wedding, 40, 80)], tool: :erase)
-  expect track.forks().map(fork => fork.arrow()) == [place(wedding, 40, 0)]
+  expect arrows(track).map(arrow => arrow.point) == [place(wedding, 40, 0)]
   expect blueprint.decode(wedding, blueprint.encode(wedding, track)) == track
 }
 

@@ -52,8 +52,7 @@ pub data Branch { rail: Rail, heading: Heading }
 
 pub fn Branch.start(self) -> Joint { @rail.end(@heading.opposite()) }
 
-// Where a fork's arrow is drawn, and can be pressed.
-pub fn Branch.arrow(self) -> Point { @rail.end(@heading).point() }
+pub fn Branch.end(self) -> Joint { @rail.end(@heading) }
 
 // The rails are in the order that they were laid. A fork points along its newest branch, apart from
 // those that it has been switched away from, which are `shut`.
