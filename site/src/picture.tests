@@ -107,6 +107,15 @@ test "a jump either way ends with the car or its haystack in sight, or a sign wh
   }
 }
 
+test "a car that drops onto the platform and stops at once is drawn level, on its wheels" {
+  tab = open_fair(address: "/#wedding.08nit40b2shc0do7io")
+  tab.click("Skip")
+  expect tab.is_visible("The end, apparently.")
+
+  // It stops at (219, 80). These are its back and its nose.
+  expect color_at(tab, (198.0, 100.0)) == gold and color_at(tab, (236.0, 100.0)) == gold
+}
+
 test "the keyboard's pen can be seen after a ride" {
   tab = open_fair()
   for key in ["r", "r", "right", "right", "right", "right", "right"] { tab.press_in(stage, key) }
