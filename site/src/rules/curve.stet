@@ -51,6 +51,15 @@ pub fn Curve.height_at(self, x: Int) -> FineHeight {
   (@rail.left * fine + (climb + bulge) * fine / (span * span * span)).clamp(0, ceiling)
 }
 
+// The rail's angle at x, in radians, which is positive where it climbs to the right.
+pub fn Curve.tilt_at(self, x: Int) -> F64 {
+  require @rail.spans(x)
+
+  if not @rail.spans(x - 1) { return F64(@left_slope).atan2(F64(column_width)) }
+  if not @rail.spans(x + 1) { return F64(@right_slope).atan2(F64(column_width)) }
+  F64(@height_at(x + 1) - @height_at(x - 1)).atan2(F64(2 * fine))
+}
+
 // Enough points along the rail to draw it, or to tell what the pointer is near.
 pub fn Curve.points(self) -> List<Point> {
   List.filled_by(column_width / 4 + 1, i => {

@@ -48,7 +48,9 @@ pub fn pose_at(trail: [Car], times: [F64], seconds: F64) -> Pose {
   (behind, ahead) = (trail[max(0, next - 1)].point(), trail[next].point())
   Pose {
     point: trail[step].point().toward(ahead, share),
-    tilt: if next == 0 {
+    tilt: if next == step and trail[step].footing is :rail(curve) {
+      curve.tilt_at(trail[step].x)
+    } else if next == 0 {
       0.0
     } else {
       ((ahead.height - behind.height) / (ahead.x - behind.x)).atan()
