@@ -1,8 +1,9 @@
-import test_tabs { TestColor, wait }
+import test_tabs { BrowserTab, TestColor, wait }
 import ./helpers {
-  color_at, drag, draw_wedding, open_fair, open_with_built, open_with_hint_built, ride_to_end,
-  saved_track, stage,
+  color_at, drag, draw_dip, pixel_of, draw_wedding, open_fair, open_with_built,
+  open_with_hint_built, ride_to_end, saved_track, stage,
 }
+import ./rules/field { Point }
 import ./rules/ride { Ride }
 import ./rules/tales { tales }
 import ./rules/track { Track, line }
@@ -58,6 +59,33 @@ test "a stall's mark stays while the track is mended" {
   expect color_at(tab, (1064.0, 410.0)) == cream
   tab.click("Clear")
   expect color_at(tab, (1064.0, 410.0)) != cream
+}
+
+// How many pixels wide the word beside a stall's mark is, as far as it's in the picture.
+fn width_of_word(tab: BrowserTab, stall: Point) -> Int {
+  wait(250ms)
+  (left, y) = pixel_of(tab, (max(stall.x - 70.0, 0.0), stall.height - 7.0))
+  (right, _) = pixel_of(tab, (stall.x + 70.0, 0.0))
+  var first = left.to_int_clamped(), last = right.to_int_clamped()
+  while first < last and tab.color_at(stage, F64(first), y).g < 170 { first += 1 }
+  while first < last and tab.color_at(stage, F64(last), y).g < 170 { last -= 1 }
+
+  expect first < last
+  last - first
+}
+
+test "a stall near the left edge has the whole of its word" {
+  set_time_limit(120s)
+  tab = open_fair()
+  draw_dip(tab, 81.0)
+  ride_to_end(tab)
+  stalls = Ride(tales[0], saved_track(tab, tales[0])).stalls().map(car => car.point())
+  expect stalls[1].x == 53.0
+
+  // The marks stay as the track goes, and its lights with it.
+  for button in ["Undo", "Undo", "Undo"] { tab.click(button) }
+
+  expect (width_of_word(tab, stalls[1]) - width_of_word(tab, stalls[0])).abs() <= 2
 }
 
 test "the dotted line runs at the height that the car could still reach" {
