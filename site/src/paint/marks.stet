@@ -58,5 +58,18 @@ pub fn stall(pen: CanvasRenderingContext2D, car: Car) {
   (x, y) = (car.point().x, y_of(car.point().height))
   disc(pen, x, y, 6.0, night)
   disc(pen, x, y, 4.0, cream)
-  write(pen, "stalled", x + 38.0 * F64(car.heading.sign()), y + 6.0, cream)
+  write(pen, "stalled", F64(word_beside(car)), y + 6.0, cream)
+}
+
+// A stall's word has this much room on either side of its middle.
+const word_room = 38
+
+// Where the middle of that word goes.
+fn word_beside(car: Car) -> Int {
+  claim (result - car.x).abs() == word_room
+  claim if car.footing is :rail(_) {
+    0 <= result - word_room and result + word_room <= field.width
+  }
+
+  car.x + word_room * car.heading.sign()
 }
