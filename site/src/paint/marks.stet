@@ -64,12 +64,13 @@ pub fn stall(pen: CanvasRenderingContext2D, car: Car) {
 // A stall's word has this much room on either side of its middle.
 const word_room = 38
 
-// Where the middle of that word goes.
+// The middle of that word is ahead of the car, or behind it where the picture's edge is too near.
 fn word_beside(car: Car) -> Int {
   claim (result - car.x).abs() == word_room
   claim if car.footing is :rail(_) {
     0 <= result - word_room and result + word_room <= field.width
   }
 
-  car.x + word_room * car.heading.sign()
+  ahead = word_room * car.heading.sign()
+  if word_room <= car.x + ahead <= field.width - word_room { car.x + ahead } else { car.x - ahead }
 }
