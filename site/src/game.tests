@@ -57,6 +57,18 @@ test "a win right on par earns gold, and a longer one doesn't take it away" {
   expect tab.texts(css(".medal")) == ["★"]
 }
 
+test "a star stays when its track now loses" {
+  tab = open_fair()
+  tab.store(
+    :local,
+    "progress",
+    `{"open_tale":"wedding","blueprints":{"wedding":"08niuc"},"fewest_rails":{"wedding":39}}`,
+  )
+  tab.reload()
+  ride_to_end(tab)
+  expect tab.is_visible("Not quite") and tab.texts(css(".medal")) == ["★"]
+}
+
 test "a damaged save opens as a bare fairground" {
   tab = open_fair()
   tab.store(:local, "progress", each("nonsense", `{"open_tale":"?","blueprints":{"wedding":"!"}}`))

@@ -30,15 +30,23 @@ const as_far_as_home =
     + "1jqla81h7zmo1epngg1c7bak19oz4o176mys14odyo123xy80zjl0s0wz83g0uev640rui8s"
 
 // How the ride ends, its number of steps, its last x, and the sum of its heights.
-fn path_of(rest: Str) -> (Ending, Int, Int, Int) {
-  track = decode(tales[0], as_far_as_home + rest) else panic("it didn't open")
-  ride = Ride(tales[0], track)
+fn path_of_link(tale: Int, code: Str) -> (Ending, Int, Int, Int) {
+  ride = Ride(tales[tale], decode(tales[tale], code) else panic("it didn't open"))
   (ride.ending, ride.trail.size, ride.last_car().x, ride.trail.sum(car => Int(car.height)))
 }
+
+fn path_of(rest: Str) -> (Ending, Int, Int, Int) { path_of_link(0, as_far_as_home + rest) }
 
 // An old track keeps its ride, even the two here that end on the platform without joining it.
 test path_of {
   "0paxrg0mrggw0k7w0o0hobkc"                         => (:in_station, 1881, 174, 537273729)
   "0pbzos0mte1c0kavjk0hs9w40f68z8"                   => (:fell, 1874, 181, 538958981)
   "0pbzos0mte1c0kavjk0hs9w40f6igk0colz80a6pms07otac" => (:fell, 2219, -164, 561516893)
+}
+
+// The first drops through a rail, the second falls through Whale's rim, and the third misses it.
+test path_of_link {
+  0, "08nit40b2shc0do7io"                                     => (:in_station, 140, 219, 63463377)
+  3, "08rwxs0b5ry80dp2tg0g5nq80imrog0l62is0nly7w0q52qw0sl4rw0v4izk" => (:fell, 454, 533, 218158615)
+  3, "08rwxs0b5ry80dp2tg0g5nq80imrog0l62is0nly7w0q52qw0sl4uo" => (:fell, 571, 650, 256658478)
 }
