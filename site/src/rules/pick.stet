@@ -42,7 +42,9 @@ pub fn joint_near(track: Track, point: Point, reach: F64) -> Joint? {
 }
 
 pub fn arrow_near(among: [Arrow], point: Point, reach: F64) -> Arrow? {
-  claim if result is some(arrow) { among.has(arrow) }
+  claim if result is some(arrow) {
+    any other in among { identical(other, arrow) }
+  }
 
   found = try among.min_by(arrow => arrow.point.distance_to(point))
   if found.point.distance_to(point) <= reach { found } else { none }
