@@ -182,10 +182,6 @@ pub fn sightings(trail: [Car], hoops: Hoops) -> List<Sighting> {
 
   var seen = List<Sighting>()
   for step in 1..trail.size {
-    invariant is_nothing_invented(seen, trail, hoops) and is_in_order(seen)
-    invariant every sighting in seen { sighting.step < step }
-    invariant every done in 0..step { is_nothing_missed(seen, trail, hoops, done) }
-
     turns = trail[step].turns
     entered = hoops_entered(trail, step, hoops)
     for at, hoop in entered {

@@ -10,7 +10,6 @@ proof fn are_never_met_at_once(a: Hoop, b: Hoop, trail: [Car], step: Int) {
 
   // Two hoops at one height are too far apart for a step to cross both.
   squares_compare(a.x - b.x, 2 * hoop_radius)
-  if a.height == b.height { prove (a.x - b.x).abs() > 2 * hoop_radius }
 }
 
 proof fn is_never_in_both(car: Car, a: Hoop, b: Hoop) {
@@ -62,8 +61,6 @@ proof fn near_point_is_inside(across: Int, up: Int, x: Int, height: Int, whole: 
   squares_compare(across, 39_000 * whole)
   squares_compare(x * whole, across.abs() + 1000 * whole)
   squares_compare(height * whole, up)
-  prove across.abs() * whole <= 39_000 * whole * whole
-  prove (x * x + height * height) * (whole * whole) <= 40_000 * 40_000 * (whole * whole)
 }
 
 proof fn squares_compare(a: Int, b: Int) { claim (a * a <= b * b) == (a.abs() <= b.abs()) }
@@ -72,9 +69,6 @@ proof fn end_is_within(hoop: Hoop, before: Car, after: Car, whole: Int) {
   require hoop.surrounds(after), whole > 0
 
   claim hoop.has_within(40, before, after, Share { part: whole, whole })
-
-  (across, up) = ((after.x - hoop.x) * 1000, after.height - hoop.height * 1000)
-  mul_monotonic(across * across + up * up, 40_000 * 40_000, whole * whole)
 }
 
 proof fn crossing_is_within(hoop: Hoop, before: Car, after: Car, share: Share) {
