@@ -74,8 +74,7 @@ pub fn Hoop.is_entered(self, trail: [Car], step: Int) -> Bool {
     and (@surrounds(trail[step]) or @is_crossed(trail[step - 1], trail[step]))
 }
 
-// How far the wheels had risen or dropped, in the step that entered this hoop, when they were in
-// it.
+// How far the wheels had risen or dropped in the step that entered this hoop, at a place inside it.
 fn Hoop.met_after(self, trail: [Car], step: Int) -> Int {
   proved require 0 < step < trail.size
 
@@ -83,8 +82,7 @@ fn Hoop.met_after(self, trail: [Car], step: Int) -> Int {
   (height - trail[step - 1].height).abs()
 }
 
-// A place on the straight line that the wheels take in one step, which is `part / whole` of the
-// way.
+// A place that's `part / whole` of the way along the straight line from one step to the next.
 spec data Share { part: Int, whole: Int }
 
 spec fn Hoop.has_within(self, radius: Int, before: Car, after: Car, share: Share) -> Bool {
@@ -94,15 +92,19 @@ spec fn Hoop.has_within(self, radius: Int, before: Car, after: Car, share: Share
   0 <= share.part <= share.whole and share.whole > 0 and across * across + up * up <= limit * limit
 }
 
-// Wheels that get 1 unit inside a hoop have entered it, wherever in a step that is.
+// Wheels that were outside a hoop have entered it if they end a step in it, or get 1 unit inside.
 pub proof fn no_entry_is_missed(hoop: Hoop, trail: [Car], step: Int, share: Share) {
   require 0 < step < trail.size, is_lawful_step(trail[step - 1], trail[step])
 
-  claim if hoop.has_within(39, trail[step - 1], trail[step], share) {
-    hoop.surrounds(trail[step - 1]) or hoop.is_entered(trail, step)
+  spec before = trail[step - 1]
+  spec after = trail[step]
+  spec was_inside = hoop.has_within(40, before, after, Share { part: 0, whole: 1 })
+  spec ends_inside = hoop.has_within(40, before, after, Share { part: 1, whole: 1 })
+  claim if ends_inside or hoop.has_within(39, before, after, share) {
+    hoop.is_entered(trail, step) == not was_inside
   }
 
-  deep_step_is_seen(hoop, trail[step - 1], trail[step], share)
+  deep_step_is_seen(hoop, before, after, share)
 }
 
 // Wheels that stay outside a hoop haven't entered it, and they really were inside where it was met.
