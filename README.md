@@ -10,22 +10,12 @@ It's written in Stet, whose pages are experimental. It has been tried only in Ch
     stet prove          # proves the claims
     stet test           # runs the tests, which need Node 22.15 and Chromium
 
-## Open questions for the owner
-
-To see one of the rides named here, put its `#…` after the page's address.
-
-4. **Should a link say how long it is?** One that's cut off between two rails, as one cut in six is,
-   opens as a shorter track with no warning. Catching that needs a new form of link.
-5. **May a mend change the rare saved ride that shows one of these?** Both were seen only with a car
-   that creeps off a loose end, and both are left so that saved rides stay the same.
-   - It can fall through a steep rail: `#wedding.08nit40b2shc0do7io`.
-
 ## How to play
 
 - **Draw** from the ramp, through the scenes' hoops, and up a hill that's too tall to climb.
 - Draw off that hill, below where the car stalls, to make a **fork**. The car runs straight through
   it one way, and follows the arrow the other way. Tap an arrow to switch it. Arrows that would
-  cover each other move back along their branches, as far apart as there's room for.
+  cover each other move back along their branches. In a crowd of forks they may still overlap.
 - End on the station's platform, and press **Ride!** Then **Bend** or **Erase** what went wrong. **Hint** shows
   a track that wins.
 - The car can jump gaps, and a win with few enough rails earns a gold star.
@@ -37,13 +27,20 @@ To see one of the rides named here, put its `#…` after the page's address.
 - Clear on your own track, or any other change to a shared ride, replaces your track. Only Undo
   brings it back, and a change of tale or a reload forgets it. A shared ride that you've changed is
   yours, and can earn a star.
-- The ? button lists the keys. R, Ride!, a change of tool or tale, a press on the picture or a link
-  first finishes what the keyboard's pen is doing, as Enter would. Escape, Undo, Redo and Clear drop it.
+- The ? button lists the keys. R, Ride!, a change of tool or tale, a press on the picture or opening
+  a link first finishes what the keyboard's pen is doing, as Enter would. Escape, Undo, Redo and
+  Clear drop it.
 
-Tracks and stars are saved in the browser. A tab takes up what another saves of the same tale, and
-its Undo starts again from there.
-A track can have 250 rails, counting the ramp and the platform. No rail can be laid onto the top of
-the ramp, so a line from behind the car just goes on down it.
+### Limits
+
+- Tracks and stars are saved in the browser. A tab takes up what another saves of the same tale, and
+  its Undo starts again from there. A star that was earned stays, even if its track now loses.
+- A track can have 250 rails, counting the ramp and the platform.
+- No rail can be laid onto the top of the ramp, so a line from behind the car just goes on down it.
+  An old save that has one there keeps it.
+- A link that's cut off between two rails opens as a shorter track, with no warning.
+- A car that creeps off a loose end can drop through a rail that it hasn't the energy to get onto. To
+  see that, put `#wedding.08nit40b2shc0do7io` after the page's address.
 
 ### Joining the platform
 
@@ -91,12 +88,14 @@ on `Ride.new` and `Car.next`, and in `scene.stet` and `story.stet`, all in `site
   car was going left. A line has the tale's own words if it and all before it came in turn, and is
   muddled otherwise. "The End." is for a win, and nothing else.
 
-Three smaller rules are proved too. Calling them at the right time is only tested.
+Four smaller rules are proved too. Calling them at the right time is only tested.
 
 - A win never spoils a record, of its own tale or another.
 - Switching a fork moves its arrow to the next older branch, or from the oldest to the newest, and
   turns no other fork.
 - Showing a shared track leaves the player's own as it was.
+- The word "stalled" is placed at least 38 units from either side of the picture. That it fits in
+  that room is only tested.
 
 ### Proved of every gesture
 
@@ -128,8 +127,11 @@ only tested that none does.
 - Which lines join the platform. No line joins the top of the ramp, so the car starts.
 - What drawing, bending and erasing do to the player's own rails, which arrow a tap means, undo and
   the keys. Only the mouse, finger or keyboard that began a line steers it.
+- Where along its branch an arrow sits, so that it's seen and can be tapped. A car at rest on a rail
+  sits along it.
 - A save or a link opens as the same track, and the page keeps each track with its own tale. Neither
-  a shared ride that's left unchanged nor a tab that was left open is saved over the player's track.
+  a shared ride that's left unchanged or put away, nor a tab that was left open, is saved over the
+  player's track.
 - What the advice says, what the ticket, the tally and the canvas show, and that every tale fits a
   phone at 844 by 390.
 - Tracks that the first version saved still open, and the car takes the same path on them.
