@@ -2,7 +2,8 @@
 
 Draw a coaster that tells a story. The scenes hang at fixed places and the car has no motor, so to
 see one twice it has to stall on a hill, roll backward and leave by a fork. A ticket prints what the
-passengers really saw, however muddled. There are eight tales.
+passengers really saw, however muddled. There are eight tales, and you can make your own and send them
+to a friend.
 
 It's written in Stet, whose pages are experimental. It has been tried only in Chromium.
 
@@ -52,6 +53,49 @@ It's written in Stet, whose pages are experimental. It has been tried only in Ch
 - The fork that a join makes points along the platform, until its arrow is tapped.
 - Joins are made as a track is edited, and a saved or shared track opens just as it was. If it has
   an end that lies loose on the platform, draw over that end to join it.
+
+## Tales of your own
+
+**More tales** opens the shelf, where **New tale** starts one and **Remix** copies the open one.
+**Arrange** and **Build** switch between the tale and its track.
+
+### Arranging
+
+- Choose a scene, and tap the picture to hang it. Drag a hoop, the ramp or the platform to move it,
+  or type its place. On the picture, the arrow keys carry the chosen piece, and Enter sets it down.
+- A hoop's centre stays within 40 to 1160 across and 40 to 580 high. The platform moves by whole
+  columns, and has the usual brakes or tale 7's. Other places snap to 5 units.
+- A title has up to 40 characters. The order has up to 8 hung scenes, each with a line of up to 100.
+  A character is a Unicode code point, so 🍰 is one and a flag is two.
+- A blank title shows as "Untitled", and a blank line prints the scene's stock forward line.
+- Hoops that aren't in the order are decoys. Removing a hoop removes it from the order.
+- A change is refused, with the reason, if two hoops would touch, a hoop would cover the top of the
+  ramp, or the platform wouldn't be over 12 units below the ramp's foot. So is text that's too long.
+- The tale and its track share one Undo. A move is one step, and so is a spell of typing in one field.
+- Your rails stay where they are when the tale changes. One that the ramp or the platform lies exactly
+  on isn't counted, and comes back when that moves on, unless you've changed the track meanwhile.
+- A remix keeps the title, and leaves behind the track, the hint, the gold figure and the tip.
+
+### Sending
+
+- Your shortest win on a track of your own is kept as the Hint, arrows included, and its rails are the
+  gold figure. A tie keeps the earlier. After a change to the tale, it's kept only if it still wins.
+- Undo and Redo bring back the win that the tale had then, unless a shorter one since wins there too.
+- A tale with a kept win and at least 2 scenes in order is **ready**. Any other is a **draft**, which
+  says what it lacks. Neither a draft nor a ride in one can be shared.
+- **Share this tale** copies a link that holds all of it. **Share this ride** brings the tale along.
+- A link is refused, and changes nothing, if it's cut short, breaks a rule, or its hint doesn't win.
+- A received tale can be played for a mark, shared on or remixed. Nothing changes it, not even a win
+  that's shorter than its hint.
+
+### The shelf
+
+- It lists your own tales and then those received, each in order of title, and holds 50 in all. When
+  it's full, a new tale, a remix and a link to another tale are refused.
+- A link to exactly a tale that's there, with the same hint, just opens it, even if it's your own.
+- Deleting a tale asks first, and takes its track and its mark too.
+- A tab takes up another's change to the open tale, and its Undo starts again from there. If the tale
+  was deleted, it goes to tale 1.
 
 ## The rules
 
