@@ -1,5 +1,6 @@
 // The car moves sideways one unit at a time. Its energy is counted as the height that it could
 // still climb to, so its speed comes from how far it is below that.
+import json { Json }
 import ./curve { Curve, FineHeight, ceiling, fine }
 import ./field { Heading, Height, Joint, Point, column_width, last_column }
 import ./flight { Flight, Rise }
@@ -18,7 +19,7 @@ pub const platform_rails = 4
 pub type StationColumn = Int where 0 <= it <= last_column - platform_rails
 
 // `brakes` is the extra energy that each step along the platform takes.
-pub data Station { column: StationColumn, height: Height, brakes: u16 = 2400 }
+pub data Station is Json { column: StationColumn, height: Height, brakes: u16 = 2400 }
 
 // A car that stops no farther than this above or below the platform is in the station.
 const station_margin = 12

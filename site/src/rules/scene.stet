@@ -1,4 +1,5 @@
 // The scenes that tales are made of, and how a ride comes to see them.
+import json { Json }
 import ./car { Car, is_lawful_step }
 import ./curve { fine }
 import ./field { Across, Height, Point }
@@ -26,10 +27,12 @@ pub table Scene | title: Str | picture: Str | hue: Int {
   feast         | "Feast"    | "🍰"         | 160
 }
 
+pub Scene is Json
+
 pub const hoop_radius = 40
 
 // A scene hangs in a hoop, which the car rides through.
-pub data Hoop { scene: Scene, x: Across, height: Height }
+pub data Hoop is Json { scene: Scene, x: Across, height: Height }
 
 // With no two touching there's never a tie for which came first, and another hoop is another scene.
 pub type Hoops = List<Hoop> where are_apart(it)
@@ -46,7 +49,7 @@ fn are_apart(hoops: [Hoop]) -> Bool {
   true
 }
 
-fn Hoop.is_apart_from(self, other: Hoop) -> Bool {
+pub fn Hoop.is_apart_from(self, other: Hoop) -> Bool {
   (across, up) = (@x - other.x, @height - other.height)
   @scene != other.scene and across * across + up * up > 4 * hoop_radius * hoop_radius
 }

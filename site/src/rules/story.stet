@@ -84,7 +84,7 @@ table weariness(earlier_visits: Int) -> Str {
   else => "Nobody looked up."
 }
 
-table seen_forward(scene: Scene) -> Str {
+pub table seen_forward(scene: Scene) -> Str {
   :castle   => "A castle turned up, for no clear reason."
   :dragon   => "A dragon burst in, having misheard its cue."
   :wedding  => "Suddenly everyone got married."

@@ -1,10 +1,11 @@
 // A tale is a puzzle: a story to tell, and the fixed parts of the fairground to tell it with.
+import json { Json }
 import ./car { Station, platform_rails }
 import ./field { Heading, Joint, highest, lowest }
 import ./scene { Hoops, Scene }
 import ./track { Rail, Track, line }
 
-pub data Beat { scene: Scene, words: Text }
+pub data Beat is Json { scene: Scene, words: Text }
 
 // One line of a hint. It has a height for each column, starting at `column`.
 pub data Sketch { column: Int, heading: Heading, heights: List<Int> }
