@@ -28,6 +28,23 @@ pub fn decode(tale: Tale, code: Str) -> Track? {
   claim never panics
   claim if result is some(track) { track.is_built_on(tale.bare_track()) }
 
+  try read(tale, code, skips_covered: false)
+}
+
+// Lays a blueprint in a tale whose ramp or platform may have moved since it was drawn. A rail that
+// one of those lies on is left out.
+pub fn fit(tale: Tale, code: Str) -> Track? {
+  claim never panics
+  claim if result is some(track) { track.is_built_on(tale.bare_track()) }
+
+  if code.size > (most_rails - tale.bare_track().rails.size) * digits_per_rail { return none }
+  try read(tale, code, skips_covered: true)
+}
+
+fn read(tale: Tale, code: Str, skips_covered: Bool) -> Track? {
+  claim never panics
+  claim if result is some(track) { track.is_built_on(tale.bare_track()) }
+
   var track = tale.bare_track()
   if code.size % digits_per_rail != 0 { return none }
   for digits in code.bytes.chunks(digits_per_rail) {
@@ -40,6 +57,7 @@ pub fn decode(tale: Tale, code: Str) -> Track? {
       right: try Height.of((number >> 2) & 1023),
     }
 
+    if skips_covered and tale.is_fixed(rail) { continue }
     if track.rails.has(rail) or track.rails.size >= most_rails { return none }
     track.rails.push(rail)
     for heading in Heading.all {

@@ -1,5 +1,7 @@
+import ./car { Station }
 import ./ride { Ending, Ride }
 import ./tales { tales }
+import ./track { line }
 
 test "a track reads back as it was, with its forks as they were switched" {
   tale = tales[each(0..tales.size)]
@@ -21,6 +23,15 @@ test "a code can hold 250 rails with the ramp and the platform, and no more" {
   shelves = List.filled_by(laid, i => Rail { column: 20, left: 100 + i, right: 100 + i })
   track = Track { rails: tales[0].bare_track().rails + shelves }
   expect decode(tales[0], encode(tales[0], track)) == if opens { some(track) } else { none }
+  expect fit(tales[0], encode(tales[0], track)) == if opens { some(track) } else { none }
+}
+
+test "a platform that's moved onto some rails hides just those" {
+  level = line(8, [200; 8])
+  code = encode(tales[0], Track { rails: tales[0].bare_track().rails + level })
+  moved = Tale { ..tales[0], station: Station { column: 9, height: 200 } }
+  expect fit(moved, code)?.rails == moved.bare_track().rails + [level[0], level[5], level[6]]
+  expect decode(moved, code) is none
 }
 
 // The start of three codes that the first version saved: tale 1, as far as Home.

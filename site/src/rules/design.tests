@@ -1,24 +1,5 @@
+import ./helpers { shy_ghost, wolf_at }
 import ./ride { Ride }
-
-// The ticket's first case.
-pub const shy_ghost = Design {
-  ..blank,
-  title: "The Shy Ghost",
-  hoops: [
-    Hoop { scene: :frog, x: 360, height: 320 },
-    Hoop { scene: :ghost, x: 720, height: 330 },
-    Hoop { scene: :feast, x: 480, height: 150 },
-    Hoop { scene: :wolf, x: 1000, height: 200 },
-  ],
-  order: [
-    Beat { scene: :frog, words: "" },
-    Beat { scene: :ghost, words: "Boo!" },
-    Beat { scene: :ghost, words: `<b>Sorry</b> & "bye" #1.` },
-    Beat { scene: :feast, words: "Crème for all 🍰" },
-  ],
-}
-
-pub fn wolf_at(x: Int, height: Int) -> Change { :hang(Hoop { scene: :wolf, x, height }) }
 
 expect blank.fault() is none and blank.title == "Untitled" and blank.hoops.is_empty()
 expect blank.tale(0).bare_track() == tales[0].bare_track() and blank.brakes() == :usual

@@ -1,0 +1,56 @@
+import ./blueprint
+import ./design { Change, Design, blank }
+import ./field { Point }
+import ./gesture { Gesture }
+import ./made { Made }
+import ./scene { Hoop }
+import ./tale { Beat }
+
+// The tale that the workshop's examples use.
+pub const shy_ghost = Design {
+  ..blank,
+  title: "The Shy Ghost",
+  hoops: [
+    Hoop { scene: :frog, x: 360, height: 320 },
+    Hoop { scene: :ghost, x: 720, height: 330 },
+    Hoop { scene: :feast, x: 480, height: 150 },
+    Hoop { scene: :wolf, x: 1000, height: 200 },
+  ],
+  order: [
+    Beat { scene: :frog, words: "" },
+    Beat { scene: :ghost, words: "Boo!" },
+    Beat { scene: :ghost, words: `<b>Sorry</b> & "bye" #1.` },
+    Beat { scene: :feast, words: "Crème for all 🍰" },
+  ],
+}
+
+pub fn wolf_at(x: Int, height: Int) -> Change { :hang(Hoop { scene: :wolf, x, height }) }
+
+// With the way back, this lays 28 rails, or 30 with the top of the hill.
+pub const way_out: List<(F64, F64)> = [
+  (120.0, 476.0), (360.0, 320.0), (560.0, 240.0), (640.0, 270.0), (720.0, 330.0), (800.0, 420.0),
+  (880.0, 540.0),
+]
+
+pub const hilltop = (960.0, 570.0)
+pub const way_back: List<(F64, F64)> = [(640.0, 270.0), (480.0, 150.0), (280.0, 80.0)]
+
+// The blueprint of these lines, as the pen draws them.
+pub fn drawn(lines: List<List<(F64, F64)>>) -> Text {
+  bare = blank.ground().bare_track()
+  var track = copy bare
+  for line in lines {
+    points = line.map(((x, height)) => Point { x, height })
+    var gesture = Gesture(:draw, track, bare, points[0], 24.0)
+    for point in points[1..] { gesture.move_to(point) }
+
+    track = gesture.outcome()
+  }
+
+  blueprint.encode(blank.ground(), track)
+}
+
+pub const long_win = drawn([way_out + [hilltop], way_back])
+pub const short_win = drawn([way_out, way_back])
+
+pub fn ready_ghost() -> Made { Made(shy_ghost, win: short_win) }

@@ -1,0 +1,89 @@
+// A tale that somebody made, with the shortest win that they've had on it.
+import ./blueprint
+import ./design { Change, Design }
+import ./ride { Ride }
+import ./tale { Tale }
+import ./track { Track }
+
+pub const shortest_order = 2
+
+// `win` is a blueprint, so its rails stay where they are as the ramp and the platform move.
+pub type Made { pub readonly design: Design, pub readonly win: Text? = none }
+  claim @design.keeps_rules()
+  claim if @win is some(code) { rails_to_win(@design, code) is not none }
+
+// Fails with the fault, if the design has one. The win is kept only if it wins this design.
+pub fn Made.new(design: Design, win: Text? = none) -> Made {
+  claim never panics
+  claim succeeds == design.keeps_rules()
+  claim if succeeds {
+    result.design == design
+      and result.win
+        == (if win is some(code) and rails_to_win(design, code) is not none { win } else { none })
+  }
+
+  if design.fault() is some(fault) { fail fault }
+  var made = Made { design }
+  if win is some(code) { made.offer_win(code) }
+  made
+}
+
+pub fn Made.after(self, change: Change) -> Made { Made(@design.after(change), win: @win) }
+
+// Returns none unless the blueprint is a track that wins.
+fn rails_to_win(design: Design, code: Str) -> Int? {
+  proved require design.keeps_rules()
+
+  track = try blueprint.fit(design.ground(), code)
+  rails = design.ground().rails_laid(track)
+  if Ride(design.tale(rails), track).is_won { rails } else { none }
+}
+
+pub fn Made.offer_win(edit self, code: Str) {
+  claim @design == old @design
+
+  // Only a win is kept, and only if it's shorter than the last, so a tie keeps the earlier.
+  spec best = old @gold()
+  spec is_better = rails_to_win(old @design, code) is some(rails) and rails < (best else rails + 1)
+  claim if is_better { @win == code } else { @win == old @win }
+
+  // No ride takes away a tale's hint, or makes its gold easier.
+  claim if best is some(before) { @gold() is some(now) and now <= before }
+
+  offered = rails_to_win(@design, code) else return
+  if @gold() is some(kept) and kept <= offered { return }
+  @win = code
+}
+
+pub fn Made.hint(self) -> Track? { try blueprint.fit(@design.ground(), try @win) }
+
+pub fn Made.gold(self) -> Int? { @design.ground().rails_laid(try @hint()) }
+
+// A tale that has no win yet has no gold figure, and its `par` isn't shown.
+pub fn Made.tale(self) -> Tale { @design.tale(@gold() else 0) }
+
+pub fn Made.is_ready(self) -> Bool {
+  claim result == (@win is not none and @design.order.size >= 2)
+  claim if result { @is_won_by_its_hint() }
+
+  @lacks().is_empty()
+}
+
+pub spec fn Made.is_won_by_its_hint(self) -> Bool {
+  @hint() is some(track)
+    and track.is_built_on(@tale().bare_track())
+    and Ride(@tale(), track).is_won
+    and @tale().rails_laid(track) == @tale().par
+}
+
+// What it needs before it's ready.
+pub fn Made.lacks(self) -> List<Text> {
+  var needs = List<Text>()
+  if @design.order.size < shortest_order { needs.push("{shortest_order} scenes in order") }
+  if @win is none { needs.push("a winning ride") }
+  needs
+}
+
+pub fn Made.is_same_as(self, other: Made) -> Bool {
+  @design.is_same_as(other.design) and @hint() == other.hint()
+}
