@@ -1,3 +1,4 @@
+import widgets/dialog
 import widgets/tabs
 import widgets/toasts
 import widgets/tooltips
@@ -5,6 +6,8 @@ import ./controls { Controls }
 import ./game
 import ./help { Help }
 import ./keys
+import ./medal { Medal }
+import ./more_tales { MoreTales }
 import ./organ { SoundButton }
 import ./playbill { Playbill }
 import ./rules/tales { tales }
@@ -21,18 +24,15 @@ view Page() {
         id="tales"
         aria-label="Tales"
         items={tale_numbers}
-        selected={game.tale_number}
-        on.select={game.open_tale(value)}
+        selected={game.tale_number else -1}
+        on.select={game.open_tale(tales[value].id)}
       >
         view label(number) {
           "{number + 1}"
-          match game.progress.medal(tales[number]) {
-            :untold => {}
-            :told => <span class="medal" role="img" aria-label="told">"✓"</span>
-            :gold => <span class="medal gold" role="img" aria-label="gold star">"★"</span>
-          }
+          <Medal tale={tales[number]}/>
         }
       </tabs.Tabs>
+      <MoreTales/>
       <div class="extras"><SoundButton/><Help/></div>
     </header>
     <main>
@@ -46,6 +46,7 @@ view Page() {
         <Ticket/>
       </tabs.Panel>
     </main>
+    <dialog.ConfirmDialog/>
     <tooltips.Tooltips/>
     <toasts.ToastList/>
   </div>

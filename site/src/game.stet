@@ -1,6 +1,7 @@
 // Which tale is open, and what the player has achieved.
 import storage
 import ./editor
+import ./library
 import ./organ
 import ./rules/blueprint
 import ./rules/progress { Progress }
@@ -11,20 +12,42 @@ import ./show
 live saved = storage.slot("progress", Progress {}, on.outside_change: follow_other_tab())
 pub live progress = @saved.value
 
-pub var tale_number: Int = tales.find_where(tale => tale.id == @progress.open_tale) else 0
-pub live tale = tales[@tale_number]
+// This names one of the eight, or a tale on the shelf. If it's neither, tale 1 is open.
+var open_id = @progress.open_tale
+pub live entry = library.shelf.entries.get(@open_id)
+pub live made = @entry?.made
+
+pub live tale_number: Int? = if @entry is none {
+  tales.find_where(tale => tale.id == @open_id) else 0
+} else {
+  none
+}
+
+pub live tale = if @entry is some(entry) { entry.tale() } else { tales[@tale_number else 0] }
 pub var shows_hint = needs_lesson()
 
 fn needs_lesson() -> Bool { @tale_number == 0 and @progress.medal(@tale) == :untold }
 
-pub fn open_tale(number: Int) {
-  if number == @tale_number { return }
+pub fn open_tale(id: Text) {
+  if id == @tale.id { return }
   editor.wrap_up()
+  @open_id = id
+  reopen()
+  @saved.change(it => it.open_tale = copy id)
+}
+
+// Starts afresh on the open tale, as it's now saved.
+pub fn reopen() {
   show.forget()
-  @tale_number = number
   @shows_hint = needs_lesson()
   editor.open(@progress.track(@tale))
-  @saved.change(it => it.open_tale = tales[number].id)
+}
+
+pub fn delete(id: Text) {
+  was_open = id == @tale.id
+  library.remove(id)
+  if was_open { reopen() }
+  @saved.change(it => it.forget(id))
 }
 
 pub fn save(track: Track) {
@@ -65,6 +88,7 @@ task record_win {
 task read_on_waking {
   loop {
     await Window.wait_for(["visibilitychange", "pageshow", "focus"])
+    library.read_again()
     @saved.read_again()
   }
 }

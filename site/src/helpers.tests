@@ -1,7 +1,9 @@
 import json
 import test_tabs { BrowserTab, TestColor, css, open_tab, wait }
 import ./rules/blueprint
+import ./rules/made { Made }
 import ./rules/progress { Progress }
+import ./rules/shelf { Entry }
 import ./rules/tale { Tale }
 import ./rules/tales { tales }
 import ./rules/track { Track }
@@ -100,3 +102,41 @@ pub fn draw_dip(tab: BrowserTab, height: F64) {
   draw_wedding(tab, [(280.0, 125.0), (200.0, height), (120.0, 140.0), (0.0, 460.0)])
   drag(tab, [(280.0, 125.0), (320.0, 200.0), (360.0, 330.0), (400.0, 560.0)])
 }
+
+// `button` is "New tale" or "Remix".
+pub fn start_tale(tab: BrowserTab, button: Str = "New tale") {
+  tab.click("More tales")
+  tab.click(button)
+}
+
+// Saves a tale under this id, as another tab would.
+pub fn shelve(tab: BrowserTab, id: Str, made: Made, is_received: Bool = false, is_heard: Bool = true) {
+  text = Entry { id, made, is_received, number: 0 }.encode()
+  tab.store(:local, "tale/{id}", text, is_heard: is_heard)
+}
+
+pub fn open_with_mine(made: Made, code: Str = "") -> BrowserTab {
+  tab = open_fair()
+  shelve(tab, "mine", made)
+  var saved = Progress { open_tale: "mine" }
+  saved.blueprints["mine"] = code
+  tab.store(:local, "progress", json.encode(saved))
+  tab.reload()
+  tab.set_frame_rate(4)
+  tab
+}
+
+// Each tale's title and mark, as More tales lists them.
+pub fn shelf_of(tab: BrowserTab) -> List<Text> {
+  tab.click("More tales")
+  (titles, marks) = (tab.texts(css(".book b")), tab.texts(css(".book .mark")))
+  tab.click("Close")
+  List.filled_by(titles.size, i => "{titles[i]}: {marks[i]}")
+}
+
+pub fn open_from_shelf(tab: BrowserTab, position: Int) {
+  tab.click("More tales")
+  tab.click(css(".rows li:nth-child({position + 1}) .book"))
+}
+
+pub fn title_of(tab: BrowserTab) -> Text { tab.texts(css("main h2"))[0] }

@@ -26,7 +26,7 @@ task open_link {
 
   if router.fragment().is_empty() { return }
   if read_link(router.fragment()) is some((number, track)) {
-    game.open_tale(number)
+    game.open_tale(tales[number].id)
     editor.borrow(track)
     show.start(game.tale, editor.built)
     toasts.show("This is a shared ride. Your own track is kept unless you change this one.")

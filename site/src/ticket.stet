@@ -57,8 +57,8 @@ view Verdict(ride: Ride) {
     }
     <div class="row">
       <button on.click={sharing.copy_link()}>"Share this ride"</button>
-      if ride.is_won and game.tale_number + 1 < tales.size {
-        <button class="next" on.click={game.open_tale(game.tale_number + 1)}>"Next tale"</button>
+      if ride.is_won and game.tale_number is some(number) and number + 1 < tales.size {
+        <button class="next" on.click={game.open_tale(tales[number + 1].id)}>"Next tale"</button>
       }
     </div>
   </div>

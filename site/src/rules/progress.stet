@@ -27,6 +27,11 @@ pub fn Progress.record_win(edit self, id: Str, rails: Int) {
   if rails < best { best = rails }
 }
 
+pub fn Progress.forget(edit self, id: Str) {
+  @blueprints.retain((other, _) => other != id)
+  @fewest_rails.retain((other, _) => other != id)
+}
+
 pub fn Progress.medal(self, tale: Tale) -> Medal {
   rails = @fewest_rails.get(tale.id) else return :untold
   if rails <= tale.par { :gold } else { :told }

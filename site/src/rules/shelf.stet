@@ -2,11 +2,14 @@
 import json { Json }
 import ./design { Design }
 import ./made { Made }
+import ./tale { Tale }
 
 pub const most_tales = 50
 
 // `number` says which came first, of two with the same title.
 pub data Entry { key id: Text, made: Made, is_received: Bool, number: Int }
+
+pub fn Entry.tale(self) -> Tale { Tale { ..@made.tale(), id: @id } }
 
 pub type Shelf { pub readonly entries: Map<Text, Entry> = Map() }
   claim every id, entry in @entries { entry.id == id }
