@@ -99,6 +99,8 @@ h1 small {
   box-shadow: 0 0 0 2px var(--edge), 0 12px 40px #0008;
 }
 
+.beside { grid-area: ticket; display: flex; flex-direction: column; gap: 0.5rem; min-width: 0; min-height: 0; }
+
 .extras { display: flex; }
 
 .frame:has(:focus-visible) { outline: 3px solid var(--gold); }
@@ -151,5 +153,6 @@ canvas { display: block; width: 100%; aspect-ratio: 1200 / 680; cursor: crosshai
     height: 100%;
   }
 
+  .beside { gap: 0.3rem; }
   .frame { align-self: start; width: 100%; }
 }

@@ -12,6 +12,7 @@ import ./organ { SoundButton }
 import ./playbill { Playbill }
 import ./rules/tales { tales }
 import ./stage { Stage }
+import ./tale_bar { TaleBar }
 import ./ticket { Ticket }
 
 const tale_numbers = List.filled_by(tales.size, number => Int(number))
@@ -43,7 +44,10 @@ view Page() {
           <p class="turn-phone">"Turn your phone sideways for more room to draw."</p>
         </div>
         <Controls/>
-        <Ticket/>
+        <div class="beside">
+          if game.made is some(made) { <TaleBar made={made}/> }
+          <Ticket/>
+        </div>
       </tabs.Panel>
     </main>
     <dialog.ConfirmDialog/>

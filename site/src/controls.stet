@@ -50,17 +50,19 @@ pub view Controls() {
       </button>
     </div>
     <div class="group">
-      <button aria-pressed={game.shows_hint} on.click={game.toggle_hint()}>
+      <button aria-pressed={game.shows_hint and game.has_hint} disabled={not game.has_hint} on.click={game.toggle_hint()}>
         <Icon name={icons.lightbulb}/>"Hint"
       </button>
     </div>
     <p class="tally">
       <b>{@laid.with_noun("rail", "rails")}</b>
       <small>
-        if editor.shown.rails.size < most_rails {
+        if editor.shown.rails.size >= most_rails {
+          "There are no more rails"
+        } else if game.has_hint {
           "Gold star: {game.tale.par} or fewer"
         } else {
-          "There are no more rails"
+          "No gold figure yet"
         }
       </small>
     </p>

@@ -16,6 +16,11 @@ pub live progress = @saved.value
 var open_id = @progress.open_tale
 pub live entry = library.shelf.entries.get(@open_id)
 pub live made = @entry?.made
+pub live is_mine = @entry?.is_received == false
+pub live kept_win = if @made is some(made) { made.hint() } else { none }
+
+// A tale that nobody has won yet has neither a hint nor a gold figure.
+pub live has_hint = @made is none or @kept_win is not none
 
 pub live tale_number: Int? = if @entry is none {
   tales.find_where(tale => tale.id == @open_id) else 0
@@ -64,7 +69,7 @@ fn follow_other_tab() {
 }
 
 pub fn toggle_hint() {
-  @shows_hint = not @shows_hint
+  @shows_hint = @has_hint and not @shows_hint
   if @shows_hint { show.clear() }
 }
 
@@ -80,8 +85,21 @@ task record_win {
   // Watching a shared ride wins nothing.
   if editor.bench.is_borrowed() { return }
   (id, rails) = (@tale.id, @tale.rails_laid(editor.built))
-  @saved.change(it => it.record_win(id, rails))
+  if @is_mine {
+    keep_win(blueprint.encode(@tale, editor.built))
+  } else {
+    @saved.change(it => it.record_win(id, rails))
+  }
+
   @shows_hint = false
+}
+
+fn keep_win(code: Str) {
+  // Another tab may have had a shorter one.
+  library.read_again()
+  var best = copy @made else return
+  best.offer_win(code)
+  if best != @made { library.rework(copy @tale.id, best) }
 }
 
 // A tab that was frozen, or kept for the Back button, wasn't told of other tabs' saves.

@@ -1,6 +1,7 @@
 import json
 import test_tabs { BrowserTab, TestColor, css, open_tab, wait }
 import ./rules/blueprint
+import ./rules/helpers as rules { hilltop, way_back, way_out }
 import ./rules/made { Made }
 import ./rules/progress { Progress }
 import ./rules/shelf { Entry }
@@ -140,3 +141,32 @@ pub fn open_from_shelf(tab: BrowserTab, position: Int) {
 }
 
 pub fn title_of(tab: BrowserTab) -> Text { tab.texts(css("main h2"))[0] }
+
+pub fn readiness(tab: BrowserTab) -> Text { tab.texts(css(".readiness"))[0] }
+
+pub fn gold_figure(tab: BrowserTab) -> Text { tab.texts(css(".tally small"))[0] }
+
+pub fn is_ready_at(tab: BrowserTab, gold: Int) -> Bool {
+  readiness(tab) == "Ready to send to a friend." and gold_figure(tab) == "Gold star: {gold} or fewer"
+}
+
+// Draws The Shy Ghost's win, with 30 rails or 28.
+pub fn draw_ghost(tab: BrowserTab, rails: Int) {
+  drag(tab, if rails == 30 { way_out + [hilltop] } else { way_out })
+  drag(tab, way_back)
+
+  expect tally(tab) == "{rails} rails"
+}
+
+pub fn shows_ghosts_story(tab: BrowserTab) -> Bool {
+  tab.texts(css(".words"))
+    == ["A frog stared at them.", "Boo!", `<b>Sorry</b> & "bye" #1.`, "Crème for all 🍰"]
+    and tab.texts(css("aside small")) == ["Frog", "Ghost", "Ghost, backward", "Feast, backward"]
+    and tab.count(css(".muddled")) == 0
+    and tab.is_visible("The End.")
+}
+
+// The hint's arrow is on the way back from the fork at (640, 270).
+pub fn shows_ghosts_hint(tab: BrowserTab) -> Bool {
+  color_at(tab, (607.0, 232.0)) == TestColor { r: 255, g: 243, b: 214, a: 255 }
+}

@@ -58,6 +58,13 @@ pub fn add(made: Made) -> Text? {
   id
 }
 
+// A change gives way to one that another tab has saved, which this tab hadn't heard of yet.
+pub fn rework(id: Str, made: Made) {
+  if Storage.get(:local, "{prefix}{id}") != @texts.get(id) { return read_again() }
+  @shelf.rework(id, made)
+  save(id)
+}
+
 pub fn remove(id: Str) {
   @shelf.remove(id)
   save(id)

@@ -14,12 +14,16 @@ import ./rules/field { Heading, Point }
 import ./rules/pick
 import ./rules/playback { Pose }
 import ./rules/scene { Hoop }
+import ./rules/track { Track }
 import ./show
 
 live curves = editor.shown.rails.map(rail => Curve(editor.shown, rail))
 live fork_arrows = arrows(editor.shown)
 live ramp_top = game.tale.ramp().end(:left)
 live loose_ends = Heading.all.flat_map(heading => pick.loose_ends(editor.shown, heading))
+live kept_win = game.kept_win else Track {}
+live hint_curves = @kept_win.rails.map(rail => Curve(@kept_win, rail))
+live hint_arrows = arrows(@kept_win)
 live departure = show.ride?.departure()
 
 // `frame_time` drives the twinkling, and `reach` is how near the pointer has to be to take hold.
@@ -62,12 +66,14 @@ fn paint_course(pen: CanvasRenderingContext2D, seconds: F64) {
   fixtures.station(pen, game.tale.station)
   is_hinting = game.shows_hint and show.ride is none
   if is_hinting { marks.hint(pen, game.tale, seconds) }
+  if is_hinting { marks.kept_win(pen, @hint_curves) }
   if is_hinting and game.tale_number == 0 { marks.lesson(pen) }
   rails.paint(pen, @curves)
   for hoop in game.tale.hoops { fixtures.scene(pen, hoop, flash_of(hoop), seconds) }
 
   rails.lights(pen, @curves)
   for hoop in game.tale.hoops { fixtures.scene_name(pen, hoop) }
+  if is_hinting { marks.hinted_arrows(pen, @hint_arrows) }
   for arrow in @fork_arrows { rails.fork_arrow(pen, arrow) }
 }
 

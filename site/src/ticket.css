@@ -1,6 +1,6 @@
 /* The ticket takes its height from the canvas beside it, and a long story scrolls. */
 aside {
-  grid-area: ticket;
+  flex: 1;
   contain: size;
   display: flex;
   flex-direction: column;
@@ -42,6 +42,7 @@ li {
 
 .picture { grid-row: span 2; font-size: 1.4rem; }
 small { color: #1f6b55; font: 700 0.66rem / 1.3 var(--font-sans); letter-spacing: 0.06em; }
+.words { overflow-wrap: anywhere; white-space: pre-wrap; }
 .muddled small { color: #b02a35; }
 .muddled .words { font-style: italic; }
 
@@ -78,7 +79,7 @@ button.next { border-color: #1f6b55; background: #1f6b55; color: #fff; }
 @keyframes stamp { from { scale: 2; opacity: 0; } }
 
 @media (max-width: 60rem) {
-  aside { contain: none; max-height: 34rem; }
+  aside { flex: auto; min-height: 0; contain: none; max-height: 34rem; }
 }
 
 /* There's room for only a few lines, so a verdict comes first, and the story scrolls below it. */

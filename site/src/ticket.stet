@@ -43,6 +43,10 @@ view Verdict(ride: Ride) {
       rails = game.tale.rails_laid(editor.built)
       if editor.bench.is_borrowed() {
         <p>"This shared ride has {rails} rails. Stars are for tracks of your own."</p>
+      } else if game.is_mine and game.kept_win == editor.built {
+        <p>"You used {rails} rails. That's the tale's hint, and its gold figure."</p>
+      } else if game.is_mine {
+        <p>"You used {rails} rails. The hint is still your earlier win, with {game.tale.par}."</p>
       } else if rails <= game.tale.par {
         <p>"You used {rails} rails, which earns a gold star."</p>
       } else {
@@ -56,7 +60,7 @@ view Verdict(ride: Ride) {
       }
     }
     <div class="row">
-      <button on.click={sharing.copy_link()}>"Share this ride"</button>
+      if game.made is none { <button on.click={sharing.copy_link()}>"Share this ride"</button> }
       if ride.is_won and game.tale_number is some(number) and number + 1 < tales.size {
         <button class="next" on.click={game.open_tale(tales[number + 1].id)}>"Next tale"</button>
       }

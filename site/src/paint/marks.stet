@@ -1,10 +1,12 @@
 // The chalk marks that help the player, and aren't part of the ride.
 import browser
+import ../rules/arrows { Arrow }
 import ../rules/car { Car }
 import ../rules/curve { Curve, fine }
 import ../rules/field { Point }
 import ../rules/tale { Tale }
 import ./brush { add_line, cream, dashes, disc, gold, night, ring, sign, write, y_of }
+import ./rails
 
 pub fn hint(pen: CanvasRenderingContext2D, tale: Tale, seconds: F64) {
   track = tale.hinted_track()
@@ -21,6 +23,18 @@ pub fn hint(pen: CanvasRenderingContext2D, tale: Tale, seconds: F64) {
     disc(pen, x, y, 12.0, gold)
     write(pen, "{i + 1}", x, y, night)
   }
+}
+
+// A made tale's hint is a track, and not lines to trace in turn.
+pub fn kept_win(pen: CanvasRenderingContext2D, curves: [Curve]) {
+  pen.begin_path()
+  for curve in curves { add_line(pen, curve.points()) }
+
+  dashes(pen, "rgb(255 243 214 / 0.6)", 3.0, 7.0, 10.0)
+}
+
+pub fn hinted_arrows(pen: CanvasRenderingContext2D, arrows: [Arrow]) {
+  for arrow in arrows { rails.fork_arrow(pen, arrow, color: cream) }
 }
 
 // These go with the first tale's hint, and teach the game.

@@ -38,14 +38,14 @@ pub fn lights(pen: CanvasRenderingContext2D, curves: [Curve]) {
 }
 
 // An arrow sits on the branch that its fork points along.
-pub fn fork_arrow(pen: CanvasRenderingContext2D, arrow: Arrow) {
+pub fn fork_arrow(pen: CanvasRenderingContext2D, arrow: Arrow, color: Str = mint) {
   (from, to) = (arrow.fork.start().point(), arrow.fork.end().point())
-  disc(pen, from.x, y_of(from.height), 5.5, mint)
+  disc(pen, from.x, y_of(from.height), 5.5, color)
   pen.save()
   pen.translate(arrow.point.x, y_of(arrow.point.height))
   pen.rotate((from.height - to.height).atan2(to.x - from.x))
   disc(pen, 0.0, 0.0, arrow_radius, night)
-  disc(pen, 0.0, 0.0, arrow_radius - 2.0, mint)
+  disc(pen, 0.0, 0.0, arrow_radius - 2.0, color)
   shape(pen, "M-8 -2.5 h7 v-5 l10 7.5 l-10 7.5 v-5 h-7 z", night)
   pen.restore()
 }

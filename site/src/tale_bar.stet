@@ -1,0 +1,17 @@
+// What can be done with a tale from the shelf, and whether it's ready to send.
+import ./game
+import ./rules/made { Made }
+
+pub view TaleBar(made: Made) {
+  <div class="tale-bar">
+    if game.is_mine {
+      <p class="readiness" aria-live="polite">
+        if made.is_ready() {
+          <b class="ready">"Ready"</b> " to send to a friend."
+        } else {
+          <b>"Draft"</b> ": it needs {made.lacks().join(" and ")}."
+        }
+      </p>
+    }
+  </div>
+}

@@ -1,0 +1,68 @@
+import test_tabs { css, role }
+import ./helpers {
+  drag, draw_ghost, draw_wedding, gold_figure, is_ready_at, open_fair, open_with_hint_built,
+  open_with_mine, readiness, ride_to_end, shelf_of, shelve, shows_ghosts_hint, shows_ghosts_story,
+  start_tale, tally,
+}
+import ./rules/helpers as rules { long_win, ready_ghost, shy_ghost }
+
+with test_tabs
+
+test "the shortest win is the hint and the gold figure, and outlasts Clear and a reload" {
+  set_time_limit(120s)
+  tab = open_with_mine(Made(shy_ghost))
+  expect readiness(tab) == "Draft: it needs a winning ride." and tab.is_disabled("Hint")
+  expect gold_figure(tab) == "No gold figure yet"
+  draw_ghost(tab, 30)
+  ride_to_end(tab)
+  expect shows_ghosts_story(tab) and is_ready_at(tab, 30)
+  expect tab.is_visible("You used 30 rails. That's the tale's hint, and its gold figure.")
+  expect not tab.is_visible("Next tale")
+
+  tab.click("Clear")
+  draw_ghost(tab, 28)
+  tab.click("Ride!")
+  expect is_ready_at(tab, 30)
+  tab.click("Skip")
+  expect is_ready_at(tab, 28)
+
+  // Undo goes back to the 30 rails, and leaves the win.
+  for _ in 0..3 { tab.click("Undo") }
+
+  ride_to_end(tab)
+  expect tab.is_visible("You used 30 rails. The hint is still your earlier win, with 28.")
+  tab.click("Clear")
+  tab.reload()
+  expect is_ready_at(tab, 28) and tally(tab) == "0 rails" and not shows_ghosts_hint(tab)
+  tab.click("Hint")
+  expect shows_ghosts_hint(tab)
+}
+
+test "a remix of tale 1 gets a gold figure of its own, and tale 1 is as it was" {
+  set_time_limit(120s)
+  tab = open_with_hint_built(0)
+  ride_to_end(tab)
+  start_tale(tab, button: "Remix")
+  expect tab.texts(css(".beats b")) == ["Castle", "Dragon", "Wedding", "Dragon", "Home"]
+  expect readiness(tab) == "Draft: it needs a winning ride."
+  expect tally(tab) == "0 rails" and tab.is_disabled("Hint")
+  draw_wedding(tab, [(280.0, 125.0), (240.0, 80.0)])
+  ride_to_end(tab)
+  expect tab.texts(css(".words"))[4] == "And they all three went home for tea."
+  expect tally(tab) == "45 rails" and is_ready_at(tab, 45)
+
+  tab.click(css("[role=tab]:first-child"))
+  expect tally(tab) == "44 rails" and gold_figure(tab) == "Gold star: 39 or fewer"
+  expect tab.texts(css(".medal")) == ["✓"]
+}
+
+test "a win doesn't replace a shorter one that another tab has saved" {
+  set_time_limit(120s)
+  tab = open_with_mine(Made(shy_ghost), code: long_win)
+  tab.click("Ride!")
+  shelve(tab, "mine", ready_ghost(), is_heard: each(true, false))
+  tab.click("Skip")
+  expect is_ready_at(tab, 28)
+  tab.reload()
+  expect is_ready_at(tab, 28)
+}
