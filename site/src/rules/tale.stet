@@ -24,7 +24,7 @@ pub fn Sketch.rails(self) -> List<Rail> {
   }
 }
 
-const ramp_drop = 24
+pub const ramp_drop = 24
 
 // The foot of the ramp has to be in the field too.
 pub type StartHeight = Int where lowest + ramp_drop <= it <= highest

@@ -1,0 +1,43 @@
+import ./design { blank }
+import ./helpers { shy_ghost, wolf_at }
+
+fn move(piece: Piece, x: F64, height: F64) -> Change { piece.moved_to(Point { x, height }) }
+
+test move {
+  :hoop(:wolf), 442.6, 322.4   => wolf_at(445, 320)
+  :hoop(:wolf), -50.0, -50.0   => wolf_at(40, 40)
+  :hoop(:wolf), 5000.0, 5000.0 => wolf_at(1160, 580)
+  :ramp, 600.0, 548.0          => :move_ramp(550)
+  :ramp, 0.0, 0.0              => :move_ramp(45)
+  :ramp, 0.0, 700.0            => :move_ramp(580)
+  :platform, 139.0, 83.0       => :move_platform(3, 85)
+  :platform, -50.0, 0.0        => :move_platform(0, 20)
+  :platform, 1200.0, 700.0     => :move_platform(26, 580)
+}
+
+test "wherever a piece is let go, it's on the grid" (x: F64, height: F64) {
+  piece: Piece = each(Piece.ramp, Piece.platform, Piece.hoop(:moon))
+  expect shy_ghost.after(move(piece, x, height)).fault() != :out_of_place
+}
+
+test "all 17 scenes can be hung where they're offered, and a piece that's put back hasn't moved" {
+  var design = copy blank
+  for piece in pieces { design = design.after(piece.moved_to(piece.place(design))) }
+
+  expect design.hoops.size == 17 and design.fault() is none
+  for piece in pieces {
+    expect design.after(piece.moved_to(piece.place(design))).is_same_as(design)
+  }
+}
+
+fn held_at(x: F64, height: F64) -> Piece? { piece_near(shy_ghost, Point { x, height }, 24.0) }
+
+test held_at {
+  1000.0, 200.0 => :hoop(:wolf)
+  1060.0, 200.0 => :hoop(:wolf)
+  1070.0, 200.0 => none
+  62.0, 520.0   => :ramp
+  120.0, 476.0  => :ramp
+  200.0, 140.0  => :platform
+  200.0, 160.0  => none
+}
