@@ -101,11 +101,42 @@ h1 small {
 
 .beside { grid-area: ticket; display: flex; flex-direction: column; gap: 0.5rem; min-width: 0; min-height: 0; }
 
+.group { display: flex; gap: 2px; padding: 3px; border-radius: 12px; background: var(--plum); }
+
+.group button {
+  height: 2.35rem;
+  padding: 0 0.65rem;
+  border: 0;
+  border-radius: 9px;
+  background: none;
+  box-shadow: none;
+  color: var(--cream);
+}
+
+.group button:enabled:hover { background: var(--edge); }
+.group button:enabled[aria-pressed="true"] { background: var(--cream); color: var(--night); }
+
 .extras { display: flex; }
 
 .frame:has(:focus-visible) { outline: 3px solid var(--gold); }
 
 canvas { display: block; width: 100%; aspect-ratio: 1200 / 680; cursor: crosshair; touch-action: none; }
+
+canvas.arranging { cursor: grab; }
+
+.refusal {
+  position: absolute;
+  inset: auto 0.5rem 0.3rem;
+  width: fit-content;
+  margin: 0 auto;
+  padding: 0.2rem 0.8rem;
+  border: 2px solid var(--cream);
+  border-radius: 8px;
+  background: #a32733;
+  color: var(--cream);
+  font: 700 0.95rem var(--font-heading);
+  pointer-events: none;
+}
 
 .medal {
   position: absolute;
@@ -128,6 +159,9 @@ canvas { display: block; width: 100%; aspect-ratio: 1200 / 680; cursor: crosshai
   h1 small { font-size: 0.6rem; }
   .booth { grid-template: "playbill" "frame" "controls" "ticket" / minmax(0, 1fr); }
   .frame { justify-self: center; width: min(100%, (100dvh - 4.5rem) * 1200 / 680); }
+
+  /* The picture may have scrolled out of sight. */
+  .refusal { position: fixed; z-index: 1; }
 }
 
 @media (max-width: 40rem) and (orientation: portrait) {
@@ -153,6 +187,9 @@ canvas { display: block; width: 100%; aspect-ratio: 1200 / 680; cursor: crosshai
     height: 100%;
   }
 
+  .refusal { position: absolute; }
   .beside { gap: 0.3rem; }
+  .group { flex-grow: 1; padding: 2px; }
+  .group button { flex-grow: 1; height: 2.1rem; min-height: 0; }
   .frame { align-self: start; width: 100%; }
 }

@@ -13,21 +13,6 @@
 
 .go:hover { background: #ffdb85; }
 
-.group { display: flex; gap: 2px; padding: 3px; border-radius: 12px; background: var(--plum); }
-
-.group button {
-  height: 2.35rem;
-  padding: 0 0.65rem;
-  border: 0;
-  border-radius: 9px;
-  background: none;
-  box-shadow: none;
-  color: var(--cream);
-}
-
-.group button:enabled:hover { background: var(--edge); }
-.group button:enabled[aria-pressed="true"] { background: var(--cream); color: var(--night); }
-
 .tally { display: grid; margin: 0 0 0 auto; line-height: 1.25; text-align: right; }
 .tally small { color: var(--dim); }
 
@@ -35,6 +20,4 @@
   .controls { gap: 0.35rem; }
   .go { order: -1; height: 2.25rem; min-height: 0; }
   .tally { order: -1; }
-  .group { flex-grow: 1; padding: 2px; }
-  .group button { flex-grow: 1; height: 2.1rem; min-height: 0; }
 }

@@ -5,24 +5,27 @@ import ./game
 import ./rules/gesture { Tool }
 import ./rules/track { most_rails }
 import ./show
+import ./workshop
 
 pub view Controls() {
   live laid = game.tale.rails_laid(editor.shown)
 
   <div class="controls">
-    <button class="go" on.click={game.ride_or_skip()}>
-      <Icon name={if show.is_running { icons.fast_forward } else { icons.play }}/>
-      if show.is_running { "Skip" } else { "Ride!" }
-    </button>
-    <div class="group" role="group" aria-label="Tool">
-      <ToolButton tool={:draw} tip="Drag to lay track">
-        <Icon name={icons.pencil}/>"Draw"
-      </ToolButton>
-      <ToolButton tool={:bend} tip="Pull track up or down">
-        <Icon name={icons.spline}/>"Bend"
-      </ToolButton>
-      <ToolButton tool={:erase} tip="Rub track out"><Icon name={icons.eraser}/>"Erase"</ToolButton>
-    </div>
+    if not workshop.is_arranging {
+      <button class="go" on.click={game.ride_or_skip()}>
+        <Icon name={if show.is_running { icons.fast_forward } else { icons.play }}/>
+        if show.is_running { "Skip" } else { "Ride!" }
+      </button>
+      <div class="group" role="group" aria-label="Tool">
+        <ToolButton tool={:draw} tip="Drag to lay track">
+          <Icon name={icons.pencil}/>"Draw"
+        </ToolButton>
+        <ToolButton tool={:bend} tip="Pull track up or down">
+          <Icon name={icons.spline}/>"Bend"
+        </ToolButton>
+        <ToolButton tool={:erase} tip="Rub track out"><Icon name={icons.eraser}/>"Erase"</ToolButton>
+      </div>
+    }
     <div class="group">
       <button
         aria-label="Undo"
@@ -40,14 +43,16 @@ pub view Controls() {
       >
         <Icon name={icons.redo_2}/>
       </button>
-      <button
-        aria-label="Clear"
-        data-tip={if editor.bench.is_borrowed() { "Put this ride away" } else { "Clear the track" }}
-        disabled={@laid == 0 and not editor.bench.is_borrowed()}
-        on.click={editor.clear()}
-      >
-        <Icon name={icons.trash}/>
-      </button>
+      if not workshop.is_arranging {
+        <button
+          aria-label="Clear"
+          data-tip={if editor.bench.is_borrowed() { "Put this ride away" } else { "Clear the track" }}
+          disabled={@laid == 0 and not editor.bench.is_borrowed()}
+          on.click={editor.clear()}
+        >
+          <Icon name={icons.trash}/>
+        </button>
+      }
     </div>
     <div class="group">
       <button aria-pressed={game.shows_hint and game.has_hint} disabled={not game.has_hint} on.click={game.toggle_hint()}>

@@ -1,16 +1,26 @@
-// The track that's being built, the gesture that's changing it, and its history.
+// The track that's being built, the gesture that's changing it, and the history of both it and its
+// tale.
 import extra/undo
 import ./game
 import ./rules/bench { Bench }
+import ./rules/blueprint
 import ./rules/field { Point }
 import ./rules/gesture { Gesture, Tool }
+import ./rules/made { Made }
+import ./rules/tale { Tale }
 import ./rules/track { Track }
 import ./show
+import ./workshop
 
 pub var bench = Bench(game.progress.track(game.tale))
 pub live built = @bench.track()
 pub var tool = Tool.draw
-pub var history = undo.History<Bench>.new(max_steps: 200)
+
+// What Undo brings back. `code` is the player's track as it's saved, with any rails that the ramp
+// or the platform is lying on. `made` is the tale, if it's the player's own.
+pub data Version { bench: Bench, code: Text, made: Made? }
+
+pub var history = undo.History<Version>.new(max_steps: 200)
 
 // Gestures and links are proved to keep this. Here it's tested that track and tale stay together.
 tested claim @built.is_built_on(game.tale.bare_track())
@@ -38,7 +48,8 @@ pub fn open(opened: Track) {
 pub fn borrow(borrowed: Track) {
   wrap_up()
   if borrowed != @built {
-    @history.record(replace(edit @bench, @bench.showing(borrowed)))
+    @history.record(current())
+    @bench = @bench.showing(borrowed)
   }
 }
 
@@ -52,6 +63,7 @@ pub fn catch_up(saved: Track) {
 
 pub fn choose(chosen: Tool) {
   wrap_up()
+  workshop.leave()
   @tool = chosen
 }
 
@@ -97,34 +109,58 @@ pub fn hide_cursor() {
 
 // A shared ride is only put away, which shows the player's own track again.
 pub fn clear() {
-  if @bench.is_borrowed() { go_to(Bench(@bench.own)) } else { change_to(game.tale.bare_track()) }
+  if @bench.is_borrowed() {
+    go_to(Version { ..current(), bench: Bench(@bench.own) })
+  } else {
+    change_to(game.tale.bare_track())
+  }
+
   show.forget()
+}
+
+// Changes the tale, and leaves the player's rails where they are. A shared ride is put away.
+pub fn rework(made: Made) {
+  own = game.progress.track(Tale { ..made.tale(), id: game.tale.id })
+  go_to(Version { ..current(), bench: Bench(own), made })
 }
 
 // In the middle of a gesture, this takes back just that gesture.
 pub fn take_back() {
-  if @is_held { return cancel() }
-  if @history.undo(edit @bench) { after_change() }
+  is_busy = @is_held or workshop.is_held
+  cancel()
+  workshop.cancel()
+  var version = current()
+  if not is_busy and @history.undo(edit version) { restore(version) }
 }
 
 pub fn redo() {
   cancel()
-  if @history.redo(edit @bench) { after_change() }
+  workshop.cancel()
+  var version = current()
+  if @history.redo(edit version) { restore(version) }
+}
+
+fn current() -> Version {
+  made = if game.is_mine { game.made } else { none }
+  Version { bench: @bench, code: game.progress.code(game.tale.id), made }
 }
 
 fn change_to(take changed: Track) {
-  if changed == @built { cancel() } else { go_to(Bench(changed)) }
+  if changed == @built { return cancel() }
+  go_to(Version { ..current(), code: blueprint.encode(game.tale, changed), bench: Bench(changed) })
 }
 
-fn go_to(take next: Bench) {
+fn go_to(next: Version) {
   cancel()
-  @history.record(replace(edit @bench, next))
-  after_change()
+  @history.record(current())
+  restore(next)
 }
 
-fn after_change() {
+fn restore(version: Version) {
+  @bench = version.bench
   show.clear()
-  game.save(@bench.own)
+  game.save(version.code)
+  if version.made is some(made) { game.rework(made) }
 }
 
 // A button that's let go in another window is never reported. The keyboard holds none down.

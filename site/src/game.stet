@@ -4,10 +4,11 @@ import ./editor
 import ./library
 import ./organ
 import ./rules/blueprint
+import ./rules/made { Made }
 import ./rules/progress { Progress }
 import ./rules/tales { tales }
-import ./rules/track { Track }
 import ./show
+import ./workshop
 
 live saved = storage.slot("progress", Progress {}, on.outside_change: follow_other_tab())
 pub live progress = @saved.value
@@ -36,6 +37,7 @@ fn needs_lesson() -> Bool { @tale_number == 0 and @progress.medal(@tale) == :unt
 pub fn open_tale(id: Text) {
   if id == @tale.id { return }
   editor.wrap_up()
+  workshop.leave()
   @open_id = id
   reopen()
   @saved.change(it => it.open_tale = copy id)
@@ -43,6 +45,7 @@ pub fn open_tale(id: Text) {
 
 // Starts afresh on the open tale, as it's now saved.
 pub fn reopen() {
+  if @is_mine { workshop.cancel() } else { workshop.reset() }
   show.forget()
   @shows_hint = needs_lesson()
   editor.open(@progress.track(@tale))
@@ -55,9 +58,18 @@ pub fn delete(id: Text) {
   @saved.change(it => it.forget(id))
 }
 
-pub fn save(track: Track) {
-  (id, code) = (@tale.id, blueprint.encode(@tale, track))
-  @saved.change(it => it.blueprints[id] = code)
+pub fn save(code: Text) {
+  id = copy @tale.id
+  if code != @progress.code(id) { @saved.change(it => it.blueprints[id] = copy code) }
+}
+
+// Puts another version of the player's tale in its place. The win that it has now is carried over,
+// if that wins there too and is shorter.
+pub fn rework(take next: Made) {
+  before = copy @made else return
+  if before.win is some(code) and code != next.win { next.offer_win(code) }
+  if next.design != before.design { show.forget() }
+  if next != before { library.rework(copy @tale.id, next) }
 }
 
 fn follow_other_tab() {
@@ -75,6 +87,7 @@ pub fn toggle_hint() {
 
 pub fn ride_or_skip() {
   editor.wrap_up()
+  workshop.leave()
   organ.wake()
   if show.is_running { show.skip_to_end() } else { show.start(@tale, editor.built) }
 }

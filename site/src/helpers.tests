@@ -1,10 +1,10 @@
 import json
 import test_tabs { BrowserTab, TestColor, css, open_tab, wait }
 import ./rules/blueprint
-import ./rules/helpers as rules { hilltop, way_back, way_out }
+import ./rules/helpers as rules { hilltop, ready_ghost, way_back, way_out }
 import ./rules/made { Made }
 import ./rules/progress { Progress }
-import ./rules/shelf { Entry }
+import ./rules/shelf { Entry, Shelf }
 import ./rules/tale { Tale }
 import ./rules/tales { tales }
 import ./rules/track { Track }
@@ -170,3 +170,20 @@ pub fn shows_ghosts_story(tab: BrowserTab) -> Bool {
 pub fn shows_ghosts_hint(tab: BrowserTab) -> Bool {
   color_at(tab, (607.0, 232.0)) == TestColor { r: 255, g: 243, b: 214, a: 255 }
 }
+
+// The open tale, as a reload would find it.
+pub fn saved_tale(tab: BrowserTab) -> Made {
+  progress = json.try_decode<Progress>(tab.stored(:local, "progress") else "") else Progress {}
+  var shelf = Shelf()
+  shelf.restore(progress.open_tale, tab.stored(:local, "tale/{progress.open_tale}") else "")
+  shelf.entries.get(progress.open_tale)?.made else panic("no tale of the shelf is open")
+}
+
+// The Shy Ghost, ready at 28 and being arranged.
+pub fn arrange_ghost(code: Str = "") -> BrowserTab {
+  tab = open_with_mine(ready_ghost(), code: code)
+  tab.click("Arrange")
+  tab
+}
+
+pub fn refusal(tab: BrowserTab) -> Text { tab.texts(css(".refusal")).join("") }

@@ -2,16 +2,19 @@
 import widgets/shortcuts { Command }
 import ./editor
 import ./game
+import ./rules/design { grid }
 import ./rules/field { Point, column_width, highest, lowest }
 import ./show
+import ./workshop
 
-pub type Action = ride | draw | bend | erase | hint | undo | redo | cancel
+pub type Action = ride | draw | bend | erase | arrange | hint | undo | redo | cancel
 
 pub const commands: List<Command<Action>> = [
   Command { id: :ride, label: "Ride, or skip to the end", keys: "r" },
   Command { id: :draw, label: "Draw", keys: "d" },
   Command { id: :bend, label: "Bend", keys: "b" },
   Command { id: :erase, label: "Erase", keys: "e" },
+  Command { id: :arrange, label: "Arrange your tale, or build", keys: "a" },
   Command { id: :hint, label: "Hint", keys: "h" },
   Command { id: :undo, label: "Undo", keys: "mod+z" },
   Command { id: :redo, label: "Redo", keys: "mod+shift+z" },
@@ -26,9 +29,11 @@ pub fn hear_shortcut(event: KeyEvent) {
     :draw => editor.choose(:draw)
     :bend => editor.choose(:bend)
     :erase => editor.choose(:erase)
+    :arrange => if workshop.is_arranging { workshop.leave() } else { workshop.enter() }
     :hint => game.toggle_hint()
     :undo => editor.take_back()
     :redo => editor.redo()
+    :cancel if workshop.is_arranging => workshop.cancel()
     :cancel => if editor.is_held { editor.cancel() } else { show.clear() }
   }
 }
@@ -53,4 +58,20 @@ pub fn steer_pen(event: KeyEvent) {
 fn toggle_pen(point: Point) {
   if editor.is_held { return editor.release(editor.keyboard) }
   editor.press(editor.keyboard, point, editor.least_reach)
+}
+
+// The arrow keys carry the chosen piece, and Enter sets it down.
+pub fn steer_piece(event: KeyEvent) {
+  up = if event.shift { 50.0 } else { F64(grid) }
+  across = if workshop.chosen == :platform { F64(column_width) } else { up }
+  match event.key {
+    "ArrowLeft" => workshop.nudge(-across, 0.0)
+    "ArrowRight" => workshop.nudge(across, 0.0)
+    "ArrowUp" => workshop.nudge(0.0, up)
+    "ArrowDown" => workshop.nudge(0.0, -up)
+    "Enter" => workshop.release(editor.keyboard)
+    else => return
+  }
+
+  event.prevent_default()
 }

@@ -60,7 +60,11 @@ pub fn add(made: Made) -> Text? {
 
 // A change gives way to one that another tab has saved, which this tab hadn't heard of yet.
 pub fn rework(id: Str, made: Made) {
-  if Storage.get(:local, "{prefix}{id}") != @texts.get(id) { return read_again() }
+  if Storage.get(:local, "{prefix}{id}") != @texts.get(id) {
+    read_again()
+    return game.reopen()
+  }
+
   @shelf.rework(id, made)
   save(id)
 }

@@ -2,13 +2,13 @@
 import icons { Icon }
 import widgets/dialog
 import widgets/toasts
-import ./editor
 import ./game
 import ./library
 import ./medal { Medal }
 import ./rules/design { Design, blank }
 import ./rules/made { Made }
 import ./rules/shelf { Entry, most_tales }
+import ./workshop
 
 pub const shelf_is_full = "The shelf is full. Delete one of its {most_tales} tales to make room."
 
@@ -88,7 +88,7 @@ fn open(id: Str) {
 }
 
 fn remix() {
-  editor.wrap_up()
+  workshop.leave()
   start(game.made?.design else Design.of(game.tale))
 }
 
@@ -99,6 +99,7 @@ fn start(design: Design) {
 
   id = library.add(made) else return toasts.show(shelf_is_full, kind: :warning)
   open(id)
+  workshop.enter()
 }
 
 action delete(id: Text, title: Text) {

@@ -22,6 +22,7 @@ test "each tale on the shelf keeps its own track" {
   tab = open_with_mine(ready_ghost(), code: short_win)
   start_tale(tab, button: "Remix")
   expect title_of(tab) == "The Shy Ghost" and tally(tab) == "0 rails"
+  tab.click("Build")
   drag(tab, [(400.0, 560.0), (520.0, 560.0)])
   tab.reload()
   expect shelf_of(tab) == ["The Shy Ghost: Ready", "The Shy Ghost: Draft"]
@@ -42,6 +43,7 @@ test "deleting a tale asks first, and takes its track and nothing else" {
   set_time_limit(120s)
   tab = open_with_hint_built(0)
   start_tale(tab, button: "Remix")
+  tab.click("Build")
   drag(tab, [(400.0, 560.0), (520.0, 560.0)])
   tab.click("More tales")
   for (answer, left) in [("Cancel", 1), ("Delete", 0)] {

@@ -6,6 +6,7 @@ import ./paint/backdrop
 import ./paint/finale
 import ./paint/fixtures
 import ./paint/marks
+import ./paint/pieces
 import ./paint/rails
 import ./paint/train
 import ./rules/arrows { arrows }
@@ -16,6 +17,7 @@ import ./rules/playback { Pose }
 import ./rules/scene { Hoop }
 import ./rules/track { Track }
 import ./show
+import ./workshop
 
 live curves = editor.shown.rails.map(rail => Curve(editor.shown, rail))
 live fork_arrows = arrows(editor.shown)
@@ -32,8 +34,13 @@ pub fn paint(pen: CanvasRenderingContext2D, frame_time: F64, reach: F64) {
   seconds = if is_still { 0.0 } else { frame_time / 1000.0 }
   backdrop.paint(pen, seconds)
   paint_course(pen, seconds)
-  paint_cursor(pen, reach)
-  if show.ride is none { paint_handles(pen, seconds, reach) }
+  if workshop.is_arranging {
+    paint_chosen(pen, seconds)
+  } else {
+    paint_cursor(pen, reach)
+    if show.ride is none { paint_handles(pen, seconds, reach) }
+  }
+
   paint_traces(pen)
   train.paint(pen, car_pose())
   paint_ending(pen, is_still)
@@ -75,6 +82,12 @@ fn paint_course(pen: CanvasRenderingContext2D, seconds: F64) {
   for hoop in game.tale.hoops { fixtures.scene_name(pen, hoop) }
   if is_hinting { marks.hinted_arrows(pen, @hint_arrows) }
   for arrow in @fork_arrows { rails.fork_arrow(pen, arrow) }
+}
+
+fn paint_chosen(pen: CanvasRenderingContext2D, seconds: F64) {
+  piece = workshop.chosen else return
+  if workshop.is_held { pieces.ghost(pen, piece, workshop.proposed, seconds) }
+  pieces.halo(pen, piece, workshop.proposed)
 }
 
 // This is all that the keyboard has to aim by, so it's there during a ride too.

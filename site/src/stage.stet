@@ -6,6 +6,7 @@ import ./keys
 import ./paint/brush { ground_y, picture_height, picture_width }
 import ./picture
 import ./rules/field { Point }
+import ./workshop
 
 pub view Stage() {
   live rails = game.tale.rails_laid(editor.built).with_noun("rail", "rails")
@@ -17,17 +18,36 @@ pub view Stage() {
     tabindex="0"
     aria-label="The fairground, with {@rails} and {@forks}"
     on.mount={await animate(element)}
-    on.pointerdown={
-      if event.button == 0 {
-        editor.press(event.id, point_of(event), reach_at(event.width))
-      }
+    class.arranging={workshop.is_arranging}
+    on.pointerdown={if event.button == 0 { press(event) }}
+    on.keydown={if workshop.is_arranging { keys.steer_piece(event) } else { keys.steer_pen(event) }}
+    on.blur={workshop.release(editor.keyboard)}
+    on.pointermove={
+      editor.move(event.id, point_of(event))
+      workshop.carry(event.id, point_of(event))
     }
-    on.keydown={keys.steer_pen(event)}
-    on.pointermove={editor.move(event.id, point_of(event))}
-    on.pointerup={editor.release(event.id)}
-    on.pointercancel={editor.abandon(event.id)}
+    on.pointerup={
+      editor.release(event.id)
+      workshop.release(event.id)
+    }
+    on.pointercancel={
+      editor.abandon(event.id)
+      workshop.abandon(event.id)
+    }
     on.pointerleave={editor.hide_cursor()}
   ></canvas>
+  <div role="alert">
+    if not workshop.refusal.is_empty() { <p class="refusal">{workshop.refusal}</p> }
+  </div>
+}
+
+fn press(event: PointerEvent) {
+  (point, reach) = (point_of(event), reach_at(event.width))
+  if workshop.is_arranging {
+    workshop.press(event.id, point, reach, event.touch)
+  } else {
+    editor.press(event.id, point, reach)
+  }
 }
 
 fn point_of(event: PointerEvent) -> Point {

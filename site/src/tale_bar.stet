@@ -1,10 +1,17 @@
 // What can be done with a tale from the shelf, and whether it's ready to send.
 import ./game
 import ./rules/made { Made }
+import ./workshop
 
 pub view TaleBar(made: Made) {
   <div class="tale-bar">
     if game.is_mine {
+      <div class="group" role="group" aria-label="Workshop">
+        <button aria-pressed={workshop.is_arranging} on.click={workshop.enter()}>"Arrange"</button>
+        <button aria-pressed={not workshop.is_arranging} on.click={workshop.leave()}>
+          "Build"
+        </button>
+      </div>
       <p class="readiness" aria-live="polite">
         if made.is_ready() {
           <b class="ready">"Ready"</b> " to send to a friend."

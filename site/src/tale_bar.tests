@@ -46,6 +46,7 @@ test "a remix of tale 1 gets a gold figure of its own, and tale 1 is as it was" 
   expect tab.texts(css(".beats b")) == ["Castle", "Dragon", "Wedding", "Dragon", "Home"]
   expect readiness(tab) == "Draft: it needs a winning ride."
   expect tally(tab) == "0 rails" and tab.is_disabled("Hint")
+  tab.click("Build")
   draw_wedding(tab, [(280.0, 125.0), (240.0, 80.0)])
   ride_to_end(tab)
   expect tab.texts(css(".words"))[4] == "And they all three went home for tea."

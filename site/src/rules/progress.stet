@@ -12,8 +12,10 @@ pub data Progress is Json {
 
 pub type Medal = untold | told | gold
 
+pub fn Progress.code(self, id: Str) -> Text { @blueprints.get(id) else "" }
+
 pub fn Progress.track(self, tale: Tale) -> Track {
-  blueprint.decode(tale, @blueprints.get(tale.id) else "") else tale.bare_track()
+  blueprint.fit(tale, @code(tale.id)) else tale.bare_track()
 }
 
 pub fn Progress.record_win(edit self, id: Str, rails: Int) {

@@ -1,0 +1,125 @@
+// Arranging a tale of one's own: the piece that's chosen, the hand that's carrying it, and why the
+// last change was refused.
+import ./editor { keyboard }
+import ./game
+import ./rules/design { Change, Design, blank }
+import ./rules/field { Point }
+import ./rules/piece { Piece, piece_near }
+import ./show
+
+pub var is_arranging = false
+pub var chosen: Piece? = none
+pub var refusal = ""
+
+pub live design = game.made?.design else blank
+
+// The chosen piece was at `origin` when the pointer was at `from`. It stays there until the pointer
+// has gone farther than `slack`.
+data Hold { pointer: Int, origin: Point, from: Point, to: Point, slack: F64 = 0.0 }
+
+var hold: Hold? = none
+
+pub live is_held = @hold is not none
+
+// The move that letting go would make. The tale isn't touched until then, so a piece can be carried
+// across a hoop or the hint's path.
+live move: Change? = if @hold is some(hold) and @chosen is some(piece) {
+  piece.moved_to(Point {
+    x: hold.origin.x + hold.to.x - hold.from.x,
+    height: hold.origin.height + hold.to.height - hold.from.height,
+  })
+} else {
+  none
+}
+
+pub live proposed: Design = if @move is some(change) { @design.after(change) } else { @design }
+
+pub fn enter() {
+  if not game.is_mine { return }
+  editor.wrap_up()
+  show.clear()
+  @is_arranging = true
+}
+
+pub fn leave() {
+  wrap_up()
+  reset()
+}
+
+pub fn reset() {
+  cancel()
+  @chosen = none
+  @is_arranging = false
+}
+
+pub fn cancel() {
+  @hold = none
+  @refusal = ""
+}
+
+// As with a line, the keyboard's move is finished, and one that's still held is dropped.
+fn wrap_up() {
+  release(keyboard)
+  @hold = none
+}
+
+pub fn press(pointer: Int, point: Point, reach: F64, is_finger: Bool) {
+  if @hold is some(hold) and hold.pointer != pointer and hold.pointer != keyboard { return }
+  wrap_up()
+  @refusal = ""
+  @chosen = piece_near(@design, point, reach)
+  piece = @chosen else return
+
+  // A finger can't tap without rolling a little.
+  slack = if is_finger { reach / 2.0 } else { 0.0 }
+  @hold = Hold { pointer, origin: piece.place(@design), from: point, to: point, slack }
+}
+
+pub fn carry(pointer: Int, point: Point) {
+  if edit @hold is some(hold) and hold.pointer == pointer {
+    if point.distance_to(hold.from) < hold.slack { return }
+    hold.slack = 0.0
+    hold.to = point
+  }
+}
+
+// The keyboard picks the chosen piece up, if it hasn't yet, and carries it this much farther.
+pub fn nudge(across: F64, up: F64) {
+  piece = @chosen else return
+  if @hold is some(hold) and hold.pointer != keyboard { return }
+  place = piece.place(@proposed)
+  to = Point { x: place.x + across, height: place.height + up }
+  @refusal = ""
+  @hold = Hold { pointer: keyboard, origin: place, from: place, to }
+}
+
+pub fn release(pointer: Int) {
+  if @hold?.pointer != pointer { return }
+  change = copy @move
+  @hold = none
+  if change is some(it) { apply(it) }
+}
+
+pub fn abandon(pointer: Int) {
+  if @hold?.pointer == pointer { cancel() }
+}
+
+pub fn apply(change: Change) {
+  wrap_up()
+  made = copy game.made else return
+  changed = made.after(change) catch fault {
+    @refusal = fault.reason()
+    return
+  }
+
+  @refusal = ""
+  if not changed.design.is_same_as(made.design) { editor.rework(changed) }
+}
+
+// A button that's let go in another window is never reported.
+task cancel_on_blur {
+  loop {
+    await Window.wait_for(["blur"])
+    if @hold?.pointer != keyboard { @hold = none }
+  }
+}
