@@ -3,6 +3,7 @@ import widgets/tabs
 import widgets/toasts
 import widgets/tooltips
 import ./controls { Controls }
+import ./desk { Desk }
 import ./game
 import ./help { Help }
 import ./keys
@@ -14,6 +15,7 @@ import ./rules/tales { tales }
 import ./stage { Stage }
 import ./tale_bar { TaleBar }
 import ./ticket { Ticket }
+import ./workshop
 
 const tale_numbers = List.filled_by(tales.size, number => Int(number))
 
@@ -46,7 +48,7 @@ view Page() {
         <Controls/>
         <div class="beside">
           if game.made is some(made) { <TaleBar made={made}/> }
-          <Ticket/>
+          if workshop.is_arranging { <Desk/> } else { <Ticket/> }
         </div>
       </tabs.Panel>
     </main>

@@ -161,6 +161,7 @@ fn restore(version: Version) {
   show.clear()
   game.save(version.code)
   if version.made is some(made) { game.rework(made) }
+  workshop.cancel()
 }
 
 // A button that's let go in another window is never reported. The keyboard holds none down.

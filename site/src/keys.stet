@@ -69,7 +69,7 @@ pub fn steer_piece(event: KeyEvent) {
     "ArrowRight" => workshop.nudge(across, 0.0)
     "ArrowUp" => workshop.nudge(0.0, up)
     "ArrowDown" => workshop.nudge(0.0, -up)
-    "Enter" => workshop.release(editor.keyboard)
+    "Enter" => workshop.set_down()
     else => return
   }
 

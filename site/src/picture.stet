@@ -11,6 +11,7 @@ import ./paint/rails
 import ./paint/train
 import ./rules/arrows { arrows }
 import ./rules/curve { Curve }
+import ./rules/design { Design }
 import ./rules/field { Heading, Point }
 import ./rules/pick
 import ./rules/playback { Pose }
@@ -26,6 +27,14 @@ live loose_ends = Heading.all.flat_map(heading => pick.loose_ends(editor.shown, 
 live kept_win = game.kept_win else Track {}
 live hint_curves = @kept_win.rails.map(rail => Curve(@kept_win, rail))
 live hint_arrows = arrows(@kept_win)
+
+// A scene that isn't hung yet is shown where it's offered.
+live arranged: Design = if workshop.chosen is some(piece) {
+  workshop.proposed.after(piece.moved_to(piece.place(workshop.proposed)))
+} else {
+  workshop.proposed
+}
+
 live departure = show.ride?.departure()
 
 // `frame_time` drives the twinkling, and `reach` is how near the pointer has to be to take hold.
@@ -86,8 +95,9 @@ fn paint_course(pen: CanvasRenderingContext2D, seconds: F64) {
 
 fn paint_chosen(pen: CanvasRenderingContext2D, seconds: F64) {
   piece = workshop.chosen else return
-  if workshop.is_held { pieces.ghost(pen, piece, workshop.proposed, seconds) }
-  pieces.halo(pen, piece, workshop.proposed)
+  if workshop.is_held or workshop.is_hanging { pieces.ghost(pen, piece, @arranged, seconds) }
+  pieces.halo(pen, piece, @arranged)
+  if workshop.is_hanging and not workshop.is_held { pieces.invitation(pen, piece, @arranged) }
 }
 
 // This is all that the keyboard has to aim by, so it's there during a ride too.

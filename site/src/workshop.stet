@@ -5,6 +5,7 @@ import ./game
 import ./rules/design { Change, Design, blank }
 import ./rules/field { Point }
 import ./rules/piece { Piece, piece_near }
+import ./rules/scene { Scene }
 import ./show
 
 pub var is_arranging = false
@@ -12,6 +13,9 @@ pub var chosen: Piece? = none
 pub var refusal = ""
 
 pub live design = game.made?.design else blank
+
+// A scene that's chosen and isn't hung goes wherever the picture is next pressed.
+pub live is_hanging = @chosen?.is_in(@design) == false
 
 // The chosen piece was at `origin` when the pointer was at `from`. It stays there until the pointer
 // has gone farther than `slack`.
@@ -55,6 +59,13 @@ pub fn reset() {
 pub fn cancel() {
   @hold = none
   @refusal = ""
+  if @is_hanging { @chosen = none }
+}
+
+pub fn choose(piece: Piece) {
+  wrap_up()
+  @refusal = ""
+  @chosen = piece
 }
 
 // As with a line, the keyboard's move is finished, and one that's still held is dropped.
@@ -67,6 +78,11 @@ pub fn press(pointer: Int, point: Point, reach: F64, is_finger: Bool) {
   if @hold is some(hold) and hold.pointer != pointer and hold.pointer != keyboard { return }
   wrap_up()
   @refusal = ""
+  if @is_hanging and piece_near(@design, point, 0.0) is not some(:hoop(_)) {
+    @hold = Hold { pointer, origin: point, from: point, to: point }
+    return
+  }
+
   @chosen = piece_near(@design, point, reach)
   piece = @chosen else return
 
@@ -93,6 +109,12 @@ pub fn nudge(across: F64, up: F64) {
   @hold = Hold { pointer: keyboard, origin: place, from: place, to }
 }
 
+// Enter also hangs a scene just where it's offered.
+pub fn set_down() {
+  nudge(0.0, 0.0)
+  release(keyboard)
+}
+
 pub fn release(pointer: Int) {
   if @hold?.pointer != pointer { return }
   change = copy @move
@@ -102,6 +124,11 @@ pub fn release(pointer: Int) {
 
 pub fn abandon(pointer: Int) {
   if @hold?.pointer == pointer { cancel() }
+}
+
+pub fn unhang(scene: Scene) {
+  apply(:unhang(scene))
+  @chosen = none
 }
 
 pub fn apply(change: Change) {

@@ -3,7 +3,7 @@ import browser
 import math { tau }
 import ../rules/design { Design }
 import ../rules/piece { Piece }
-import ./brush { dashes, mint, y_of }
+import ./brush { dashes, gold, mint, night, sign, y_of }
 import ./fixtures
 
 // A faint copy of it, where this design has it.
@@ -34,4 +34,9 @@ pub fn halo(pen: CanvasRenderingContext2D, piece: Piece, design: Design) {
   }
 
   dashes(pen, if design.fault() is none { mint } else { "#ff6b6b" }, 4.0, 9.0, 9.0)
+}
+
+pub fn invitation(pen: CanvasRenderingContext2D, piece: Piece, design: Design) {
+  place = piece.place(design)
+  sign(pen, "Tap where {piece.title()} should hang", place.x.clamp(140.0, 1060.0), y_of(place.height) + 66.0, gold, night)
 }
