@@ -23,6 +23,9 @@
 form button { border: 1px solid #8a6a3c; background: none; color: inherit; }
 label { gap: 0; margin: 0; font-size: 0.75rem; }
 
+.title { display: flex; align-items: center; gap: 0.5rem; }
+.title input { font: 700 1rem var(--font-heading); }
+
 .tray { display: grid; grid-template-columns: repeat(auto-fill, minmax(2.1rem, 1fr)); gap: 3px; }
 
 .tile {

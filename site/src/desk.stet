@@ -1,12 +1,24 @@
 // The paper that takes the ticket's place while a tale is being arranged.
 import icons { Icon }
-import ./rules/design { Brakes }
+import ./editor
+import ./rules/design { Brakes, untitled }
 import ./rules/field { Point }
 import ./rules/piece { Piece, pieces }
+import ./script { Script }
 import ./workshop
 
 pub view Desk() {
   <aside class="desk light" aria-label="Workshop" tabindex="-1">
+    <label class="title">
+      <span>"Title"</span>
+      <input
+        autocomplete="off"
+        placeholder={untitled}
+        value={workshop.design.title}
+        on.input={workshop.apply(:retitle(value), typed_in: "title")}
+        on.blur={editor.stop_typing()}
+      />
+    </label>
     <div class="tray" role="radiogroup" aria-label="Piece">
       for piece in pieces key piece.title() { <Tile piece={piece}/> }
     </div>
@@ -15,6 +27,7 @@ pub view Desk() {
     } else {
       <p>"Choose a scene to hang, or drag a hoop, the ramp or the platform."</p>
     }
+    <Script/>
   </aside>
 }
 

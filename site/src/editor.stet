@@ -22,6 +22,9 @@ pub data Version { bench: Bench, code: Text, made: Made? }
 
 pub var history = undo.History<Version>.new(max_steps: 200)
 
+// The field whose typing was the latest step, while more of it would be part of that step.
+var typing_in: Text? = none
+
 // Gestures and links are proved to keep this. Here it's tested that track and tale stay together.
 tested claim @built.is_built_on(game.tale.bare_track())
 tested claim @bench.own.is_built_on(game.tale.bare_track())
@@ -40,6 +43,7 @@ pub live shown = if @hold is some(hold) { hold.gesture.outcome() } else { @built
 
 pub fn open(opened: Track) {
   cancel()
+  stop_typing()
   @history.clear()
   @bench = Bench(opened)
 }
@@ -100,6 +104,7 @@ pub fn cancel() { @hold = none }
 pub fn wrap_up() {
   release(keyboard)
   cancel()
+  stop_typing()
 }
 
 // During a gesture the cursor is its pen, which the keyboard goes on from.
@@ -119,10 +124,16 @@ pub fn clear() {
 }
 
 // Changes the tale, and leaves the player's rails where they are. A shared ride is put away.
-pub fn rework(made: Made) {
+pub fn rework(made: Made, typed_in: Text?) {
   own = game.progress.track(Tale { ..made.tale(), id: game.tale.id })
-  go_to(Version { ..current(), bench: Bench(own), made })
+  next = Version { ..current(), bench: Bench(own), made }
+  if typed_in is not none and typed_in == @typing_in { restore(next) } else { go_to(next) }
+
+  // There's no step to go on with, if another tab's change got in first.
+  if @history.can_undo() { @typing_in = typed_in }
 }
+
+pub fn stop_typing() { @typing_in = none }
 
 // In the middle of a gesture, this takes back just that gesture.
 pub fn take_back() {
@@ -158,6 +169,7 @@ fn go_to(next: Version) {
 
 fn restore(version: Version) {
   @bench = version.bench
+  stop_typing()
   show.clear()
   game.save(version.code)
   if version.made is some(made) { game.rework(made) }

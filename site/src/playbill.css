@@ -1,5 +1,5 @@
 section { grid-area: playbill; display: flex; flex-wrap: wrap; align-items: center; gap: 0.4rem 1.25rem; }
-h2 { margin: 0; font-size: 1.3rem; }
+h2 { margin: 0; font-size: 1.3rem; overflow-wrap: anywhere; }
 ol { display: flex; flex-wrap: wrap; gap: 0.3rem 0.9rem; margin: 0; padding: 0; list-style: none; }
 
 li {

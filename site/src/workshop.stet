@@ -131,7 +131,8 @@ pub fn unhang(scene: Scene) {
   @chosen = none
 }
 
-pub fn apply(change: Change) {
+// `typed_in` names the field, if the change is a key's worth of typing.
+pub fn apply(change: Change, typed_in: Text? = none) {
   wrap_up()
   made = copy game.made else return
   changed = made.after(change) catch fault {
@@ -140,7 +141,7 @@ pub fn apply(change: Change) {
   }
 
   @refusal = ""
-  if not changed.design.is_same_as(made.design) { editor.rework(changed) }
+  if not changed.design.is_same_as(made.design) { editor.rework(changed, typed_in) }
 }
 
 // A button that's let go in another window is never reported.

@@ -13,7 +13,7 @@ pub const longest_title = 40
 pub const longest_line = 100
 pub const longest_order = 8
 
-const untitled = "Untitled"
+pub const untitled = "Untitled"
 
 pub table Brakes | label: Str               | strength: u16 | tip: Str {
   usual          | "Usual"                  | 2400          | "Take the car through the scenes in order, and no others, and stop it in the station."
