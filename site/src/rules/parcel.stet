@@ -1,0 +1,49 @@
+// A whole tale, and perhaps a ride in it, as the letters and digits of a link. They're base64 of
+// one JSON object, so no part of them can be cut off and leave something that opens.
+import codec
+import json { Json }
+import ./blueprint
+import ./design { Design }
+import ./made { Made }
+import ./track { Track }
+
+pub data Parcel { made: Made, ride: Track? }
+
+// Links outlast releases, so this counts as saved. `win` and `ride` are blueprints.
+data Packed { design: Design, win: Text, ride: Text? = none }
+
+Packed is Json { is_saved = true }
+
+pub table Refusal | reason: Str {
+  cut_short       | "That link doesn't hold a whole tale. It may have been cut short."
+  breaks_rule     | "That link's tale breaks a rule of the workshop."
+  hint_loses      | "That link's tale can't be won by its own hint."
+}
+
+// Returns none for a draft.
+pub fn pack(made: Made, ride: Track?) -> Text? {
+  claim (result is not none) == made.is_ready()
+  claim if result is not none { made.is_won_by_its_hint() }
+
+  if not made.is_ready() { return none }
+  code = ride.map(track => blueprint.encode(made.design.ground(), track))
+  codec.base64_url(json.encode(Packed { design: made.design, win: try made.win, ride: code }))
+}
+
+pub fn unpack(letters: Str) -> Parcel {
+  claim never panics
+  claim if succeeds { result.made.is_ready() and result.made.is_won_by_its_hint() }
+  claim if succeeds and result.ride is some(track) {
+    track.is_built_on(result.made.tale().bare_track())
+  }
+
+  bytes = codec.from_base64_exact(letters, codec.base64_url_safe) else fail Refusal.cut_short
+  text = bytes.utf8() else fail Refusal.cut_short
+  packed = json.try_decode<Packed>(text) else fail Refusal.cut_short
+  made = Made(packed.design, win: packed.win) catch _ { fail Refusal.breaks_rule }
+  if made.win is none { fail Refusal.hint_loses }
+  if not made.is_ready() { fail Refusal.breaks_rule }
+  code = packed.ride else return Parcel { made, ride: none }
+  track = blueprint.decode(made.design.ground(), code) else fail Refusal.breaks_rule
+  Parcel { made, ride: track }
+}
