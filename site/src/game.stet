@@ -85,6 +85,8 @@ pub fn toggle_hint() {
   if @shows_hint { show.clear() }
 }
 
+pub fn hide_hint() { @shows_hint = false }
+
 pub fn ride_or_skip() {
   editor.wrap_up()
   workshop.leave()
@@ -104,7 +106,7 @@ task record_win {
     @saved.change(it => it.record_win(id, rails))
   }
 
-  @shows_hint = false
+  hide_hint()
 }
 
 fn keep_win(code: Str) {

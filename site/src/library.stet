@@ -5,7 +5,9 @@ import storage
 import widgets/toasts
 import ./game
 import ./rules/made { Made }
-import ./rules/shelf { Shelf }
+import ./rules/shelf { Shelf, most_tales }
+
+pub const full_notice = "The shelf is full. Delete one of its {most_tales} tales to make room."
 
 const prefix = "tale/"
 
@@ -55,6 +57,15 @@ pub fn add(made: Made) -> Text? {
   id = page.uuid()
   if not @shelf.add(id, made, false) { return none }
   save(id)
+  id
+}
+
+// Returns the id that the tale is under, or none if it's new and the shelf is full.
+pub fn receive(made: Made) -> Text? {
+  read_again()
+  new_id = page.uuid()
+  id = try @shelf.receive(new_id, made)
+  if id == new_id { save(id) }
   id
 }
 

@@ -10,8 +10,6 @@ import ./rules/made { Made }
 import ./rules/shelf { Entry, most_tales }
 import ./workshop
 
-pub const shelf_is_full = "The shelf is full. Delete one of its {most_tales} tales to make room."
-
 var is_open = false
 
 pub view MoreTales() {
@@ -97,7 +95,7 @@ fn start(design: Design) {
     panic("every tale that can be open keeps the workshop's rules")
   }
 
-  id = library.add(made) else return toasts.show(shelf_is_full, kind: :warning)
+  id = library.add(made) else return toasts.show(library.full_notice, kind: :warning)
   open(id)
   workshop.enter()
 }

@@ -1,21 +1,43 @@
-// A link holds a whole track after its #, as the tale's id, a dot and the blueprint.
+// A link holds a whole track after its #, as the tale's id, a dot and the blueprint. For a tale
+// from the shelf, it has "tale." and then a parcel.
 import browser
 import router
 import widgets/toasts
 import ./editor
 import ./game
+import ./library
 import ./rules/blueprint
+import ./rules/parcel
 import ./rules/tales { tales }
 import ./rules/track { Track }
 import ./show
+import ./workshop
 
-pub action copy_link() {
+const parcel_prefix = "tale."
+
+pub live can_share = game.made?.is_ready() else true
+
+pub fn share_ride() {
+  if game.made is none {
+    copy_link("{game.tale.id}.{blueprint.encode(game.tale, editor.built)}", "ride")
+  } else {
+    share_parcel(editor.built, "ride")
+  }
+}
+
+pub fn share_tale() { share_parcel(none, "tale") }
+
+fn share_parcel(ride: Track?, noun: Text) {
+  letters = parcel.pack(game.made else return, ride) else return
+  copy_link("{parcel_prefix}{letters}", noun)
+}
+
+action copy_link(fragment: Text, noun: Text) {
   skip if running
 
   (page, _) = window.location.href.cut('#')
-  link = "{page}#{game.tale.id}.{blueprint.encode(game.tale, editor.built)}"
-  if await Clipboard.write(link) {
-    toasts.show("Copied a link to this ride.", kind: :success)
+  if await Clipboard.write("{page}#{fragment}") {
+    toasts.show("Copied a link to this {noun}.", kind: :success)
   } else {
     toasts.show("This browser wouldn't copy the link.", kind: :error)
   }
@@ -24,18 +46,38 @@ pub action copy_link() {
 task open_link {
   restart on router.fragment()
 
-  if router.fragment().is_empty() { return }
-  if read_link(router.fragment()) is some((number, track)) {
+  fragment = router.fragment()
+  if fragment.is_empty() { return }
+  if fragment.strip_prefix(parcel_prefix) is some(letters) {
+    open_parcel(letters)
+  } else if read_link(fragment) is some((number, track)) {
     game.open_tale(tales[number].id)
-    editor.borrow(track)
-    show.start(game.tale, editor.built)
-    toasts.show("This is a shared ride. Your own track is kept unless you change this one.")
+    watch(track)
   } else {
     toasts.show("That link doesn't hold a whole track.", kind: :warning)
   }
 
   // Otherwise a reload would bring the shared track back over the player's changes.
   router.replace("?")
+}
+
+fn open_parcel(letters: Str) {
+  sent = parcel.unpack(letters) catch refusal { return toasts.show(refusal.reason, kind: :warning) }
+
+  // A move that the keyboard is making has to end before the tales are compared.
+  workshop.leave()
+  id = library.receive(sent.made) else return toasts.show(library.full_notice, kind: :warning)
+  game.open_tale(id)
+  game.hide_hint()
+  if sent.ride is some(track) { return watch(track) }
+  if editor.bench.is_borrowed() { editor.clear() }
+  toasts.show("This tale is on your shelf, under More tales.")
+}
+
+fn watch(track: Track) {
+  editor.borrow(track)
+  show.start(game.tale, editor.built)
+  toasts.show("This is a shared ride. Your own track is kept unless you change this one.")
 }
 
 fn read_link(fragment: Str) -> (Int, Track)? {

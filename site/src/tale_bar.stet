@@ -1,6 +1,7 @@
 // What can be done with a tale from the shelf, and whether it's ready to send.
 import ./game
 import ./rules/made { Made }
+import ./sharing
 import ./workshop
 
 pub view TaleBar(made: Made) {
@@ -12,6 +13,11 @@ pub view TaleBar(made: Made) {
           "Build"
         </button>
       </div>
+    }
+    <button class="share" disabled={not made.is_ready()} on.click={sharing.share_tale()}>
+      "Share this tale"
+    </button>
+    if game.is_mine {
       <p class="readiness" aria-live="polite">
         if made.is_ready() {
           <b class="ready">"Ready"</b> " to send to a friend."

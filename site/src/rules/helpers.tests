@@ -1,3 +1,5 @@
+import codec
+import json
 import ./blueprint
 import ./design { Change, Design, blank }
 import ./field { Point }
@@ -54,3 +56,9 @@ pub const long_win = drawn([way_out + [hilltop], way_back])
 pub const short_win = drawn([way_out, way_back])
 
 pub fn ready_ghost() -> Made { Made(shy_ghost, win: short_win) }
+
+// A link's letters, whatever rules they break.
+pub fn forged(design: Design, win: Str, ride: Text? = none) -> Text {
+  rest = ride.map(code => `,"ride":` + json.quote(code)) else ""
+  codec.base64_url("\{\"design\":{json.encode(design)},\"win\":{json.quote(win)}{rest}}")
+}

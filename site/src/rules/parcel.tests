@@ -1,15 +1,10 @@
 import ./design { Change }
-import ./helpers { long_win, ready_ghost, short_win, shy_ghost, wolf_at }
+import ./helpers { forged, long_win, ready_ghost, short_win, shy_ghost, wolf_at }
 import ./scene { Hoop }
 
 const long_ride = blueprint.decode(shy_ghost.ground(), long_win)
 
 fn packed(ride: Track?) -> Text { pack(ready_ghost(), ride) else panic("it's ready") }
-
-// A link's letters, whatever rules they break.
-pub fn forged(design: Design, win: Str, ride: Text? = none) -> Text {
-  codec.base64_url(json.encode(Packed { design, win, ride }))
-}
 
 expect pack(Made(shy_ghost), none) is none
 expect pack(ready_ghost().after(:unhang(:ghost)).after(:unhang(:frog)), long_ride) is none

@@ -1,0 +1,148 @@
+import test_tabs { BrowserTab, css }
+import ./helpers {
+  drag, draw_ghost, gold_figure, is_ready_at, open_fair, open_with_hint_built, open_with_mine,
+  ride_to_end, saved_tale, shelf_of, shelve, shows_ghosts_hint, shows_ghosts_story, start_tale,
+  tally, title_of,
+}
+import ./rules/helpers as rules { forged, long_win, ready_ghost, short_win, shy_ghost, wolf_at }
+import ./rules/made { Made }
+
+with test_tabs
+
+fn share(tab: BrowserTab, button: Str) -> Text {
+  tab.click(button)
+  "/#{(tab.copied() else panic("nothing was copied")).cut('#').1 else ""}"
+}
+
+fn link_to(made: Made, ride: Text? = none) -> Text {
+  "/#tale.{forged(made.design, made.win else "", ride: ride)}"
+}
+
+fn storage_of(tab: BrowserTab) -> List<Text?> {
+  tab.stored_keys(:local).map(key => tab.stored(:local, key))
+}
+
+test "a friend gets the puzzle alone, earns its marks, and keeps them when it comes again" {
+  set_time_limit(180s)
+  mine = open_with_mine(ready_ghost(), code: long_win)
+  link = share(mine, "Share this tale")
+  theirs = open_fair(address: link, browser: "friend")
+  expect title_of(theirs) == "The Shy Ghost" and saved_tale(theirs) == ready_ghost()
+  expect theirs.texts(css(".beats b")) == ["Frog", "Ghost", "Ghost", "Feast"]
+  expect tally(theirs) == "0 rails" and gold_figure(theirs) == "Gold star: 28 or fewer"
+  expect theirs.is_visible("Ride!") and not shows_ghosts_hint(theirs)
+  draw_ghost(theirs, 30)
+  ride_to_end(theirs)
+  expect shows_ghosts_story(theirs) and shelf_of(theirs) == ["The Shy Ghost: ✓"]
+  theirs.click("Clear")
+  draw_ghost(theirs, 28)
+  ride_to_end(theirs)
+  theirs.click(css("[role=tab]:first-child"))
+  theirs.visit(link)
+  expect shelf_of(theirs) == ["The Shy Ghost: ★"] and tally(theirs) == "28 rails"
+
+  mine.click("Arrange")
+  drag(mine, [(1000.0, 200.0), (1000.0, 300.0)])
+  theirs.visit(share(mine, "Share this tale"))
+  expect shelf_of(theirs) == ["The Shy Ghost: ★", "The Shy Ghost: "] and tally(theirs) == "0 rails"
+}
+
+test "neither a draft nor a ride in it can be shared" {
+  tab = open_with_mine(ready_ghost().after(:unhang(:ghost)).after(:unhang(:frog)), code: short_win)
+  ride_to_end(tab)
+  expect tab.is_visible("A tale well told!") and not tab.is_visible("Share this ride")
+  expect tab.is_disabled("Share this tale")
+}
+
+test "a received tale is shared on as it came, even after a shorter win, and can be remixed" {
+  set_time_limit(120s)
+  link = link_to(Made(shy_ghost, win: long_win))
+  tab = open_fair(address: link)
+  tab.press("a")
+  draw_ghost(tab, 28)
+  ride_to_end(tab)
+  expect not tab.is_visible("Arrange") and gold_figure(tab) == "Gold star: 30 or fewer"
+  expect share(tab, "Share this tale") == link
+  start_tale(tab, button: "Remix")
+  expect saved_tale(tab) == Made(shy_ghost) and tab.is_visible("Arrange")
+  expect shelf_of(tab) == ["The Shy Ghost: Draft", "The Shy Ghost: ★"]
+}
+
+test "a link that's cut short or can't be won is refused, and changes nothing" {
+  set_time_limit(120s)
+  tab = open_with_mine(Made(shy_ghost), code: long_win)
+  before = storage_of(tab)
+  link = link_to(ready_ghost())
+  cut_short = "That link doesn't hold a whole tale. It may have been cut short."
+  for (address, message) in [
+    (link[..3], "That link doesn't hold a whole track."),
+    (link[..7], cut_short),
+    (link[..link.size - 1], cut_short),
+    (
+      "/#tale.{forged(shy_ghost.after(wolf_at(560, 240)), short_win)}",
+      "That link's tale can't be won by its own hint.",
+    ),
+  ] {
+    tab.visit(address)
+    expect tab.has_text(css(".toasts"), message)
+    expect storage_of(tab) == before
+      and title_of(tab) == "The Shy Ghost"
+      and tally(tab) == "30 rails"
+  }
+}
+
+test "a shared ride brings its tale along, and earns nothing" {
+  set_time_limit(120s)
+  mine = open_with_mine(ready_ghost(), code: long_win)
+  ride_to_end(mine)
+  link = share(mine, "Share this ride")
+  theirs = open_fair(address: link, browser: "friend")
+  theirs.click("Skip")
+  expect shows_ghosts_story(theirs) and tally(theirs) == "30 rails"
+  expect share(theirs, "Share this ride") == link
+  expect shelf_of(theirs) == ["The Shy Ghost: "] and gold_figure(theirs) == "Gold star: 28 or fewer"
+  if each(true, false) { theirs.click("Clear") } else { theirs.visit(link_to(ready_ghost())) }
+  expect tally(theirs) == "0 rails"
+}
+
+test "a friend's shorter ride in my own tale takes neither my track nor my hint" {
+  set_time_limit(120s)
+  made = Made(shy_ghost, win: long_win)
+  tab = open_with_mine(made, code: long_win)
+  tab.click("Arrange")
+  tab.visit(link_to(made, ride: short_win))
+  tab.click("Skip")
+  expect tally(tab) == "28 rails" and tab.is_visible("A tale well told!") and is_ready_at(tab, 30)
+  tab.click("Arrange")
+  tab.type("Title", "Boo")
+  expect tally(tab) == "30 rails" and shelf_of(tab) == ["Boo: Ready"]
+  tab.click("Undo")
+  expect tally(tab) == "28 rails"
+  tab.reload()
+  expect tally(tab) == "30 rails" and saved_tale(tab) == made
+}
+
+test "a full shelf opens a tale that it has, and refuses another" {
+  set_time_limit(120s)
+  tab = open_fair()
+  for i in 0..50 {
+    shelve(tab, "{i}", ready_ghost().after(:retitle("Tale {i}")), is_heard: false)
+  }
+
+  before = storage_of(tab)
+  tab.visit(link_to(ready_ghost(), ride: each(none, some(long_win))))
+  expect tab.is_visible("The shelf is full. Delete one of its 50 tales to make room.")
+  expect storage_of(tab) == before and title_of(tab) == "The Dragon at the Wedding"
+  tab.visit(link_to(ready_ghost().after(:retitle("Tale 7"))))
+  expect title_of(tab) == "Tale 7"
+}
+
+test "a link leaves the eight their tracks and marks" {
+  set_time_limit(120s)
+  tab = open_with_hint_built(0)
+  ride_to_end(tab)
+  tab.visit(link_to(ready_ghost(), ride: long_win))
+  tab.click("Skip")
+  tab.click(css("[role=tab]:first-child"))
+  expect tally(tab) == "44 rails" and tab.texts(css(".medal")) == ["✓"]
+}
