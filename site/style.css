@@ -166,6 +166,8 @@ canvas.arranging { cursor: grab; }
 
 @media (max-width: 40rem) and (orientation: portrait) {
   .fair { padding-inline: 0.5rem; }
+  .fair > header { column-gap: 0.5rem; }
+  h1 small { display: block; }
   .turn-phone { display: block; }
   [role="tablist"] { order: 1; justify-content: space-between; width: 100%; }
 }
@@ -174,7 +176,7 @@ canvas.arranging { cursor: grab; }
 @media (max-height: 30rem) and (min-width: 40rem) {
   body::before { display: none; }
   .fair { display: grid; grid-template-rows: auto minmax(0, 1fr); height: 100dvh; padding: 0.25rem 0.5rem 0.4rem; }
-  .fair > header { margin-bottom: 0.25rem; }
+  .fair > header { column-gap: 0.5rem; margin-bottom: 0.25rem; }
   h1 { font-size: 1.1rem; }
   h1 small { font-size: 0.55rem; }
   [role="tab"], .extras > button { width: 2rem; height: 2rem; min-height: 0; }
@@ -192,4 +194,12 @@ canvas.arranging { cursor: grab; }
   .group { flex-grow: 1; padding: 2px; }
   .group button { flex-grow: 1; height: 2.1rem; min-height: 0; }
   .frame { align-self: start; width: 100%; }
+}
+
+@media (max-height: 30rem) and (min-width: 40rem) and (max-width: 46rem) {
+  h1 small { display: none; }
+}
+
+@media (max-height: 30rem) and (min-width: 50rem) {
+  .fair:has(.tale-bar) h1 { opacity: 0; }
 }

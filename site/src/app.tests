@@ -1,8 +1,14 @@
 import test_tabs { BoundingBox, TestColor, css, role, wait }
 import ./helpers {
-  color_at, drag, draw_dip, draw_wedding, open_fair, open_with_hint_built, ride_to_end, tally,
-  trace_hint,
+  color_at, drag, draw_dip, draw_wedding, open_fair, open_with_hint_built, open_with_mine,
+  ride_to_end, shelve, tally, trace_hint,
 }
+
+import ./rules/design { Design }
+import ./rules/helpers as rules { ready_ghost, short_win, shy_ghost }
+import ./rules/made { Made }
+import ./rules/scene { Hoop }
+import ./rules/tale { Beat }
 
 with test_tabs
 
@@ -258,4 +264,56 @@ test "a phone held sideways shows a win at once, however long the story" {
   ride_to_end(tab)
   wait(500ms)
   expect encloses(ticket, tab.bounding_box(css("strong", text: "A tale well told!")))
+}
+
+const widest = Design {
+  ..shy_ghost,
+  title: "W".repeat(40),
+  hoops: [Hoop { scene: :treasure, x: 200, height: 420 }],
+  order: List.filled(8, Beat { scene: :treasure, words: "W".repeat(100) }),
+}
+
+test "a phone held sideways fits the widest tale, as it's built and as it's arranged" {
+  set_time_limit(120s)
+  tab = open_with_mine(each(Made(widest), ready_ghost()), code: short_win)
+  tab.resize(844, 390)
+  ride_to_end(tab)
+  for mode in ["Build", "Arrange"] {
+    tab.click(mode)
+    wait(500ms)
+    parts = "#stage, .beats li, .controls button, .tally, [role=tab], .more, .tale-bar button, .readiness, aside"
+    boxes = tab.bounding_boxes(css(parts))
+    for i, box in boxes {
+      expect encloses(sideways, box) and not boxes[..i].any(other => other.overlaps(box))
+    }
+
+    expect tab.bounding_box(css("#stage")).width >= 520.0
+    expect encloses(sideways, tab.bounding_box(css("html")))
+    expect not tab.overflows_horizontally(css(if mode == "Build" { ".paper" } else { "aside" }))
+  }
+
+  tab.scroll_by(css("aside"), 0.0, 2000.0)
+  expect encloses(tab.bounding_box(css("aside")), tab.bounding_box(css(".additions")))
+  tab.resize(360, 740)
+  expect not tab.overflows_horizontally(css("html"))
+}
+
+test "a phone held sideways can get to the last tale on a full shelf" {
+  set_time_limit(120s)
+  tab = open_fair()
+  for i in 0..50 { shelve(tab, "{i}", Made(widest), is_heard: i == 49) }
+
+  tab.resize(844, 390)
+  tab.click("More tales")
+  wait(500ms)
+  expect encloses(sideways, tab.bounding_box(css("dialog")))
+  tab.scroll_by(css("dialog"), 0.0, 9000.0)
+  expect encloses(sideways, tab.bounding_box(css(".rows li:nth-child(50)")))
+}
+
+test "clicking about at random in the workshop breaks nothing" {
+  set_time_limit(120s)
+  tab = open_with_mine(ready_ghost(), code: short_win)
+  tab.click("Arrange")
+  tab.run_random_steps(40)
 }

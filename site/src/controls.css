@@ -20,4 +20,7 @@
   .controls { gap: 0.35rem; }
   .go { order: -1; height: 2.25rem; min-height: 0; }
   .tally { order: -1; }
+  .arranging { flex-wrap: nowrap; }
+  .arranging .tally { order: 0; white-space: nowrap; }
+  .arranging .group button { padding: 0 0.25rem; }
 }

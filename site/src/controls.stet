@@ -10,7 +10,7 @@ import ./workshop
 pub view Controls() {
   live laid = game.tale.rails_laid(editor.shown)
 
-  <div class="controls">
+  <div class="controls" class.arranging={workshop.is_arranging}>
     if not workshop.is_arranging {
       <button class="go" on.click={game.ride_or_skip()}>
         <Icon name={if show.is_running { icons.fast_forward } else { icons.play }}/>

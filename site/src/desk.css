@@ -20,7 +20,7 @@
 .desk :global(h3) { margin: 0; color: #9c2f3a; font-size: 0.8rem; letter-spacing: 0.08em; text-transform: uppercase; }
 .desk :global(p) { margin: 0; color: #6f5638; font: italic 0.95rem / 1.25 var(--font-heading); }
 .desk :global(:is(input, select)) { width: 100%; min-width: 0; border-color: #8a6a3c; background-color: #fffdf5; color: inherit; }
-form button { border: 1px solid #8a6a3c; background: none; color: inherit; }
+form button { align-self: end; border: 1px solid #8a6a3c; background: none; color: inherit; }
 label { gap: 0; margin: 0; font-size: 0.75rem; }
 
 .title { display: flex; align-items: center; gap: 0.5rem; }
@@ -30,8 +30,9 @@ label { gap: 0; margin: 0; font-size: 0.75rem; }
 
 .tile {
   position: relative;
-  display: grid;
-  place-items: center;
+  display: flex;
+  align-items: center;
+  justify-content: center;
   aspect-ratio: 1;
   border: 2px dashed transparent;
   border-radius: 50%;
@@ -48,6 +49,7 @@ label { gap: 0; margin: 0; font-size: 0.75rem; }
 form { display: flex; flex-flow: row wrap; align-items: end; gap: 0.2rem 0.35rem; margin: 0; }
 form h3, form .brakes { flex: 1 0 100%; }
 form label { flex: 1 1 3rem; }
+form :is(input, select) { font-size: 0.9rem; }
 
 @media (max-width: 60rem) {
   .desk { flex: auto; min-height: 0; contain: none; }

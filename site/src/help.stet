@@ -35,10 +35,14 @@ pub view Help() {
             "A line joins where it starts or ends, where it meets a loose end, or where it runs onto the platform."
           </li>
           <li><b>"The car can jump a gap, "</b>"which saves rails for a gold star."</li>
+          <li>
+            <b>"Make a tale of your own "</b>
+            "under More tales. Arrange it, build a track that wins, and send it to a friend."
+          </li>
         </ul>
         <div>
           <shortcuts.Sheet commands={keys.commands}/>
-          <p>"On the picture, the arrow keys move the pen, and Enter puts it down or lifts it."</p>
+          <p>"On the picture, the arrow keys move the pen, and Enter puts it down or lifts it. In Arrange, they carry the chosen piece."</p>
         </div>
       </div>
       <footer><button class="primary" on.click={@is_open = false}>"Got it"</button></footer>

@@ -17,6 +17,8 @@ header { display: flex; flex-wrap: wrap; align-items: center; gap: 0.5rem; }
 h2 { margin: 0 auto 0 0; color: var(--gold); font-size: 1.5rem; }
 h2 small { color: var(--dim); font: 0.8rem var(--font-sans); }
 
+header button:not(.primary, .ghost) { border: 2px solid var(--edge); background: var(--night); color: var(--cream); }
+
 .rows { display: grid; grid-template-columns: repeat(auto-fit, minmax(17rem, 1fr)); gap: 1rem 2rem; outline: none; }
 
 h3 {
@@ -49,8 +51,10 @@ li { display: grid; grid-template-columns: minmax(0, 1fr) auto; align-items: cen
 .book[aria-current="true"] { border-color: var(--gold); }
 .book b { font: 700 1rem var(--font-heading); overflow-wrap: anywhere; }
 .mark { grid-area: mark; }
+.badge { background: var(--edge); color: var(--cream); }
+.badge.success { background: var(--mint); color: var(--night); }
 .mark :global(.medal) { position: static; display: block; scale: 1.3; }
 
 @media (max-height: 30rem) and (min-width: 40rem) {
-  .more { height: 2rem; }
+  .more { height: 2rem; padding: 0 0.6rem; }
 }

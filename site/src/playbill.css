@@ -1,6 +1,7 @@
 section { grid-area: playbill; display: flex; flex-wrap: wrap; align-items: center; gap: 0.4rem 1.25rem; }
 h2 { margin: 0; font-size: 1.3rem; overflow-wrap: anywhere; }
-ol { display: flex; flex-wrap: wrap; gap: 0.3rem 0.9rem; margin: 0; padding: 0; list-style: none; }
+ol { display: flex; min-height: 1.8rem; flex-wrap: wrap; gap: 0.3rem 0.9rem; margin: 0; padding: 0; list-style: none; }
+p { margin: 0; color: var(--dim); font-size: 0.8rem; }
 
 li {
   position: relative;
@@ -24,7 +25,8 @@ li:not(:last-child)::after { content: "›" / ""; position: absolute; right: -0.
 @media (max-height: 30rem) and (min-width: 40rem) {
   section { display: contents; }
   h2 { grid-area: title; font-size: 0.95rem; }
-  ol { grid-area: beats; }
+  h2.arranging { display: none; }
+  ol, p { grid-area: beats; min-height: 1.3rem; }
   li { padding-block: 0; font-size: 0.75rem; }
   li span { font-size: 0.9rem; }
 }

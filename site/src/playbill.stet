@@ -1,10 +1,12 @@
 // The tale's title and its scenes, which light up as the ride tells them.
 import ./game
 import ./show
+import ./workshop
 
 pub view Playbill() {
   <section>
-    <h2>{game.tale.title}</h2>
+    <h2 class.arranging={workshop.is_arranging}>{game.tale.title}</h2>
+    if game.tale.beats.is_empty() { <p>"No scenes are in order yet."</p> }
     <ol class="beats" aria-label="The tale to tell">
       for i, beat in game.tale.beats key i {
         <li

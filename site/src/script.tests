@@ -93,3 +93,16 @@ test "the keys move a scene down the order, and its line and the focus go with i
   expect tab.value("Line for scene 4, Ghost") == "Boo!"
   expect readiness(tab) == "Draft: it needs a winning ride."
 }
+
+test "a scene is moved in the order by the mouse, or by two taps" {
+  set_time_limit(120s)
+  tab = arrange_ghost()
+  if each(true, false) {
+    tab.drag("Move Frog", "Move Feast")
+  } else {
+    tab.tap("Move Frog")
+    tab.tap("Move Feast")
+  }
+
+  expect order_of(tab) == ["Ghost", "Ghost", "Feast", "Frog"]
+}

@@ -9,22 +9,20 @@ pub view TaleBar(made: Made) {
     if game.is_mine {
       <div class="group" role="group" aria-label="Workshop">
         <button aria-pressed={workshop.is_arranging} on.click={workshop.enter()}>"Arrange"</button>
-        <button aria-pressed={not workshop.is_arranging} on.click={workshop.leave()}>
-          "Build"
-        </button>
+        <button aria-pressed={not workshop.is_arranging} on.click={workshop.leave()}>"Build"</button>
       </div>
     }
     <button class="share" disabled={not made.is_ready()} on.click={sharing.share_tale()}>
       "Share this tale"
     </button>
-    if game.is_mine {
-      <p class="readiness" aria-live="polite">
-        if made.is_ready() {
-          <b class="ready">"Ready"</b> " to send to a friend."
-        } else {
-          <b>"Draft"</b> ": it needs {made.lacks().join(" and ")}."
-        }
-      </p>
-    }
   </div>
+  if game.is_mine {
+    <p class="readiness" aria-live="polite">
+      if made.is_ready() {
+        <b class="ready">"Ready"</b> " to send to a friend."
+      } else {
+        <b>"Draft"</b> ": it needs {made.lacks().join(" and ")}."
+      }
+    </p>
+  }
 }

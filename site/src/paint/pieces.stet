@@ -22,7 +22,7 @@ pub fn ghost(pen: CanvasRenderingContext2D, piece: Piece, design: Design, second
   pen.restore()
 }
 
-// The dashes round it are red where it would be refused.
+// The dashes round it are red where it would be refused. A hoop's leave a gap for its name.
 pub fn halo(pen: CanvasRenderingContext2D, piece: Piece, design: Design) {
   place = piece.place(design)
   (x, y) = (place.x, y_of(place.height))
@@ -30,7 +30,7 @@ pub fn halo(pen: CanvasRenderingContext2D, piece: Piece, design: Design) {
   match piece {
     :ramp => pen.round_rect(x - 68.0, y - 50.0, 124, 90, 16)
     :platform => pen.round_rect(x - 18.0, y - 76.0, 196, 116, 16)
-    :hoop(_) => pen.arc(x, y, 50, 0, tau)
+    :hoop(_) => pen.arc(x, y, 50, 0.36 * tau, 1.14 * tau)
   }
 
   dashes(pen, if design.fault() is none { mint } else { "#ff6b6b" }, 4.0, 9.0, 9.0)
