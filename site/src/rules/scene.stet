@@ -79,7 +79,7 @@ pub fn Hoop.is_entered(self, trail: [Car], step: Int) -> Bool {
 
 // How far the wheels had risen or dropped in the step that entered this hoop, at a place inside it.
 fn Hoop.met_after(self, trail: [Car], step: Int) -> Int {
-  proved require 0 < step < trail.size
+  require 0 < step < trail.size
 
   height: Int = if @surrounds(trail[step]) { trail[step].height } else { @height * fine }
   (height - trail[step - 1].height).abs()
