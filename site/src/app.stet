@@ -7,6 +7,7 @@ import ./desk { Desk }
 import ./game
 import ./help { Help }
 import ./keys
+import ./library
 import ./medal { Medal }
 import ./more_tales { MoreTales }
 import ./organ { SoundButton }
@@ -16,6 +17,10 @@ import ./stage { Stage }
 import ./tale_bar { TaleBar }
 import ./ticket { Ticket }
 import ./workshop
+
+// Nothing takes a tale off the shelf, or forgets a track or a star, until the player has said yes.
+claim before library.remove(_) { dialog.confirm returned true }
+claim before game.delete(_) { dialog.confirm returned true }
 
 const tale_numbers = List.filled_by(tales.size, number => Int(number))
 

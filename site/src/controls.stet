@@ -23,7 +23,9 @@ pub view Controls() {
         <ToolButton tool={:bend} tip="Pull track up or down">
           <Icon name={icons.spline}/>"Bend"
         </ToolButton>
-        <ToolButton tool={:erase} tip="Rub track out"><Icon name={icons.eraser}/>"Erase"</ToolButton>
+        <ToolButton tool={:erase} tip="Rub track out">
+          <Icon name={icons.eraser}/>"Erase"
+        </ToolButton>
       </div>
     }
     <div class="group">
@@ -46,7 +48,9 @@ pub view Controls() {
       if not workshop.is_arranging {
         <button
           aria-label="Clear"
-          data-tip={if editor.bench.is_borrowed() { "Put this ride away" } else { "Clear the track" }}
+          data-tip={
+            if editor.bench.is_borrowed() { "Put this ride away" } else { "Clear the track" }
+          }
           disabled={@laid == 0 and not editor.bench.is_borrowed()}
           on.click={editor.clear()}
         >
@@ -55,7 +59,11 @@ pub view Controls() {
       }
     </div>
     <div class="group">
-      <button aria-pressed={game.shows_hint and game.has_hint} disabled={not game.has_hint} on.click={game.toggle_hint()}>
+      <button
+        aria-pressed={game.shows_hint and game.has_hint}
+        disabled={not game.has_hint}
+        on.click={game.toggle_hint()}
+      >
         <Icon name={icons.lightbulb}/>"Hint"
       </button>
     </div>

@@ -42,7 +42,9 @@ pub view Help() {
         </ul>
         <div>
           <shortcuts.Sheet commands={keys.commands}/>
-          <p>"On the picture, the arrow keys move the pen, and Enter puts it down or lifts it. In Arrange, they carry the chosen piece."</p>
+          <p>
+            "On the picture, the arrow keys move the pen, and Enter puts it down or lifts it. In Arrange, they carry the chosen piece."
+          </p>
         </div>
       </div>
       <footer><button class="primary" on.click={@is_open = false}>"Got it"</button></footer>

@@ -111,7 +111,13 @@ pub fn start_tale(tab: BrowserTab, button: Str = "New tale") {
 }
 
 // Saves a tale under this id, as another tab would.
-pub fn shelve(tab: BrowserTab, id: Str, made: Made, is_received: Bool = false, is_heard: Bool = true) {
+pub fn shelve(
+  tab: BrowserTab,
+  id: Str,
+  made: Made,
+  is_received: Bool = false,
+  is_heard: Bool = true,
+) {
   text = Entry { id, made, is_received, number: 0 }.encode()
   tab.store(:local, "tale/{id}", text, is_heard: is_heard)
 }
@@ -147,7 +153,8 @@ pub fn readiness(tab: BrowserTab) -> Text { tab.texts(css(".readiness"))[0] }
 pub fn gold_figure(tab: BrowserTab) -> Text { tab.texts(css(".tally small"))[0] }
 
 pub fn is_ready_at(tab: BrowserTab, gold: Int) -> Bool {
-  readiness(tab) == "Ready to send to a friend." and gold_figure(tab) == "Gold star: {gold} or fewer"
+  readiness(tab) == "Ready to send to a friend."
+    and gold_figure(tab) == "Gold star: {gold} or fewer"
 }
 
 // Draws The Shy Ghost's win, with 30 rails or 28.
@@ -160,7 +167,7 @@ pub fn draw_ghost(tab: BrowserTab, rails: Int) {
 
 pub fn shows_ghosts_story(tab: BrowserTab) -> Bool {
   tab.texts(css(".words"))
-    == ["A frog stared at them.", "Boo!", `<b>Sorry</b> & "bye" #1.`, "Crème for all 🍰"]
+      == ["A frog stared at them.", "Boo!", `<b>Sorry</b> & "bye" #1.`, "Crème for all 🍰"]
     and tab.texts(css("aside small")) == ["Frog", "Ghost", "Ghost, backward", "Feast, backward"]
     and tab.count(css(".muddled")) == 0
     and tab.is_visible("The End.")

@@ -1,5 +1,5 @@
-// Keeps the shelf in the browser. Each tale has a key of its own, and a tab writes only the one that
-// it changed, so two tabs that save at the same moment can't lose each other's tales.
+// Keeps the shelf in the browser. Each tale has a key of its own, and a tab writes only the one
+// that it changed, so two tabs that save at the same moment can't lose each other's tales.
 import page
 import storage
 import widgets/toasts

@@ -64,7 +64,8 @@ test "a full shelf refuses a new tale or a remix, even if it hasn't heard of the
   for i in 0..50 { shelve(tab, "{i}", ready_ghost(), is_heard: i < 49) }
 
   start_tale(tab, button: each("New tale", "Remix"))
-  expect tab.is_visible("The shelf is full. Delete one of its 50 tales to make room.") and tab.count(css(".book")) == 50
+  expect tab.is_visible("The shelf is full. Delete one of its 50 tales to make room.")
+    and tab.count(css(".book")) == 50
   expect title_of(tab) == "The Dragon at the Wedding"
 }
 

@@ -9,7 +9,9 @@ pub view TaleBar(made: Made) {
     if game.is_mine {
       <div class="group" role="group" aria-label="Workshop">
         <button aria-pressed={workshop.is_arranging} on.click={workshop.enter()}>"Arrange"</button>
-        <button aria-pressed={not workshop.is_arranging} on.click={workshop.leave()}>"Build"</button>
+        <button aria-pressed={not workshop.is_arranging} on.click={workshop.leave()}>
+          "Build"
+        </button>
       </div>
     }
     <button class="share" disabled={not made.is_ready()} on.click={sharing.share_tale()}>

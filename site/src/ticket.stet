@@ -60,7 +60,9 @@ view Verdict(ride: Ride) {
       }
     }
     <div class="row">
-      if sharing.can_share { <button on.click={sharing.share_ride()}>"Share this ride"</button> }
+      if sharing.can_share {
+        <button on.click={sharing.share_ride()}>"Share this ride"</button>
+      }
       if ride.is_won and game.tale_number is some(number) and number + 1 < tales.size {
         <button class="next" on.click={game.open_tale(tales[number + 1].id)}>"Next tale"</button>
       }

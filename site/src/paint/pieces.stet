@@ -38,5 +38,12 @@ pub fn halo(pen: CanvasRenderingContext2D, piece: Piece, design: Design) {
 
 pub fn invitation(pen: CanvasRenderingContext2D, piece: Piece, design: Design) {
   place = piece.place(design)
-  sign(pen, "Tap where {piece.title()} should hang", place.x.clamp(140.0, 1060.0), y_of(place.height) + 66.0, gold, night)
+  sign(
+    pen,
+    "Tap where {piece.title()} should hang",
+    place.x.clamp(140.0, 1060.0),
+    y_of(place.height) + 66.0,
+    gold,
+    night,
+  )
 }

@@ -28,7 +28,21 @@ pub fn Made.new(design: Design, win: Text? = none) -> Made {
   made
 }
 
-pub fn Made.after(self, change: Change) -> Made { Made(@design.after(change), win: @win) }
+pub fn Made.after(self, change: Change) -> Made {
+  spec changed = @design.after(change)
+  claim succeeds == changed.keeps_rules()
+  claim if succeeds {
+    result.design == changed
+      and result.win
+        == (if @win is some(code) and rails_to_win(changed, code) is not none {
+          @win
+        } else {
+          none
+        })
+  }
+
+  Made(@design.after(change), win: @win)
+}
 
 // Returns none unless the blueprint is a track that wins.
 fn rails_to_win(design: Design, code: Str) -> Int? {

@@ -24,10 +24,21 @@ pub table Refusal | reason: Str {
 pub fn pack(made: Made, ride: Track?) -> Text? {
   claim (result is not none) == made.is_ready()
   claim if result is not none { made.is_won_by_its_hint() }
+  claim if result is some(letters) and ride is none { holds(letters, made) }
 
   if not made.is_ready() { return none }
   code = ride.map(track => blueprint.encode(made.design.ground(), track))
-  codec.base64_url(json.encode(Packed { design: made.design, win: try made.win, ride: code }))
+  text = json.encode(Packed { design: made.design, win: try made.win, ride: code })
+  proof codec.base64_round_trip(text.bytes, codec.base64_url_safe)
+  codec.base64_url(text)
+}
+
+// Whether these letters stand for this tale, with no ride.
+spec fn holds(letters: Str, made: Made) -> Bool {
+  codec.base64_decoded_strict(letters.bytes, codec.base64_url_safe) is some(bytes)
+    and bytes.utf8() is some(text)
+    and made.win is some(win)
+    and json.means(text, Packed { design: made.design, win })
 }
 
 pub fn unpack(letters: Str) -> Parcel {
@@ -35,6 +46,13 @@ pub fn unpack(letters: Str) -> Parcel {
   claim if succeeds { result.made.is_ready() and result.made.is_won_by_its_hint() }
   claim if succeeds and result.ride is some(track) {
     track.is_built_on(result.made.tale().bare_track())
+  }
+
+  // A friend can open every tale that's shared, and gets that very tale.
+  claim every sent: Made {
+    if sent.is_ready() and holds(letters, sent) {
+      succeeds and result == Parcel { made: sent, ride: none }
+    }
   }
 
   bytes = codec.from_base64_exact(letters, codec.base64_url_safe) else fail Refusal.cut_short
