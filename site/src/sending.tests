@@ -4,8 +4,14 @@ import ./helpers {
   ride_to_end, saved_tale, shelf_of, shelve, shows_ghosts_hint, shows_ghosts_story, start_tale,
   tally, title_of,
 }
+import ./rules/blueprint
+import ./rules/design { Design }
 import ./rules/helpers as rules { forged, long_win, ready_ghost, short_win, shy_ghost, wolf_at }
 import ./rules/made { Made }
+import ./rules/scene { Hoop, Scene }
+import ./rules/tale { Beat }
+import ./rules/tales { tales }
+import ./rules/track { Rail }
 
 with test_tabs
 
@@ -145,4 +151,34 @@ test "a link leaves the eight their tracks and marks" {
   tab.click("Skip")
   tab.click(css("[role=tab]:first-child"))
   expect tally(tab) == "44 rails" and tab.texts(css(".medal")) == ["✓"]
+}
+
+// Tale 8 with all 17 scenes, the longest words, and a win that has every rail there's room for.
+pub fn largest() -> Made {
+  var design = Design { ..Design.of(tales[7]), title: "🍰".repeat(40) }
+  design.order = design.order.map(beat => Beat { ..beat, words: "🍰".repeat(100) })
+  for i, scene in Scene.all.filter(scene => design.hoop(scene) is none) {
+    design = design.after(:hang(Hoop { scene, x: 1075 + 85 * (i % 2), height: 40 + 85 * (i / 2) }))
+  }
+
+  var track = tales[7].hinted_track()
+  spare = 250 - track.rails.size
+  track.rails.append(List.filled_by(spare, i => Rail { column: 29, left: 300, right: 100 + i }))
+  Made(design, win: blueprint.encode(tales[7], track))
+}
+
+test "the largest tale and ride come by a link, as the last on a shelf of others like it" {
+  set_time_limit(180s)
+  made = largest()
+  tab = open_fair()
+  for i in 0..49 {
+    shelve(tab, "{i}", made.after(:retitle("{i}")), is_heard: false)
+  }
+
+  tab.visit(link_to(made, ride: made.win))
+  tab.click("Skip")
+  expect tab.is_visible("A tale well told!") and tally(tab) == "245 rails"
+  expect tab.texts(css(".words")) == List.filled(8, "🍰".repeat(100))
+  tab.reload()
+  expect saved_tale(tab) == made and made.design.hoops.size == 17 and shelf_of(tab).size == 50
 }
