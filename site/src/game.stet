@@ -7,6 +7,7 @@ import ./rules/blueprint
 import ./rules/made { Made }
 import ./rules/progress { Progress }
 import ./rules/tales { tales }
+import ./rules/track { Track }
 import ./show
 import ./workshop
 
@@ -78,6 +79,11 @@ fn follow_other_tab() {
   if blueprint.encode(@tale, latest) != blueprint.encode(@tale, editor.bench.own) {
     editor.catch_up(latest)
   }
+}
+
+// This compares blueprints for the same reason.
+pub fn is_kept_win(track: Track) -> Bool {
+  @kept_win is some(kept) and blueprint.encode(@tale, kept) == blueprint.encode(@tale, track)
 }
 
 pub fn toggle_hint() {

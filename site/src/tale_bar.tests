@@ -1,8 +1,8 @@
 import test_tabs { css, role }
 import ./helpers {
   drag, draw_ghost, draw_wedding, gold_figure, is_ready_at, open_fair, open_with_hint_built,
-  open_with_mine, readiness, ride_to_end, shelf_of, shelve, shows_ghosts_hint, shows_ghosts_story,
-  start_tale, tally,
+  open_with_mine, readiness, ride_to_end, saved_tale, shelf_of, shelve, shows_ghosts_hint,
+  shows_ghosts_story, start_tale, tally,
 }
 import ./rules/helpers as rules { long_win, ready_ghost, shy_ghost }
 
@@ -66,4 +66,19 @@ test "a win doesn't replace a shorter one that another tab has saved" {
   expect is_ready_at(tab, 28)
   tab.reload()
   expect is_ready_at(tab, 28)
+}
+
+test "a win is known for the hint, whichever of its forks was switched first" {
+  set_time_limit(120s)
+  tab = open_with_mine(Made(shy_ghost), code: long_win)
+  for height in [520.0, 380.0] {
+    drag(tab, [(1040.0, height), (1120.0, height)])
+    drag(tab, [(1080.0, height), (1120.0, height - 60.0)])
+  }
+
+  for height in [320.0, 460.0] { drag(tab, [(1120.0, height)]) }
+
+  ride_to_end(tab)
+  expect saved_tale(tab).hint()?.shut.size == 2
+  expect tab.is_visible("You used 36 rails. That's the tale's hint, and its gold figure.")
 }

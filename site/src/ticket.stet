@@ -43,7 +43,7 @@ view Verdict(ride: Ride) {
       rails = game.tale.rails_laid(editor.built)
       if editor.bench.is_borrowed() {
         <p>"This shared ride has {rails} rails. Stars are for tracks of your own."</p>
-      } else if game.is_mine and game.kept_win == editor.built {
+      } else if game.is_mine and game.is_kept_win(editor.built) {
         <p>"You used {rails} rails. That's the tale's hint, and its gold figure."</p>
       } else if game.is_mine {
         <p>"You used {rails} rails. The hint is still your earlier win, with {game.tale.par}."</p>
