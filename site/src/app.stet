@@ -18,7 +18,7 @@ import ./tale_bar { TaleBar }
 import ./ticket { Ticket }
 import ./workshop
 
-// Nothing takes a tale off the shelf, or forgets a track or a star, until the player has said yes.
+// Nothing deletes a tale until the player has said yes, so a link never does.
 claim before library.remove(_) { dialog.confirm returned true }
 claim before game.delete(_) { dialog.confirm returned true }
 

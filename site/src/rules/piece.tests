@@ -1,4 +1,6 @@
+import ./blueprint
 import ./design { blank }
+import ./gesture { Gesture, Tool }
 import ./helpers { shy_ghost, wolf_at }
 
 fn move(piece: Piece, x: F64, height: F64) -> Change { piece.moved_to(Point { x, height }) }
@@ -40,4 +42,40 @@ test held_at {
   120.0, 476.0  => :ramp
   200.0, 140.0  => :platform
   200.0, 160.0  => none
+}
+
+// These are few, so that rails, the ramp and the platform often land on each other.
+type Across = Int where 0 <= it <= 7
+type Level = Int where 0 <= it <= 3
+data Spot { across: Across, level: Level }
+type Work = move(is_ramp: Bool, to: Spot) | use(Tool, from: Spot, to: Spot)
+
+fn Spot.point(self, side: F64) -> Point {
+  Point { x: side + F64(40 * @across), height: [20.0, 60.0, 80.0, 580.0][@level] }
+}
+
+test "wherever the ramp and the platform go, no rail moves, and every tool still works" (
+  steps: [Work; 12],
+  is_on_right: Bool,
+) {
+  side = if is_on_right { 920.0 } else { 0.0 }
+  var design = copy blank, code = ""
+  for step in steps {
+    bare = design.ground().bare_track()
+    track = blueprint.fit(design.ground(), code) else panic("the track was lost")
+    match step {
+      :move(is_ramp, to) => {
+        piece: Piece = if is_ramp { :ramp } else { :platform }
+        moved = design.after(piece.moved_to(to.point(side)))
+        if moved.fault() is none { design = moved }
+        after = blueprint.fit(design.ground(), code) else panic("the track was lost")
+        expect track.rails[5..].all(rail => after.rails.has(rail))
+      }
+      :use(tool, from, to) => {
+        var gesture = Gesture(tool, track, bare, from.point(side), 24.0)
+        gesture.move_to(to.point(side))
+        code = blueprint.encode(design.ground(), gesture.outcome())
+      }
+    }
+  }
 }
