@@ -17,8 +17,8 @@ It's written in Stet, whose pages are experimental. It has been tried only in Ch
 - Draw off that hill, below where the car stalls, to make a **fork**. The car runs straight through
   it one way, and follows the arrow the other way. Tap an arrow to switch it. Arrows that would
   cover each other move back along their branches. In a crowd of forks they may still overlap.
-- End on the station's platform, and press **Ride!** Then **Bend** or **Erase** what went wrong. **Hint** shows
-  a track that wins.
+- End on the station's platform, and press **Ride!** Then **Bend** or **Erase** what went wrong.
+  **Hint** shows a track that wins.
 - The car can jump gaps, and a win with few enough rails earns a gold star.
 - If the car ends up outside the picture, a sign at that edge points after it until the ride is
   cleared.
@@ -39,7 +39,8 @@ It's written in Stet, whose pages are experimental. It has been tried only in Ch
 - A track can have 250 rails, counting the ramp and the platform.
 - No rail can be laid onto the top of the ramp, so a line from behind the car just goes on down it.
   An old save that has one there keeps it.
-- A link that's cut off between two rails opens as a shorter track, with no warning.
+- A link to a ride in one of the eight that's cut off between two rails opens as a shorter track,
+  with no warning.
 - A car that creeps off a loose end can drop through a rail that it hasn't the energy to get onto. To
   see that, put `#wedding.08nit40b2shc0do7io` after the page's address.
 
@@ -57,7 +58,8 @@ It's written in Stet, whose pages are experimental. It has been tried only in Ch
 ## Tales of your own
 
 **More tales** opens the shelf, where **New tale** starts one and **Remix** copies the open one.
-**Arrange** and **Build** switch between the tale and its track.
+**Arrange** and **Build** switch between the tale and its track, and so does the A key. R and the
+tools' keys go back to building.
 
 ### Arranging
 
@@ -74,6 +76,7 @@ It's written in Stet, whose pages are experimental. It has been tried only in Ch
 - The tale and its track share one Undo. A move is one step, and so is a spell of typing in one field.
 - Your rails stay where they are when the tale changes. One that the ramp or the platform lies exactly
   on isn't counted, and comes back when that moves on, unless you've changed the track meanwhile.
+- Changing a tale puts away a shared ride that's on show.
 - A remix keeps the title, and leaves behind the track, the hint, the gold figure and the tip.
 
 ### Sending
@@ -95,14 +98,16 @@ It's written in Stet, whose pages are experimental. It has been tried only in Ch
 - A link to exactly a tale that's there, with the same hint, just opens it, even if it's your own.
 - Deleting a tale asks first, and takes its track and its mark too.
 - A tab takes up another's change to the open tale, and its Undo starts again from there. If the tale
-  was deleted, it goes to tale 1.
+  was deleted, it goes to tale 1. If two tabs change one tale within a few milliseconds, the later
+  change stands.
 
 ## The rules
 
 ### Proved of every ride
 
-These hold for every tale, and every track that can be drawn, saved or put in a link. The claims are
-on `Ride.new` and `Car.next`, and in `scene.stet` and `story.stet`, all in `site/src/rules`.
+These hold for every tale, made ones too, and every track that can be drawn, saved or put in a link.
+The claims are on `Ride.new` and `Car.next`, and in `scene.stet` and `story.stet`, all in
+`site/src/rules`.
 
 - Reading a link's track never panics, and nor does working out its ride, its story or its advice.
 - The car starts at rest on the ramp, and never climbs above its starting height.
@@ -155,6 +160,29 @@ only tested that none does.
   too, apart from such a rail, and one at a joint that the pen laid a rail from or brought onto the
   platform.
 
+### Proved of made tales
+
+The claims are in `design.stet`, `made.stet`, `shelf.stet` and `parcel.stet`, and one is in `app.stet`.
+That the page hands these rules the right tale, and saves and shows what they give back, is only
+tested.
+
+- A tale is accepted, from a change, a save or a link, exactly when it keeps the rules under Arranging
+  on places, touching, brakes, lengths and the order. Which reason a refusal gives is only tested.
+- It's ridden with its own hoops, ramp, platform and order, and a blank line gets the stock one. Its
+  platform is clear below its ramp, so what's proved of gestures holds in it too.
+- Removing a hoop takes just that scene out of the order. What the other changes do is only tested.
+- A win is kept exactly when it's shorter than the kept one, or the first. After a change, it stays
+  exactly when it still wins.
+- A tale can be packed into a link exactly when it's ready. Every tale that's packed, or unpacked from
+  a link, is won by its own hint, with just the gold figure's rails. That's because the hint is ridden
+  at every change and for every link, and is dropped or refused if it loses.
+- Unpacking never panics, and a tale's own link unpacks as that very tale. That a ride comes through
+  with it, and that a link that's cut short is refused, are only tested.
+- Adding or receiving a tale leaves every other on the shelf as it was, and is refused exactly when it
+  would be a 51st. One that's already there isn't added. Telling that two are the same is only tested.
+- Reworking a tale changes no other, and never a received one.
+- The page deletes a tale only after a yes to its question.
+
 ### Checked as it's built or run
 
 - No two hoops of a tale touch or have the same scene, and its hoops, ramp and platform are in the
@@ -167,7 +195,7 @@ only tested that none does.
 - A flight is a parabola, and which rail it lands on. A landing keeps the speed that's along the rail.
 - The shape of a rail between its joints. The car and the picture use the same function for it.
 - A hoop is the circle that's drawn. It's the car's wheels that have to enter it.
-- Every tale can be won, by an unsteady hand too, and every gold star can be earned.
+- Each of the eight can be won, by an unsteady hand too, and its gold star can be earned.
 - Which lines join the platform. No line joins the top of the ramp, so the car starts.
 - What drawing, bending and erasing do to the player's own rails, which arrow a tap means, undo and
   the keys. Only the mouse, finger or keyboard that began a line steers it.
@@ -178,6 +206,9 @@ only tested that none does.
   player's track.
 - What the advice says, what the ticket, the tally and the canvas show, and that every tale fits a
   phone at 844 by 390.
+- Which piece a press means, where it snaps to, and Undo in the workshop. Rails stay where they are as
+  the tale changes.
+- The shelf survives a reload, tabs keep each other's tales, and a link loses no track or star.
 - Tracks that the first version saved still open, and the car takes the same path on them.
 
 The sound is neither. Tests run its code, but nobody has listened to it.
@@ -185,10 +216,12 @@ The sound is neither. Tests run its code, but nobody has listened to it.
 ## The code
 
 In `site/src`, `rules/` has the plain functions, with no vars or views, and `paint/` draws on the
-canvas. `game`, `editor` and `show` hold the state, and the other files are the views and their input.
-In `rules/`, `losses.stet` and `proofs/` are only for the proofs.
+canvas. `game`, `editor`, `workshop`, `library` and `show` hold the state, and the other files are
+the views and their input. In `rules/`, `losses.stet` and `proofs/` are only for the proofs.
 
-The page uses Stet's look, icons, tabs, dialog, toasts, tooltips, shortcuts and extra/undo. It leaves
-out extra/zoomable, which pans by a drag and by the arrow keys, since here both of those draw track.
-So on a phone, it's best played sideways. The controls and the ticket are then beside the picture,
-and a verdict goes at the top of the ticket, with the story to scroll below it.
+The page uses Stet's look, icons, tabs, dialog, toasts, tooltips, shortcuts, extra/undo and
+extra/sortable. The shelf is a plain list, since extra/data_table's columns, search and pages would
+crowd a phone, and it has just titles and marks. The page also leaves out extra/zoomable, which pans
+by a drag and by the arrow keys, since here both of those draw track. So on a phone, it's best
+played sideways. The controls and the ticket are then beside the picture, and a verdict goes at the
+top of the ticket, with the story to scroll below it.
