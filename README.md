@@ -11,6 +11,13 @@ It's written in Stet, whose pages are experimental. It has been tried only in Ch
     stet prove          # proves the claims
     stet test           # runs the tests, which need Node 22.15 and Chromium
 
+## Open question
+
+**Should a tale be sent with a gold figure below its hint's rails?** The Gold field has no lower limit,
+but every tale that's shared has to be won, with gold, by its own hint. That rule is kept. So such a
+figure is taken and stays, and the tale is a draft until you win in that many rails, raise the figure
+or empty the field.
+
 ## How to play
 
 - **Draw** from the ramp, through the scenes' hoops, and up a hill that's too tall to climb.
@@ -70,6 +77,7 @@ tools' keys go back to building.
 - A title has up to 40 characters. The order has up to 8 hung scenes, each with a line of up to 100.
   A character is a Unicode code point, so 🍰 is one and a flag is two.
 - A blank title shows as "Untitled", and a blank line prints the scene's stock forward line.
+- What an empty field shows is only a suggestion, in pale italics inside a dashed edge.
 - Hoops that aren't in the order are decoys. Removing a hoop removes it from the order.
 - A change is refused, with the reason, if two hoops would touch, a hoop would cover the top of the
   ramp, or the platform wouldn't be over 12 units below the ramp's foot. So is text that's too long.
@@ -79,15 +87,27 @@ tools' keys go back to building.
 - Changing a tale puts away a shared ride that's on show.
 - A remix keeps the title, and leaves behind the track, the hint, the gold figure and the tip.
 
+### The gold figure
+
+- **Gold**, in Arrange, takes a whole number of rails from 0 to 245, in plain digits. While it's empty,
+  as it is in a new tale or a remix, the figure is the hint's rails.
+- Enter or leaving the field sets it, as one step of Undo, and so does sharing. Escape drops what
+  you were typing. Other text is refused with the reason, and the field goes back to what it had.
+- A typed figure stays through new wins, changes to the tale and a reload. It never changes how a
+  track rides, or whether it wins.
+- Where the figure isn't the hint's rails, the tally and your own verdicts give both.
+- Both kinds of link carry it. A friend earns gold with that many rails or fewer, and passes it on.
+
 ### Sending
 
-- Your shortest win on a track of your own is kept as the Hint, arrows included, and its rails are the
-  gold figure. A tie keeps the earlier. After a change to the tale, it's kept only if it still wins.
+- Your shortest win on a track of your own is kept as the Hint, arrows included. A tie keeps the
+  earlier. After a change to the tale, it's kept only if it still wins.
 - Undo and Redo bring back the win that the tale had then, unless a shorter one since wins there too.
-- A tale with a kept win and at least 2 scenes in order is **ready**. Any other is a **draft**, which
-  says what it lacks. Neither a draft nor a ride in one can be shared.
+- A tale with a kept win that earns its gold, and at least 2 scenes in order, is **ready**. Any other
+  is a **draft**, which says what it lacks. Neither a draft nor a ride in one can be shared.
 - **Share this tale** copies a link that holds all of it. **Share this ride** brings the tale along.
-- A link is refused, and changes nothing, if it's cut short, breaks a rule, or its hint doesn't win.
+- A link is refused, and changes nothing, if it's cut short, breaks a rule, or its hint doesn't win
+  with gold.
 - A received tale can be played for a mark, shared on or remixed. Nothing changes it, not even a win
   that's shorter than its hint.
 
@@ -95,7 +115,8 @@ tools' keys go back to building.
 
 - It lists your own tales and then those received, each in order of title, and holds 50 in all. When
   it's full, a new tale, a remix and a link to another tale are refused.
-- A link to exactly a tale that's there, with the same hint, just opens it, even if it's your own.
+- A link to exactly a tale that's there, with the same hint and gold figure, just opens it, even if
+  it's your own. Whether the figure was typed doesn't count.
 - Deleting a tale asks first, and takes its track and its mark too.
 - A tab takes up another's change to the open tale, and its Undo starts again from there. If the tale
   was deleted, it goes to tale 1. If two tabs change one tale within a few milliseconds, the later
