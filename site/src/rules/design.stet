@@ -12,6 +12,7 @@ pub const grid = 5
 pub const longest_title = 40
 pub const longest_line = 100
 pub const longest_order = 8
+pub const highest_gold = 245
 
 pub const untitled = "Untitled"
 
@@ -21,13 +22,15 @@ pub table Brakes | label: Str               | strength: u16 | tip: Str {
 }
 
 // It may break the rules, since it can come from a link or a change that hasn't been judged yet.
-// The words in `order` are as they were typed, and may be blank.
+// The words in `order` are as they were typed, and may be blank. `gold` is the figure that the
+// maker typed, if they've typed one.
 pub data Design is Json {
   title: Text,
   hoops: List<Hoop>,
   order: List<Beat>,
   start: StartHeight,
   station: Station,
+  gold: Int? = none,
 }
 
 pub const blank = Design { ..Design.of(tales[0]), title: untitled, hoops: [], order: [] }
@@ -52,6 +55,8 @@ pub fn Design.shown_title(self) -> Text {
   if @title.is_blank() { untitled } else { @title }
 }
 
+pub fn Design.without_gold(self) -> Design { Design { ..self, gold: none } }
+
 // The order that the hoops were hung in can't be seen, so it doesn't count.
 pub fn Design.is_same_as(self, other: Design) -> Bool {
   Design { ..self, hoops: other.hoops } == other
@@ -69,6 +74,7 @@ pub type Fault =
   | not_hung
   | out_of_place
   | unknown_brakes
+  | bad_gold
 
 pub fn Fault.reason(self) -> Text {
   match self {
@@ -81,6 +87,7 @@ pub fn Fault.reason(self) -> Text {
     :not_hung => "Only a scene that's hung can be in the order."
     :out_of_place => "That place is off the fairground's grid."
     :unknown_brakes => "The brakes have to be the usual ones, or tale 7's."
+    :bad_gold => "Gold has to be a whole number of rails, {highest_gold} at most."
   }
 }
 
@@ -102,6 +109,7 @@ pub spec fn Design.keeps_rules(self) -> Bool {
     and (@station.brakes == 2400 or @station.brakes == 680)
     and @title.char_count() <= 40
     and @order.size <= 8
+    and (if @gold is some(rails) { 0 <= rails <= 245 })
     and (every beat in @order {
       beat.words.char_count() <= 100 and (any hoop in @hoops { hoop.scene == beat.scene })
     })
@@ -131,6 +139,7 @@ pub fn Design.fault(self) -> Fault? {
   if @order.size > longest_order { return :long_order }
   if @order.any(beat => beat.words.char_count() > longest_line) { return :long_line }
   if @order.any(beat => @hoop(beat.scene) is none) { return :not_hung }
+  if @gold is some(rails) and not (0 <= rails <= highest_gold) { return :bad_gold }
   none
 }
 
@@ -191,10 +200,18 @@ pub type Change =
   | write_line(Int, Text)
   | move_beat(from: Int, to: Int)
   | drop_beat(Int)
+  | set_gold(Int?)
 
 pub fn Design.after(self, change: Change) -> Design {
   claim if change is :unhang(scene) {
     result.hoop(scene) is none and result.order == @order.filter(beat => beat.scene != scene)
+  }
+
+  // Nothing but setting the gold figure changes it, and setting it changes nothing else.
+  claim if change is :set_gold(gold) {
+    result == Design { ..self, gold }
+  } else {
+    result.gold == @gold
   }
 
   var next = copy self
@@ -219,6 +236,7 @@ pub fn Design.after(self, change: Change) -> Design {
       next.order.insert(to, beat)
     }
     :drop_beat(at) => _ = next.order.remove(at)
+    :set_gold(gold) => next.gold = gold
   }
 
   next

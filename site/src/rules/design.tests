@@ -39,6 +39,11 @@ test fault_after {
   :write_line(0, "a".repeat(101))  => :long_line
   :add_beat(:wolf)                 => none
   :add_beat(:moon)                 => :not_hung
+  :set_gold(none)                  => none
+  :set_gold(0)                     => none
+  :set_gold(245)                   => none
+  :set_gold(246)                   => :bad_gold
+  :set_gold(-1)                    => :bad_gold
 }
 
 expect shy_ghost.after(wolf_at(80, 400)).after(:move_ramp(440)).fault() == :covers_ramp(:wolf)

@@ -57,6 +57,8 @@ pub const short_win = drawn([way_out, way_back])
 
 pub fn ready_ghost() -> Made { Made(shy_ghost, win: short_win) }
 
+pub fn ghost_with_gold(gold: Int?) -> Made { ready_ghost().after(:set_gold(gold)) }
+
 // A link's letters, whatever rules they break.
 pub fn forged(design: Design, win: Str, ride: Text? = none) -> Text {
   rest = ride.map(code => `,"ride":` + json.quote(code)) else ""

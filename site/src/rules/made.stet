@@ -57,37 +57,43 @@ pub fn Made.offer_win(edit self, code: Str) {
   claim @design == old @design
 
   // Only a win is kept, and only if it's shorter than the last, so a tie keeps the earlier.
-  spec best = old @gold()
+  spec best = old @hint_rails()
   spec is_better = rails_to_win(old @design, code) is some(rails) and rails < (best else rails + 1)
   claim if is_better { @win == code } else { @win == old @win }
 
-  // No ride takes away a tale's hint, or makes its gold easier.
-  claim if best is some(before) { @gold() is some(now) and now <= before }
+  // No ride takes away a tale's hint, or makes it longer or its gold easier.
+  claim if best is some(before) { @hint_rails() is some(now) and now <= before }
+  claim if old @gold() is some(before) { @gold() is some(now) and now <= before }
 
   offered = rails_to_win(@design, code) else return
-  if @gold() is some(kept) and kept <= offered { return }
+  if @hint_rails() is some(kept) and kept <= offered { return }
   @win = code
 }
 
 pub fn Made.hint(self) -> Track? { try blueprint.fit(@design.ground(), try @win) }
 
-pub fn Made.gold(self) -> Int? { @design.ground().rails_laid(try @hint()) }
+pub fn Made.hint_rails(self) -> Int? { @design.ground().rails_laid(try @hint()) }
 
-// A tale that has no win yet has no gold figure, and its `par` isn't shown.
+pub fn Made.gold(self) -> Int? { @design.gold else try @hint_rails() }
+
+// A tale that has no gold figure yet doesn't show its `par`.
 pub fn Made.tale(self) -> Tale { @design.tale(@gold() else 0) }
 
 pub fn Made.is_ready(self) -> Bool {
-  claim result == (@win is not none and @design.order.size >= 2)
+  spec earns_gold = @hint_rails() is some(rails) and rails <= (@design.gold else rails)
+  claim result == (@win is not none and earns_gold and @design.order.size >= 2)
   claim if result { @is_won_by_its_hint() }
 
   @lacks().is_empty()
 }
 
+// Nobody is sent a tale that can't be won, or a gold star that can't be earned.
 pub spec fn Made.is_won_by_its_hint(self) -> Bool {
   @hint() is some(track)
     and track.is_built_on(@tale().bare_track())
     and Ride(@tale(), track).is_won
-    and @tale().rails_laid(track) == @tale().par
+    and @tale().rails_laid(track) <= @tale().par
+    and (if @design.gold is none { @tale().rails_laid(track) == @tale().par })
 }
 
 // What it needs before it's ready.
@@ -95,9 +101,16 @@ pub fn Made.lacks(self) -> List<Text> {
   var needs = List<Text>()
   if @design.order.size < shortest_order { needs.push("{shortest_order} scenes in order") }
   if @win is none { needs.push("a winning ride") }
+  if @design.gold is some(gold) and @hint_rails() is some(rails) and rails > gold {
+    needs.push("a win in {gold.with_noun("rail", "rails")} or fewer")
+  }
+
   needs
 }
 
+// Whether the gold figure was typed doesn't count.
 pub fn Made.is_same_as(self, other: Made) -> Bool {
-  @design.is_same_as(other.design) and @hint() == other.hint()
+  @design.without_gold().is_same_as(other.design.without_gold())
+    and @hint() == other.hint()
+    and @gold() == other.gold()
 }

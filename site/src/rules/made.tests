@@ -1,6 +1,7 @@
 import ./design { Fault, blank }
 import ./helpers {
-  drawn, hilltop, long_win, ready_ghost, short_win, shy_ghost, way_back, way_out, wolf_at,
+  drawn, ghost_with_gold, hilltop, long_win, ready_ghost, short_win, shy_ghost, way_back, way_out,
+  wolf_at,
 }
 
 expect Made(blank).lacks() == ["2 scenes in order", "a winning ride"]
@@ -58,4 +59,27 @@ test "a tale with one scene in order is a draft, even with a win" {
 test "a tale with another hint is another tale" {
   expect ready_ghost().is_same_as(ready_ghost().after(wolf_at(1000, 200)))
   expect not ready_ghost().is_same_as(Made(shy_ghost, win: long_win))
+}
+
+test "a typed figure stays, and the hint is still the shortest win" {
+  gold = each(0, 28, 29, 35, 245)
+  var made = Made(shy_ghost).after(:set_gold(gold))
+  expect made.gold() == gold and made.lacks() == ["a winning ride"]
+  for (code, rails) in [(long_win, 30), (short_win, 28), (long_win, 28)] {
+    made.offer_win(code)
+    expect made.hint_rails() == rails and made.tale().par == gold
+    expect made.is_ready() == (rails <= gold)
+  }
+
+  expect made.after(wolf_at(560, 240)).gold() == gold
+  expect made.after(:set_gold(none)) == ready_ghost()
+}
+
+expect ghost_with_gold(27).lacks() == ["a win in 27 rails or fewer"]
+
+test "a tale with another gold figure is another tale, typed or not" {
+  expect ready_ghost().is_same_as(ghost_with_gold(28))
+  expect ghost_with_gold(28).is_same_as(ready_ghost())
+  expect not ghost_with_gold(30).is_same_as(each(ready_ghost(), ghost_with_gold(29)))
+  expect not ghost_with_gold(30).is_same_as(Made(shy_ghost, win: long_win))
 }

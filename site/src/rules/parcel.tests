@@ -1,5 +1,5 @@
 import ./design { Change }
-import ./helpers { forged, long_win, ready_ghost, short_win, shy_ghost, wolf_at }
+import ./helpers { forged, ghost_with_gold, long_win, ready_ghost, short_win, shy_ghost, wolf_at }
 import ./scene { Hoop }
 
 const long_ride = blueprint.decode(shy_ghost.ground(), long_win)
@@ -13,6 +13,13 @@ test "a tale comes out as it went in, with its ride" {
   ride = each(none, long_ride, some(shy_ghost.ground().bare_track()))
   expect unpack(packed(ride)) == Parcel { made: ready_ghost(), ride }
 }
+
+test "a gold figure comes through, with or without a ride" {
+  (made, ride) = (ghost_with_gold(each(28, 30, 245)), each(none, long_ride))
+  expect unpack(pack(made, ride) else "") == Parcel { made, ride }
+}
+
+expect pack(ghost_with_gold(each(0, 27)), each(none, long_ride)) is none
 
 test "any words come through as they were typed" (title: Text, words: Text) {
   made = ready_ghost()
@@ -38,6 +45,9 @@ test "a tale that breaks a rule is refused" {
     Change.retitle("a".repeat(41)),
     Change.write_line(0, "a".repeat(101)),
     Change.add_beat(:moon),
+    Change.set_gold(-1),
+    Change.set_gold(27),
+    Change.set_gold(246),
   )
   expect unpack(forged(shy_ghost.after(change), short_win)) fails Refusal.breaks_rule
 }
@@ -71,4 +81,4 @@ const first_link =
     + "Y2QxMXMxZXl2c3cxaG0xeW8xMjFramMwemgxYTgwd3dpMTQwdWJ5czAwcnN1M2MwcDlwZ2cwbXFrdGswazdnNm8waG"
     + "9ianMifQ"
 
-expect unpack(first_link).made == ready_ghost()
+expect unpack(first_link).made == ready_ghost() and unpack(first_link).made.gold() == 28

@@ -1,5 +1,5 @@
 import ./design { blank }
-import ./helpers { ready_ghost, wolf_at }
+import ./helpers { ghost_with_gold, ready_ghost, short_win, wolf_at }
 
 fn titled(title: Str) -> Made { Made(Design { ..blank, title }) }
 
@@ -44,10 +44,29 @@ test "tales are listed by title, and then as they came" {
 
 test "an entry is restored as it was saved, and a damaged one is passed over" {
   var shelf = Shelf(), restored = Shelf()
-  _ = shelf.add("a", each(ready_ghost(), titled("")), each(true, false))
+  _ = shelf.add("a", each(ready_ghost(), ghost_with_gold(20), titled("")), each(true, false))
   text = shelf.entries.values()[0].encode()
   restored.restore("a", text)
   restored.restore("b", text[..text.size - 1])
   restored.restore("c", text.replace(`"start":500`, `"start":100`))
   expect restored == shelf
+}
+
+// An entry from the first version that had a shelf.
+const first_entry =
+  `{"design":{"title":"The Shy Ghost","hoops":[{"scene":"frog","x":360,"height":320},`
+    + `{"scene":"ghost","x":720,"height":330},{"scene":"feast","x":480,"height":150},`
+    + `{"scene":"wolf","x":1000,"height":200}],"order":[{"scene":"frog","words":""},`
+    + `{"scene":"ghost","words":"Boo!"},{"scene":"ghost","words":"<b>Sorry</b> & \"bye\" #1."},`
+    + `{"scene":"feast","words":"Crème for all 🍰"}],"start":500,`
+    + `"station":{"column":3,"height":80,"brakes":2400}},`
+    + `"win":"`
+    + short_win
+    + `","is_received":true,"number":1}`
+
+test "a tale that was saved before gold could be typed has its hint's rails for gold" {
+  var shelf = Shelf()
+  shelf.restore("a", first_entry)
+  entry = shelf.entries.values()[0]
+  expect entry.made == ready_ghost() and entry.tale().par == 28 and entry.encode() == first_entry
 }
