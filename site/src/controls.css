@@ -15,6 +15,7 @@
 
 .tally { display: grid; margin: 0 0 0 auto; line-height: 1.25; text-align: right; }
 .tally small { color: var(--dim); }
+.hint-rails { margin-right: 0.4rem; color: var(--dim); font-size: 0.8rem; }
 
 @media (max-height: 30rem) and (min-width: 40rem) {
   .controls { gap: 0.35rem; }

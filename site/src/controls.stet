@@ -68,12 +68,17 @@ pub view Controls() {
       </button>
     </div>
     <p class="tally">
-      <b>{@laid.with_noun("rail", "rails")}</b>
+      <span>
+        if game.hint_rails is some(rails) and rails != game.gold {
+          <span class="hint-rails">"Hint: {rails}"</span> " "
+        }
+        <b>{@laid.with_noun("rail", "rails")}</b>
+      </span>
       <small>
         if editor.shown.rails.size >= most_rails {
           "There are no more rails"
-        } else if game.has_hint {
-          "Gold star: {game.tale.par} or fewer"
+        } else if game.gold is some(gold) {
+          "Gold star: {gold} or fewer"
         } else {
           "No gold figure yet"
         }

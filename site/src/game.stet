@@ -21,8 +21,12 @@ pub live made = @entry?.made
 pub live is_mine = @entry?.is_received == false
 pub live kept_win = if @made is some(made) { made.hint() } else { none }
 
-// A tale that nobody has won yet has neither a hint nor a gold figure.
+// A tale that nobody has won yet has no hint, and no gold figure unless one was typed.
 pub live has_hint = @made is none or @kept_win is not none
+pub live gold: Int? = if @made is some(made) { made.gold() } else { @tale.par }
+
+// The eight don't tell their hints' rails.
+pub live hint_rails = if @made is some(made) { made.hint_rails() } else { none }
 
 pub live tale_number: Int? = if @entry is none {
   tales.find_where(tale => tale.id == @open_id) else 0

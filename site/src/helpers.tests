@@ -152,6 +152,9 @@ pub fn readiness(tab: BrowserTab) -> Text { tab.texts(css(".readiness"))[0] }
 
 pub fn gold_figure(tab: BrowserTab) -> Text { tab.texts(css(".tally small"))[0] }
 
+// The tally gives the hint's rails only where they aren't the gold figure.
+pub fn hint_tally(tab: BrowserTab) -> Text { tab.texts(css(".hint-rails")).join("") }
+
 pub fn is_ready_at(tab: BrowserTab, gold: Int) -> Bool {
   readiness(tab) == "Ready to send to a friend."
     and gold_figure(tab) == "Gold star: {gold} or fewer"

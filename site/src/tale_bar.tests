@@ -1,10 +1,10 @@
 import test_tabs { css, role }
 import ./helpers {
-  drag, draw_ghost, draw_wedding, gold_figure, is_ready_at, open_fair, open_with_hint_built,
-  open_with_mine, readiness, ride_to_end, saved_tale, shelf_of, shelve, shows_ghosts_hint,
-  shows_ghosts_story, start_tale, tally,
+  drag, draw_ghost, draw_wedding, gold_figure, hint_tally, is_ready_at, open_fair,
+  open_with_hint_built, open_with_mine, readiness, ride_to_end, saved_tale, shelf_of, shelve,
+  shows_ghosts_hint, shows_ghosts_story, start_tale, tally,
 }
-import ./rules/helpers as rules { long_win, ready_ghost, shy_ghost }
+import ./rules/helpers as rules { ghost_with_gold, long_win, ready_ghost, shy_ghost }
 
 with test_tabs
 
@@ -54,7 +54,7 @@ test "a remix of tale 1 gets a gold figure of its own, and tale 1 is as it was" 
 
   tab.click(css("[role=tab]:first-child"))
   expect tally(tab) == "44 rails" and gold_figure(tab) == "Gold star: 39 or fewer"
-  expect tab.texts(css(".medal")) == ["✓"]
+  expect tab.texts(css(".medal")) == ["✓"] and hint_tally(tab) == ""
 }
 
 test "a win doesn't replace a shorter one that another tab has saved" {
@@ -81,4 +81,35 @@ test "a win is known for the hint, whichever of its forks was switched first" {
   ride_to_end(tab)
   expect saved_tale(tab).hint()?.shut.size == 2
   expect tab.is_visible("You used 36 rails. That's the tale's hint, and its gold figure.")
+}
+
+test "the tally and the verdicts tell a typed figure from the hint's rails" {
+  set_time_limit(120s)
+  tab = open_with_mine(Made(shy_ghost, win: long_win).after(:set_gold(35)))
+  expect is_ready_at(tab, 35) and hint_tally(tab) == "Hint: 30"
+  draw_ghost(tab, 28)
+  ride_to_end(tab)
+  expect tab.is_visible("You used 28 rails. That's the tale's hint. The gold figure is 35.")
+  expect saved_tale(tab) == ghost_with_gold(35)
+  tab.click("Clear")
+  draw_ghost(tab, 30)
+  ride_to_end(tab)
+  expect tab.is_visible(
+    "You used 30 rails. The hint is still your earlier win, with 28. The gold figure is 35."
+  )
+  expect is_ready_at(tab, 35) and hint_tally(tab) == "Hint: 28"
+}
+
+test "a tale whose hint doesn't earn its gold is a draft, until a win does" {
+  set_time_limit(120s)
+  tab = open_with_mine(Made(shy_ghost).after(:set_gold(28)), code: long_win)
+  expect gold_figure(tab) == "Gold star: 28 or fewer" and hint_tally(tab) == ""
+  ride_to_end(tab)
+  expect tab.is_visible("You used 30 rails. That's the tale's hint. The gold figure is 28.")
+  expect readiness(tab) == "Draft: it needs a win in 28 rails or fewer."
+  expect tab.is_disabled("Share this tale") and not tab.is_visible("Share this ride")
+  tab.click("Clear")
+  draw_ghost(tab, 28)
+  ride_to_end(tab)
+  expect is_ready_at(tab, 28) and hint_tally(tab) == "" and tab.is_visible("Share this ride")
 }

@@ -43,10 +43,8 @@ view Verdict(ride: Ride) {
       rails = game.tale.rails_laid(editor.built)
       if editor.bench.is_borrowed() {
         <p>"This shared ride has {rails} rails. Stars are for tracks of your own."</p>
-      } else if game.is_mine and game.is_kept_win(editor.built) {
-        <p>"You used {rails} rails. That's the tale's hint, and its gold figure."</p>
       } else if game.is_mine {
-        <p>"You used {rails} rails. The hint is still your earlier win, with {game.tale.par}."</p>
+        if game.hint_rails is some(kept) { <p>"You used {rails} rails. {makers_news(kept)}"</p> }
       } else if rails <= game.tale.par {
         <p>"You used {rails} rails, which earns a gold star."</p>
       } else {
@@ -68,4 +66,16 @@ view Verdict(ride: Ride) {
       }
     </div>
   </div>
+}
+
+// What a win means in the player's own tale, whose hint has `kept` rails.
+fn makers_news(kept: Int) -> Text {
+  (gold, is_hint) = (game.tale.par, game.is_kept_win(editor.built))
+  earlier = "The hint is still your earlier win, with {kept}."
+  match (is_hint, gold == kept) {
+    (true, true) => "That's the tale's hint, and its gold figure."
+    (true, false) => "That's the tale's hint. The gold figure is {gold}."
+    (false, true) => earlier
+    (false, false) => "{earlier} The gold figure is {gold}."
+  }
 }
