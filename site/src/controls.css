@@ -15,7 +15,7 @@
 
 .tally { display: grid; margin: 0 0 0 auto; line-height: 1.25; text-align: right; }
 .tally small { color: var(--dim); }
-.hint-rails { margin-right: 0.4rem; color: var(--dim); font-size: 0.8rem; }
+.hint-rails { margin-right: 0.1rem; padding-right: 0.35rem; border-right: 1px solid var(--dim); color: var(--dim); font-size: 0.8rem; }
 
 @media (max-height: 30rem) and (min-width: 40rem) {
   .controls { gap: 0.35rem; }

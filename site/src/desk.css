@@ -23,8 +23,14 @@
 form button { align-self: end; border: 1px solid #8a6a3c; background: none; color: inherit; }
 label { gap: 0; margin: 0; font-size: 0.75rem; }
 
-.title { display: flex; align-items: center; gap: 0.5rem; }
-.title input { font: 700 1rem var(--font-heading); }
+.heading { display: grid; gap: 0.35rem; }
+.heading label { display: flex; align-items: center; gap: 0.5rem; }
+.heading span { flex: 0 0 1.65rem; }
+.heading input { font: 700 1rem var(--font-heading); }
+.heading form { align-items: center; gap: 0.5rem; }
+.heading small { flex: 1; margin: 0; color: #6f5638; font-size: 0.7rem; line-height: 1.2; }
+.heading .figure { flex: none; }
+.heading .figure input { width: 3rem; padding-inline: 0; text-align: center; }
 
 .tray { display: grid; grid-template-columns: repeat(auto-fill, minmax(2.1rem, 1fr)); gap: 3px; }
 
@@ -57,4 +63,10 @@ form :is(input, select) { font-size: 0.9rem; }
 
 @media (max-height: 30rem) and (min-width: 40rem) {
   .desk { contain: size; gap: 0.4rem; padding: 0.4rem; }
+
+  /* Title and Gold share a row, so that a piece's place stays in sight. */
+  .heading { grid-template-columns: minmax(0, 1fr) auto; }
+  .heading label { gap: 0.2rem; }
+  .heading small { display: none; }
+  .title input { padding-inline: 0.4rem; }
 }

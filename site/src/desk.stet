@@ -1,6 +1,8 @@
 // The paper that takes the ticket's place while a tale is being arranged.
 import icons { Icon }
 import ./editor
+import ./game
+import ./keys
 import ./rules/design { Brakes, untitled }
 import ./rules/field { Point }
 import ./rules/piece { Piece, pieces }
@@ -9,16 +11,19 @@ import ./workshop
 
 pub view Desk() {
   <aside class="desk light" aria-label="Workshop" tabindex="-1">
-    <label class="title">
-      <span>"Title"</span>
-      <input
-        autocomplete="off"
-        placeholder={untitled}
-        value={workshop.design.title}
-        on.input={workshop.apply(:retitle(value), typed_in: "title")}
-        on.blur={editor.stop_typing()}
-      />
-    </label>
+    <div class="heading">
+      <label class="title">
+        <span>"Title"</span>
+        <input
+          autocomplete="off"
+          placeholder={untitled}
+          value={workshop.design.title}
+          on.input={workshop.apply(:retitle(value), typed_in: "title")}
+          on.blur={editor.stop_typing()}
+        />
+      </label>
+      <Gold/>
+    </div>
     <div class="tray" role="radiogroup" aria-label="Piece">
       for piece in pieces key piece.title() { <Tile piece={piece}/> }
     </div>
@@ -29,6 +34,27 @@ pub view Desk() {
     }
     <Script/>
   </aside>
+}
+
+view Gold() {
+  live figure = workshop.design.gold.map(rails => "{rails}") else ""
+
+  <form on.submit={workshop.set_gold()}>
+    <label class="figure">
+      <span>"Gold"</span>
+      <input
+        autocomplete="off"
+        inputmode="numeric"
+        aria-describedby="gold-help"
+        placeholder={game.hint_rails.map(rails => "{rails}") else "none"}
+        value={workshop.gold_text else @figure}
+        on.input={workshop.type_gold(value)}
+        on.keydown={keys.hear_in_gold(event)}
+        on.blur={workshop.leave_gold()}
+      />
+    </label>
+    <small id="gold-help">"Rails for a gold star. If it's empty, that's your shortest win."</small>
+  </form>
 }
 
 view Tile(piece: Piece) {

@@ -135,9 +135,9 @@ pub fn rework(made: Made, typed_in: Text?) {
 
 pub fn stop_typing() { @typing_in = none }
 
-// In the middle of a gesture, this takes back just that gesture.
+// In the middle of a gesture, or of typing a gold figure, this takes back just that.
 pub fn take_back() {
-  is_busy = @is_held or workshop.is_held
+  is_busy = @is_held or workshop.is_held or workshop.gold_text is not none
   cancel()
   workshop.cancel()
   var version = current()

@@ -196,4 +196,9 @@ pub fn arrange_ghost(code: Str = "") -> BrowserTab {
   tab
 }
 
+pub fn set_gold(tab: BrowserTab, text: Str) {
+  tab.type("Gold", text)
+  tab.press("enter")
+}
+
 pub fn refusal(tab: BrowserTab) -> Text { tab.texts(css(".refusal")).join("") }

@@ -75,3 +75,15 @@ pub fn steer_piece(event: KeyEvent) {
 
   event.prevent_default()
 }
+
+// Once a figure is set, Undo and Redo are the tale's. The field's own would change just its text.
+pub fn hear_in_gold(event: KeyEvent) {
+  if workshop.gold_text is not none { return }
+  match shortcuts.keys_of(event) else return {
+    "mod+z" => editor.take_back()
+    "mod+shift+z" => editor.redo()
+    else => return
+  }
+
+  event.prevent_default()
+}

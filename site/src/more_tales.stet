@@ -87,7 +87,7 @@ fn open(id: Str) {
 
 fn remix() {
   workshop.leave()
-  start(game.made?.design else Design.of(game.tale))
+  start(game.made?.design.without_gold() else Design.of(game.tale))
 }
 
 fn start(design: Design) {

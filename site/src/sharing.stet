@@ -28,6 +28,8 @@ pub fn share_ride() {
 pub fn share_tale() { share_parcel(none, "tale") }
 
 fn share_parcel(ride: Track?, noun: Text) {
+  // Not every browser leaves a field when a button is tapped.
+  workshop.leave_gold()
   letters = parcel.pack(game.made else return, ride) else return
   copy_link("{parcel_prefix}{letters}", noun)
 }

@@ -1,8 +1,9 @@
 // Arranging a tale of one's own: the piece that's chosen, the hand that's carrying it, and why the
 // last change was refused.
+import widgets/toasts
 import ./editor { keyboard }
 import ./game
-import ./rules/design { Change, Design, blank }
+import ./rules/design { Change, Design, Fault, blank, gold_change }
 import ./rules/field { Point }
 import ./rules/piece { Piece, piece_near }
 import ./rules/scene { Scene }
@@ -11,6 +12,9 @@ import ./show
 pub var is_arranging = false
 pub var chosen: Piece? = none
 pub var refusal = ""
+
+// What's being typed in the Gold field, until it's set or dropped.
+pub var gold_text: Text? = none
 
 pub live design = game.made?.design else blank
 
@@ -58,6 +62,7 @@ pub fn reset() {
 
 pub fn cancel() {
   @hold = none
+  @gold_text = none
   @refusal = ""
   if @is_hanging { @chosen = none }
 }
@@ -70,6 +75,7 @@ pub fn choose(piece: Piece) {
 
 // As with a line, the keyboard's move is finished, and one that's still held is dropped.
 fn wrap_up() {
+  leave_gold()
   release(keyboard)
   @hold = none
 }
@@ -129,6 +135,20 @@ pub fn abandon(pointer: Int) {
 pub fn unhang(scene: Scene) {
   apply(:unhang(scene))
   @chosen = none
+}
+
+pub fn type_gold(text: Text) { @gold_text = text }
+
+pub fn set_gold() {
+  text = @gold_text.take() else return
+  if gold_change(text) is some(change) { apply(change) } else { @refusal = Fault.bad_gold.reason() }
+}
+
+// The press that leaves the field would clear a refusal before it was seen, so that's a toast.
+pub fn leave_gold() {
+  if @gold_text is none { return }
+  set_gold()
+  if not @refusal.is_empty() { toasts.show(replace(edit @refusal, ""), kind: :warning) }
 }
 
 // `typed_in` names the field, if the change is a key's worth of typing.

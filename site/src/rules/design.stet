@@ -202,6 +202,12 @@ pub type Change =
   | drop_beat(Int)
   | set_gold(Int?)
 
+// What the Gold field's text asks for. Returns none unless it's blank or a whole number.
+pub fn gold_change(text: Str) -> Change? {
+  if text.is_blank() { return :set_gold(none) }
+  :set_gold(try text.trim().parse_digits(10))
+}
+
 pub fn Design.after(self, change: Change) -> Design {
   claim if change is :unhang(scene) {
     result.hoop(scene) is none and result.order == @order.filter(beat => beat.scene != scene)

@@ -49,6 +49,19 @@ test fault_after {
 expect shy_ghost.after(wolf_at(80, 400)).after(:move_ramp(440)).fault() == :covers_ramp(:wolf)
 expect Design.of(tales[7]).after(:add_beat(:home)).fault() == :long_order
 
+test gold_change {
+  ""             => :set_gold(none)
+  " "            => :set_gold(none)
+  "0"            => :set_gold(0)
+  " 030 "        => :set_gold(30)
+  "30.5"         => none
+  "3 0"          => none
+  "-1"           => none
+  "1e2"          => none
+  "abc"          => none
+  "9".repeat(30) => none
+}
+
 test "a blank line prints the stock one, and a blank title shows as Untitled" {
   tale = shy_ghost.after(:retitle(each("", " "))).after(:write_line(3, each("", " "))).tale(0)
   expect tale.title == "Untitled"
