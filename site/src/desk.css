@@ -20,6 +20,11 @@
 .desk :global(h3) { margin: 0; color: #9c2f3a; font-size: 0.8rem; letter-spacing: 0.08em; text-transform: uppercase; }
 .desk :global(p) { margin: 0; color: #6f5638; font: italic 0.95rem / 1.25 var(--font-heading); }
 .desk :global(:is(input, select)) { width: 100%; min-width: 0; border-color: #8a6a3c; background-color: #fffdf5; color: inherit; }
+
+/* What an empty field shows is only a suggestion, so it mustn't look typed. */
+.desk :global(input::placeholder) { color: #7d7466; font-style: italic; font-weight: 400; }
+.desk :global(input:placeholder-shown) { border-style: dashed; }
+
 form button { align-self: end; border: 1px solid #8a6a3c; background: none; color: inherit; }
 label { gap: 0; margin: 0; font-size: 0.75rem; }
 
