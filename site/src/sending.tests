@@ -1,12 +1,14 @@
-import test_tabs { BrowserTab, css }
+import test_tabs { BrowserTab, css, wait }
 import ./helpers {
-  drag, draw_ghost, gold_figure, is_ready_at, open_fair, open_with_hint_built, open_with_mine,
-  ride_to_end, saved_tale, shelf_of, shelve, shows_ghosts_hint, shows_ghosts_story, start_tale,
-  tally, title_of,
+  arrange_ghost, drag, draw_ghost, gold_figure, hint_tally, is_ready_at, open_fair,
+  open_with_hint_built, open_with_mine, ride_to_end, saved_tale, set_gold, shelf_of, shelve,
+  shows_ghosts_hint, shows_ghosts_story, start_tale, tally, title_of,
 }
 import ./rules/blueprint
 import ./rules/design { Design }
-import ./rules/helpers as rules { forged, long_win, ready_ghost, short_win, shy_ghost, wolf_at }
+import ./rules/helpers as rules {
+  first_link, forged, ghost_with_gold, long_win, ready_ghost, short_win, shy_ghost, wolf_at,
+}
 import ./rules/made { Made }
 import ./rules/scene { Hoop, Scene }
 import ./rules/tale { Beat }
@@ -88,6 +90,7 @@ test "a link that's cut short or can't be won is refused, and changes nothing" {
       "/#tale.{forged(shy_ghost.after(wolf_at(560, 240)), short_win)}",
       "That link's tale can't be won by its own hint.",
     ),
+    (link_to(ghost_with_gold(27)), "That link's tale breaks a rule of the workshop."),
   ] {
     tab.visit(address)
     expect tab.has_text(css(".toasts"), message)
@@ -128,6 +131,68 @@ test "a friend's shorter ride in my own tale takes neither my track nor my hint"
   expect tally(tab) == "30 rails" and saved_tale(tab) == made
 }
 
+test "a friend plays for the typed figure, and passes it on by either kind of link" {
+  set_time_limit(180s)
+  mine = arrange_ghost()
+  set_gold(mine, "30")
+  theirs = open_fair(address: share(mine, "Share this tale"), browser: "friend")
+  expect gold_figure(theirs) == "Gold star: 30 or fewer" and not theirs.is_visible("Arrange")
+  theirs.click("Hint")
+  expect shows_ghosts_hint(theirs) and hint_tally(theirs) == "Hint: 28"
+  draw_ghost(theirs, 30)
+  ride_to_end(theirs)
+  expect theirs.is_visible("You used 30 rails, which earns a gold star.")
+  expect shelf_of(theirs) == ["The Shy Ghost: ★"]
+  for button in ["Share this tale", "Share this ride"] {
+    wait(6s)  // Until then, toasts cover the foot of the ticket.
+    next = open_fair(address: share(theirs, button), browser: button)
+    expect gold_figure(next) == "Gold star: 30 or fewer" and saved_tale(next) == ghost_with_gold(30)
+    next.close()
+  }
+}
+
+test "a figure that's still being typed is shared, and a win with one rail more earns a tick" {
+  set_time_limit(180s)
+  mine = arrange_ghost()
+  mine.type("Gold", "29")
+  theirs = open_fair(address: share(mine, "Share this tale"), browser: "friend")
+  for (rails, verdict, mark) in [
+    (30, "You used 30 rails. Do it in 29 for a gold star.", "✓"),
+    (28, "You used 28 rails, which earns a gold star.", "★"),
+  ] {
+    draw_ghost(theirs, rails)
+    ride_to_end(theirs)
+    expect theirs.is_visible(verdict) and shelf_of(theirs) == ["The Shy Ghost: {mark}"]
+    theirs.click("Clear")
+  }
+}
+
+test "a figure that the hint doesn't earn isn't shared, even while it's still being typed" {
+  tab = arrange_ghost()
+  tab.type("Gold", "27")
+  tab.point_at("Share this tale", 10.0, 10.0)
+  tab.pointer_down()
+  tab.pointer_up()
+  expect tab.copied() is none and saved_tale(tab) == ghost_with_gold(27)
+}
+
+test "an old link's tale is the same as one with its figure typed, and no other" {
+  set_time_limit(180s)
+  (mine, old_link) = (arrange_ghost(), "/#tale.{first_link}")
+  theirs = open_fair(address: old_link, browser: "friend")
+  draw_ghost(theirs, 28)
+  ride_to_end(theirs)
+  set_gold(mine, "28")
+  theirs.visit(share(mine, "Share this tale"))
+  expect shelf_of(theirs) == ["The Shy Ghost: ★"] and tally(theirs) == "28 rails"
+  set_gold(mine, "30")
+  theirs.visit(share(mine, "Share this tale"))
+  expect shelf_of(theirs) == ["The Shy Ghost: ★", "The Shy Ghost: "]
+  expect tally(theirs) == "0 rails" and gold_figure(theirs) == "Gold star: 30 or fewer"
+  theirs.visit(old_link)
+  expect tally(theirs) == "28 rails" and gold_figure(theirs) == "Gold star: 28 or fewer"
+}
+
 test "a full shelf opens a tale that it has, and refuses another" {
   set_time_limit(120s)
   tab = open_fair()
@@ -153,9 +218,10 @@ test "a link leaves the eight their tracks and marks" {
   expect tally(tab) == "44 rails" and tab.texts(css(".medal")) == ["✓"]
 }
 
-// Tale 8 with all 17 scenes, the longest words, and a win that has every rail there's room for.
+// Tale 8 with all 17 scenes, the longest words, the highest gold, and a win that has every rail
+// there's room for.
 pub fn largest() -> Made {
-  var design = Design { ..Design.of(tales[7]), title: "🍰".repeat(40) }
+  var design = Design { ..Design.of(tales[7]), title: "🍰".repeat(40), gold: 245 }
   design.order = design.order.map(beat => Beat { ..beat, words: "🍰".repeat(100) })
   for i, scene in Scene.all.filter(scene => design.hoop(scene) is none) {
     design = design.after(:hang(Hoop { scene, x: 1075 + 85 * (i % 2), height: 40 + 85 * (i / 2) }))

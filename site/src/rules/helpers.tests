@@ -64,3 +64,16 @@ pub fn forged(design: Design, win: Str, ride: Text? = none) -> Text {
   rest = ride.map(code => `,"ride":` + json.quote(code)) else ""
   codec.base64_url("\{\"design\":{json.encode(design)},\"win\":{json.quote(win)}{rest}}")
 }
+
+// The Shy Ghost with the 28, in a link from the first version that had them.
+pub const first_link =
+  "eyJkZXNpZ24iOnsidGl0bGUiOiJUaGUgU2h5IEdob3N0IiwiaG9vcHMiOlt7InNjZW5lIjoiZnJvZyIsIngiOjM2MC"
+    + "wiaGVpZ2h0IjozMjB9LHsic2NlbmUiOiJnaG9zdCIsIngiOjcyMCwiaGVpZ2h0IjozMzB9LHsic2NlbmUiOiJmZWFz"
+    + "dCIsIngiOjQ4MCwiaGVpZ2h0IjoxNTB9LHsic2NlbmUiOiJ3b2xmIiwieCI6MTAwMCwiaGVpZ2h0IjoyMDB9XSwib3"
+    + "JkZXIiOlt7InNjZW5lIjoiZnJvZyIsIndvcmRzIjoiIn0seyJzY2VuZSI6Imdob3N0Iiwid29yZHMiOiJCb28hIn0s"
+    + "eyJzY2VuZSI6Imdob3N0Iiwid29yZHMiOiI8Yj5Tb3JyeTwvYj4gJiBcImJ5ZVwiICMxLiJ9LHsic2NlbmUiOiJmZW"
+    + "FzdCIsIndvcmRzIjoiQ3LDqG1lIGZvciBhbGwg8J-NsCJ9XSwic3RhcnQiOjUwMCwic3RhdGlvbiI6eyJjb2x1bW4i"
+    + "OjMsImhlaWdodCI6ODAsImJyYWtlcyI6MjQwMH19LCJ3aW4iOiIwOG5pdGswYjM0d3cwZGlyMDgwZnlkM2swaWR6Nn"
+    + "cwa3RsYTgwbjk3ZW8wcHBwNHcwczY2djQwdW1vbGMweDM2YmswempvNTgxMjJ2eTAxNG0zc2cxNzZuMWsxOXI2Y2Mx"
+    + "Y2QxMXMxZXl2c3cxaG0xeW8xMjFramMwemgxYTgwd3dpMTQwdWJ5czAwcnN1M2MwcDlwZ2cwbXFrdGswazdnNm8waG"
+    + "9ianMifQ"

@@ -1,5 +1,7 @@
 import ./design { Change }
-import ./helpers { forged, ghost_with_gold, long_win, ready_ghost, short_win, shy_ghost, wolf_at }
+import ./helpers {
+  first_link, forged, ghost_with_gold, long_win, ready_ghost, short_win, shy_ghost, wolf_at,
+}
 import ./scene { Hoop }
 
 const long_ride = blueprint.decode(shy_ghost.ground(), long_win)
@@ -67,18 +69,5 @@ test "so is one that the workshop couldn't have made or shared" {
 expect unpack(forged(shy_ghost.after(wolf_at(560, 240)), short_win)) fails Refusal.hint_loses
 expect unpack(forged(shy_ghost, each("", "nonsense"))) fails Refusal.hint_loses
 expect unpack(forged(shy_ghost, short_win, ride: "zzzzzz")) fails Refusal.breaks_rule
-
-// A link from the first version that had them.
-const first_link =
-  "eyJkZXNpZ24iOnsidGl0bGUiOiJUaGUgU2h5IEdob3N0IiwiaG9vcHMiOlt7InNjZW5lIjoiZnJvZyIsIngiOjM2MC"
-    + "wiaGVpZ2h0IjozMjB9LHsic2NlbmUiOiJnaG9zdCIsIngiOjcyMCwiaGVpZ2h0IjozMzB9LHsic2NlbmUiOiJmZWFz"
-    + "dCIsIngiOjQ4MCwiaGVpZ2h0IjoxNTB9LHsic2NlbmUiOiJ3b2xmIiwieCI6MTAwMCwiaGVpZ2h0IjoyMDB9XSwib3"
-    + "JkZXIiOlt7InNjZW5lIjoiZnJvZyIsIndvcmRzIjoiIn0seyJzY2VuZSI6Imdob3N0Iiwid29yZHMiOiJCb28hIn0s"
-    + "eyJzY2VuZSI6Imdob3N0Iiwid29yZHMiOiI8Yj5Tb3JyeTwvYj4gJiBcImJ5ZVwiICMxLiJ9LHsic2NlbmUiOiJmZW"
-    + "FzdCIsIndvcmRzIjoiQ3LDqG1lIGZvciBhbGwg8J-NsCJ9XSwic3RhcnQiOjUwMCwic3RhdGlvbiI6eyJjb2x1bW4i"
-    + "OjMsImhlaWdodCI6ODAsImJyYWtlcyI6MjQwMH19LCJ3aW4iOiIwOG5pdGswYjM0d3cwZGlyMDgwZnlkM2swaWR6Nn"
-    + "cwa3RsYTgwbjk3ZW8wcHBwNHcwczY2djQwdW1vbGMweDM2YmswempvNTgxMjJ2eTAxNG0zc2cxNzZuMWsxOXI2Y2Mx"
-    + "Y2QxMXMxZXl2c3cxaG0xeW8xMjFramMwemgxYTgwd3dpMTQwdWJ5czAwcnN1M2MwcDlwZ2cwbXFrdGswazdnNm8waG"
-    + "9ianMifQ"
 
 expect unpack(first_link).made == ready_ghost() and unpack(first_link).made.gold() == 28
