@@ -41,7 +41,19 @@ pub fn Made.after(self, change: Change) -> Made {
         })
   }
 
+  // Choosing a figure never costs the maker their hint.
+  claim if succeeds and change is :set_gold(_) { result.win == @win }
+
   Made(@design.after(change), win: @win)
+}
+
+// Whatever the gold figure, each track takes the same path, tells the same scenes and wins or
+// loses.
+pub proof fn gold_changes_no_ride(made: Made, gold: Int?, track: Track) {
+  require 0 <= (gold else 0) <= 245
+
+  spec other = Made { design: Design { ..made.design, gold } }
+  claim Ride(other.tale(), track) == Ride(made.tale(), track)
 }
 
 // Returns none unless the blueprint is a track that wins.
@@ -74,10 +86,18 @@ pub fn Made.hint(self) -> Track? { try blueprint.fit(@design.ground(), try @win)
 
 pub fn Made.hint_rails(self) -> Int? { @design.ground().rails_laid(try @hint()) }
 
-pub fn Made.gold(self) -> Int? { @design.gold else try @hint_rails() }
+pub fn Made.gold(self) -> Int? {
+  claim result == (if @design.gold is none { @hint_rails() } else { @design.gold })
+
+  @design.gold else try @hint_rails()
+}
 
 // A tale that has no gold figure yet doesn't show its `par`.
-pub fn Made.tale(self) -> Tale { @design.tale(@gold() else 0) }
+pub fn Made.tale(self) -> Tale {
+  claim if @gold() is some(gold) { result.par == gold }
+
+  @design.tale(@gold() else 0)
+}
 
 pub fn Made.is_ready(self) -> Bool {
   spec earns_gold = @hint_rails() is some(rails) and rails <= (@design.gold else rails)

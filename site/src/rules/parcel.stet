@@ -24,7 +24,9 @@ pub table Refusal | reason: Str {
 pub fn pack(made: Made, ride: Track?) -> Text? {
   claim (result is not none) == made.is_ready()
   claim if result is not none { made.is_won_by_its_hint() }
-  claim if result is some(letters) and ride is none { holds(letters, made) }
+  claim if result is some(letters) {
+    holds(letters, made, ride.map(track => blueprint.encode(made.design.ground(), track)))
+  }
 
   if not made.is_ready() { return none }
   code = ride.map(track => blueprint.encode(made.design.ground(), track))
@@ -33,12 +35,12 @@ pub fn pack(made: Made, ride: Track?) -> Text? {
   codec.base64_url(text)
 }
 
-// Whether these letters stand for this tale, with no ride.
-spec fn holds(letters: Str, made: Made) -> Bool {
+// Whether these letters stand for this tale, with the ride that has this blueprint.
+spec fn holds(letters: Str, made: Made, ride: Text?) -> Bool {
   codec.base64_decoded_strict(letters.bytes, codec.base64_url_safe) is some(bytes)
     and bytes.utf8() is some(text)
     and made.win is some(win)
-    and json.means(text, Packed { design: made.design, win })
+    and json.means(text, Packed { design: made.design, win, ride })
 }
 
 pub fn unpack(letters: Str) -> Parcel {
@@ -50,8 +52,15 @@ pub fn unpack(letters: Str) -> Parcel {
 
   // A friend can open every tale that's shared, and gets that very tale.
   claim every sent: Made {
-    if sent.is_ready() and holds(letters, sent) {
+    if sent.is_ready() and holds(letters, sent, none) {
       succeeds and result == Parcel { made: sent, ride: none }
+    }
+  }
+
+  // A ride's link opens no other tale either, so both kinds carry the sender's gold figure.
+  claim every sent: Made {
+    every ride: Text? {
+      if succeeds and holds(letters, sent, ride) { result.made == sent }
     }
   }
 

@@ -57,6 +57,11 @@ pub fn Shelf.receive(edit self, new_id: Str, made: Made) -> Text? {
       })
   }
 
+  // Whichever tale is opened, it's played for the sender's gold figure.
+  claim if result is some(id) and made.gold() is some(gold) {
+    @entries.get(id) is some(entry) and entry.tale().par == gold
+  }
+
   known = @entries.values().filter(entry => entry.made.is_same_as(made))
   if known.min_by(entry => entry.number) is some(entry) { return entry.id }
   if @add(new_id, made, true) { new_id } else { none }
