@@ -188,19 +188,26 @@ That the page hands these rules the right tale, and saves and shows what they gi
 tested.
 
 - A tale is accepted, from a change, a save or a link, exactly when it keeps the rules under Arranging
-  on places, touching, brakes, lengths and the order. Which reason a refusal gives is only tested.
+  on places, touching, brakes, lengths and the order, and any typed gold figure is from 0 to 245.
+  Which reason a refusal gives, and reading the Gold field's text, are only tested.
 - It's ridden with its own hoops, ramp, platform and order, and a blank line gets the stock one. Its
   platform is clear below its ramp, so what's proved of gestures holds in it too.
-- Removing a hoop takes just that scene out of the order. What the other changes do is only tested.
+- Removing a hoop takes just that scene out of the order. Setting the gold figure changes nothing
+  else, and keeps the hint. What the other changes do is only tested.
+- The gold figure is the typed one, or else the hint's rails. No win, and no other change to the tale,
+  alters a typed figure. Every track's ride, and whether it wins, is the same whatever the figure.
 - A win is kept exactly when it's shorter than the kept one, or the first. After a change, it stays
   exactly when it still wins.
 - A tale can be packed into a link exactly when it's ready. Every tale that's packed, or unpacked from
-  a link, is won by its own hint, with just the gold figure's rails. That's because the hint is ridden
-  at every change and for every link, and is dropped or refused if it loses.
-- Unpacking never panics, and a tale's own link unpacks as that very tale. That a ride comes through
-  with it, and that a link that's cut short is refused, are only tested.
+  a link, is won by its own hint, with no more than the gold figure's rails. That's because the hint
+  is ridden and counted at every change and for every link, and a tale that falls short is a draft
+  or is refused.
+- Unpacking never panics, and a tale's own link unpacks as that very tale, gold figure and all. A
+  ride's link never unpacks as any other. That it opens, with its ride, and that a link that's cut
+  short is refused, are only tested.
 - Adding or receiving a tale leaves every other on the shelf as it was, and is refused exactly when it
-  would be a 51st. One that's already there isn't added. Telling that two are the same is only tested.
+  would be a 51st. One that's already there isn't added. Either way, the tale that's opened has the
+  sender's gold figure. The rest of telling that two are the same is only tested.
 - Reworking a tale changes no other, and never a received one.
 - The page deletes a tale only after a yes to its question.
 
@@ -229,10 +236,13 @@ tested.
   phone at 844 by 390.
 - Which piece a press means, where it snaps to, and Undo in the workshop. Rails stay where they are as
   the tale changes.
+- When the Gold field sets its figure, that a remix leaves it behind, and which mark a win earns.
 - The shelf survives a reload, tabs keep each other's tales, and a link loses no track or star.
+  Tales and links from before the Gold field open as they did.
 - Tracks that the first version saved still open, and the car takes the same path on them.
 
-The sound is neither. Tests run its code, but nobody has listened to it.
+The sound is neither. Tests run its code, but nobody has listened to it. How an empty field looks has
+only been checked in pictures.
 
 ## The code
 
