@@ -133,10 +133,10 @@ The claims are on `Ride.new` and `Car.next`, and in `scene.stet` and `story.stet
 - Reading a link's track never panics, and nor does working out its ride, its story or its advice.
 - The car starts at rest on the ramp, and never climbs above its starting height.
 - Its energy falls at every step, on the rails or in the air, and every ride comes to an end.
-- It loses no more than the wheels, the air, the platform's brakes and a landing take. The air's
-  share is only bounded, by up to 1.42 times what it really takes. A landing's share is only tested.
-- It turns only when it hasn't the energy to go on, by that same bound, and stops only on the ground
-  or when it can't go either way.
+- It loses energy only to the wheels, the air, the platform's brakes and landings. What a landing
+  takes is only tested.
+- It turns only when it hasn't the energy to go on, and stops only on the ground or when it can't go
+  either way. This rule and the last allow the air to take up to 1.42 times what it should.
 - Nothing bounces. When the car turns, it keeps none of its speed, and goes downhill.
 - A rolling car is on a rail of this track, at the height of that rail's curve, which meets both of
   its joints. It changes rails only at a joint, and leaves them only at a loose end.
@@ -160,55 +160,59 @@ The claims are on `Ride.new` and `Car.next`, and in `scene.stet` and `story.stet
 
 Four smaller rules are proved too. Calling them at the right time is only tested.
 
-- A win never spoils a record, of its own tale or another.
+- A tale's record is the fewest rails of any win in it, and a win changes no other tale's record.
 - Switching a fork moves its arrow to the next older branch, or from the oldest to the newest, and
   turns no other fork.
 - Showing a shared track leaves the player's own as it was.
 - The word "stalled" is placed at least 38 units from either side of the picture. That it fits in
   that room is only tested.
 
-### Proved of every gesture
+### Proved of Draw, Bend and Erase
 
-The claims are on `Gesture.outcome`. They leave out a gesture that panics or never ends, and it's
-only tested that none does.
+The claims are on `Gesture.outcome`. It's only tested that a tool never panics or hangs. They don't
+cover moving the ramp or the platform in Arrange, which can make a fork where it meets your rails.
 
-- The ramp and the platform are unchanged and still first in the track, so the platform stays level.
-- The track has at most 250 rails, with none twice and nothing that a save has no room for. A track
-  from a save or a link is proved to be like that too.
-- If a car rolled on along the ramp or the platform, only a tap can turn it off them.
-- The joins at the end of a Bend or an Erase keep every way on, apart from a rail that has an end
-  within 12 units of the platform and could itself be joined. Draw keeps the ways off the platform
-  too, apart from such a rail, and one at a joint that the pen laid a rail from or brought onto the
-  platform.
+- No tool changes the ramp or the platform, and the platform stays level.
+- A track has at most 250 rails, with none twice, and fits in a save. That goes for a track from a
+  save or a link too.
+- No tool turns the car off the ramp or the platform where it used to roll along them, unless you tap
+  an arrow.
+- When Bend or Erase joins a line to the platform, the join turns no fork. Draw turns no fork that
+  leads off the platform, unless you draw from or join either end of its branch. Both rules leave out
+  a branch with an end within 12 units of the platform, since that may be joined too.
 
 ### Proved of made tales
 
 The claims are in `design.stet`, `made.stet`, `shelf.stet` and `parcel.stet`, and one is in `app.stet`.
-That the page hands these rules the right tale, and saves and shows what they give back, is only
-tested.
+These parts of the rules below are only tested:
 
-- A tale is accepted, from a change, a save or a link, exactly when it keeps the rules under Arranging
-  on places, touching, brakes, lengths and the order, and any typed gold figure is from 0 to 245.
-  Which reason a refusal gives, and reading the Gold field's text, are only tested.
-- It's ridden with its own hoops, ramp, platform and order, and a blank line gets the stock one. Its
-  platform is clear below its ramp, so what's proved of gestures holds in it too.
+- The page hands them the right tale, and saves and shows what they give back, through Undo and a
+  reload too.
+- Every winning track is recognized as a win, is kept just as it was ridden, and has its rails counted
+  rightly.
+
+The rest is proved:
+
+- Every tale, from a change, a save or a link, keeps the rules under Arranging on places, touching,
+  brakes, lengths and the order. Any typed gold figure is from 0 to 245. A change is refused only if
+  it breaks one of those rules. Which reason it gives, and reading Gold's text, are only tested.
+- A tale is ridden with its own hoops, ramp, platform and order, and a blank line gets the stock one.
+  What's proved of Draw, Bend and Erase holds in it too.
 - Removing a hoop takes just that scene out of the order. Setting the gold figure changes nothing
   else, and keeps the hint. What the other changes do is only tested.
 - The gold figure is the typed one, or else the hint's rails. No win, and no other change to the tale,
   alters a typed figure. Every track's ride, and whether it wins, is the same whatever the figure.
 - A win is kept exactly when it's shorter than the kept one, or the first. After a change, it stays
   exactly when it still wins.
-- A tale can be packed into a link exactly when it's ready. Every tale that's packed, or unpacked from
-  a link, is won by its own hint, with no more than the gold figure's rails. That's because the hint
-  is ridden and counted at every change and for every link, and a tale that falls short is a draft
-  or is refused.
-- Unpacking never panics, and a tale's own link unpacks as that very tale, gold figure and all. A
-  ride's link never unpacks as any other. That it opens, with its ride, and that a link that's cut
-  short is refused, are only tested.
+- A tale can be shared exactly when it's ready. Every tale that's shared, or opened from a link, is
+  won with gold by its own hint. That's checked by riding the hint at every change and for every link.
+- Reading a link never panics. A tale's link gives that very tale, gold figure and all, and a ride's
+  link never gives any other tale. It's only tested that a ride's link opens with its ride, and that
+  a link that's cut short is refused.
 - Adding or receiving a tale leaves every other on the shelf as it was, and is refused exactly when it
-  would be a 51st. One that's already there isn't added. Either way, the tale that's opened has the
-  sender's gold figure. The rest of telling that two are the same is only tested.
-- Reworking a tale changes no other, and never a received one.
+  would be a 51st. A link to a tale that's already there adds nothing. Whichever tale a link opens
+  has the sender's gold figure, but the rest of telling that two tales are the same is only tested.
+- Changing a tale changes no other, and a received tale can't be changed.
 - The page deletes a tale only after a yes to its question.
 
 ### Checked as it's built or run
@@ -216,7 +220,7 @@ tested.
 - No two hoops of a tale touch or have the same scene, and its hoops, ramp and platform are in the
   field. A tale's type refuses any other, and the proofs rely on that.
 - Each press checks that its track begins with the open tale's ramp and platform and could be saved,
-  and that the platform is clear below the ramp. The proofs about gestures start from there.
+  and that the platform is clear below the ramp. The proofs about the tools start from there.
 
 ### Only tested
 
