@@ -98,3 +98,37 @@ test "a slow, shaky hand can draw the whole journey without lifting the pen" {
   track = draw(bare, path)
   expect track.forks().size == 1 and Ride(tales[0], track).is_won
 }
+
+// Tale 1's way out, which ends by climbing through (1000, 320), (1040, 360) and (1080, 440).
+const outward = draw(bare, [
+  (120.0, 476.0), (320.0, 380.0), (640.0, 295.0), (840.0, 190.0), (920.0, 240.0), (1040.0, 360.0),
+  (1120.0, 520.0),
+])
+
+fn draw_from_station(end: (F64, F64)) -> Track {
+  draw(outward, [(280.0, 80.0), (440.0, 155.0), (640.0, 295.0), (840.0, 320.0), end])
+}
+
+test "a way back that's drawn up to the hill forks there, and wins" {
+  track = draw_from_station(
+    each(
+      (1020.0, 340.0),
+      (1016.0, 336.0),
+      (1052.0, 384.0),
+      (1056.0, 392.0),
+      (1012.0, 332.0),
+      (1024.0, 344.0),
+    )
+  )
+  expect track.forks().size == 1
+  expect pick.loose_ends(track, :right) == [Joint { column: 28, height: 520 }]
+  expect Ride(tales[0], track).scenes() == [:castle, :dragon, :wedding, :dragon, :home]
+  expect Ride(tales[0], track).is_won
+}
+
+test "a line forks wherever it ends on the hill, and not if it goes on through" {
+  x = 1000.0 + 4.0 * F64(each(0..20))
+  height = if x < 1040.0 { x - 680.0 } else { 360.0 + 2.0 * (x - 1040.0) }
+  expect draw_from_station((x, height)).forks().size == 1
+  expect draw_from_station((1100.0, 345.0)).forks().is_empty()
+}
