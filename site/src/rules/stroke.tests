@@ -1,4 +1,6 @@
 import random
+import ./curve { Curve }
+import ./field { Height }
 import ./ride { Ride }
 import ./tales { tales }
 import ./track { line }
@@ -131,4 +133,102 @@ test "a line forks wherever it ends on the hill, and not if it goes on through" 
   height = if x < 1040.0 { x - 680.0 } else { 360.0 + 2.0 * (x - 1040.0) }
   expect draw_from_station((x, height)).forks().size == 1
   expect draw_from_station((1100.0, 345.0)).forks().is_empty()
+}
+
+// A slow measure of how far a point is from a rail, as the picture draws it.
+fn gap(track: Track, rail: Rail, point: Point) -> F64 {
+  drawn = Curve(track, rail).points()
+  var least = F64.infinity()
+  for i in 1..drawn.size {
+    for step in 0..=100 {
+      least = min(least, drawn[i - 1].toward(drawn[i], F64(step) / 100.0).distance_to(point))
+    }
+  }
+
+  least
+}
+
+fn rails_within(track: Track, point: Point, reach: F64) -> List<Rail> {
+  beside = track.rails.filter(rail => (rail.end(:left).point().x - point.x).abs() < 100.0)
+  beside.filter(rail => gap(track, rail, point) <= reach)
+}
+
+type Percent = Int where 0 <= it < 100
+type Degrees = Int where 0 <= it < 360
+type Miss = Int where 0 <= it <= 12
+type Length = Int where 30 <= it <= 250
+
+// A straight line that ends `miss` units from a place along some rail.
+data Approach { along: Percent, miss: Miss, side: Degrees, length: Length, from: Degrees }
+
+fn away(point: Point, distance: Int, degrees: Int) -> Point {
+  angle = F64(degrees) * (-1.0).acos() / 180.0
+  Point {
+    x: point.x + F64(distance) * angle.cos(),
+    height: point.height + F64(distance) * angle.sin(),
+  }
+}
+
+fn Approach.ends(self, track: Track, rail: Rail) -> (Point, Point) {
+  drawn = Curve(track, rail).points()
+  on_rail = drawn[@along / 10].toward(drawn[@along / 10 + 1], F64(@along % 10) / 10.0)
+  end = away(on_rail, @miss, @side)
+  (away(end, @length, @from), end)
+}
+
+// Whether the line is laid in one piece, and meets the track just once, where it stops. That has to
+// be an end of the nearest rail.
+fn joins_at_end(track: Track, start: Point, end: Point, fixed: Track = bare) -> Bool {
+  after = draw(track, [(start.x, start.height), (end.x, end.height)], fixed: fixed)
+  new = Track { rails: after.rails.filter(rail => not track.rails.has(rail)) }
+  tips = pick.loose_ends(new, :left) + pick.loose_ends(new, :right)
+  least = rails_within(track, end, 13.0).map(rail => gap(track, rail, end)).min() else 0.0
+  nearest = pick.joints(Track { rails: rails_within(track, end, least + 0.5) })
+  met = pick.joints(new).filter(joint => pick.joints(track).has(joint))
+  after.rails[..track.rails.size] == track.rails
+    and tips.size == 2
+    and met is [joint]
+    and tips.has(joint)
+    and nearest.has(joint)
+}
+
+test "a line that ends within 12 units of another joins it, on any slope and from any side" (
+  heights: [Height; 4],
+  approaches: [Approach; 8],
+) {
+  set_time_limit(120s)
+  hills = line(8, List.filled(8, 300) + heights.map(it => Int(it)) + List.filled(9, 300))
+  track = Track { rails: bare.rails + hills }
+  for i, approach in approaches {
+    (start, end) = approach.ends(track, hills[8 + i % 3])
+    if rails_within(track, start, 25.0).is_empty() { expect joins_at_end(track, start, end) }
+  }
+}
+
+test "so does one that ends on any rail of a hint, or on the ramp" (approach: Approach, at: u8) {
+  set_time_limit(120s)
+  tale = tales[each(0..tales.size)]
+  (track, fixed) = (tale.hinted_track(), tale.bare_track())
+  for rail in [tale.ramp(), track.rails[5], track.rails[Int(at) % track.rails.size]] {
+    (start, end) = approach.ends(track, rail)
+
+    // A line joins whatever it starts on, and the loose ends and the platform on its way.
+    loose = Heading.all.flat_map(heading => pick.loose_ends(track, heading))
+    is_caught = List.filled_by(21, i => start.toward(end, F64(i) / 20.0)).any(point => {
+      Platform(fixed).touches(point) or pick.nearest(loose, point, 35.0) is not none
+    })
+
+    if is_caught or not rails_within(track, start, 25.0).is_empty() { continue }
+    expect joins_at_end(track, start, end, fixed: fixed)
+  }
+}
+
+test "a line starts from any place on a rail, however steep" (
+  heights: [Height; 4],
+  approach: Approach,
+) {
+  hills = line(15, heights.map(it => Int(it)))
+  track = Track { rails: bare.rails + hills }
+  (_, point) = approach.ends(track, hills[1])
+  expect pick.joints(track).has(Stroke(track, bare, point, 24.0).tip)
 }
