@@ -51,6 +51,17 @@ or empty the field.
 - A car that creeps off a loose end can drop through a rail that it hasn't the energy to get onto. To
   see that, put `#wedding.08nit40b2shc0do7io` after the page's address.
 
+### Joining lines
+
+- A line that ends within 12 units of another joins it, at an end of the nearest rail. Lines that only
+  cross don't join.
+- The fork that this makes points along the new line. One at the ramp's foot or on the platform leaves
+  the car's way as it was.
+- A line that ends within 12 units of the platform joins only that, even if another line is nearer.
+- A line can't turn off the ramp or the platform between their ends, to join another.
+- A line may not join if it ends on itself, if it doubles back just before it ends on the ramp, or if
+  there are no more rails.
+
 ### Joining the platform
 
 - A line that ends within 12 units of the platform joins it, at the nearest or the next joint. So
@@ -228,7 +239,7 @@ The rest is proved:
 - The shape of a rail between its joints. The car and the picture use the same function for it.
 - A hoop is the circle that's drawn. It's the car's wheels that have to enter it.
 - Each of the eight can be won, by an unsteady hand too, and its gold star can be earned.
-- Which lines join the platform. No line joins the top of the ramp, so the car starts.
+- Which lines join each other, or the platform. No line joins the top of the ramp, so the car starts.
 - What drawing, bending and erasing do to the player's own rails, which arrow a tap means, undo and
   the keys. Only the mouse, finger or keyboard that began a line steers it.
 - Where along its branch an arrow sits, so that it's seen and can be tapped. A car at rest on a rail

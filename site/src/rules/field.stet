@@ -7,6 +7,9 @@ pub const width = column_width * last_column
 pub const lowest = 20
 pub const highest = 580
 
+// An end that's this close to the platform, or to another line, is meant to join it.
+pub const margin = 12
+
 pub type Column = Int where 0 <= it <= last_column
 pub type Across = Int where 0 <= it <= width
 pub type Height = Int where lowest <= it <= highest
@@ -37,4 +40,11 @@ pub fn Point.distance_to(self, other: Point) -> F64 { (@x - other.x).hypot(@heig
 // A share of 0 gives this point, and 1 gives the other.
 pub fn Point.toward(self, other: Point, share: F64) -> Point {
   Point { x: @x + (other.x - @x) * share, height: @height + (other.height - @height) * share }
+}
+
+// How far this point is from the straight line between two others, which have to differ.
+pub fn Point.distance_to_segment(self, from: Point, to: Point) -> F64 {
+  (run, rise) = (to.x - from.x, to.height - from.height)
+  share = ((@x - from.x) * run + (@height - from.height) * rise) / (run * run + rise * rise)
+  @distance_to(from.toward(to, share.clamp(0.0, 1.0)))
 }

@@ -142,3 +142,10 @@ test "after any gestures the car starts, and a save opens as the same track" (
 
   expect Ride(tale, track).trail.size > 40
 }
+
+test "a swipe erases a steep rail wherever it crosses" {
+  cliff = Track { rails: bare.rails + line(11, [440, 440, 60, 60]) }
+  height = 100.0 + 10.0 * F64(each(0..=30))
+  expect drag(:erase, cliff, (460.0, height), (540.0, height)).rails
+    == bare.rails + line(11, [440; 2]) + line(13, [60; 2])
+}

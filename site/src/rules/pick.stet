@@ -25,12 +25,19 @@ pub fn nearest(among: [Joint], point: Point, reach: F64) -> Joint? {
 }
 
 pub fn rail_near(track: Track, point: Point, reach: F64) -> Rail? {
-  found = try track.rails.min_by(rail => distance(track, rail, point))
+  beside = track.rails.filter(rail => {
+    rail.end(:left).point().x - reach <= point.x <= rail.end(:right).point().x + reach
+  })
+
+  found = try beside.min_by(rail => distance(track, rail, point))
   if distance(track, found, point) <= reach { found } else { none }
 }
 
+// A steep rail's points are far apart, so this measures to the lines that are drawn between them.
 fn distance(track: Track, rail: Rail, point: Point) -> F64 {
-  Curve(track, rail).points().map(on_rail => on_rail.distance_to(point)).min() else F64.infinity()
+  points = Curve(track, rail).points()
+  gaps = List.filled_by(points.size - 1, i => point.distance_to_segment(points[i], points[i + 1]))
+  gaps.min() else F64.infinity()
 }
 
 // A loose end comes first, since that's usually where someone wants to go on from.

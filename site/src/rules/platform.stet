@@ -2,12 +2,9 @@
 // saved track keeps its ride.
 import ./car { platform_rails }
 import ./curve { Curve, fine }
-import ./field { Heading, Joint, Point, column_width }
+import ./field { Heading, Joint, Point, column_width, margin }
 import ./pick
 import ./track { Branch, Rail, Track }
-
-// A line this close to the platform is on it.
-const margin = 12
 
 pub type Platform { pub readonly left_end: Joint }
 

@@ -3,7 +3,7 @@
 // A stroke that runs along a rail follows it and lays nothing, and where it leaves, it makes a
 // fork. So the car's whole journey, up a hill and back off it, can be drawn without lifting the
 // pen.
-import ./field { Column, Heading, Joint, Point, column_width, last_column }
+import ./field { Column, Heading, Height, Joint, Point, column_width, last_column, margin }
 import ./pick
 import ./platform { Platform, is_bare }
 import ./track { Branch, Rail, Track, most_rails }
@@ -104,7 +104,82 @@ fn Stroke.lifted(self) -> Stroke {
   heading: Heading = @heading else (if @pointer.x < @tip.point().x { :left } else { :right })
   ended.reach_for(@pointer, heading)
   ended.merge_tip()
-  ended
+
+  // A line that ends on another joins the nearest rail, unless the platform is there to be joined.
+  // As with the platform, the distance is rounded to whole units.
+  if @platform.touches(@pointer) { return ended }
+  rail = pick.rail_near(@before, @pointer, F64(margin) + 0.5) else return ended
+  if rail.touches(@tip) {
+    return if pick.joints(@before).has(ended.tip) { ended } else { self }
+  }
+
+  if rail.touches(ended.tip) and not @is_ramp_top(ended.tip) { return ended }
+  @joined_to(rail, heading) else ended
+}
+
+// Ends the line at this rail's nearer end, or at its other if the line would have to turn back or
+// can't get there.
+fn Stroke.joined_to(self, rail: Rail, heading: Heading) -> Stroke? {
+  claim if result is some(joined) {
+    joined.before == @before and joined.fixed == @fixed and joined.platform == @platform
+  }
+
+  ends = Heading.all.map(side => rail.end(side)).sorted_by(end => {
+    (@lead(end.point(), heading) < 0.0, end.point().distance_to(@pointer))
+  })
+
+  for end in ends {
+    var joined = copy self
+    if end.column == @tip.column { joined.step_back(heading) }
+    if joined.can_join(end) {
+      joined.join(end)
+      return joined
+    }
+  }
+
+  none
+}
+
+fn Stroke.can_join(self, joint: Joint) -> Bool {
+  @can_lay() and not @is_ramp_top(joint) and Heading.all.any(heading => {
+    joint.column == @tip.column + heading.sign() and @fixed.way_on(@tip, heading) is none
+  })
+}
+
+// A join with the ramp or the platform leaves the way on from there as it was.
+fn Stroke.join(edit self, joint: Joint) {
+  proved require @can_join(joint)
+
+  if pick.joints(@fixed).has(joint) {
+    _ = @lay_to(pick.free_joint(@track, joint.column, F64(joint.height)))
+    @move_tip(joint.height)
+  } else {
+    _ = @lay_to(joint)
+  }
+}
+
+fn Stroke.move_tip(edit self, height: Height) {
+  proved require not @fixed.uses(@tip)
+
+  @worked = proof_only(@worked + [@tip])
+  @track.merge(@tip, height)
+  @tip.height = height
+  @fresh = none
+}
+
+// Makes room for a rail into the tip's own column. A line that has no rail yet starts a column
+// back.
+fn Stroke.step_back(edit self, heading: Heading) {
+  if pick.joints(@track).has(@tip) { return @take_up_fresh() }
+  column = Column.of(@tip.column - heading.sign()) else return
+  @tip = pick.free_joint(@track, column, F64(@tip.height))
+}
+
+fn Stroke.take_up_fresh(edit self) {
+  last = copy @fresh else return
+  @track.remove(last.rail)
+  @tip = last.start()
+  @fresh = none
 }
 
 // How far a point is beyond the tip.
@@ -229,16 +304,13 @@ fn Stroke.is_tip_loose(self) -> Bool {
     and not pick.joints(@fixed).has(@tip)
 }
 
-// A line that ends on another line joins it, unless the platform is there to be joined.
+// A last joint that's beside another is moved onto it, unless the platform is there to be joined.
 fn Stroke.merge_tip(edit self) {
-  last = copy @fresh else return
-  if @platform.hides(@tip) { return }
+  if @fresh is none or @platform.hides(@tip) { return }
   off_limits = pick.joints(@fixed) + [@tip]
   others =
     pick.joints(@track).filter(joint => joint.column == @tip.column and not off_limits.has(joint))
   joint = pick.nearest(others, @tip.point(), 0.7 * @reach) else return
-  @track.remove(last.rail)
-  @tip = last.start()
-  @fresh = none
+  @take_up_fresh()
   _ = @lay_to(joint)
 }

@@ -232,3 +232,17 @@ test "a line starts from any place on a rail, however steep" (
   (_, point) = approach.ends(track, hills[1])
   expect pick.joints(track).has(Stroke(track, bare, point, 24.0).tip)
 }
+
+test "a line joins a slope from 12 units away, and not from 13" {
+  slope = Track { rails: bare.rails + line(10, [200, 230, 260, 290, 320]) }
+  (miss, forks) = each((12.0, 1), (13.0, 0))
+  end = (500.0 - 0.6 * miss, 275.0 + 0.8 * miss)
+  expect draw(slope, [(360.0, 400.0), end]).forks().size == forks
+}
+
+test "a line that ends at the ramp's foot leaves the car's way as it was" {
+  track = tales[0].hinted_track()
+  joined = draw(track, [each((240.0, 560.0), (40.0, 380.0), (120.0, 380.0)), (120.0, 476.0)])
+  expect joined.forks().size == 2 and joined.forks().all(fork => track.rails.has(fork.rail))
+  expect Ride(tales[0], joined).is_won
+}

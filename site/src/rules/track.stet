@@ -38,9 +38,7 @@ pub fn Rail.leaves(self, joint: Joint, heading: Heading) -> Bool {
   @end(heading.opposite()) == joint
 }
 
-pub spec fn Rail.touches(self, joint: Joint) -> Bool {
-  @end(:left) == joint or @end(:right) == joint
-}
+pub fn Rail.touches(self, joint: Joint) -> Bool { @end(:left) == joint or @end(:right) == joint }
 
 fn Rail.with_joint_moved(self, joint: Joint, height: Height) -> Rail {
   if @end(:left) == joint { return Rail { ..self, left: height } }
