@@ -67,6 +67,12 @@ pub fn ride_to_end(tab: BrowserTab) {
   tab.click("Skip")
 }
 
+// Returns the address that the button copies.
+pub fn share(tab: BrowserTab, button: Str) -> Text {
+  tab.click(button)
+  "/#{(tab.copied() else panic("nothing was copied")).cut('#').1 else ""}"
+}
+
 pub fn tally(tab: BrowserTab) -> Text { tab.texts(css(".tally b"))[0] }
 
 pub fn saved_track(tab: BrowserTab, tale: Tale) -> Track {
@@ -89,12 +95,14 @@ pub fn color_at(tab: BrowserTab, place: (F64, F64)) -> TestColor {
 // Track is red, with pale lights along its middle.
 pub fn shows_track(tab: BrowserTab, place: (F64, F64)) -> Bool { color_at(tab, place).r > 215 }
 
+pub const wedding_way_out: List<(F64, F64)> = [
+  (120.0, 476.0), (320.0, 380.0), (640.0, 295.0), (840.0, 190.0), (920.0, 240.0), (1040.0, 360.0),
+  (1120.0, 520.0),
+]
+
 // Draws tale 1's line out, and a way back that goes on from Home through these places.
 pub fn draw_wedding(tab: BrowserTab, rest: List<(F64, F64)>) {
-  drag(tab, [
-    (120.0, 476.0), (320.0, 380.0), (640.0, 295.0), (840.0, 190.0), (920.0, 240.0), (1040.0, 360.0),
-    (1120.0, 520.0),
-  ])
+  drag(tab, wedding_way_out)
   drag(tab, [(1040.0, 360.0), (840.0, 320.0), (640.0, 295.0), (440.0, 155.0)] + rest)
 }
 

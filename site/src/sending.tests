@@ -1,7 +1,7 @@
 import test_tabs { BrowserTab, css, wait }
 import ./helpers {
   arrange_ghost, drag, draw_ghost, gold_figure, hint_tally, is_ready_at, open_fair,
-  open_with_hint_built, open_with_mine, ride_to_end, saved_tale, set_gold, shelf_of, shelve,
+  open_with_hint_built, open_with_mine, ride_to_end, saved_tale, set_gold, share, shelf_of, shelve,
   shows_ghosts_hint, shows_ghosts_story, start_tale, tally, title_of,
 }
 import ./rules/blueprint
@@ -16,11 +16,6 @@ import ./rules/tales { tales }
 import ./rules/track { Rail }
 
 with test_tabs
-
-fn share(tab: BrowserTab, button: Str) -> Text {
-  tab.click(button)
-  "/#{(tab.copied() else panic("nothing was copied")).cut('#').1 else ""}"
-}
 
 fn link_to(made: Made, ride: Text? = none) -> Text {
   "/#tale.{forged(made.design, made.win else "", ride: ride)}"
@@ -247,4 +242,17 @@ test "the largest tale and ride come by a link, as the last on a shelf of others
   expect tab.texts(css(".words")) == List.filled(8, "🍰".repeat(100))
   tab.reload()
   expect saved_tale(tab) == made and made.design.hoops.size == 17 and shelf_of(tab).size == 50
+}
+
+test "a link to my own ride in my own tale says that it's my track" {
+  set_time_limit(120s)
+  mine = open_with_mine(ready_ghost(), code: long_win)
+  ride_to_end(mine)
+  tab = open_fair(address: share(mine, "Share this ride"))
+  expect tab.is_visible("Skip") and tab.is_visible("That link is to your own track.")
+  expect not tab.has_text(css(".toasts"), "is kept")
+  tab.click("Clear")
+  expect tally(tab) == "0 rails"
+  tab.click("Undo")
+  expect tally(tab) == "30 rails"
 }

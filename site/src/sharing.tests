@@ -1,6 +1,7 @@
-import test_tabs { css }
+import test_tabs { BrowserTab, css }
 import ./helpers {
-  drag, open_fair, open_with_built, open_with_hint_built, ride_to_end, saved_rails, tally,
+  drag, open_fair, open_with_built, open_with_hint_built, ride_to_end, saved_rails, share, tally,
+  wedding_way_out,
 }
 import ./rules/blueprint
 import ./rules/tales { tales }
@@ -162,4 +163,38 @@ test "a verdict gives the player credit just when the tale's tab does" {
   expect tab.has_text(verdict, "A tale well told!") and tab.has_text(verdict, tally(tab))
   expect tab.has_text(verdict, "You used") == not medals.is_empty()
   expect tab.has_text(verdict, "earns a gold star") == (medals == ["★"])
+}
+
+const own_notice = "That link is to your own track."
+const shared_notice = "This is a shared ride. Your own track is kept unless you change this one."
+
+// Draws 13 rails in tale 1, and returns the link to their ride.
+fn share_short_ride(tab: BrowserTab) -> Text {
+  drag(tab, [(120.0, 476.0), (320.0, 380.0), (640.0, 295.0)])
+  ride_to_end(tab)
+  share(tab, "Share this ride")
+}
+
+test "a link to my own track plays it and says so, and Clear then clears it" {
+  set_time_limit(120s)
+  tab = open_fair(address: share_short_ride(open_fair()))
+  expect tab.is_visible("Skip") and tally(tab) == "13 rails"
+  expect tab.is_visible(own_notice) and not tab.is_visible(shared_notice)
+  tab.click("Clear")
+  expect tally(tab) == "0 rails"
+  tab.click("Undo")
+  expect tally(tab) == "13 rails" and saved_rails(tab, tales[0]) == "13 rails"
+}
+
+test "a friend who opens that link is told that their track is kept, and it is" {
+  set_time_limit(120s)
+  link = share_short_ride(open_fair())
+  theirs = open_fair(browser: "friend")
+  drag(theirs, wedding_way_out)
+  theirs.visit(link)
+  expect theirs.is_visible(shared_notice) and not theirs.is_visible(own_notice)
+  theirs.click("Clear")
+  expect tally(theirs) == "25 rails"
+  theirs.reload()
+  expect tally(theirs) == "25 rails"
 }
