@@ -1,7 +1,7 @@
 import test_tabs { BrowserTab, css }
 import ./helpers {
-  drag, open_fair, open_with_built, open_with_hint_built, ride_to_end, saved_rails, share, tally,
-  wedding_way_out,
+  drag, open_fair, open_with_built, open_with_hint_built, ride_to_end, save_with, saved_rails,
+  share, tally, wedding_way_out,
 }
 import ./rules/blueprint
 import ./rules/tales { tales }
@@ -197,4 +197,23 @@ test "a friend who opens that link is told that their track is kept, and it is" 
   expect tally(theirs) == "25 rails"
   theirs.reload()
   expect tally(theirs) == "25 rails"
+}
+
+type Sequel = own_link | clear | undo | draw | other_tab_saves_it
+
+test "the page says that my track is kept only while it's behind a shared ride" {
+  set_time_limit(120s)
+  tab = open_with_hint_built(0)
+  tab.visit(shared_link)
+  expect tab.is_visible(shared_notice) and tally(tab) == "20 rails"
+  expect saved_rails(tab, tales[0]) == "44 rails"
+  match each(Sequel.all) {
+    :own_link => tab.visit("/#wedding.{blueprint.encode(tales[0], tales[0].hinted_track())}")
+    :clear => tab.click("Clear")
+    :undo => tab.click("Undo")
+    :draw => drag(tab, [(400.0, 560.0), (440.0, 560.0)])
+    :other_tab_saves_it => tab.store(:local, "progress", save_with(tales[0], shared))
+  }
+
+  expect tally(tab) == saved_rails(tab, tales[0]) and not tab.is_visible(shared_notice)
 }

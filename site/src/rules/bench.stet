@@ -3,6 +3,8 @@ import ./track { Track }
 
 // Only `own` is ever saved.
 pub type Bench { pub readonly own: Track, pub readonly borrowed: Track? = none }
+  // The player's own track is never passed off as someone else's.
+  claim if @borrowed is some(shared) { not shared.is_same_as(@own) }
 
 pub fn Bench.new(own: Track) -> Bench {
   claim result.own == own and result.track() == own and not result.is_borrowed()

@@ -70,6 +70,13 @@ pub fn Track.is_built_on(self, fixed: Track) -> Bool {
     and @shut.all(branch => @rails.has(branch.rail) and not fixed.rails.has(branch.rail))
 }
 
+// The order in which its forks were switched doesn't count, and a blueprint doesn't keep it.
+pub fn Track.is_same_as(self, other: Track) -> Bool {
+  @rails == other.rails
+    and @shut.all(branch => other.shut.has(branch))
+    and other.shut.all(branch => @shut.has(branch))
+}
+
 pub spec fn Track.is_tidy(self) -> Bool { @is_built_on(Track {}) }
 
 pub spec fn Track.uses(self, joint: Joint) -> Bool {
