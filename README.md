@@ -31,7 +31,9 @@ or empty the field.
   cleared.
 - **Share this ride** copies a link that holds the track. Watching one earns nothing, and your own
   track stays saved. Undo goes back to it, and so does **Clear**, which only puts the shared ride away.
-  A link to the very track that you have is just your own.
+  The page says that your track is kept only until then.
+- A link to the very track that you have plays its ride, and says that it's your own. No other track
+  is kept behind it, so Clear clears it.
 - Clear on your own track, or any other change to a shared ride, replaces your track. Only Undo
   brings it back, and a change of tale or a reload forgets it. A shared ride that you've changed is
   yours, and can earn a star.
@@ -174,7 +176,8 @@ Four smaller rules are proved too. Calling them at the right time is only tested
 - A tale's record is the fewest rails of any win in it, and a win changes no other tale's record.
 - Switching a fork moves its arrow to the next older branch, or from the oldest to the newest, and
   turns no other fork.
-- Showing a shared track leaves the player's own as it was.
+- Showing a shared track leaves the player's own as it was. It counts as the player's own exactly when
+  it has the same rails, laid in the same order, with the same branches switched off.
 - The word "stalled" is placed at least 38 units from either side of the picture. That it fits in
   that room is only tested.
 
@@ -246,7 +249,7 @@ The rest is proved:
   sits along it.
 - A save or a link opens as the same track, and the page keeps each track with its own tale. Neither
   a shared ride that's left unchanged or put away, nor a tab that was left open, is saved over the
-  player's track.
+  player's track. The page says that this track is kept only while a shared ride is in front of it.
 - What the advice says, what the ticket, the tally and the canvas show, and that every tale fits a
   phone at 844 by 390.
 - Which piece a press means, where it snaps to, and Undo in the workshop. Rails stay where they are as

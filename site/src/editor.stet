@@ -51,7 +51,7 @@ pub fn open(opened: Track) {
 // Shows someone else's track. It isn't saved over the player's own until they change it.
 pub fn borrow(borrowed: Track) {
   wrap_up()
-  if borrowed != @built {
+  if not borrowed.is_same_as(@built) {
     @history.record(current())
     @bench = @bench.showing(borrowed)
   }

@@ -78,16 +78,12 @@ pub fn rework(take next: Made) {
 }
 
 fn follow_other_tab() {
-  // Blueprints are compared, since a track may not come back with its `shut` in the same order.
   latest = @progress.track(@tale)
-  if blueprint.encode(@tale, latest) != blueprint.encode(@tale, editor.bench.own) {
-    editor.catch_up(latest)
-  }
+  if not latest.is_same_as(editor.bench.own) { editor.catch_up(latest) }
 }
 
-// This compares blueprints for the same reason.
 pub fn is_kept_win(track: Track) -> Bool {
-  @kept_win is some(kept) and blueprint.encode(@tale, kept) == blueprint.encode(@tale, track)
+  @kept_win is some(kept) and kept.is_same_as(track)
 }
 
 pub fn toggle_hint() {

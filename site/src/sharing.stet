@@ -79,7 +79,25 @@ fn open_parcel(letters: Str) {
 fn watch(track: Track) {
   editor.borrow(track)
   show.start(game.tale, editor.built)
-  toasts.show("This is a shared ride. Your own track is kept unless you change this one.")
+  if editor.bench.is_borrowed() {
+    promise_to_keep()
+  } else {
+    toasts.show("That link is to your own track.")
+  }
+}
+
+// This toast has a button because only such a toast can be taken down, by stopping its action.
+action promise_to_keep() {
+  restart if running
+
+  promise = "This is a shared ride. Your own track is kept unless you change this one."
+  _ = await toasts.show_with_button(promise, "OK", duration: 5s)
+}
+
+task withdraw_promise {
+  run while promise_to_keep.running and not editor.bench.is_borrowed()
+
+  promise_to_keep.stop()
 }
 
 fn read_link(fragment: Str) -> (Int, Track)? {

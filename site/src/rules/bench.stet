@@ -18,8 +18,8 @@ pub fn Bench.track(self) -> Track { @borrowed else @own }
 pub fn Bench.is_borrowed(self) -> Bool { @borrowed is not none }
 
 pub fn Bench.showing(self, shared: Track) -> Bench {
-  claim result.own == @own and result.track() == shared
-  claim result.is_borrowed() == (shared != @own)
+  claim result.own == @own and result.track().is_same_as(shared)
+  claim if shared.is_same_as(@own) { not result.is_borrowed() } else { result.borrowed == shared }
 
-  Bench { own: @own, borrowed: if shared == @own { none } else { shared } }
+  Bench { own: @own, borrowed: if shared.is_same_as(@own) { none } else { shared } }
 }

@@ -1,7 +1,7 @@
 import ./blueprint
 import ./tales { tales }
 
-test "my track's link shows it as mine, however its forks were switched" (taps: List<u8>) {
+test "my track's link shows it as mine, however its forks were switched" (taps: [u8; 5]) {
   tale = tales[7]
   var own = tale.hinted_track()
   for tap in taps { own.switch(own.forks()[Int(tap) % own.forks().size]) }
