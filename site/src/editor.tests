@@ -1,5 +1,8 @@
-import test_tabs { open_blank_tab, role }
-import ./helpers { drag, hold, open_fair, pixel_of, saved_rails, shows_track, stage, tally }
+import test_tabs { BrowserTab, css, open_blank_tab, role }
+import ./helpers {
+  drag, draw_wedding, hold, open_fair, pixel_of, ride_to_end, saved_rails, saved_track, shows_track,
+  stage, tally,
+}
 import ./rules/tales { tales }
 
 with test_tabs
@@ -126,4 +129,34 @@ test "leaving the tab drops the mouse's line, since its button may be let go els
   tab.hide()
   tab.show()
   expect tally(tab) == "0 rails"
+}
+
+// Tale 1's 44 rails, which win. Their arrow is at (1000, 352) until it's switched.
+fn open_on_screen(width: Int, height: Int, tool: Str) -> BrowserTab {
+  tab = open_fair()
+  draw_wedding(tab, [(280.0, 80.0)])
+  tab.resize(width, height)
+  tab.click(tool)
+  tab
+}
+
+// Touches a place, moves by so many of the screen's pixels, and lifts.
+fn roll(tab: BrowserTab, place: (F64, F64), across: F64, down: F64) {
+  (x, y) = pixel_of(tab, place)
+  tab.finger_down(stage, x, y)
+  tab.finger_move(stage, x + across, y + down)
+  tab.finger_up()
+}
+
+test "a finger that rolls on an arrow switches its fork, as one step" {
+  set_time_limit(120s)
+  tab = open_on_screen(844, 390, each("Draw", "Bend"))
+  before = saved_track(tab, tales[0])
+  roll(tab, (1000.0, 352.0), 0.0, 4.0)
+  expect saved_track(tab, tales[0]).rails == before.rails
+  ride_to_end(tab)
+  expect tab.has_text(css(".verdict"), "Scene 4 should be Dragon, not Wedding")
+  tab.click("Undo")
+  ride_to_end(tab)
+  expect tab.is_visible("A tale well told!") and tally(tab) == "44 rails"
 }
