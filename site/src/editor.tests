@@ -3,6 +3,7 @@ import ./helpers {
   drag, draw_wedding, hold, open_fair, pixel_of, ride_to_end, saved_rails, saved_track, shows_track,
   stage, tally,
 }
+import ./rules/arrows { arrows }
 import ./rules/tales { tales }
 
 with test_tabs
@@ -159,4 +160,48 @@ test "a finger that rolls on an arrow switches its fork, as one step" {
   tab.click("Undo")
   ride_to_end(tab)
   expect tab.is_visible("A tale well told!") and tally(tab) == "44 rails"
+}
+
+fn arrow_place(track: Track) -> (F64, F64) {
+  point = arrows(track)[0].point
+  (point.x, point.height)
+}
+
+test "on any screen, a touch on an arrow is a tap within 10 pixels, whichever way it rolls" {
+  set_time_limit(180s)
+  (width, height) = each((390, 844), (844, 390), (1366, 800))
+  tab = open_on_screen(width, height, each("Draw", "Bend"))
+  var track = saved_track(tab, tales[0])
+  for (across, down) in [(10.0, 0.0), (0.0, -9.0), (-6.0, 8.0), (0.0, 9.0), (-9.0, 0.0)] {
+    roll(tab, arrow_place(track), across, down)
+    track.switch(track.forks()[0])
+    expect saved_track(tab, tales[0]) == track
+  }
+}
+
+type Pull = far | there_and_back | off_the_arrow | by_mouse
+
+test "any other pull on a phone bends the track, and leaves the fork as it was" {
+  set_time_limit(120s)
+  tab = open_on_screen(844, 390, "Bend")
+  before = saved_track(tab, tales[0])
+  arrow = arrow_place(before)
+  for pull in Pull.all {
+    match pull {
+      :far => roll(tab, arrow, 0.0, 20.0)
+      :there_and_back => {
+        (x, y) = pixel_of(tab, arrow)
+        tab.finger_down(stage, x, y)
+        for down in [11.0, 4.0] { tab.finger_move(stage, x, y + down) }
+
+        tab.finger_up()
+      }
+      :off_the_arrow => roll(tab, (840.0, 320.0), 0.0, 6.0)
+      :by_mouse => drag(tab, [arrow, (arrow.0, arrow.1 - 12.0)])
+    }
+
+    bent = saved_track(tab, tales[0])
+    expect bent.rails != before.rails and bent.shut.is_empty()
+    tab.click("Undo")
+  }
 }
