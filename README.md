@@ -24,6 +24,7 @@ or empty the field.
 - Draw off that hill, below where the car stalls, to make a **fork**. The car runs straight through
   it one way, and follows the arrow the other way. Tap an arrow to switch it. Arrows that would
   cover each other move back along their branches. In a crowd of forks they may still overlap.
+  With Draw or Bend, a touch that begins on an arrow is a tap while it stays within 10 screen pixels.
 - End on the station's platform, and press **Ride!** Then **Bend** or **Erase** what went wrong.
   **Hint** shows a track that wins.
 - The car can jump gaps, and a win with few enough rails earns a gold star.
@@ -243,8 +244,8 @@ The rest is proved:
 - A hoop is the circle that's drawn. It's the car's wheels that have to enter it.
 - Each of the eight can be won, by an unsteady hand too, and its gold star can be earned.
 - Which lines join each other, or the platform. No line joins the top of the ramp, so the car starts.
-- What drawing, bending and erasing do to the player's own rails, which arrow a tap means, undo and
-  the keys. Only the mouse, finger or keyboard that began a line steers it.
+- What drawing, bending and erasing do to the player's own rails, which touches are taps, which arrow a
+  tap means, undo and the keys. Only the mouse, finger or keyboard that began a line steers it.
 - Where along its branch an arrow sits, so that it's seen and can be tapped. A car at rest on a rail
   sits along it.
 - A save or a link opens as the same track, and the page keeps each track with its own tale. Neither

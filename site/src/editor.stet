@@ -71,12 +71,13 @@ pub fn choose(chosen: Tool) {
   @tool = chosen
 }
 
-pub fn press(pointer: Int, point: Point, reach: F64) {
+pub fn press(pointer: Int, point: Point, reach: F64, roll: F64 = 0.0) {
   // A second finger is ignored, but any pointer can take over from the keyboard.
   if @hold is some(hold) and hold.pointer != pointer and hold.pointer != keyboard { return }
   wrap_up()
   @cursor = point
-  @hold = Hold { pointer, gesture: Gesture(@tool, @built, game.tale.bare_track(), point, reach) }
+  gesture = Gesture(@tool, @built, game.tale.bare_track(), point, reach, roll: roll)
+  @hold = Hold { pointer, gesture }
 }
 
 pub fn move(pointer: Int, point: Point) {

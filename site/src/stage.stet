@@ -41,12 +41,16 @@ pub view Stage() {
   </div>
 }
 
+// A finger that taps an arrow may roll by 10 of the screen's pixels, to the nearest whole one.
+const finger_roll = 10.5
+
 fn press(event: PointerEvent) {
   (point, reach) = (point_of(event), reach_at(event.width))
   if workshop.is_arranging {
     workshop.press(event.id, point, reach, event.touch)
   } else {
-    editor.press(event.id, point, reach)
+    roll = if event.touch { finger_roll * picture_width / event.width } else { 0.0 }
+    editor.press(event.id, point, reach, roll: roll)
   }
 }
 

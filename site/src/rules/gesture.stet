@@ -21,6 +21,7 @@ pub type Gesture {
   start: Point,
   pointer: Point,
   work: Work,
+  slack: F64,
   is_tap: Bool = true,
 }
   claim is_bare(@fixed) and @before.is_built_on(@fixed)
@@ -33,7 +34,8 @@ spec fn keeps_fixed(before: Track, after: Track, fixed: Track) -> Bool {
   }
 }
 
-pub fn Gesture.new(tool: Tool, track: Track, fixed: Track, point: Point, reach: F64) -> Gesture {
+// A finger that's pressed on an arrow can move as far as `roll`, and still only tap it.
+pub fn Gesture.new(tool: Tool, track: Track, fixed: Track, point: Point, reach: F64, roll: F64 = 0.0) -> Gesture {
   require is_bare(fixed), track.is_built_on(fixed)
 
   claim result.before == track and result.fixed == fixed
@@ -44,14 +46,16 @@ pub fn Gesture.new(tool: Tool, track: Track, fixed: Track, point: Point, reach: 
     :erase => :erasing(erased(track, fixed, point, point, reach))
   }
 
-  Gesture { before: track, fixed, reach, start: point, pointer: point, work }
+  may_roll = roll > tap_distance and pick.arrow_near(arrows(track), point, reach) is not none
+  slack = if may_roll { roll } else { tap_distance }
+  Gesture { before: track, fixed, reach, start: point, pointer: point, work, slack }
 }
 
 pub fn Gesture.move_to(edit self, point: Point) {
   claim @before == old @before and @fixed == old @fixed
 
   from = replace(edit @pointer, point)
-  if point.distance_to(@start) >= tap_distance { @is_tap = false }
+  if point.distance_to(@start) >= @slack { @is_tap = false }
   match edit @work {
     :drawing(stroke) => stroke.move_to(point)
     :bending => {}
