@@ -2,7 +2,7 @@
 import test_tabs { BrowserTab, css }
 import ./helpers {
   arrange_ghost, drag, draw_ghost, gold_figure, hint_tally, is_ready_at, open_fair, open_from_shelf,
-  open_with_mine, pixel_of, readiness, refusal, ride_to_end, saved_tale, set_gold, shelve,
+  open_with_mine, pixel_of, readiness, refusal, ride_to_end, saved_tale, set_gold, share, shelve,
   shows_ghosts_hint, stage, start_tale, tally,
 }
 import ./rules/helpers as rules {
@@ -184,4 +184,18 @@ test "the field is in sight on a sideways phone, and a finger sets it" {
     box = tab.bounding_box(target)
     expect box.x + box.width <= 844.0 and box.y + box.height <= 390.0
   }
+}
+
+test "Ctrl+Z in another field leaves an earlier figure alone, for me and for a friend" {
+  set_time_limit(180s)
+  (tab, field) = (arrange_ghost(), each("Title", "Line for scene 2, Ghost", "Height"))
+  set_gold(tab, "35")
+  drag(tab, [(1000.0, 200.0), (1000.0, 300.0)])
+  tab.click(field)
+  tab.press("ctrl+z")
+  expect tab.is_focused(field) and has_gold(tab, "35", 35)
+  theirs = open_fair(address: share(tab, "Share this tale"), browser: "friend")
+  expect gold_figure(theirs) == "Gold star: 35 or fewer"
+  tab.reload()
+  expect is_ready_at(tab, 35)
 }
