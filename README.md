@@ -96,6 +96,10 @@ tools' keys go back to building.
 - A change is refused, with the reason, if two hoops would touch, a hoop would cover the top of the
   ramp, or the platform wouldn't be over 12 units below the ramp's foot. So is text that's too long.
 - The tale and its track share one Undo. A move is one step, and so is a spell of typing in one field.
+- In any field, Ctrl+Z takes back the latest step and Ctrl+Shift+Z redoes one, as the buttons do, and
+  holding them doesn't repeat. If Gold, Across or Height has typing that isn't set yet, Ctrl+Z there
+  drops just that, and Ctrl+Shift+Z does nothing. A Mac has ⌘ for Ctrl. The browser's own Undo and
+  Redo, from its menus or Ctrl+Y, do nothing in the fields.
 - Your rails stay where they are when the tale changes. One that the ramp or the platform lies exactly
   on isn't counted, and comes back when that moves on, unless you've changed the track meanwhile.
 - Changing a tale puts away a shared ride that's on show.
@@ -253,8 +257,8 @@ The rest is proved:
   player's track. The page says that this track is kept only while a shared ride is in front of it.
 - What the advice says, what the ticket, the tally and the canvas show, and that every tale fits a
   phone at 844 by 390.
-- Which piece a press means, where it snaps to, and Undo in the workshop. Rails stay where they are as
-  the tale changes.
+- Which piece a press means, where it snaps to, and Undo in the workshop and its fields. Rails stay
+  where they are as the tale changes.
 - When the Gold field sets its figure, that a remix leaves it behind, and which mark a win earns.
 - The shelf survives a reload, tabs keep each other's tales, and a link loses no track or star.
   Tales and links from before the Gold field open as they did.

@@ -49,7 +49,9 @@ view Gold() {
         placeholder={game.hint_rails.map(rails => "{rails}") else "none"}
         value={workshop.gold_text else @figure}
         on.input={workshop.type_gold(value)}
-        on.keydown={keys.hear_in_gold(event)}
+        on.keydown={
+          if workshop.gold_text is not none and keys.drops_typing(event) { workshop.cancel() }
+        }
         on.blur={workshop.leave_gold()}
       />
     </label>
@@ -103,9 +105,9 @@ view Placing(piece: Piece) {
   <form aria-label="Place of {piece.title()}" on.submit={move()}>
     <h3>{piece.title()}</h3>
     if piece != :ramp {
-      <label>"Across" <input inputmode="numeric" value={edit @across}/></label>
+      <Measure label="Across" typed={edit @across} actual={@place.x.to_int()}/>
     }
-    <label>"Height" <input inputmode="numeric" value={edit @height}/></label>
+    <Measure label="Height" typed={edit @height} actual={@place.height.to_int()}/>
     <button disabled={@across is none or @height is none}>
       if @is_hung { "Move" } else { "Hang" }
     </button>
@@ -132,4 +134,15 @@ view Placing(piece: Piece) {
       </label>
     }
   </form>
+}
+
+view Measure(label: Str, edit typed: Int?, actual: Int?) {
+  <label>
+    "{label}"
+    <input
+      inputmode="numeric"
+      value={edit @typed}
+      on.keydown={if @typed != actual and keys.drops_typing(event) { @typed = actual }}
+    />
+  </label>
 }

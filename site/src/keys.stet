@@ -24,7 +24,7 @@ pub const commands: List<Command<Action>> = [
 var listener = shortcuts.Listener()
 
 pub fn hear_shortcut(event: KeyEvent) {
-  match @listener.press(event, commands) else return {
+  match undo_or_redo_in_field(event) else @listener.press(event, commands) else return {
     :ride => game.ride_or_skip()
     :draw => editor.choose(:draw)
     :bend => editor.choose(:bend)
@@ -76,14 +76,24 @@ pub fn steer_piece(event: KeyEvent) {
   event.prevent_default()
 }
 
-// Once a figure is set, Undo and Redo are the tale's. The field's own would change just its text.
-pub fn hear_in_gold(event: KeyEvent) {
-  if workshop.gold_text is not none { return }
-  match shortcuts.keys_of(event) else return {
-    "mod+z" => editor.take_back()
-    "mod+shift+z" => editor.redo()
-    else => return
-  }
-
+// The browser's own Undo and Redo run through every field's typing, and know of no other step. So a
+// field gives their keys to the page, once for each press.
+fn undo_or_redo_in_field(event: KeyEvent) -> Action? {
+  if not event.in_text_field { return none }
+  pressed = try shortcuts.keys_of(event)
+  command = try commands.first_where(it => it.id is :undo | :redo and it.keys == pressed)
   event.prevent_default()
+  if event.repeat { none } else { command.id }
+}
+
+// The browser also has them in its menus, and on other keys.
+pub fn refuse_browsers_undo(event: TextEvent) {
+  if event.input_type is "historyUndo" | "historyRedo" { event.prevent_default() }
+}
+
+// This is for a field whose typing isn't a step yet. Undo is to drop it, and Redo does nothing.
+pub fn drops_typing(event: KeyEvent) -> Bool {
+  asked = undo_or_redo_in_field(event) else return false
+  event.stop_propagation()
+  asked == :undo
 }
