@@ -1,7 +1,7 @@
 import test_tabs { BrowserTab, css, open_blank_tab, role }
 import ./helpers {
   drag, draw_wedding, hold, open_fair, pixel_of, ride_to_end, saved_rails, saved_track, shows_track,
-  stage, tally,
+  stage, tally, wedding_way_out,
 }
 import ./rules/arrows { arrows }
 import ./rules/tales { tales }
@@ -203,5 +203,23 @@ test "any other pull on a phone bends the track, and leaves the fork as it was" 
     bent = saved_track(tab, tales[0])
     expect bent.rails != before.rails and bent.shut.is_empty()
     tab.click("Undo")
+  }
+}
+
+test "Bend joins one loose end to another, in one step, and the car rolls across" {
+  set_time_limit(120s)
+  tab = open_fair()
+  drag(tab, [(480.0, 338.0)] + wedding_way_out[2..])
+  drag(tab, [(1040.0, 360.0), (840.0, 320.0), (640.0, 295.0), (440.0, 155.0), (280.0, 80.0)])
+  drag(tab, [(120.0, 476.0), (320.0, 380.0), (480.0, 380.0)])
+  before = saved_track(tab, tales[0])
+  tab.click("Bend")
+  for (pull, end) in [(330.0, 338), (338.0, 338), (346.0, 338), (360.0, 360)] {
+    drag(tab, [(480.0, 380.0), (480.0, pull)])
+    expect saved_track(tab, tales[0]).rails.last()?.right == end
+    ride_to_end(tab)
+    expect tab.is_visible("A tale well told!") and tally(tab) == "44 rails"
+    tab.click("Undo")
+    expect saved_track(tab, tales[0]) == before
   }
 }
