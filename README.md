@@ -64,6 +64,11 @@ or empty the field.
 - A line can't turn off the ramp or the platform between their ends, to join another.
 - A line may not join if it ends on itself, if it doubles back just before it ends on the ramp, or if
   there are no more rails.
+- A loose end that Bend moves to within 12 units of one that faces it, the ramp's foot included, joins
+  it at the end that stayed still, in the same step of Undo. Within 12 units of the platform, it joins
+  that instead. A wider gap stays a gap, for the car to jump.
+- Bend doesn't join an end to the middle of a line, and Erase joins no two lines. So those can leave a
+  gap that's too narrow to see, as can an old save. A gold ring marks each loose end between rides.
 
 ### Joining the platform
 

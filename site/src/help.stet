@@ -32,7 +32,7 @@ pub view Help() {
           </li>
           <li>
             <b>"Lines that cross don't join. "</b>
-            "A line joins where it starts or ends, where it meets a loose end, or where it runs onto the platform."
+            "A line joins where it starts or ends, where it meets a loose end, or where it runs onto the platform. Bend one loose end onto another to join them."
           </li>
           <li><b>"The car can jump a gap, "</b>"which saves rails for a gold star."</li>
           <li>

@@ -1,7 +1,7 @@
 // One press, drag and release with a tool. The track that it began with isn't touched, so a gesture
 // that's interrupted can simply be dropped.
 import ./arrows { arrows }
-import ./field { Joint, Point, highest, lowest }
+import ./field { Heading, Joint, Point, highest, lowest, margin }
 import ./pick
 import ./platform { Platform, is_bare }
 import ./stroke { Stroke }
@@ -35,7 +35,14 @@ spec fn keeps_fixed(before: Track, after: Track, fixed: Track) -> Bool {
 }
 
 // A finger that's pressed on an arrow can move as far as `roll`, and still only tap it.
-pub fn Gesture.new(tool: Tool, track: Track, fixed: Track, point: Point, reach: F64, roll: F64 = 0.0) -> Gesture {
+pub fn Gesture.new(
+  tool: Tool,
+  track: Track,
+  fixed: Track,
+  point: Point,
+  reach: F64,
+  roll: F64 = 0.0,
+) -> Gesture {
   require is_bare(fixed), track.is_built_on(fixed)
 
   claim result.before == track and result.fixed == fixed
@@ -130,23 +137,27 @@ fn Gesture.bent(self) -> Track {
   var track = copy @before
   held = pick.joint_near(track, @start, @reach) else return track
   var settled = pick.joints(@fixed)
-  var ring: List<Joint> = [held]
+  var ring: List<Joint> = [held], moved = List<Joint>()
   for share in falloff {
     var next_ring = List<Joint>()
     for joint in ring {
       if settled.has(joint) { continue }
       settled.push(joint)
       next_ring.append(@before.neighbors(joint))
-      lift(edit track, joint, (@pointer.height - @start.height) * share)
+      lifted = lift(edit track, joint, (@pointer.height - @start.height) * share)
+      if lifted != joint { moved.push(lifted) }
     }
 
     ring = next_ring
   }
 
+  for joint in moved { close_gap(edit track, @fixed, joint) }
+
   track
 }
 
-fn lift(edit track: Track, joint: Joint, distance: F64) {
+// Returns where the joint is now.
+fn lift(edit track: Track, joint: Joint, distance: F64) -> Joint {
   claim every fixed: Track {
     if (old track).is_built_on(fixed) and not fixed.uses(joint) {
       keeps_fixed(old track, track, fixed)
@@ -154,6 +165,21 @@ fn lift(edit track: Track, joint: Joint, distance: F64) {
   }
 
   height = (F64(joint.height) + distance).round().to_int_clamped(lowest, highest)
-  if height == joint.height { return }
-  track.move_joint(joint, pick.free_joint(track, joint.column, F64(height)).height)
+  if height == joint.height { return joint }
+  lifted = pick.free_joint(track, joint.column, F64(height))
+  track.move_joint(joint, lifted.height)
+  lifted
+}
+
+// Moves a loose end onto one that faces it, unless the platform is there to be joined.
+fn close_gap(edit track: Track, fixed: Track, end: Joint) {
+  proved require is_bare(fixed) and track.is_built_on(fixed) and not fixed.uses(end)
+
+  claim keeps_fixed(old track, track, fixed)
+
+  if Platform(fixed).hides(end) { return }
+  heading = Heading.all.first_where(it => pick.loose_ends(track, it).has(end)) else return
+  facing = pick.loose_ends(track, heading.opposite()).filter(it => not fixed.is_ramp_top(it))
+  other = pick.nearest(facing, end.point(), F64(margin)) else return
+  track.merge(end, other.height)
 }

@@ -91,7 +91,10 @@ test "no tool moves the ramp or the platform" {
   expect drag(each(Tool.all), forked, from, (110.0, 300.0)).rails[..5] == bare.rails
 }
 
-test "bending never joins or parts rails, however hard it pulls" (at: u8, pull: i16) {
+test "with no gap to close, bending never joins or parts rails, however hard it pulls" (
+  at: u8,
+  pull: i16,
+) {
   point = forked.rails[Int(at) % forked.rails.size].end(:left).point()
   bent = drag(:bend, forked, (point.x, point.height), (point.x, point.height + F64(pull)))
   expect Set.of(pick.joints(bent)).size == Set.of(pick.joints(forked)).size

@@ -113,7 +113,7 @@ fn Stroke.lifted(self) -> Stroke {
     return if pick.joints(@before).has(ended.tip) { ended } else { self }
   }
 
-  if rail.touches(ended.tip) and not @is_ramp_top(ended.tip) { return ended }
+  if rail.touches(ended.tip) and not @fixed.is_ramp_top(ended.tip) { return ended }
   @joined_to(rail, heading) else ended
 }
 
@@ -141,7 +141,7 @@ fn Stroke.joined_to(self, rail: Rail, heading: Heading) -> Stroke? {
 }
 
 fn Stroke.can_join(self, joint: Joint) -> Bool {
-  @can_lay() and not @is_ramp_top(joint) and Heading.all.any(heading => {
+  @can_lay() and not @fixed.is_ramp_top(joint) and Heading.all.any(heading => {
     joint.column == @tip.column + heading.sign() and @fixed.way_on(@tip, heading) is none
   })
 }
@@ -239,10 +239,9 @@ fn Stroke.advance(edit self, heading: Heading, height: F64) -> Bool {
   true
 }
 
-fn Stroke.can_lay(self) -> Bool { @track.rails.size < most_rails and not @is_ramp_top(@tip) }
-
-// A rail on the top of the ramp could level it, and the car would never start.
-fn Stroke.is_ramp_top(self, joint: Joint) -> Bool { @fixed.rails.first()?.end(:left) == joint }
+fn Stroke.can_lay(self) -> Bool {
+  @track.rails.size < most_rails and not @fixed.is_ramp_top(@tip)
+}
 
 // The ramp and the platform are always followed, so that a wobble can't fork off them.
 fn Stroke.rail_to_follow(self, heading: Heading, height: F64) -> Rail? {
@@ -268,7 +267,7 @@ fn Stroke.lay_to(edit self, joint: Joint) -> Rail {
 
   rail = Rail.between(@tip, joint) else panic("a stroke moves one column at a time")
   @worked = proof_only(@worked + [@tip])
-  if not @track.rails.has(rail) and not @is_ramp_top(joint) { @track.rails.push(rail) }
+  if not @track.rails.has(rail) and not @fixed.is_ramp_top(joint) { @track.rails.push(rail) }
   @tip = joint
   @fresh = none
   rail

@@ -77,6 +77,9 @@ pub fn Track.is_same_as(self, other: Track) -> Bool {
     and other.shut.all(branch => @shut.has(branch))
 }
 
+// A rail on the top of the ramp could level it, and the car would never start.
+pub fn Track.is_ramp_top(self, joint: Joint) -> Bool { @rails.first()?.end(:left) == joint }
+
 pub spec fn Track.is_tidy(self) -> Bool { @is_built_on(Track {}) }
 
 pub spec fn Track.uses(self, joint: Joint) -> Bool {
