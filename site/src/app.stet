@@ -25,7 +25,11 @@ claim before game.delete(_) { dialog.confirm returned true }
 const tale_numbers = List.filled_by(tales.size, number => Int(number))
 
 view Page() {
-  <div class="fair dark" on.keydown={keys.hear_shortcut(event)} on.beforeinput={keys.refuse_browsers_undo(event)}>
+  <div
+    class="fair dark"
+    on.keydown={keys.hear_shortcut(event)}
+    on.beforeinput={keys.refuse_browsers_undo(event)}
+  >
     <header>
       <h1>"There " <em>"and"</em> " Back " <small>"Coaster"</small></h1>
       <tabs.Tabs

@@ -82,9 +82,7 @@ fn follow_other_tab() {
   if not latest.is_same_as(editor.bench.own) { editor.catch_up(latest) }
 }
 
-pub fn is_kept_win(track: Track) -> Bool {
-  @kept_win is some(kept) and kept.is_same_as(track)
-}
+pub fn is_kept_win(track: Track) -> Bool { @kept_win is some(kept) and kept.is_same_as(track) }
 
 pub fn toggle_hint() {
   @shows_hint = @has_hint and not @shows_hint

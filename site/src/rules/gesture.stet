@@ -139,8 +139,14 @@ fn Gesture.bent(self) -> Track {
   var settled = pick.joints(@fixed)
   var ring: List<Joint> = [held], moved = List<Joint>()
   for share in falloff {
+    invariant keeps_fixed(@before, track, @fixed)
+    invariant every joint in moved { not @fixed.uses(joint) }
+
     var next_ring = List<Joint>()
     for joint in ring {
+      invariant keeps_fixed(@before, track, @fixed)
+      invariant every other in moved { not @fixed.uses(other) }
+
       if settled.has(joint) { continue }
       settled.push(joint)
       next_ring.append(@before.neighbors(joint))
@@ -160,7 +166,7 @@ fn Gesture.bent(self) -> Track {
 fn lift(edit track: Track, joint: Joint, distance: F64) -> Joint {
   claim every fixed: Track {
     if (old track).is_built_on(fixed) and not fixed.uses(joint) {
-      keeps_fixed(old track, track, fixed)
+      keeps_fixed(old track, track, fixed) and not fixed.uses(result)
     }
   }
 
@@ -177,9 +183,17 @@ fn close_gap(edit track: Track, fixed: Track, end: Joint) {
 
   claim keeps_fixed(old track, track, fixed)
 
+  // The join turns no fork, unless it's the end's own branch that has moved.
+  claim every way: Branch {
+    if (old track).takes(way) and not way.rail.touches(end) { track.takes(way) }
+  }
+
   if Platform(fixed).hides(end) { return }
-  heading = Heading.all.first_where(it => pick.loose_ends(track, it).has(end)) else return
-  facing = pick.loose_ends(track, heading.opposite()).filter(it => not fixed.is_ramp_top(it))
-  other = pick.nearest(facing, end.point(), F64(margin)) else return
+  heading = Heading.all.first_where(it => track.way_on(end, it) is none) else return
+  near = pick.joints(track)
+    .filter(it => it.column == end.column and (it.height - end.height).abs() <= margin)
+  facing =
+    near.filter(it => track.way_on(it, heading.opposite()) is none and not fixed.is_ramp_top(it))
+  other = facing.min_by(it => (it.height - end.height).abs()) else return
   track.merge(end, other.height)
 }
