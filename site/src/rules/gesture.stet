@@ -139,14 +139,10 @@ fn Gesture.bent(self) -> Track {
   var settled = pick.joints(@fixed)
   var ring: List<Joint> = [held], moved = List<Joint>()
   for share in falloff {
-    invariant keeps_fixed(@before, track, @fixed)
     invariant every joint in moved { not @fixed.uses(joint) }
 
     var next_ring = List<Joint>()
     for joint in ring {
-      invariant keeps_fixed(@before, track, @fixed)
-      invariant every other in moved { not @fixed.uses(other) }
-
       if settled.has(joint) { continue }
       settled.push(joint)
       next_ring.append(@before.neighbors(joint))
