@@ -109,6 +109,8 @@ fn Stroke.lifted(self) -> Stroke {
   // As with the platform, the distance is rounded to whole units.
   if @platform.touches(@pointer) { return ended }
   rail = pick.rail_near(@before, @pointer, F64(margin) + 0.5) else return ended
+
+  // If the pen is on that rail already, it may go on to another joint, but leaves no stub.
   if rail.touches(@tip) {
     return if pick.joints(@before).has(ended.tip) { ended } else { self }
   }
