@@ -11,13 +11,6 @@ It's written in Stet, whose pages are experimental. It has been tried only in Ch
     stet prove          # proves the claims
     stet test           # runs the tests, which need Node 22.15 and Chromium
 
-## Open question
-
-**Should a tale be sent with a gold figure below its hint's rails?** The Gold field has no lower limit,
-but every tale that's shared has to be won, with gold, by its own hint. That rule is kept. So such a
-figure is taken and stays, and the tale is a draft until you win in that many rails, raise the figure
-or empty the field.
-
 ## How to play
 
 - **Draw** from the ramp, through the scenes' hoops, and up a hill that's too tall to climb.
@@ -46,9 +39,12 @@ or empty the field.
 
 - Tracks and stars are saved in the browser. A tab takes up what another saves of the same tale, and
   its Undo starts again from there. A star that was earned stays, even if its track now loses.
-- A track can have 250 rails, counting the ramp and the platform.
-- No rail can be laid onto the top of the ramp, so a line from behind the car just goes on down it.
-  An old save that has one there keeps it.
+- A track can have 250 rails, counting the ramp and the platform. The tally then says that there are
+  no more, in place of the gold figure.
+- No rail can be laid onto the top of the ramp, so a line that passes near it isn't joined, and one
+  from behind the car just goes on down the ramp. An old save that has a rail there keeps it.
+- A double click on Clear is two clicks. On a shared ride, the first puts it away and the second clears
+  your own track, which only Undo brings back.
 - A link to a ride in one of the eight that's cut off between two rails opens as a shorter track,
   with no warning.
 - A car that creeps off a loose end can drop through a rail that it hasn't the energy to get onto. To
@@ -107,6 +103,10 @@ tools' keys go back to building.
   Redo, from its menus or Ctrl+Y, do nothing in the fields.
 - Your rails stay where they are when the tale changes. One that the ramp or the platform lies exactly
   on isn't counted, and comes back when that moves on, unless you've changed the track meanwhile.
+- So moving the platform or the ramp, even by 5 units, parts it from your line, and the car may drop
+  through. Draw over the line's end to join the platform again, or bend it onto the ramp's foot.
+- Moving the ramp can put its top on a joint of yours, and then the car may not start. Erase that rail,
+  or move the ramp.
 - Changing a tale puts away a shared ride that's on show.
 - A remix keeps the title, and leaves behind the track, the hint, the gold figure and the tip.
 
@@ -118,14 +118,20 @@ tools' keys go back to building.
   you were typing. Other text is refused with the reason, and the field goes back to what it had.
 - A typed figure stays through new wins, changes to the tale and a reload. It never changes how a
   track rides, or whether it wins.
+- A tale can't be sent with a gold figure below its hint's rails. The figure stays, and the tale is a
+  draft until you win in that many rails, raise the figure or empty the field.
 - Where the figure isn't the hint's rails, the tally and your own verdicts give both.
 - Both kinds of link carry it. A friend earns gold with that many rails or fewer, and passes it on.
+- A tab that's still on a version from before the Gold field drops a typed figure, with no warning,
+  when it changes the tale or opens its link. Reload such a tab first.
 
 ### Sending
 
 - Your shortest win on a track of your own is kept as the Hint, arrows included. A tie keeps the
   earlier. After a change to the tale, it's kept only if it still wins.
-- Undo and Redo bring back the win that the tale had then, unless a shorter one since wins there too.
+- Undo and Redo bring back the win that the tale had then, unless the win that's kept now is shorter
+  and wins there too. So going back through a version that your shorter win loses in forgets it, and
+  the hint gets longer, as does an empty Gold's figure. Redo brings it back, or you can ride it again.
 - A tale with a kept win that earns its gold, and at least 2 scenes in order, is **ready**. Any other
   is a **draft**, which says what it lacks. Neither a draft nor a ride in one can be shared.
 - **Share this tale** copies a link that holds all of it. **Share this ride** brings the tale along.
@@ -138,6 +144,9 @@ tools' keys go back to building.
 
 - It lists your own tales and then those received, each in order of title, and holds 50 in all. When
   it's full, a new tale, a remix and a link to another tale are refused.
+- That order knows only the letters A to Z, so Écureuil comes after Zebra.
+- A double click on a tale also presses the picture behind the shelf. With Erase chosen, that can take
+  out a rail, which Undo brings back.
 - A link to exactly a tale that's there, with the same hint and gold figure, just opens it, even if
   it's your own. Whether the figure was typed doesn't count.
 - Deleting a tale asks first, and takes its track and its mark too.
@@ -193,8 +202,9 @@ Four smaller rules are proved too. Calling them at the right time is only tested
 
 ### Proved of Draw, Bend and Erase
 
-The claims are on `Gesture.outcome`. It's only tested that a tool never panics or hangs. They don't
-cover moving the ramp or the platform in Arrange, which can make a fork where it meets your rails.
+The claims are on `Gesture.outcome` and `close_gap`. It's only tested that a tool never panics or
+hangs. They don't cover moving the ramp or the platform in Arrange, which can make a fork where it
+meets your rails.
 
 - No tool changes the ramp or the platform, and the platform stays level.
 - A track has at most 250 rails, with none twice, and fits in a save. That goes for a track from a
@@ -204,6 +214,7 @@ cover moving the ramp or the platform in Arrange, which can make a fork where it
 - When Bend or Erase joins a line to the platform, the join turns no fork. Draw turns no fork that
   leads off the platform, unless you draw from or join either end of its branch. Both rules leave out
   a branch with an end within 12 units of the platform, since that may be joined too.
+- When Bend joins two loose ends, the join turns no fork. That leaves out the branch whose end moves.
 
 ### Proved of made tales
 
@@ -252,7 +263,8 @@ The rest is proved:
 - The shape of a rail between its joints. The car and the picture use the same function for it.
 - A hoop is the circle that's drawn. It's the car's wheels that have to enter it.
 - Each of the eight can be won, by an unsteady hand too, and its gold star can be earned.
-- Which lines join each other, or the platform. No line joins the top of the ramp, so the car starts.
+- Which lines join each other or the platform, and which ends Bend joins. No tool joins a line to the
+  top of the ramp, so none stops the car from starting.
 - What drawing, bending and erasing do to the player's own rails, which touches are taps, which arrow a
   tap means, undo and the keys. Only the mouse, finger or keyboard that began a line steers it.
 - Where along its branch an arrow sits, so that it's seen and can be tapped. A car at rest on a rail
