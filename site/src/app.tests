@@ -125,7 +125,7 @@ test "a verdict goes when Undo changes the track that it was about" {
 test "a line that ends on the platform joins it, and wins" {
   set_time_limit(120s)
   tab = open_fair()
-  draw_wedding(tab, [(280.0, 125.0), (240.0, each(78.0, 70.0, 80.0, 90.0))])
+  draw_wedding(tab, rest: [(280.0, 125.0), (240.0, each(78.0, 70.0, 80.0, 90.0))])
   ride_to_end(tab)
   expect tally(tab) == "45 rails" and tab.is_visible("A tale well told!")
 }
@@ -137,14 +137,14 @@ test "a line that runs along the platform lays no rails along it, and wins" {
     [(240.0, 80.0), (130.0, 80.0)],
     [(240.0, 77.0), (200.0, 83.0), (160.0, 78.0)],
   ]
-  draw_wedding(tab, [(280.0, 125.0)] + along[each(0, 1)])
+  draw_wedding(tab, rest: [(280.0, 125.0)] + along[each(0, 1)])
   ride_to_end(tab)
   expect tally(tab) == "45 rails" and tab.is_visible("A tale well told!")
 }
 
 test "a car that joins the platform too late is too fast for the brakes" {
   tab = open_fair()
-  draw_wedding(tab, [(280.0, 125.0), (200.0, 125.0), (160.0, 78.0)])
+  draw_wedding(tab, rest: [(280.0, 125.0), (200.0, 125.0), (160.0, 78.0)])
   ride_to_end(tab)
   expect tally(tab) == "47 rails"
   expect tab.is_visible("Every scene was right. The car was too fast for the brakes.")
@@ -152,14 +152,14 @@ test "a car that joins the platform too late is too fast for the brakes" {
 
 test "a line that crosses the platform passes by" {
   tab = open_fair()
-  draw_wedding(tab, [(280.0, 125.0), (240.0, 30.0)])
+  draw_wedding(tab, rest: [(280.0, 125.0), (240.0, 30.0)])
   ride_to_end(tab)
   expect tab.is_visible("Every scene was right. The car ran off a loose end.")
 }
 
 test "a car rolls along the platform past a line that joins it" {
   tab = open_fair()
-  draw_wedding(tab, [(280.0, 80.0)])
+  draw_wedding(tab)
   drag(tab, [(160.0, 160.0), (200.0, 80.0)])
   tab.reload()
   ride_to_end(tab)

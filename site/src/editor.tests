@@ -1,9 +1,10 @@
 import test_tabs { BrowserTab, css, open_blank_tab, role }
 import ./helpers {
   drag, draw_wedding, hold, open_fair, pixel_of, ride_to_end, saved_rails, saved_track, shows_track,
-  stage, tally, wedding_way_out,
+  stage, tally,
 }
 import ./rules/arrows { arrows }
+import ./rules/helpers as rules { wedding_way_back, wedding_way_out }
 import ./rules/tales { tales }
 
 with test_tabs
@@ -135,7 +136,7 @@ test "leaving the tab drops the mouse's line, since its button may be let go els
 // Tale 1's 44 rails, which win. Their arrow is at (1000, 352) until it's switched.
 fn open_on_screen(width: Int, height: Int, tool: Str) -> BrowserTab {
   tab = open_fair()
-  draw_wedding(tab, [(280.0, 80.0)])
+  draw_wedding(tab)
   tab.resize(width, height)
   tab.click(tool)
   tab
@@ -210,8 +211,8 @@ test "Bend joins one loose end to another, in one step, and the car rolls across
   set_time_limit(120s)
   tab = open_fair()
   drag(tab, [(480.0, 338.0)] + wedding_way_out[2..])
-  drag(tab, [(1040.0, 360.0), (840.0, 320.0), (640.0, 295.0), (440.0, 155.0), (280.0, 80.0)])
-  drag(tab, [(120.0, 476.0), (320.0, 380.0), (480.0, 380.0)])
+  drag(tab, wedding_way_back)
+  drag(tab, wedding_way_out[..2] + [(480.0, 380.0)])
   before = saved_track(tab, tales[0])
   tab.click("Bend")
   for (pull, end) in [(330.0, 338), (338.0, 338), (346.0, 338), (360.0, 360)] {

@@ -1,7 +1,10 @@
 import json
 import test_tabs { BrowserTab, TestColor, css, open_tab, wait }
 import ./rules/blueprint
-import ./rules/helpers as rules { hilltop, ready_ghost, way_back, way_out }
+import ./rules/helpers as rules {
+  ghost_hilltop, ready_ghost, ghost_way_back, ghost_way_out, place_of, wedding_way_back,
+  wedding_way_out,
+}
 import ./rules/made { Made }
 import ./rules/progress { Progress }
 import ./rules/shelf { Entry, Shelf }
@@ -58,7 +61,7 @@ pub fn drag(tab: BrowserTab, path: [(F64, F64)]) {
 
 pub fn trace_hint(tab: BrowserTab, tale: Int = 0) {
   for sketch in tales[tale].hint {
-    drag(tab, sketch.joints().map(joint => (joint.point().x, joint.point().height)))
+    drag(tab, sketch.joints().map(joint => place_of(joint.point())))
   }
 }
 
@@ -95,20 +98,15 @@ pub fn color_at(tab: BrowserTab, place: (F64, F64)) -> TestColor {
 // Track is red, with pale lights along its middle.
 pub fn shows_track(tab: BrowserTab, place: (F64, F64)) -> Bool { color_at(tab, place).r > 215 }
 
-pub const wedding_way_out: List<(F64, F64)> = [
-  (120.0, 476.0), (320.0, 380.0), (640.0, 295.0), (840.0, 190.0), (920.0, 240.0), (1040.0, 360.0),
-  (1120.0, 520.0),
-]
-
-// Draws tale 1's line out, and a way back that goes on from Home through these places.
-pub fn draw_wedding(tab: BrowserTab, rest: List<(F64, F64)>) {
+// Draws tale 1's way out, and its way back as far as Home. That goes on through the rest.
+pub fn draw_wedding(tab: BrowserTab, rest: List<(F64, F64)> = wedding_way_back[4..]) {
   drag(tab, wedding_way_out)
-  drag(tab, [(1040.0, 360.0), (840.0, 320.0), (640.0, 295.0), (440.0, 155.0)] + rest)
+  drag(tab, wedding_way_back[..4] + rest)
 }
 
 // Draws tale 1 with a way back that dips to this height over the platform, and never joins it.
 pub fn draw_dip(tab: BrowserTab, height: F64) {
-  draw_wedding(tab, [(280.0, 125.0), (200.0, height), (120.0, 140.0), (0.0, 460.0)])
+  draw_wedding(tab, rest: [(280.0, 125.0), (200.0, height), (120.0, 140.0), (0.0, 460.0)])
   drag(tab, [(280.0, 125.0), (320.0, 200.0), (360.0, 330.0), (400.0, 560.0)])
 }
 
@@ -170,8 +168,8 @@ pub fn is_ready_at(tab: BrowserTab, gold: Int) -> Bool {
 
 // Draws The Shy Ghost's win, with 30 rails or 28.
 pub fn draw_ghost(tab: BrowserTab, rails: Int) {
-  drag(tab, if rails == 30 { way_out + [hilltop] } else { way_out })
-  drag(tab, way_back)
+  drag(tab, if rails == 30 { ghost_way_out + [ghost_hilltop] } else { ghost_way_out })
+  drag(tab, ghost_way_back)
 
   expect tally(tab) == "{rails} rails"
 }

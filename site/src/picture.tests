@@ -102,7 +102,7 @@ test "a sign at the left edge points after a car that overshot, until the ride i
   set_time_limit(120s)
   tab = open_fair()
   at_edge = (16.0, 57.0)
-  draw_wedding(tab, [(280.0, 125.0), (200.0, 125.0), (160.0, 78.0)])
+  draw_wedding(tab, rest: [(280.0, 125.0), (200.0, 125.0), (160.0, 78.0)])
   tab.click("Ride!")
   expect color_at(tab, at_edge) != gold
   tab.click("Skip")

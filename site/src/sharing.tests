@@ -1,9 +1,10 @@
 import test_tabs { BrowserTab, css }
 import ./helpers {
   drag, open_fair, open_with_built, open_with_hint_built, ride_to_end, save_with, saved_rails,
-  share, tally, wedding_way_out,
+  share, tally,
 }
 import ./rules/blueprint
+import ./rules/helpers as rules { wedding_way_out }
 import ./rules/tales { tales }
 import ./rules/track { Rail, Track, line }
 
@@ -170,7 +171,7 @@ const shared_notice = "This is a shared ride. Your own track is kept unless you 
 
 // Draws 13 rails in tale 1, and returns the link to their ride.
 fn share_short_ride(tab: BrowserTab) -> Text {
-  drag(tab, [(120.0, 476.0), (320.0, 380.0), (640.0, 295.0)])
+  drag(tab, wedding_way_out[..3])
   ride_to_end(tab)
   share(tab, "Share this ride")
 }

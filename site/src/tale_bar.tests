@@ -47,7 +47,7 @@ test "a remix of tale 1 gets a gold figure of its own, and tale 1 is as it was" 
   expect readiness(tab) == "Draft: it needs a winning ride."
   expect tally(tab) == "0 rails" and tab.is_disabled("Hint")
   tab.click("Build")
-  draw_wedding(tab, [(280.0, 125.0), (240.0, 80.0)])
+  draw_wedding(tab, rest: [(280.0, 125.0), (240.0, 80.0)])
   ride_to_end(tab)
   expect tab.texts(css(".words"))[4] == "And they all three went home for tea."
   expect tally(tab) == "45 rails" and is_ready_at(tab, 45)

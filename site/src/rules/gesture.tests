@@ -1,35 +1,29 @@
 import ./blueprint
+import ./helpers { bare, dragged, place_of }
 import ./ride { Ride }
 import ./tales { tales }
 import ./track { Rail, line }
 
-const bare = tales[0].bare_track()
 const level = Track { rails: bare.rails + line(10, [300; 9]) }
 
 // Its fork's arrow is at (1000, 338), and moves to (1000, 295) when it's switched.
 const forked = tales[0].hinted_track()
 
-fn drag(tool: Tool, track: Track, from: (F64, F64), to: (F64, F64)) -> Track {
-  var gesture = Gesture(tool, track, bare, Point { x: from.0, height: from.1 }, 24.0)
-  gesture.move_to(Point { x: to.0, height: to.1 })
-  gesture.outcome()
-}
-
-expect drag(each(Tool.all), level, (800.0, 100.0), (803.0, 101.0)) == level
+expect dragged(level, [(800.0, 100.0), (803.0, 101.0)], tool: each(Tool.all)) == level
 
 test "a tap on an arrow switches its fork, and bending keeps it that way" {
-  switched = drag(:draw, forked, (1000.0, 338.0), (1002.0, 338.0))
+  switched = dragged(forked, [(1000.0, 338.0), (1002.0, 338.0)])
   expect arrows(switched)[0].point == Point { x: 1000.0, height: 295.0 }
-  bent = drag(:bend, switched, (1000.0, 295.0), (1000.0, 275.0))
+  bent = dragged(switched, [(1000.0, 295.0), (1000.0, 275.0)], tool: :bend)
   expect arrows(bent)[0].point == Point { x: 1000.0, height: 275.0 }
 }
 
 test "a tap switches a fork whose branch has been erased and drawn again" {
-  var track = drag(:draw, forked, (1000.0, 338.0), (1000.0, 338.0))
-  track = drag(:erase, track, (1005.0, 300.0), (1005.0, 300.0))
-  track = drag(:draw, track, (1040.0, 365.0), (1000.0, 295.0))
+  var track = dragged(forked, [(1000.0, 338.0), (1000.0, 338.0)])
+  track = dragged(track, [(1005.0, 300.0), (1005.0, 300.0)], tool: :erase)
+  track = dragged(track, [(1040.0, 365.0), (1000.0, 295.0)])
   expect arrows(track).map(arrow => arrow.point) == [Point { x: 1000.0, height: 295.0 }]
-  track = drag(:draw, track, (1000.0, 295.0), (1000.0, 295.0))
+  track = dragged(track, [(1000.0, 295.0), (1000.0, 295.0)])
   expect arrows(track).map(arrow => arrow.point) == [Point { x: 1000.0, height: 338.0 }]
 }
 
@@ -70,25 +64,25 @@ test "in a crowd of forks, a tap on each arrow switches its own and no other" (
 ) {
   track = track_of(pointers)
   for arrow in arrows(track) {
-    place = (arrow.point.x, arrow.point.height)
-    tapped = drag(:draw, track, place, place)
+    place = place_of(arrow.point)
+    tapped = dragged(track, [place, place])
     expect track.forks().filter(other => not tapped.forks().has(other)) == [arrow.fork]
   }
 }
 
 test "bending pulls up a smooth hill" {
   hill = line(10, [300, 315, 350, 385, 400, 385, 350, 315, 300])
-  expect drag(:bend, level, (560.0, 300.0), (590.0, 400.0)).rails == bare.rails + hill
+  expect dragged(level, [(560.0, 300.0), (590.0, 400.0)], tool: :bend).rails == bare.rails + hill
 }
 
 test "a quick swipe erases the rail that it crosses" {
-  expect drag(:erase, level, (460.0, 400.0), (460.0, 200.0)).rails
+  expect dragged(level, [(460.0, 400.0), (460.0, 200.0)], tool: :erase).rails
     == bare.rails + line(10, [300; 2]) + line(12, [300; 7])
 }
 
 test "no tool moves the ramp or the platform" {
   from = each((100.0, 488.0), (160.0, 440.0), (200.0, 80.0), (320.0, 90.0))
-  expect drag(each(Tool.all), forked, from, (110.0, 300.0)).rails[..5] == bare.rails
+  expect dragged(forked, [from, (110.0, 300.0)], tool: each(Tool.all)).rails[..5] == bare.rails
 }
 
 test "with no gap to close, bending never joins or parts rails, however hard it pulls" (
@@ -96,7 +90,8 @@ test "with no gap to close, bending never joins or parts rails, however hard it 
   pull: i16,
 ) {
   point = forked.rails[Int(at) % forked.rails.size].end(:left).point()
-  bent = drag(:bend, forked, (point.x, point.height), (point.x, point.height + F64(pull)))
+  bent =
+    dragged(forked, [(point.x, point.height), (point.x, point.height + F64(pull))], tool: :bend)
   expect Set.of(pick.joints(bent)).size == Set.of(pick.joints(forked)).size
 }
 
@@ -134,10 +129,7 @@ test "after any gestures the car starts, and a save opens as the same track" (
   tale = tales[number]
   var track = tale.bare_track()
   for (tool, aims) in moves {
-    var gesture = Gesture(tool, track, tale.bare_track(), aims[0].point(track), 24.0)
-    for aim in aims[1..] { gesture.move_to(aim.point(track)) }
-
-    track = gesture.outcome()
+    track = dragged(track, aims.map(aim => place_of(aim.point(track))), tool: tool, tale: tale)
     reopened = blueprint.decode(tale, blueprint.encode(tale, track)) else panic("it didn't open")
     expect reopened.rails == track.rails and Set.of(reopened.shut) == Set.of(track.shut)
     expect track.way_on(tale.ramp().end(:left), :left) is none
@@ -149,7 +141,7 @@ test "after any gestures the car starts, and a save opens as the same track" (
 test "a swipe erases a steep rail wherever it crosses" {
   cliff = Track { rails: bare.rails + line(11, [440, 440, 60, 60]) }
   height = 100.0 + 10.0 * F64(each(0..=30))
-  expect drag(:erase, cliff, (460.0, height), (540.0, height)).rails
+  expect dragged(cliff, [(460.0, height), (540.0, height)], tool: :erase).rails
     == bare.rails + line(11, [440; 2]) + line(13, [60; 2])
 }
 
@@ -172,7 +164,7 @@ test "Bend joins a loose end to one that faces it within 12 units, and leaves a 
   track = Track { rails: bare.rails + still + line(min(column, column + 3 * side), [from; 4]) }
   x = F64(40 * (if is_by_neighbor { column + side } else { column }))
   pull = F64(height + gap - from) / (if is_by_neighbor { 0.85 } else { 1.0 })
-  bent = drag(:bend, track, (x, F64(from)), (x, F64(from) + pull))
+  bent = dragged(track, [(x, F64(from)), (x, F64(from) + pull)], tool: :bend)
 
   kept = bare.rails.size + still.size
   expect bent.rails.size == track.rails.size and bent.rails[..kept] == track.rails[..kept]
@@ -187,12 +179,13 @@ test "Bend joins no end to the ramp's top, to one on its own side, or to the mid
     (line(8, [300; 5]) + line(8, [340; 3]), 400.0, 300.0),
   )
   track = Track { rails: bare.rails + rails }
-  bent = drag(:bend, track, (x, height + 40.0), (x, height + F64(each(0, 5))))
+  bent = dragged(track, [(x, height + 40.0), (x, height + F64(each(0, 5)))], tool: :bend)
   expect bent != track and Set.of(pick.joints(bent)).size == Set.of(pick.joints(track)).size
 }
 
 test "a narrow gap that Bend doesn't touch stays as it was" {
   narrow = line(20, [300; 2]) + line(21, [305; 2])
   track = Track { rails: level.rails + narrow }
-  expect drag(:bend, track, (400.0, 300.0), (400.0, 400.0)).rails[level.rails.size..] == narrow
+  expect dragged(track, [(400.0, 300.0), (400.0, 400.0)], tool: :bend).rails[level.rails.size..]
+    == narrow
 }

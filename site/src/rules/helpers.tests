@@ -3,10 +3,43 @@ import json
 import ./blueprint
 import ./design { Change, Design, blank }
 import ./field { Point }
-import ./gesture { Gesture }
+import ./gesture { Gesture, Tool }
 import ./made { Made }
 import ./scene { Hoop }
-import ./tale { Beat }
+import ./tale { Beat, Tale }
+import ./tales { tales }
+import ./track { Track }
+
+// Its ramp ends at (120, 476), and its platform runs from (120, 80) to (280, 80).
+pub const wedding = tales[0]
+pub const bare = wedding.bare_track()
+
+// The track after a tool is pressed at the first place, moved through the rest and let go.
+pub fn dragged(
+  track: Track,
+  path: [(F64, F64)],
+  tool: Tool = :draw,
+  tale: Tale = wedding,
+) -> Track {
+  points = path.map(((x, height)) => Point { x, height })
+  var gesture = Gesture(tool, track, tale.bare_track(), points[0], 24.0)
+  for point in points[1..] { gesture.move_to(point) }
+
+  gesture.outcome()
+}
+
+pub fn place_of(point: Point) -> (F64, F64) { (point.x, point.height) }
+
+// Tale 1's way out has 25 rails, and ends by climbing through (1000, 320), (1040, 360) and (1080,
+// 440). Its way back forks off that hill, and wins with 19 more.
+pub const wedding_way_out: List<(F64, F64)> = [
+  (120.0, 476.0), (320.0, 380.0), (640.0, 295.0), (840.0, 190.0), (920.0, 240.0), (1040.0, 360.0),
+  (1120.0, 520.0),
+]
+
+pub const wedding_way_back: List<(F64, F64)> = [
+  (1040.0, 360.0), (840.0, 320.0), (640.0, 295.0), (440.0, 155.0), (280.0, 80.0),
+]
 
 // The tale that the workshop's examples use.
 pub const shy_ghost = Design {
@@ -29,31 +62,25 @@ pub const shy_ghost = Design {
 pub fn wolf_at(x: Int, height: Int) -> Change { :hang(Hoop { scene: :wolf, x, height }) }
 
 // With the way back, this lays 28 rails, or 30 with the top of the hill.
-pub const way_out: List<(F64, F64)> = [
+pub const ghost_way_out: List<(F64, F64)> = [
   (120.0, 476.0), (360.0, 320.0), (560.0, 240.0), (640.0, 270.0), (720.0, 330.0), (800.0, 420.0),
   (880.0, 540.0),
 ]
 
-pub const hilltop = (960.0, 570.0)
-pub const way_back: List<(F64, F64)> = [(640.0, 270.0), (480.0, 150.0), (280.0, 80.0)]
+pub const ghost_hilltop = (960.0, 570.0)
+pub const ghost_way_back: List<(F64, F64)> = [(640.0, 270.0), (480.0, 150.0), (280.0, 80.0)]
 
-// The blueprint of these lines, as the pen draws them.
-pub fn drawn(lines: List<List<(F64, F64)>>) -> Text {
-  bare = blank.ground().bare_track()
-  var track = copy bare
-  for line in lines {
-    points = line.map(((x, height)) => Point { x, height })
-    var gesture = Gesture(:draw, track, bare, points[0], 24.0)
-    for point in points[1..] { gesture.move_to(point) }
+// The blueprint of these lines, as the pen draws them in The Shy Ghost.
+pub fn blueprint_of(lines: List<List<(F64, F64)>>) -> Text {
+  tale = shy_ghost.ground()
+  var track = tale.bare_track()
+  for line in lines { track = dragged(track, line, tale: tale) }
 
-    track = gesture.outcome()
-  }
-
-  blueprint.encode(blank.ground(), track)
+  blueprint.encode(tale, track)
 }
 
-pub const long_win = drawn([way_out + [hilltop], way_back])
-pub const short_win = drawn([way_out, way_back])
+pub const long_win = blueprint_of([ghost_way_out + [ghost_hilltop], ghost_way_back])
+pub const short_win = blueprint_of([ghost_way_out, ghost_way_back])
 
 pub fn ready_ghost() -> Made { Made(shy_ghost, win: short_win) }
 

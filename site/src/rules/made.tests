@@ -1,7 +1,7 @@
 import ./design { Fault, blank }
 import ./helpers {
-  drawn, ghost_with_gold, hilltop, long_win, ready_ghost, short_win, shy_ghost, way_back, way_out,
-  wolf_at,
+  blueprint_of, ghost_with_gold, ghost_hilltop, long_win, ready_ghost, short_win, shy_ghost,
+  ghost_way_back, ghost_way_out, wolf_at,
 }
 
 expect Made(blank).lacks() == ["2 scenes in order", "a winning ride"]
@@ -10,7 +10,7 @@ expect ready_ghost().after(wolf_at(440, 320)) fails Fault.touching(:wolf, :frog)
 
 test "the shortest win is kept, and a loss isn't" {
   var made = Made(shy_ghost)
-  made.offer_win(each("", "nonsense", drawn([way_out])))
+  made.offer_win(each("", "nonsense", blueprint_of([ghost_way_out])))
   expect made.gold() is none and not made.is_ready()
   for (code, gold) in [(long_win, 30), (short_win, 28), (long_win, 28), ("", 28)] {
     made.offer_win(code)
@@ -22,7 +22,7 @@ test "the shortest win is kept, and a loss isn't" {
 }
 
 test "a tie keeps the earlier win" {
-  other = drawn([way_out + [(960.0, 550.0)], way_back])
+  other = blueprint_of([ghost_way_out + [(960.0, 550.0)], ghost_way_back])
   (first, second) = each((long_win, other), (other, long_win))
   var made = Made(shy_ghost, win: first)
   made.offer_win(second)
@@ -31,7 +31,11 @@ test "a tie keeps the earlier win" {
 
 test "a win's arrows are kept with it" {
   // A third line turns the fork, so it wins only once that has been switched back.
-  code = drawn([way_out + [hilltop], way_back, [(640.0, 270.0), (560.0, 330.0)]])
+  code = blueprint_of([
+    ghost_way_out + [ghost_hilltop],
+    ghost_way_back,
+    [(640.0, 270.0), (560.0, 330.0)],
+  ])
   var track = blueprint.fit(shy_ghost.ground(), code) else panic("it was just drawn")
   expect Made(shy_ghost, win: code).gold() is none
   track.switch(track.forks()[0])

@@ -1,7 +1,7 @@
 import ./blueprint
 import ./design { blank }
-import ./gesture { Gesture, Tool }
-import ./helpers { shy_ghost, wolf_at }
+import ./gesture { Tool }
+import ./helpers { dragged, place_of, shy_ghost, wolf_at }
 
 fn move(piece: Piece, x: F64, height: F64) -> Change { piece.moved_to(Point { x, height }) }
 
@@ -61,7 +61,6 @@ test "wherever the ramp and the platform go, no rail moves, and every tool still
   side = if is_on_right { 920.0 } else { 0.0 }
   var design = copy blank, code = ""
   for step in steps {
-    bare = design.ground().bare_track()
     track = blueprint.fit(design.ground(), code) else panic("the track was lost")
     match step {
       :move(is_ramp, to) => {
@@ -72,9 +71,9 @@ test "wherever the ramp and the platform go, no rail moves, and every tool still
         expect track.rails[5..].all(rail => after.rails.has(rail))
       }
       :use(tool, from, to) => {
-        var gesture = Gesture(tool, track, bare, from.point(side), 24.0)
-        gesture.move_to(to.point(side))
-        code = blueprint.encode(design.ground(), gesture.outcome())
+        path = [from, to].map(spot => place_of(spot.point(side)))
+        changed = dragged(track, path, tool: tool, tale: design.ground())
+        code = blueprint.encode(design.ground(), changed)
       }
     }
   }

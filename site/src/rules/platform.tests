@@ -1,7 +1,8 @@
 import ./arrows { arrows }
 import ./blueprint
 import ./curve { Curve }
-import ./gesture { Gesture, Tool }
+import ./gesture { Tool }
+import ./helpers { dragged, place_of, wedding }
 import ./ride { Ride }
 import ./tale { Tale }
 import ./tales { tales }
@@ -19,15 +20,8 @@ type Path = List<(Across, Up)> where it.size <= 4
 data Move { tool: Tool, from: (Across, Up), through: Path }
 type Moves = List<Move> where it.size <= 12
 
-fn place(tale: Tale, across: Int, up: Int) -> Point {
-  Point { x: F64(tale.station.column * 40 + across), height: F64(tale.station.height + up) }
-}
-
-fn drag(tale: Tale, track: Track, path: [Point], tool: Tool = :draw) -> Track {
-  var gesture = Gesture(tool, track, tale.bare_track(), path[0], 24.0)
-  for point in path[1..] { gesture.move_to(point) }
-
-  gesture.outcome()
+fn place(tale: Tale, across: Int, up: Int) -> (F64, F64) {
+  (F64(tale.station.column * 40 + across), F64(tale.station.height + up))
 }
 
 fn is_over_platform(tale: Tale, joint: Joint, within: Int) -> Bool {
@@ -57,7 +51,11 @@ test "a line from the ramp that ends on the platform brings the car to it" (
   up: Wobble,
 ) {
   tale = tales[each(0, 3, 5, 6, 7)]  // In the others, some of the platform is behind the ramp.
-  track = drag(tale, tale.bare_track(), [tale.ramp().end(:right).point(), place(tale, along, up)])
+  track = dragged(
+    tale.bare_track(),
+    [place_of(tale.ramp().end(:right).point()), place(tale, along, up)],
+    tale: tale,
+  )
   trail = Ride(tale, track).trail
   arrival = trail.find_where(car => tale.station.slows(car)) else panic("it never got there")
   expect trail[..arrival].all(car => car.footing is :rail(_))
@@ -71,7 +69,10 @@ test "a line from any direction that ends on the platform joins it once" (
 ) {
   tale = tales[number]
   start = place(tale, from, each(-45, 45, 100, 300))
-  expect meetings(tale, drag(tale, tale.bare_track(), [start, place(tale, along, up)])).size == 1
+  expect meetings(
+    tale,
+    dragged(tale.bare_track(), [start, place(tale, along, up)], tale: tale),
+  ).size == 1
 }
 
 test "a line that runs along the platform joins where it arrives, and lays no more" (
@@ -80,12 +81,12 @@ test "a line that runs along the platform joins where it arrives, and lays no mo
 ) {
   tale = tales[number]
   (first, sign) = each((0, 1), (4, -1))
-  var path: List<Point> = [place(tale, 40 * first, 60)]
+  var path: List<(F64, F64)> = [place(tale, 40 * first, 60)]
   for i in 0..each(1..=4) {
     path.push(place(tale, 40 * (first + sign * (i + 1)), wobbles[i]))
   }
 
-  track = drag(tale, tale.bare_track(), path)
+  track = dragged(tale.bare_track(), path, tale: tale)
   expect tale.rails_laid(track) == 1 and meetings(tale, track) == [first + sign]
 }
 
@@ -96,7 +97,7 @@ test "a line that crosses the platform and ends well clear passes by" (along: Al
   // This keeps away from the platform's loose ends, which join any line that meets them.
   across = 60 + along / 4
   path = [place(tale, across - run, drop), place(tale, across + run, -drop)]
-  expect meetings(tale, drag(tale, tale.bare_track(), path)) == []
+  expect meetings(tale, dragged(tale.bare_track(), path, tale: tale)) == []
 }
 
 test "no gesture leaves a loose end on the platform, tilts it, or turns a car off it" (
@@ -109,8 +110,9 @@ test "no gesture leaves a loose end on the platform, tilts it, or turns a car of
     path = ([move.from] + move.through).map(it => place(tale, it.0, it.1))
 
     // A tap on an arrow is meant to turn the car.
-    if move.tool != :erase and path.all(point => point.distance_to(path[0]) < 8.0) { continue }
-    track = drag(tale, track, path, tool: move.tool)
+    is_tap = path.all(it => (it.0 - path[0].0).hypot(it.1 - path[0].1) < 8.0)
+    if move.tool != :erase and is_tap { continue }
+    track = dragged(track, path, tool: move.tool, tale: tale)
     reopened = blueprint.decode(tale, blueprint.encode(tale, track)) else panic("it didn't open")
     expect reopened.rails == track.rails and reopened.forks() == track.forks()
     for heading in Heading.all {
@@ -124,15 +126,12 @@ test "no gesture leaves a loose end on the platform, tilts it, or turns a car of
   }
 }
 
-// Its platform runs from (120, 80) to (280, 80).
-const wedding = tales[0]
-
 fn wedding_with(rails: List<Rail>) -> Track { Track { rails: wedding.bare_track().rails + rails } }
 
 // The player's rails in tale 1, after a drag over these.
 fn rails_after(rails: List<Rail>, path: [(Int, Int)], tool: Tool = :draw) -> List<Rail> {
-  points = path.map(it => Point { x: F64(it.0), height: F64(it.1) })
-  drag(wedding, wedding_with(rails), points, tool: tool).rails[5..].sorted_by(rail => rail.column)
+  places = path.map(it => (F64(it.0), F64(it.1)))
+  dragged(wedding_with(rails), places, tool: tool).rails[5..].sorted_by(rail => rail.column)
 }
 
 test "a line joins from 12 units away, and not from 13" {
@@ -142,7 +141,8 @@ test "a line joins from 12 units away, and not from 13" {
 
 test "a straight line from Home that ends 3 units low joins the platform's middle" {
   tale = tales[each(2, 4)]
-  track = drag(tale, tale.bare_track(), [tale.hoops[3].center(), place(tale, 80, -3)])
+  track =
+    dragged(tale.bare_track(), [place_of(tale.hoops[3].center()), place(tale, 80, -3)], tale: tale)
   expect meetings(tale, track) == [2]
 }
 
@@ -181,19 +181,19 @@ test "an end that was saved loose on the platform stays so until it's drawn over
 
 test "a fork points along the platform again once the branch that it was tapped to is erased" {
   joint = place(wedding, 80, 0)
-  var track = drag(wedding, wedding.bare_track(), [place(wedding, 40, 80), joint])
-  track = drag(wedding, track, [place(wedding, 40, 0)])
-  track = drag(wedding, track, [place(wedding, 40, 220), joint])
-  expect arrows(track).map(arrow => arrow.point) == [place(wedding, 40, 80)]
+  var track = dragged(wedding.bare_track(), [place(wedding, 40, 80), joint])
+  track = dragged(track, [place(wedding, 40, 0)])
+  track = dragged(track, [place(wedding, 40, 220), joint])
+  expect arrows(track).map(arrow => place_of(arrow.point)) == [place(wedding, 40, 80)]
 
-  track = drag(wedding, track, [place(wedding, 40, 80)], tool: :erase)
-  expect arrows(track).map(arrow => arrow.point) == [place(wedding, 40, 0)]
+  track = dragged(track, [place(wedding, 40, 80)], tool: :erase)
+  expect arrows(track).map(arrow => place_of(arrow.point)) == [place(wedding, 40, 0)]
   expect blueprint.decode(wedding, blueprint.encode(wedding, track)) == track
 }
 
 test "a line that joins the platform's end leaves its way on, and one drawn from there takes it" {
   (end, away) = (place(wedding, 0, 0), place(wedding, -40, 120))
   track = wedding_with(line(2, [40, 80]))
-  expect drag(wedding, track, [away, end]).forks().map(fork => fork.rail) == line(2, [40, 80])
-  expect drag(wedding, track, [end, away]).forks().map(fork => fork.rail) == line(2, [200, 80])
+  expect dragged(track, [away, end]).forks().map(fork => fork.rail) == line(2, [40, 80])
+  expect dragged(track, [end, away]).forks().map(fork => fork.rail) == line(2, [200, 80])
 }

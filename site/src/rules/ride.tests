@@ -5,8 +5,8 @@ import ./track { Branch, Rail, line }
 
 // The way out dips through the castle and climbs through the dragon. The way back forks off at
 // column 10, between the two, and runs down to a station under the castle.
-const way_out = line(3, [376, 340, 310, 300, 290, 280, 270, 270, 280, 300, 350, 420, 480])
-const way_back = line(6, [100, 130, 190, 250, 270])
+const outward_rails = line(3, [376, 340, 310, 300, 290, 280, 270, 270, 280, 300, 350, 420, 480])
+const homeward_rails = line(6, [100, 130, 190, 250, 270])
 
 fn tale_of(scenes: [Scene]) -> Tale {
   Tale {
@@ -26,25 +26,25 @@ const told = tale_of([:castle, :dragon, :dragon])
 fn track_of(rails: List<Rail>) -> Track { Track { rails: told.bare_track().rails + rails } }
 
 test "the tale, told in order and ending in the station, wins" {
-  ride = Ride(told, track_of(way_out + way_back))
+  ride = Ride(told, track_of(outward_rails + homeward_rails))
   expect ride.scenes() == [:castle, :dragon, :dragon]
   expect ride.seen.map(sighting => sighting.turns) == [0, 0, 1]
   expect ride.ending == :in_station and ride.is_won
 }
 
 test "stopping in the station doesn't win a shorter, longer or shuffled tale" {
-  track = track_of(way_out + way_back)
+  track = track_of(outward_rails + homeward_rails)
   expect not Ride(tale_of([:castle, :dragon]), track).is_won
   expect not Ride(tale_of([:castle, :dragon, :dragon, :castle]), track).is_won
   expect not Ride(tale_of([:dragon, :castle, :dragon]), track).is_won
 }
 
 test "the right scenes don't win if the car stops short of the station" {
-  ride = Ride(told, track_of(way_out + line(7, [500, 100, 100, 270])))
+  ride = Ride(told, track_of(outward_rails + line(7, [500, 100, 100, 270])))
   expect ride.scenes()[..3] == told.scenes()
   expect ride.ending == :stranded and not ride.is_won
 
-  fallen = Ride(told, Track { rails: [told.ramp()] + way_out + way_back })
+  fallen = Ride(told, Track { rails: [told.ramp()] + outward_rails + homeward_rails })
   expect fallen.scenes() == told.scenes()
   expect fallen.ending == :fell and not fallen.is_won
 }
@@ -71,8 +71,8 @@ test ending_in_dip {
 }
 
 test "with the fork switched, the scenes come back in reverse" {
-  var track = track_of(way_out + way_back)
-  track.switch(Branch { rail: way_back[3], heading: :left })
+  var track = track_of(outward_rails + homeward_rails)
+  track.switch(Branch { rail: homeward_rails[3], heading: :left })
   expect Ride(told, track).scenes()[..4] == [:castle, :dragon, :dragon, :castle]
 }
 
@@ -90,10 +90,10 @@ test "any hills make a ride that ends without a panic" (out: [u8; 20], back: [u8
 }
 
 test "a fork above the stall is noticed, and one below it isn't" {
-  too_high = track_of(way_out + line(13, [440, 420]))
+  too_high = track_of(outward_rails + line(13, [440, 420]))
   expect Ride(told, too_high).fell_short_of_fork(too_high)
 
-  track = track_of(way_out + way_back)
+  track = track_of(outward_rails + homeward_rails)
   ride = Ride(told, track)
   expect not ride.fell_short_of_fork(track)
   expect ride.stalls().map(car => car.x / 40) == [13]

@@ -1,7 +1,5 @@
-import ./tales { tales }
+import ./helpers { wedding }
 import ./track { Track, line }
-
-const wedding = tales[0]
 
 fn with_fork_switched() -> Ride {
   var track = wedding.hinted_track()

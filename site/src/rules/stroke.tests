@@ -1,57 +1,49 @@
 import random
 import ./curve { Curve }
 import ./field { Height }
+import ./helpers { bare, dragged, place_of, wedding, wedding_way_back, wedding_way_out }
 import ./ride { Ride }
+import ./tale { Tale }
 import ./tales { tales }
 import ./track { line }
-
-// The ramp ends at (120, 476), and the platform runs from (120, 80) to (280, 80).
-const bare = tales[0].bare_track()
-
-fn draw(track: Track, path: [(F64, F64)], fixed: Track = bare) -> Track {
-  var stroke = Stroke(track, fixed, Point { x: path[0].0, height: path[0].1 }, 24.0)
-  for place in path[1..] { stroke.move_to(Point { x: place.0, height: place.1 }) }
-
-  stroke.finished()
-}
 
 fn laid(track: Track) -> List<Rail> { track.rails[bare.rails.size..] }
 
 test "a quick line from near the ramp gets a joint in every column" {
-  expect laid(draw(bare, [(120.0, 460.0), (280.0, 300.0)])) == line(3, [476, 420, 380, 340, 300])
+  expect laid(dragged(bare, [(120.0, 460.0), (280.0, 300.0)])) == line(3, [476, 420, 380, 340, 300])
 }
 
 test "a line can start at the car, and nothing is built behind it" {
-  expect laid(draw(bare, [(70.0, 510.0), (120.0, 440.0), (160.0, 400.0)])) == line(3, [476, 400])
-  expect draw(bare, [(80.0, 500.0), (0.0, 400.0)]) == bare
+  expect laid(dragged(bare, [(70.0, 510.0), (120.0, 440.0), (160.0, 400.0)])) == line(3, [476, 400])
+  expect dragged(bare, [(80.0, 500.0), (0.0, 400.0)]) == bare
 }
 
 test "a line from behind the car goes on down the ramp, and doesn't level its top" {
-  track = draw(bare, [(40.0, 500.0), (80.0, 500.0), (120.0, 476.0), (160.0, 400.0)])
+  track = dragged(bare, [(40.0, 500.0), (80.0, 500.0), (120.0, 476.0), (160.0, 400.0)])
   expect laid(track) == line(3, [476, 400])
-  expect Ride(tales[0], draw(tales[0].hinted_track(), [(0.0, 500.0), (80.0, 500.0)])).is_won
+  expect Ride(tales[0], dragged(tales[0].hinted_track(), [(0.0, 500.0), (80.0, 500.0)])).is_won
 }
 
 test "a line that stops short of the platform, or wobbles along it, joins it once" {
   expected = [Rail { column: 8, left: 100, right: 100 }, Rail { column: 7, left: 80, right: 100 }]
-  expect laid(draw(bare, [(360.0, 100.0), (each(305.0, 270.0, 130.0), 100.0)])) == expected
+  expect laid(dragged(bare, [(360.0, 100.0), (each(305.0, 270.0, 130.0), 100.0)])) == expected
 }
 
 test "doubling back follows the hill down, and forks where it leaves" {
-  track = draw(bare, [(400.0, 200.0), (520.0, 320.0), (480.0, 285.0), (440.0, 290.0)])
+  track = dragged(bare, [(400.0, 200.0), (520.0, 320.0), (480.0, 285.0), (440.0, 290.0)])
   expect laid(track) == line(10, [200, 240, 280, 320]) + line(11, [290, 280])
   expect track.forks().map(fork => (fork.start(), fork.heading))
     == [(Joint { column: 12, height: 280 }, Heading.left)]
 }
 
 test "a line that crosses another passes by, and one that ends on it joins" {
-  level = draw(bare, [(400.0, 300.0), (640.0, 300.0)])
-  expect draw(level, [(440.0, 380.0), (600.0, 220.0)]).forks().is_empty()
-  expect draw(level, [(440.0, 380.0), (520.0, 308.0)]).forks().size == 1
+  level = dragged(bare, [(400.0, 300.0), (640.0, 300.0)])
+  expect dragged(level, [(440.0, 380.0), (600.0, 220.0)]).forks().is_empty()
+  expect dragged(level, [(440.0, 380.0), (520.0, 308.0)]).forks().size == 1
 }
 
 test "a line straight up makes the steepest rail that there can be" {
-  expect laid(draw(bare, [(400.0, 200.0), (440.0, 200.0), (442.0, 500.0)]))
+  expect laid(dragged(bare, [(400.0, 200.0), (440.0, 200.0), (442.0, 500.0)]))
     == line(10, [200, 200, 500])
 }
 
@@ -60,12 +52,12 @@ test "a line that doubles back after the last rail is spent can still be finishe
     (600.0, 300.0), (0.0, 0.0), (974.0, 0.0), (0.0, 0.0), (1174.0, 0.0), (0.0, 0.0), (1174.0, 0.0),
     (0.0, 0.0), (694.0, 0.0), (0.0, 11204.0), (924.0, 0.0), (0.0, 0.0),
   ]
-  expect draw(bare, path).rails.size == most_rails
+  expect dragged(bare, path).rails.size == most_rails
 }
 
 test "a scribble, even far outside the picture, keeps what was there" (path: List<(i16, i16)>) {
   set_time_limit(120s)
-  track = draw(bare, [(600.0, 300.0)] + path.map(place => (F64(place.0), F64(place.1))))
+  track = dragged(bare, [(600.0, 300.0)] + path.map(place => (F64(place.0), F64(place.1))))
   expect track.rails[..bare.rails.size] == bare.rails and track.rails.size <= most_rails
   expect Set.of(track.rails).size == track.rails.size
 }
@@ -81,7 +73,7 @@ test "an unsteady hand that traces a hint wins" {
       path.push((point.x + 8.0 * hand.float() - 4.0, point.height + 8.0 * hand.float() - 4.0))
     }
 
-    track = draw(track, path, fixed: tale.bare_track())
+    track = dragged(track, path, tale: tale)
   }
 
   expect Ride(tale, track).is_won
@@ -97,18 +89,14 @@ test "a slow, shaky hand can draw the whole journey without lifting the pen" {
     path.push((point.x + 6.0 * hand.float() - 3.0, point.height + 6.0 * hand.float() - 3.0))
   }
 
-  track = draw(bare, path)
+  track = dragged(bare, path)
   expect track.forks().size == 1 and Ride(tales[0], track).is_won
 }
 
-// Tale 1's way out, which ends by climbing through (1000, 320), (1040, 360) and (1080, 440).
-const outward = draw(bare, [
-  (120.0, 476.0), (320.0, 380.0), (640.0, 295.0), (840.0, 190.0), (920.0, 240.0), (1040.0, 360.0),
-  (1120.0, 520.0),
-])
+const outward = dragged(bare, wedding_way_out)
 
 fn draw_from_station(end: (F64, F64)) -> Track {
-  draw(outward, [(280.0, 80.0), (440.0, 155.0), (640.0, 295.0), (840.0, 320.0), end])
+  dragged(outward, wedding_way_back[1..].reversed() + [end])
 }
 
 test "a way back that's drawn up to the hill forks there, and wins" {
@@ -178,8 +166,8 @@ fn Approach.ends(self, track: Track, rail: Rail) -> (Point, Point) {
 
 // Whether the line is laid in one piece, and meets the track just once, where it stops. That has to
 // be an end of the nearest rail.
-fn joins_at_end(track: Track, start: Point, end: Point, fixed: Track = bare) -> Bool {
-  after = draw(track, [(start.x, start.height), (end.x, end.height)], fixed: fixed)
+fn joins_at_end(track: Track, start: Point, end: Point, tale: Tale = wedding) -> Bool {
+  after = dragged(track, [place_of(start), place_of(end)], tale: tale)
   new = Track { rails: after.rails.filter(rail => not track.rails.has(rail)) }
   tips = pick.loose_ends(new, :left) + pick.loose_ends(new, :right)
   least = rails_within(track, end, 13.0).map(rail => gap(track, rail, end)).min() else 0.0
@@ -219,7 +207,7 @@ test "so does one that ends on any rail of a hint, or on the ramp" (approach: Ap
     })
 
     if is_caught or not rails_within(track, start, 25.0).is_empty() { continue }
-    expect joins_at_end(track, start, end, fixed: fixed)
+    expect joins_at_end(track, start, end, tale: tale)
   }
 }
 
@@ -237,12 +225,12 @@ test "a line joins a slope from 12 units away, and not from 13" {
   slope = Track { rails: bare.rails + line(10, [200, 230, 260, 290, 320]) }
   (miss, forks) = each((12.0, 1), (13.0, 0))
   end = (500.0 - 0.6 * miss, 275.0 + 0.8 * miss)
-  expect draw(slope, [(360.0, 400.0), end]).forks().size == forks
+  expect dragged(slope, [(360.0, 400.0), end]).forks().size == forks
 }
 
 test "a line that ends at the ramp's foot leaves the car's way as it was" {
   track = tales[0].hinted_track()
-  joined = draw(track, [each((240.0, 560.0), (40.0, 380.0), (120.0, 380.0)), (120.0, 476.0)])
+  joined = dragged(track, [each((240.0, 560.0), (40.0, 380.0), (120.0, 380.0)), (120.0, 476.0)])
   expect joined.forks().size == 2 and joined.forks().all(fork => track.rails.has(fork.rail))
   expect Ride(tales[0], joined).is_won
 }
