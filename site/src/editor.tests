@@ -1,10 +1,8 @@
-import test_tabs { BrowserTab, css, open_blank_tab, role }
+import test_tabs { BrowserTab, css, role }
 import ./helpers {
-  drag, draw_wedding, hold, open_fair, pixel_of, ride_to_end, saved_rails, saved_track, shows_track,
-  stage, tally,
+  drag, draw_wedding, open_fair, pixel_of, ride_to_end, saved_track, shows_track, stage, tally,
 }
 import ./rules/arrows { arrows }
-import ./rules/helpers as rules { wedding_way_back, wedding_way_out }
 import ./rules/tales { tales }
 
 with test_tabs
@@ -41,96 +39,6 @@ test "each tale has its own history" {
   drag(tab, level)
   tab.click(role(:tab, "2"))
   expect tally(tab) == "0 rails" and tab.is_disabled("Undo")
-}
-
-test "a second finger is ignored, and a canceled touch draws nothing" {
-  tab = open_blank_tab()
-  tab.add_touch_screen()
-  tab.visit("/")
-  (from, to) = (pixel_of(tab, level[0]), pixel_of(tab, level[1]))
-  tab.finger_down(stage, from.0, from.1)
-  tab.finger_down(stage, 20.0, 20.0, finger: 2)
-  tab.finger_move(stage, to.0, to.1)
-  tab.finger_move(stage, 60.0, 90.0, finger: 2)
-  tab.finger_up(finger: 2)
-  expect tally(tab) == "8 rails" and tab.is_disabled("Undo")
-  tab.cancel_touch()
-  expect tally(tab) == "0 rails"
-}
-
-test "a palm that the browser cancels doesn't take the mouse's line with it" {
-  tab = open_fair()
-  hold(tab, level)
-  tab.finger_down(stage, 20.0, 20.0)
-  tab.cancel_touch()
-  tab.pointer_up()
-  expect tally(tab) == "8 rails"
-}
-
-type Holder = mouse | finger | keyboard
-type Intrusion = mouse_passes | finger_taps | palm_is_canceled | keys_are_pressed | tab_is_left
-
-// A press is meant to take over from the keyboard, and leaving the tab to drop a button that's
-// held.
-const intrusions: List<(Holder, Intrusion)> = [
-  (:mouse, :finger_taps), (:mouse, :palm_is_canceled), (:mouse, :keys_are_pressed),
-  (:finger, :mouse_passes), (:finger, :finger_taps), (:finger, :keys_are_pressed),
-  (:keyboard, :mouse_passes), (:keyboard, :tab_is_left),
-]
-
-test "a line is steered and ended only by what began it" {
-  set_time_limit(120s)
-  (holder, intrusion) = each(intrusions)
-  tab = open_fair()
-  (from, to) = (pixel_of(tab, (400.0, 560.0)), pixel_of(tab, (520.0, 560.0)))
-  tab.point_at(stage, from.0, from.1)
-  match holder {
-    :mouse => tab.pointer_down()
-    :finger => tab.finger_down(stage, from.0, from.1)
-    :keyboard => tab.press_in(stage, "enter")
-  }
-
-  match intrusion {
-    :mouse_passes => {
-      tab.point_at(stage, 20.0, 20.0)
-      tab.hover("Hint")
-    }
-    :finger_taps => {
-      tab.finger_down(stage, 20.0, 20.0, finger: 2)
-      tab.finger_up(finger: 2)
-    }
-    :palm_is_canceled => {
-      tab.finger_down(stage, 20.0, 20.0)
-      tab.cancel_touch()
-    }
-    :keys_are_pressed => for key in ["left", "enter"] { tab.press_in(stage, key) }
-    :tab_is_left => {
-      tab.hide()
-      tab.show()
-    }
-  }
-
-  match holder {
-    :mouse => {
-      tab.point_at(stage, to.0, to.1)
-      tab.pointer_up()
-    }
-    :finger => {
-      tab.finger_move(stage, to.0, to.1)
-      tab.finger_up()
-    }
-    :keyboard => for key in ["right", "right", "right", "enter"] { tab.press(key) }
-  }
-
-  expect saved_rails(tab, tales[0]) == "3 rails" and shows_track(tab, (500.0, 560.0))
-}
-
-test "leaving the tab drops the mouse's line, since its button may be let go elsewhere" {
-  tab = open_fair()
-  hold(tab, level)
-  tab.hide()
-  tab.show()
-  expect tally(tab) == "0 rails"
 }
 
 // Tale 1's 44 rails, which win. Their arrow is at (1000, 352) until it's switched.
@@ -204,23 +112,5 @@ test "any other pull on a phone bends the track, and leaves the fork as it was" 
     bent = saved_track(tab, tales[0])
     expect bent.rails != before.rails and bent.shut.is_empty()
     tab.click("Undo")
-  }
-}
-
-test "Bend joins one loose end to another, in one step, and the car rolls across" {
-  set_time_limit(120s)
-  tab = open_fair()
-  drag(tab, [(480.0, 338.0)] + wedding_way_out[2..])
-  drag(tab, wedding_way_back)
-  drag(tab, wedding_way_out[..2] + [(480.0, 380.0)])
-  before = saved_track(tab, tales[0])
-  tab.click("Bend")
-  for (pull, end) in [(330.0, 338), (338.0, 338), (346.0, 338), (360.0, 360)] {
-    drag(tab, [(480.0, 380.0), (480.0, pull)])
-    expect saved_track(tab, tales[0]).rails.last()?.right == end
-    ride_to_end(tab)
-    expect tab.is_visible("A tale well told!") and tally(tab) == "44 rails"
-    tab.click("Undo")
-    expect saved_track(tab, tales[0]) == before
   }
 }

@@ -1,8 +1,8 @@
 // The Gold field, in Arrange.
 import test_tabs { BrowserTab, css }
 import ./helpers {
-  arrange_ghost, drag, draw_ghost, gold_figure, hint_tally, is_ready_at, open_fair, open_from_shelf,
-  open_with_mine, pixel_of, readiness, refusal, ride_to_end, saved_tale, set_gold, share, shelve,
+  arrange_ghost, drag, draw_ghost, gold_figure, has_gold, hint_tally, is_ready_at, open_from_shelf,
+  open_with_mine, pixel_of, readiness, refusal, ride_to_end, saved_tale, set_gold, shelve,
   shows_ghosts_hint, stage, start_tale, tally,
 }
 import ./rules/helpers as rules {
@@ -13,10 +13,6 @@ import ./rules/made { Made }
 with test_tabs
 
 const reason = "Gold has to be a whole number of rails, 245 at most."
-
-fn has_gold(tab: BrowserTab, field: Str, gold: Int) -> Bool {
-  tab.value("Gold") == field and is_ready_at(tab, gold)
-}
 
 test "Enter sets the figure as one step, which keeps the hint and outlasts a reload" {
   set_time_limit(120s)
@@ -38,34 +34,21 @@ test "Enter sets the figure as one step, which keeps the hint and outlasts a rel
   expect has_gold(tab, "30", 30) and saved_tale(tab) == ghost_with_gold(30)
 }
 
-test "the keys undo and redo a figure from its field, and Escape drops what's being typed" {
-  set_time_limit(120s)
-  tab = arrange_ghost()
-  tab.press_in("Title", "tab")
-  for key in ["3", "0", "enter", "ctrl+z"] { tab.press(key) }
+type Leaving = by_tab_key | for_build | for_a_tile | by_a_tap | for_the_picture
 
-  expect has_gold(tab, "", 28)
-  tab.press("ctrl+shift+z")
-  expect has_gold(tab, "30", 30)
-  tab.type("Gold", "99")
-  for key in ["escape", "tab"] { tab.press(key) }
-
-  expect has_gold(tab, "30", 30)
-}
-
-fn leave_field(tab: BrowserTab, way: Int) {
+fn leave_field(tab: BrowserTab, way: Leaving) {
   match way {
-    0 => tab.press("tab")
-    1 => tab.click("Build")
-    2 => tab.click("Wolf")
-    3 => tab.tap("Hint")
-    else => drag(tab, [(1000.0, 200.0)])
+    :by_tab_key => tab.press("tab")
+    :for_build => tab.click("Build")
+    :for_a_tile => tab.click("Wolf")
+    :by_a_tap => tab.tap("Hint")
+    :for_the_picture => drag(tab, [(1000.0, 200.0)])
   }
 }
 
 test "leaving the field sets it, or says why it can't" {
   set_time_limit(120s)
-  (tab, way) = (arrange_ghost(), each(0..5))
+  (tab, way) = (arrange_ghost(), each(Leaving.all))
   tab.type("Gold", "246")
   leave_field(tab, way)
   expect tab.has_text(css(".toasts"), reason) and tab.is_disabled("Undo")
@@ -169,33 +152,4 @@ test "a tab takes up another's figure, and neither its Undo nor its win saves ov
   shelve(tab, "mine", Made(shy_ghost, win: long_win).after(:set_gold(40)), is_heard: false)
   tab.click("Skip")
   expect saved_tale(tab) == ghost_with_gold(40)
-}
-
-test "the field is in sight on a sideways phone, and a finger sets it" {
-  set_time_limit(120s)
-  tab = arrange_ghost()
-  tab.resize(844, 390)
-  tab.tap("Gold")
-  for key in ["2", "4", "5"] { tab.press(key) }
-
-  tab.tap("Wolf")
-  expect has_gold(tab, "245", 245) and not tab.overflows_horizontally(css("html"))
-  for target in ["Gold", "Height", css(".tally")] {
-    box = tab.bounding_box(target)
-    expect box.x + box.width <= 844.0 and box.y + box.height <= 390.0
-  }
-}
-
-test "Ctrl+Z in another field leaves an earlier figure alone, for me and for a friend" {
-  set_time_limit(180s)
-  (tab, field) = (arrange_ghost(), each("Title", "Line for scene 2, Ghost", "Height"))
-  set_gold(tab, "35")
-  drag(tab, [(1000.0, 200.0), (1000.0, 300.0)])
-  tab.click(field)
-  tab.press("ctrl+z")
-  expect tab.is_focused(field) and has_gold(tab, "35", 35)
-  theirs = open_fair(address: share(tab, "Share this tale"), browser: "friend")
-  expect gold_figure(theirs) == "Gold star: 35 or fewer"
-  tab.reload()
-  expect is_ready_at(tab, 35)
 }

@@ -208,3 +208,13 @@ pub fn set_gold(tab: BrowserTab, text: Str) {
 }
 
 pub fn refusal(tab: BrowserTab) -> Text { tab.texts(css(".refusal")).join("") }
+
+pub fn has_gold(tab: BrowserTab, field: Str, gold: Int) -> Bool {
+  tab.value("Gold") == field and is_ready_at(tab, gold)
+}
+
+pub fn type_place(tab: BrowserTab, across: Str, height: Str) {
+  tab.type("Across", across)
+  tab.type("Height", height)
+  tab.press("enter")
+}

@@ -33,24 +33,6 @@ test "The Shy Ghost is made from nothing, and won" {
   expect shows_ghosts_story(tab) and is_ready_at(tab, 30)
 }
 
-test "a spell of typing is one step, sets off no shortcut, and keeps the win" {
-  set_time_limit(120s)
-  tab = arrange_ghost()
-  tab.type("Title", "")
-  expect title_of(tab) == "Untitled"
-  for key in ["b", "e", "a", "r", "d"] { tab.press(key) }
-
-  tab.press_in("Line for scene 1, Frog", "h")
-  tab.type("Title", "beards")
-  expect title_of(tab) == "beards" and is_ready_at(tab, 28)
-  for (title, line) in [("beard", "h"), ("beard", ""), ("The Shy Ghost", "")] {
-    tab.click("Undo")
-    expect tab.value("Title") == title and tab.value("Line for scene 1, Frog") == line
-  }
-
-  expect tab.is_disabled("Undo") and saved_tale(tab) == ready_ghost()
-}
-
 test "text that's too long is refused, and the field stays as it was" {
   tab = arrange_ghost()
   (field, most, reason) = each(

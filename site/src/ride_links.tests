@@ -1,3 +1,4 @@
+// Links to a ride in one of the eight, and the player's own track behind a shared one.
 import test_tabs { BrowserTab, css }
 import ./helpers {
   drag, open_fair, open_with_built, open_with_hint_built, ride_to_end, save_with, saved_rails,

@@ -1,3 +1,4 @@
+// Links that carry a made tale, with or without a ride in it.
 import test_tabs { BrowserTab, css, wait }
 import ./helpers {
   arrange_ghost, drag, draw_ghost, gold_figure, hint_tally, is_ready_at, open_fair,

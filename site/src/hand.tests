@@ -1,0 +1,98 @@
+// Who is holding the picture, and what becomes of their work when something else happens.
+import test_tabs { open_blank_tab }
+import ./helpers { hold, open_fair, pixel_of, saved_rails, shows_track, stage, tally }
+import ./rules/tales { tales }
+
+with test_tabs
+
+const level = [(400.0, 560.0), (720.0, 560.0)]
+
+test "a second finger is ignored, and a canceled touch draws nothing" {
+  tab = open_blank_tab()
+  tab.add_touch_screen()
+  tab.visit("/")
+  (from, to) = (pixel_of(tab, level[0]), pixel_of(tab, level[1]))
+  tab.finger_down(stage, from.0, from.1)
+  tab.finger_down(stage, 20.0, 20.0, finger: 2)
+  tab.finger_move(stage, to.0, to.1)
+  tab.finger_move(stage, 60.0, 90.0, finger: 2)
+  tab.finger_up(finger: 2)
+  expect tally(tab) == "8 rails" and tab.is_disabled("Undo")
+  tab.cancel_touch()
+  expect tally(tab) == "0 rails"
+}
+
+test "a palm that the browser cancels doesn't take the mouse's line with it" {
+  tab = open_fair()
+  hold(tab, level)
+  tab.finger_down(stage, 20.0, 20.0)
+  tab.cancel_touch()
+  tab.pointer_up()
+  expect tally(tab) == "8 rails"
+}
+
+type Holder = mouse | finger | keyboard
+type Intrusion = mouse_passes | finger_taps | palm_is_canceled | keys_are_pressed | tab_is_left
+
+// A press is meant to take over from the keyboard, and leaving the tab to drop a button that's
+// held.
+const intrusions: List<(Holder, Intrusion)> = [
+  (:mouse, :finger_taps), (:mouse, :palm_is_canceled), (:mouse, :keys_are_pressed),
+  (:finger, :mouse_passes), (:finger, :finger_taps), (:finger, :keys_are_pressed),
+  (:keyboard, :mouse_passes), (:keyboard, :tab_is_left),
+]
+
+test "a line is steered and ended only by what began it" {
+  set_time_limit(120s)
+  (holder, intrusion) = each(intrusions)
+  tab = open_fair()
+  (from, to) = (pixel_of(tab, (400.0, 560.0)), pixel_of(tab, (520.0, 560.0)))
+  tab.point_at(stage, from.0, from.1)
+  match holder {
+    :mouse => tab.pointer_down()
+    :finger => tab.finger_down(stage, from.0, from.1)
+    :keyboard => tab.press_in(stage, "enter")
+  }
+
+  match intrusion {
+    :mouse_passes => {
+      tab.point_at(stage, 20.0, 20.0)
+      tab.hover("Hint")
+    }
+    :finger_taps => {
+      tab.finger_down(stage, 20.0, 20.0, finger: 2)
+      tab.finger_up(finger: 2)
+    }
+    :palm_is_canceled => {
+      tab.finger_down(stage, 20.0, 20.0)
+      tab.cancel_touch()
+    }
+    :keys_are_pressed => for key in ["left", "enter"] { tab.press_in(stage, key) }
+    :tab_is_left => {
+      tab.hide()
+      tab.show()
+    }
+  }
+
+  match holder {
+    :mouse => {
+      tab.point_at(stage, to.0, to.1)
+      tab.pointer_up()
+    }
+    :finger => {
+      tab.finger_move(stage, to.0, to.1)
+      tab.finger_up()
+    }
+    :keyboard => for key in ["right", "right", "right", "enter"] { tab.press(key) }
+  }
+
+  expect saved_rails(tab, tales[0]) == "3 rails" and shows_track(tab, (500.0, 560.0))
+}
+
+test "leaving the tab drops the mouse's line, since its button may be let go elsewhere" {
+  tab = open_fair()
+  hold(tab, level)
+  tab.hide()
+  tab.show()
+  expect tally(tab) == "0 rails"
+}
