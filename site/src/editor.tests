@@ -1,9 +1,11 @@
 import test_tabs { BrowserTab, css, role }
 import ./helpers {
-  drag, draw_wedding, open_fair, pixel_of, ride_to_end, saved_track, shows_track, stage, tally,
+  drag, draw_wedding, gold_figure, open_fair, pixel_of, ride_to_end, saved_track, shows_track,
+  stage, tally,
 }
 import ./rules/arrows { arrows }
 import ./rules/tales { tales }
+import ./rules/track { line }
 
 with test_tabs
 
@@ -32,6 +34,20 @@ test "Bend moves track, and Erase removes it" {
   tab.click("Erase")
   drag(tab, [(420.0, 555.0)])
   expect tally(tab) == "7 rails"
+}
+
+test "a line stops when the rails run out, and the tally says so in place of the gold figure" {
+  set_time_limit(120s)
+  tab = open_fair()
+  for height in 140..=420 by 40 { drag(tab, [(0.0, F64(height)), (1200.0, F64(height))]) }
+
+  expect tally(tab) == "240 rails" and gold_figure(tab) == "Gold star: 39 or fewer"
+  drag(tab, [(400.0, 560.0), (800.0, 560.0)])
+  expect saved_track(tab, tales[0]).rails[245..] == line(10, [560; 6])
+  expect tally(tab) == "245 rails" and gold_figure(tab) == "There are no more rails"
+  tab.click("Erase")
+  drag(tab, [(420.0, 560.0)])
+  expect tally(tab) == "244 rails" and gold_figure(tab) == "Gold star: 39 or fewer"
 }
 
 test "each tale has its own history" {

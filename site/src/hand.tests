@@ -1,6 +1,11 @@
 // Who is holding the picture, and what becomes of their work when something else happens.
 import test_tabs { open_blank_tab }
-import ./helpers { hold, open_fair, pixel_of, saved_rails, shows_track, stage, tally }
+import ./helpers {
+  arrange_ghost, drag, hold, open_fair, pixel_of, saved_rails, saved_tale, shows_track, stage,
+  tally,
+}
+import ./rules/helpers as rules { ready_ghost, wolf_at }
+import ./rules/scene { Hoop }
 import ./rules/tales { tales }
 
 with test_tabs
@@ -95,4 +100,50 @@ test "leaving the tab drops the mouse's line, since its button may be let go els
   tab.hide()
   tab.show()
   expect tally(tab) == "0 rails"
+}
+
+const wolf = (1000.0, 200.0)
+
+test "Ctrl+Z, leaving the window or a canceled touch drops a carried piece, and no more" {
+  set_time_limit(120s)
+  tab = arrange_ghost()
+  from = (1000.0, 300.0)
+  to = (1000.0, 420.0)
+  drag(tab, [wolf, from])
+  moved = ready_ghost().after(wolf_at(1000, 300))
+
+  hold(tab, [from, to])
+  tab.press("ctrl+z")
+  tab.pointer_up()
+  expect saved_tale(tab) == moved
+
+  hold(tab, [from, to])
+  tab.hide()
+  tab.show()
+  tab.pointer_up()
+  expect saved_tale(tab) == moved
+
+  (start, end) = (pixel_of(tab, from), pixel_of(tab, to))
+  tab.finger_down(stage, start.0, start.1)
+  tab.finger_move(stage, end.0, end.1)
+  tab.cancel_touch()
+  expect saved_tale(tab) == moved
+
+  tab.click("Undo")
+  expect saved_tale(tab) == ready_ghost() and tab.is_disabled("Undo")
+}
+
+test "the mouse's press sets down the keyboard's piece, as a step of its own" {
+  set_time_limit(120s)
+  tab = arrange_ghost()
+  drag(tab, [wolf])
+  for _ in 0..2 { tab.press_in(stage, "shift+up") }
+
+  drag(tab, [(480.0, 150.0), (560.0, 100.0)])
+  moved = ready_ghost().after(wolf_at(1000, 300))
+  expect saved_tale(tab) == moved.after(:hang(Hoop { scene: :feast, x: 560, height: 100 }))
+  tab.click("Undo")
+  expect saved_tale(tab) == moved
+  tab.click("Undo")
+  expect saved_tale(tab) == ready_ghost()
 }

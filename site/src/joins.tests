@@ -1,7 +1,9 @@
 // Lines that join each other or the platform, and the rides that follow.
-import test_tabs
+import test_tabs { BrowserTab }
 import ./helpers { drag, draw_wedding, open_fair, ride_to_end, saved_track, tally }
+import ./rules/field { Heading }
 import ./rules/helpers as rules { wedding_way_back, wedding_way_out }
+import ./rules/pick
 import ./rules/tales { tales }
 
 with test_tabs
@@ -65,5 +67,46 @@ test "Bend joins one loose end to another, in one step, and the car rolls across
     expect tab.is_visible("A tale well told!") and tally(tab) == "44 rails"
     tab.click("Undo")
     expect saved_track(tab, tales[0]) == before
+  }
+}
+
+// The heights of the loose ends that are this far across, from the lowest up.
+fn loose_ends_at(tab: BrowserTab, x: Int) -> List<Int> {
+  track = saved_track(tab, tales[0])
+  ends = Heading.all.flat_map(heading => pick.loose_ends(track, heading))
+  ends.filter(end => end.column * 40 == x).map(end => Int(end.height)).sorted()
+}
+
+test "Bend joins a loose end to the nearer of two that face it" {
+  set_time_limit(120s)
+  tab = open_fair()
+  for height in [300.0, 400.0] { drag(tab, [(320.0, height), (400.0, height)]) }
+
+  tab.click("Bend")
+  drag(tab, [(400.0, 400.0), (400.0, 316.0)])
+  tab.click("Draw")
+  drag(tab, [(520.0, 200.0), (400.0, 200.0)])
+  tab.click("Bend")
+  for (pull, joined, left_loose) in [(306.0, 300, 316), (310.0, 316, 300)] {
+    expect loose_ends_at(tab, 400) == [200, 300, 316]
+    drag(tab, [(400.0, 200.0), (400.0, pull)])
+    expect saved_track(tab, tales[0]).rails.last()?.left == joined
+    expect loose_ends_at(tab, 400) == [left_loose]
+    tab.click("Undo")
+  }
+}
+
+test "within 12 units of the platform, Bend joins that, though a loose end is nearer" {
+  set_time_limit(120s)
+  tab = open_fair()
+  drag(tab, [(120.0, 200.0), (200.0, 100.0)])
+  drag(tab, [(320.0, 240.0), (200.0, 240.0)])
+  tab.click("Bend")
+  for (pull, joined, loose) in [(92.0, 80, 1), (93.0, 100, 0)] {
+    expect loose_ends_at(tab, 200) == [100, 240]
+    drag(tab, [(200.0, 240.0), (200.0, pull)])
+    expect saved_track(tab, tales[0]).rails.last()?.left == joined
+    expect loose_ends_at(tab, 200) == List.filled(loose, 100)
+    tab.click("Undo")
   }
 }
