@@ -13,10 +13,13 @@ import ./more_tales { MoreTales }
 import ./organ { SoundButton }
 import ./playbill { Playbill }
 import ./rules/tales { tales }
+import ./sharing { BrowserCopier, Copier }
 import ./stage { Stage }
 import ./tale_bar { TaleBar }
 import ./ticket { Ticket }
 import ./workshop
+
+with Copier = BrowserCopier {}
 
 // Nothing deletes a tale until the player has said yes, so a link never does.
 claim before library.remove(_) { dialog.confirm returned true }

@@ -8,6 +8,7 @@ import ./rules/blueprint
 import ./rules/helpers as rules { wedding_way_out }
 import ./rules/tales { tales }
 import ./rules/track { Rail, Track, line }
+import ./sharing { Copier }
 
 with test_tabs
 
@@ -218,4 +219,31 @@ test "the page says that my track is kept only while it's behind a shared ride" 
   }
 
   expect tally(tab) == saved_rails(tab, tales[0]) and not tab.is_visible(shared_notice)
+}
+
+test "OK takes the notice down, and leaves the shared ride on show" {
+  set_time_limit(120s)
+  tab = open_fair()
+  drag(tab, wedding_way_out)
+  tab.visit("/#wedding.08nit40b2shc0do7io")
+  expect tab.is_visible(shared_notice)
+  tab.click("OK")
+  expect not tab.is_visible(shared_notice) and tally(tab) == "3 rails"
+  tab.click("Clear")
+  expect tally(tab) == "25 rails"
+}
+
+type Refusing {}
+
+Refusing is Copier {
+  fn write(self, _text: Str) -> Copier.write { :refused }
+}
+
+test "the page says so if the browser refuses to copy a link" with Copier = Refusing {} {
+  set_time_limit(120s)
+  tab = open_fair()
+  drag(tab, wedding_way_out)
+  ride_to_end(tab)
+  tab.click("Share this ride")
+  expect tab.is_visible("This browser wouldn't copy the link.") and tab.copied() is none
 }

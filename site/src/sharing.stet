@@ -34,11 +34,24 @@ fn share_parcel(ride: Track?, noun: Text) {
   copy_link("{parcel_prefix}{letters}", noun)
 }
 
+// The clipboard is behind this port so that a test can refuse, as a browser may.
+pub port Copier {
+  write(text: Str) within forever -> copied | refused
+}
+
+pub data BrowserCopier {}
+
+pub BrowserCopier is Copier {
+  fn write(self, text: Str) -> Copier.write {
+    if await Clipboard.write(text) { :copied } else { :refused }
+  }
+}
+
 action copy_link(fragment: Text, noun: Text) {
   skip if running
 
   (page, _) = window.location.href.cut('#')
-  if await Clipboard.write("{page}#{fragment}") {
+  if await Copier.write("{page}#{fragment}") is :copied {
     toasts.show("Copied a link to this {noun}.", kind: :success)
   } else {
     toasts.show("This browser wouldn't copy the link.", kind: :error)
