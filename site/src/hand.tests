@@ -1,8 +1,8 @@
 // Who is holding the picture, and what becomes of their work when something else happens.
 import test_tabs { open_blank_tab }
 import ./helpers {
-  arrange_ghost, drag, hold, open_fair, pixel_of, saved_rails, saved_tale, shows_track, stage,
-  tally,
+  arrange_ghost, drag, hold, open_fair, open_with_mine, pixel_of, saved_rails, saved_tale,
+  shows_track, stage, tally,
 }
 import ./rules/helpers as rules { ready_ghost, wolf_at }
 import ./rules/scene { Hoop }
@@ -146,4 +146,40 @@ test "the mouse's press sets down the keyboard's piece, as a step of its own" {
   expect saved_tale(tab) == moved
   tab.click("Undo")
   expect saved_tale(tab) == ready_ghost()
+}
+
+test "a canceled touch puts away the scene that it was hanging, and leaving the window doesn't" {
+  set_time_limit(120s)
+  tab = arrange_ghost()
+  tab.click("Moon")
+  hold(tab, [(1000.0, 500.0)])
+  tab.hide()
+  tab.show()
+  tab.pointer_up()
+  expect tab.is_checked("Moon")
+  (x, y) = pixel_of(tab, (1000.0, 500.0))
+  tab.finger_down(stage, x, y)
+  tab.cancel_touch()
+  expect not tab.is_checked("Moon") and saved_tale(tab) == ready_ghost()
+}
+
+test "a piece stays in hand when another tab saves the tale's track" {
+  set_time_limit(120s)
+  tab = arrange_ghost()
+  hold(tab, [wolf, (1000.0, 300.0)])
+  tab.store(:local, "progress", `{"open_tale":"mine","blueprints":{"mine":"08niuc"}}`)
+  tab.pointer_up()
+  expect saved_tale(tab) == ready_ghost().after(wolf_at(1000, 300)) and tally(tab) == "1 rail"
+}
+
+test "the keyboard's pen stays down when the focus leaves the picture, even for Build" {
+  set_time_limit(120s)
+  tab = open_with_mine(ready_ghost())
+  for key in ["enter", "right", "right"] { tab.press_in(stage, key) }
+
+  tab.click("Build")
+  expect tally(tab) == "2 rails" and tab.is_disabled("Undo")
+  for key in ["right", "enter"] { tab.press_in(stage, key) }
+
+  expect tally(tab) == "3 rails" and tab.is_enabled("Undo")
 }

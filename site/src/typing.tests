@@ -112,3 +112,28 @@ test "Ctrl+Z in another field leaves an earlier figure alone, for me and for a f
   tab.reload()
   expect is_ready_at(tab, 35)
 }
+
+test "a typed place waits in its fields, until Ctrl+Z in each or a move of the piece" {
+  set_time_limit(120s)
+  tab = fill_in_ghost()
+  tab.type("Across", "700")
+  tab.type("Height", "500")
+  tab.press("escape")
+  tab.click("Undo")
+  expect shown_in_fields(tab) == ["Boo", "", "700", "500", "Hi"]
+  tab.press_in("Height", "ctrl+z")
+  expect shown_in_fields(tab) == ["Boo", "", "700", "100", "Hi"]
+  tab.press("ctrl+z")
+  expect shown_in_fields(tab) == ["Boo", "", "1000", "200", "Hi"]
+}
+
+test "an Undo that comes while Gold is still being typed in drops just that typing" {
+  set_time_limit(120s)
+  tab = fill_in_ghost()
+  before = (saved_tale(tab), shown_in_fields(tab))
+  tab.type("Gold", "77")
+
+  // Not every browser leaves a field when a button is tapped.
+  tab.fire_event("Undo", "click")
+  expect (saved_tale(tab), shown_in_fields(tab)) == before
+}

@@ -46,6 +46,14 @@ test "a joint is hidden just where a pointer would touch the platform" {
   expect platform.hides(joint) == platform.touches(joint.point())
 }
 
+test "a pointer that's just halfway to the next unit is that far from the platform" {
+  platform = Platform(wedding.bare_track())
+  (up, touches, is_clear) =
+    each((12.49, true, false), (12.5, false, false), (24.49, false, false), (24.5, false, true))
+  point = Point { x: 200.0, height: 80.0 + up }
+  expect platform.touches(point) == touches and platform.is_well_clear_of(point) == is_clear
+}
+
 test "a line from the ramp that ends on the platform brings the car to it" (
   along: Along,
   up: Wobble,

@@ -228,6 +228,12 @@ test "a line joins a slope from 12 units away, and not from 13" {
   expect dragged(slope, [(360.0, 400.0), end]).forks().size == forks
 }
 
+test "a line that ends just halfway from 12 units to 13 joins a rail" {
+  level = Track { rails: bare.rails + line(10, [300; 5]) }
+  (height, forks) = each((312.5, 1), (312.51, 0))
+  expect dragged(level, [(360.0, 400.0), (490.0, height)]).forks().size == forks
+}
+
 test "a line that ends at the ramp's foot leaves the car's way as it was" {
   track = tales[0].hinted_track()
   joined = dragged(track, [each((240.0, 560.0), (40.0, 380.0), (120.0, 380.0)), (120.0, 476.0)])
