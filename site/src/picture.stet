@@ -12,6 +12,7 @@ import ./paint/train
 import ./rules/arrows { arrows }
 import ./rules/curve { Curve }
 import ./rules/design { Design }
+import ./rules/erase { eraser_radius }
 import ./rules/field { Heading, Point }
 import ./rules/pick
 import ./rules/playback { Pose }
@@ -103,7 +104,7 @@ fn paint_chosen(pen: CanvasRenderingContext2D, seconds: F64) {
 // This is all that the keyboard has to aim by, so it's there during a ride too.
 fn paint_cursor(pen: CanvasRenderingContext2D, reach: F64) {
   cursor = editor.cursor else return
-  marks.cursor(pen, cursor, if editor.tool == :erase { 0.7 * reach } else { 5.0 })
+  marks.cursor(pen, cursor, if editor.tool == :erase { eraser_radius(reach) } else { 5.0 })
 }
 
 fn paint_handles(pen: CanvasRenderingContext2D, seconds: F64, reach: F64) {

@@ -70,6 +70,13 @@ pub fn Track.is_built_on(self, fixed: Track) -> Bool {
     and @shut.all(branch => @rails.has(branch.rail) and not fixed.rails.has(branch.rail))
 }
 
+// Whether an edit has left the ramp and the platform, and the car's ways along them.
+pub spec fn keeps_fixed(before: Track, after: Track, fixed: Track) -> Bool {
+  after.is_built_on(fixed) and every way: Branch {
+    if fixed.rails.has(way.rail) and before.takes(way) { after.takes(way) }
+  }
+}
+
 // The order in which its forks were switched doesn't count, and a blueprint doesn't keep it.
 pub fn Track.is_same_as(self, other: Track) -> Bool {
   @rails == other.rails
