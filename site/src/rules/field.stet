@@ -10,6 +10,10 @@ pub const highest = 580
 // An end that's this close to the platform, or to another line, is meant to join it.
 pub const margin = 12
 
+// A joint's height is in whole units, but a pointer can be anywhere. So its distance counts to the
+// nearest unit, and it's within the margin up to here.
+pub const pointer_margin = F64(margin) + 0.5
+
 pub type Column = Int where 0 <= it <= last_column
 pub type Across = Int where 0 <= it <= width
 pub type Height = Int where lowest <= it <= highest

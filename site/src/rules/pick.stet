@@ -40,10 +40,13 @@ fn distance(track: Track, rail: Rail, point: Point) -> F64 {
   gaps.min() else F64.infinity()
 }
 
-// A loose end comes first, since that's usually where someone wants to go on from.
+// A loose end is usually where someone wants to go on from. So it comes before any rail, and from
+// this many times the pointer's reach.
+const loose_end_reaches = 1.3
+
 pub fn joint_near(track: Track, point: Point, reach: F64) -> Joint? {
   ends = loose_ends(track, :left) + loose_ends(track, :right)
-  if nearest(ends, point, 1.3 * reach) is some(end) { return end }
+  if nearest(ends, point, loose_end_reaches * reach) is some(end) { return end }
   rail = try rail_near(track, point, reach)
   nearest([rail.end(:left), rail.end(:right)], point, F64.infinity())
 }

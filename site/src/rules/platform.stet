@@ -2,7 +2,7 @@
 // saved track keeps its ride.
 import ./car { platform_rails }
 import ./curve { Curve, fine }
-import ./field { Heading, Joint, Point, column_width, margin }
+import ./field { Heading, Joint, Point, column_width, margin, pointer_margin }
 import ./pick
 import ./track { Branch, Rail, Track }
 
@@ -44,17 +44,17 @@ pub proof fn stays_level(track: Track, fixed: Track, rail: Rail, x: Int) {
   claim Curve(track, rail).height_at(x) == rail.left * fine
 }
 
-// This is in whole units, as a joint's height is.
 fn Platform.distance_to(self, point: Point) -> F64 {
   left = @left_end.point()
   x = point.x.clamp(left.x, left.x + F64(platform_rails * column_width))
-  point.distance_to(Point { ..left, x }).round()
+  point.distance_to(Point { ..left, x })
 }
 
-pub fn Platform.touches(self, point: Point) -> Bool { @distance_to(point) <= F64(margin) }
+// A pointer that's right on the margin doesn't touch the platform, though it would touch a rail.
+pub fn Platform.touches(self, point: Point) -> Bool { @distance_to(point) < pointer_margin }
 
 pub fn Platform.is_well_clear_of(self, point: Point) -> Bool {
-  @distance_to(point) > F64(2 * margin)
+  @distance_to(point) >= pointer_margin + F64(margin)
 }
 
 // Whether a joint is in one of the platform's columns.

@@ -3,16 +3,24 @@
 // A stroke that runs along a rail follows it and lays nothing, and where it leaves, it makes a
 // fork. So the car's whole journey, up a hill and back off it, can be drawn without lifting the
 // pen.
-import ./field { Column, Heading, Height, Joint, Point, column_width, last_column, margin }
+import ./field { Column, Heading, Height, Joint, Point, column_width, last_column, pointer_margin }
 import ./pick
 import ./platform { Platform, is_bare }
 import ./track { Branch, Rail, Track, most_rails }
 
 // The pointer has to move this far sideways to count as going that way.
-const slack = 14.0
+const least_sideways = 14.0
 
 // A pointer this close to a rail is following it.
 const groove = 13.0
+
+// These are multiples of the pointer's reach, which is longer on a small screen. A loose end
+// catches a line that comes toward it from farther off than a joint draws in the line's last one.
+const catching_reaches = 1.4
+const merging_reaches = 0.7
+
+// A pointer that's this far above or below the tip wants a rail, though it hasn't gone sideways.
+const steep_reaches = 2.0
 
 pub type Stroke {
   pub readonly track: Track,
@@ -106,9 +114,8 @@ fn Stroke.lifted(self) -> Stroke {
   ended.merge_tip()
 
   // A line that ends on another joins the nearest rail, unless the platform is there to be joined.
-  // As with the platform, the distance is rounded to whole units.
   if @platform.touches(@pointer) { return ended }
-  rail = pick.rail_near(@before, @pointer, F64(margin) + 0.5) else return ended
+  rail = pick.rail_near(@before, @pointer, pointer_margin) else return ended
 
   // If the pen is on that rail already, it may go on to another joint, but leaves no stub.
   if rail.touches(@tip) {
@@ -195,7 +202,7 @@ fn Stroke.steer(edit self, point: Point) {
   way: Heading = if moved < 0.0 { :left } else { :right }
   if @heading is not none and (moved == 0.0 or @heading == way) {
     @farthest = point
-  } else if moved.abs() >= slack {
+  } else if moved.abs() >= least_sideways {
     if @heading is some(before) { @reach_for(copy @farthest, copy before) }
     @heading = way
     @farthest = point
@@ -207,11 +214,13 @@ fn Stroke.steer(edit self, point: Point) {
 fn Stroke.reach_for(edit self, point: Point, heading: Heading) {
   if @platform.touches(point) { return @reach_platform(point, heading) }
   lead = @lead(point, heading)
-  is_steep = lead > -slack and (point.height - F64(@tip.height)).abs() > 2.0 * @reach
-  is_through = lead > -slack and @platform.hides(@tip) and @platform.is_well_clear_of(point)
+  is_steep =
+    lead > -least_sideways and (point.height - F64(@tip.height)).abs() > steep_reaches * @reach
+  is_through =
+    lead > -least_sideways and @platform.hides(@tip) and @platform.is_well_clear_of(point)
   if @loose_end_ahead(point, heading) is some(end) {
     _ = @advance(heading, F64(end.height))
-  } else if lead >= slack or is_steep or is_through {
+  } else if lead >= least_sideways or is_steep or is_through {
     _ = @advance(heading, point.height)
   }
 }
@@ -222,7 +231,8 @@ fn Stroke.loose_end_ahead(self, point: Point, heading: Heading) -> Joint? {
   }
 
   ends = pick.loose_ends(@track, heading.opposite())
-  pick.nearest(ends.filter(end => end.column == @tip.column + heading.sign()), point, 1.4 * @reach)
+  ahead = ends.filter(end => end.column == @tip.column + heading.sign())
+  pick.nearest(ahead, point, catching_reaches * @reach)
 }
 
 // Moves the tip on by one column. Returns false if there's nowhere to go.
@@ -278,7 +288,7 @@ fn Stroke.lay_to(edit self, joint: Joint) -> Rail {
 // The tip is brought onto the platform if it's the end of the line. Otherwise it takes one more
 // rail, which turns back if the platform goes no farther.
 fn Stroke.reach_platform(edit self, point: Point, heading: Heading) {
-  is_at_tip = @platform.spans(@tip) and @lead(point, heading).abs() < slack
+  is_at_tip = @platform.spans(@tip) and @lead(point, heading).abs() < least_sideways
   if @platform.hides(@tip) or (is_at_tip and @is_tip_loose()) { return @join_platform() }
 
   for way in [heading, heading.opposite()] {
@@ -311,7 +321,7 @@ fn Stroke.merge_tip(edit self) {
   off_limits = pick.joints(@fixed) + [@tip]
   others =
     pick.joints(@track).filter(joint => joint.column == @tip.column and not off_limits.has(joint))
-  joint = pick.nearest(others, @tip.point(), 0.7 * @reach) else return
+  joint = pick.nearest(others, @tip.point(), merging_reaches * @reach) else return
   @take_up_fresh()
   _ = @lay_to(joint)
 }
