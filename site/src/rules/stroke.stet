@@ -3,7 +3,7 @@
 // A stroke that runs along a rail follows it and lays nothing, and where it leaves, it makes a
 // fork. So the car's whole journey, up a hill and back off it, can be drawn without lifting the
 // pen.
-import ./field { Column, Heading, Height, Joint, Point, column_width, last_column, pointer_margin }
+import ./field { Column, Heading, Joint, Point, column_width, last_column, pointer_margin }
 import ./pick
 import ./platform { Platform, is_bare }
 import ./track { Branch, Rail, Track, most_rails }
@@ -155,25 +155,18 @@ fn Stroke.can_join(self, joint: Joint) -> Bool {
   })
 }
 
-// A join with the ramp or the platform leaves the way on from there as it was.
+// A join with the ramp or the platform leaves the ways on from there as they were.
 fn Stroke.join(edit self, joint: Joint) {
   proved require @can_join(joint)
 
-  if pick.joints(@fixed).has(joint) {
-    _ = @lay_to(pick.free_joint(@track, joint.column, F64(joint.height)))
-    @move_tip(joint.height)
-  } else {
+  if not pick.joints(@fixed).has(joint) {
     _ = @lay_to(joint)
+    return
   }
-}
 
-fn Stroke.move_tip(edit self, height: Height) {
-  proved require not @fixed.uses(@tip)
-
-  @worked = proof_only(@worked + [@tip])
-  @track.merge(@tip, height)
-  @tip.height = height
-  @fresh = none
+  rail = @rail_to(joint)
+  @move_tip(joint)
+  @track.lay_giving_way(rail, joint)
 }
 
 // Makes room for a rail into the tip's own column. A line that has no rail yet starts a column
@@ -277,12 +270,21 @@ fn Stroke.lay_to(edit self, joint: Joint) -> Rail {
     }
   }
 
-  rail = Rail.between(@tip, joint) else panic("a stroke moves one column at a time")
-  @worked = proof_only(@worked + [@tip])
+  rail = @rail_to(joint)
+  @move_tip(joint)
   if not @track.rails.has(rail) and not @fixed.is_ramp_top(joint) { @track.rails.push(rail) }
+  rail
+}
+
+fn Stroke.rail_to(self, joint: Joint) -> Rail {
+  Rail.between(@tip, joint) else panic("a stroke moves one column at a time")
+}
+
+// This comes just before the track is changed at the joint that the tip leaves.
+fn Stroke.move_tip(edit self, joint: Joint) {
+  @worked = proof_only(@worked + [@tip])
   @tip = joint
   @fresh = none
-  rail
 }
 
 // The tip is brought onto the platform if it's the end of the line. Otherwise it takes one more
@@ -304,10 +306,9 @@ fn Stroke.reach_platform(edit self, point: Point, heading: Heading) {
 fn Stroke.join_platform(edit self) {
   proved require not @fixed.uses(@tip)
 
-  @worked = proof_only(@worked + [@tip])
-  @platform.join(edit @track, @tip)
-  @tip.height = @platform.left_end.height
-  @fresh = none
+  end = @tip
+  @move_tip(Joint { ..end, height: @platform.left_end.height })
+  @platform.join(edit @track, end)
 }
 
 fn Stroke.is_tip_loose(self) -> Bool {

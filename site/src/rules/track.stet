@@ -322,9 +322,20 @@ pub fn Track.merge(edit self, joint: Joint, height: Height) {
   }
 
   @move_joint(joint, height)
-  into = Joint { ..joint, height }
-  if before.way_on(into, :left) is some(rail) { @point_along(Branch { rail, heading: :left }) }
-  if before.way_on(into, :right) is some(rail) { @point_along(Branch { rail, heading: :right }) }
+  @point_as_in(before, Joint { ..joint, height })
+}
+
+// Lays a rail to a joint, where a car that had a way on still takes that.
+pub fn Track.lay_giving_way(edit self, rail: Rail, joint: Joint) {
+  before = copy self
+  if not @rails.has(rail) { @rails.push(rail) }
+  @point_as_in(before, joint)
+}
+
+// Points the forks on both sides of a joint as they were.
+fn Track.point_as_in(edit self, before: Track, joint: Joint) {
+  if before.way_on(joint, :left) is some(rail) { @point_along(Branch { rail, heading: :left }) }
+  if before.way_on(joint, :right) is some(rail) { @point_along(Branch { rail, heading: :right }) }
 }
 
 fn Track.point_along(edit self, way: Branch) {
