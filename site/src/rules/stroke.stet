@@ -8,6 +8,8 @@ import ./pick
 import ./platform { Platform, is_bare }
 import ./track { Branch, Rail, Track, most_rails }
 
+part line_end
+
 // The pointer has to move this far sideways to count as going that way.
 const least_sideways = 14.0
 
@@ -105,85 +107,6 @@ pub fn Stroke.finished(self) -> Track {
   track
 }
 
-fn Stroke.lifted(self) -> Stroke {
-  claim result.before == @before and result.fixed == @fixed and result.platform == @platform
-
-  var ended = copy self
-  heading: Heading = @heading else (if @pointer.x < @tip.point().x { :left } else { :right })
-  ended.reach_for(@pointer, heading)
-  ended.merge_tip()
-
-  // A line that ends on another joins the nearest rail, unless the platform is there to be joined.
-  if @platform.touches(@pointer) { return ended }
-  rail = pick.rail_near(@before, @pointer, pointer_margin) else return ended
-
-  // If the pen is on that rail already, it may go on to another joint, but leaves no stub.
-  if rail.touches(@tip) {
-    return if pick.joints(@before).has(ended.tip) { ended } else { self }
-  }
-
-  if rail.touches(ended.tip) and not @fixed.is_ramp_top(ended.tip) { return ended }
-  @joined_to(rail, heading) else ended
-}
-
-// Ends the line at this rail's nearer end, or at its other if the line would have to turn back or
-// can't get there.
-fn Stroke.joined_to(self, rail: Rail, heading: Heading) -> Stroke? {
-  claim if result is some(joined) {
-    joined.before == @before and joined.fixed == @fixed and joined.platform == @platform
-  }
-
-  ends = Heading.all.map(side => rail.end(side)).sorted_by(end => {
-    (@lead(end.point(), heading) < 0.0, end.point().distance_to(@pointer))
-  })
-
-  for end in ends {
-    var joined = copy self
-    if end.column == @tip.column { joined.step_back(heading) }
-    if joined.can_join(end) {
-      joined.join(end)
-      return joined
-    }
-  }
-
-  none
-}
-
-fn Stroke.can_join(self, joint: Joint) -> Bool {
-  @can_lay() and not @fixed.is_ramp_top(joint) and Heading.all.any(heading => {
-    joint.column == @tip.column + heading.sign() and @fixed.way_on(@tip, heading) is none
-  })
-}
-
-// A join with the ramp or the platform leaves the ways on from there as they were.
-fn Stroke.join(edit self, joint: Joint) {
-  proved require @can_join(joint)
-
-  if not pick.joints(@fixed).has(joint) {
-    _ = @lay_to(joint)
-    return
-  }
-
-  rail = @rail_to(joint)
-  @move_tip(joint)
-  @track.lay_giving_way(rail, joint)
-}
-
-// Makes room for a rail into the tip's own column. A line that has no rail yet starts a column
-// back.
-fn Stroke.step_back(edit self, heading: Heading) {
-  if pick.joints(@track).has(@tip) { return @take_up_fresh() }
-  column = Column.of(@tip.column - heading.sign()) else return
-  @tip = pick.free_joint(@track, column, F64(@tip.height))
-}
-
-fn Stroke.take_up_fresh(edit self) {
-  last = copy @fresh else return
-  @track.remove(last.rail)
-  @tip = last.start()
-  @fresh = none
-}
-
 // How far a point is beyond the tip.
 fn Stroke.lead(self, point: Point, heading: Heading) -> F64 {
   (point.x - @tip.point().x) * F64(heading.sign())
@@ -196,16 +119,19 @@ fn Stroke.steer(edit self, point: Point) {
   if @heading is not none and (moved == 0.0 or @heading == way) {
     @farthest = point
   } else if moved.abs() >= least_sideways {
-    if @heading is some(before) { @reach_for(copy @farthest, copy before) }
+    if @heading is some(before) { @finish_hill(copy @farthest, copy before) }
     @heading = way
     @farthest = point
   }
 }
 
+fn Stroke.finish_hill(edit self, top: Point, heading: Heading) {
+  if @platform.touches(top) { @reach_platform(top, heading) } else { @reach_ahead(top, heading) }
+}
+
 // Adds one more rail if the pointer got well past the tip, nearly to a loose end, or right through
 // the platform.
-fn Stroke.reach_for(edit self, point: Point, heading: Heading) {
-  if @platform.touches(point) { return @reach_platform(point, heading) }
+fn Stroke.reach_ahead(edit self, point: Point, heading: Heading) {
   lead = @lead(point, heading)
   is_steep =
     lead > -least_sideways and (point.height - F64(@tip.height)).abs() > steep_reaches * @reach
@@ -314,15 +240,4 @@ fn Stroke.join_platform(edit self) {
 fn Stroke.is_tip_loose(self) -> Bool {
   Heading.all.any(heading => pick.loose_ends(@track, heading).has(@tip))
     and not pick.joints(@fixed).has(@tip)
-}
-
-// A last joint that's beside another is moved onto it, unless the platform is there to be joined.
-fn Stroke.merge_tip(edit self) {
-  if @fresh is none or @platform.hides(@tip) { return }
-  off_limits = pick.joints(@fixed) + [@tip]
-  others =
-    pick.joints(@track).filter(joint => joint.column == @tip.column and not off_limits.has(joint))
-  joint = pick.nearest(others, @tip.point(), merging_reaches * @reach) else return
-  @take_up_fresh()
-  _ = @lay_to(joint)
 }
