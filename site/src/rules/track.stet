@@ -327,6 +327,13 @@ pub fn Track.merge(edit self, joint: Joint, height: Height) {
 
 // Lays a rail to a joint, where a car that had a way on still takes that.
 pub fn Track.lay_giving_way(edit self, rail: Rail, joint: Joint) {
+  // No fork turns, but for the one at the rail's other end.
+  claim every way: Branch {
+    if old @takes(way) and (way.start() == joint or not rail.leaves(way.start(), way.heading)) {
+      @takes(way)
+    }
+  }
+
   before = copy self
   if not @rails.has(rail) { @rails.push(rail) }
   @point_as_in(before, joint)
