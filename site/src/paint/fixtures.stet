@@ -1,4 +1,5 @@
-// The parts of a tale that the player can't move: the tower, the station and the scenes.
+// What a tale puts in the fairground, for the track to be built around: the tower, the station and
+// the scenes.
 import browser
 import math { tau }
 import ../rules/car { Station, platform_rails }

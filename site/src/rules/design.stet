@@ -1,18 +1,21 @@
 // A tale as its maker arranges it, and the rules that it has to keep.
 import json { Json }
-import ./car { Station, StationColumn }
+import ./car { Station, StationColumn, platform_rails }
 import ./field { Height }
 import ./platform { is_bare }
 import ./scene { Hoop, Scene, hoop_radius }
 import ./story
 import ./tale { Beat, StartHeight, Tale }
 import ./tales { tales }
+import ./track { most_rails }
 
 pub const grid = 5
 pub const longest_title = 40
 pub const longest_line = 100
 pub const longest_order = 8
-pub const highest_gold = 245
+
+// This is every rail that a player can lay, since the ramp and the platform take up the rest.
+pub const highest_gold = most_rails - 1 - platform_rails
 
 pub const untitled = "Untitled"
 

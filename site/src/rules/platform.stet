@@ -89,8 +89,8 @@ pub fn Platform.join(self, edit track: Track, joint: Joint) {
     }
   }
 
-  claim if (old track).is_tidy() {
-    track.is_tidy() and every way: Branch {
+  claim if (old track).fits_in_a_save() {
+    track.fits_in_a_save() and every way: Branch {
       if (old track).takes(way) and not way.rail.touches(joint) and not @hides_an_end_of(way.rail) {
         track.takes(way)
       }
@@ -102,7 +102,7 @@ pub fn Platform.join(self, edit track: Track, joint: Joint) {
 
 // Joins each loose end that an edit has left on the platform.
 pub fn Platform.join_new_ends(self, edit track: Track, before: Track) {
-  claim if (old track).is_tidy() { track.is_tidy() and @keeps_ways(old track, track) }
+  claim if (old track).fits_in_a_save() { track.fits_in_a_save() and @keeps_ways(old track, track) }
   claim every fixed: Track {
     if @is_part_of(fixed) and (old track).is_built_on(fixed) { track.is_built_on(fixed) }
   }
@@ -116,7 +116,7 @@ pub fn Platform.join_new_ends(self, edit track: Track, before: Track) {
 
 // Joins each line that these rails have run along the platform.
 pub fn Platform.join_runs(self, edit track: Track, laid: [Rail]) {
-  claim if (old track).is_tidy() { track.is_tidy() and @keeps_ways(old track, track) }
+  claim if (old track).fits_in_a_save() { track.fits_in_a_save() and @keeps_ways(old track, track) }
   claim every fixed: Track {
     if @is_part_of(fixed) and (old track).is_built_on(fixed) { track.is_built_on(fixed) }
   }

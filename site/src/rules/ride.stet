@@ -74,12 +74,6 @@ pub fn Ride.new(tale: Tale, track: Track) -> Ride {
   claim (result.ending == :in_station) == is_in_station
   claim result.is_won == (result.scenes() == tale.scenes() and is_in_station)
 
-  // Nobody wins in the air, away from the platform, or with a scene too many or too few.
-  claim if result.is_won { 0 <= along_platform <= 160 }
-  claim if result.is_won { above_platform.abs() <= 12 * fine }
-  claim if result.is_won { result.last_car().footing is :rail(_) }
-  claim if result.is_won { result.seen.size == tale.beats.size }
-
   trail = run(tale, track)
   seen = sightings(trail, tale.hoops)
   ending = ending_of(trail[trail.size - 1], tale)

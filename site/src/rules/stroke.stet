@@ -99,7 +99,7 @@ pub fn Stroke.finished(self) -> Track {
   }
 
   var track = copy @lifted().track
-  prove track.is_tidy()
+  prove track.fits_in_a_save()
 
   laid = track.rails.filter(rail => not @before.rails.has(rail))
   @platform.join_runs(edit track, laid)

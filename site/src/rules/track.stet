@@ -87,7 +87,8 @@ pub fn Track.is_same_as(self, other: Track) -> Bool {
 // A rail on the top of the ramp could level it, and the car would never start.
 pub fn Track.is_ramp_top(self, joint: Joint) -> Bool { @rails.first()?.end(:left) == joint }
 
-pub spec fn Track.is_tidy(self) -> Bool { @is_built_on(Track {}) }
+// It has at most 250 rails, none of them twice, and no shut branch but along one of those.
+pub spec fn Track.fits_in_a_save(self) -> Bool { @is_built_on(Track {}) }
 
 pub spec fn Track.uses(self, joint: Joint) -> Bool {
   any rail in @rails { rail.touches(joint) }
@@ -180,14 +181,14 @@ pub fn Track.switch(edit self, fork: Branch) {
 
   spec branches = old @exits(fork.start(), fork.heading)
   claim every i, rail in branches {
-    if old @is_tidy() and rail == fork.rail {
+    if old @fits_in_a_save() and rail == fork.rail {
       @way_on(fork.start(), fork.heading)
         == branches[if i == 0 { branches.size - 1 } else { i - 1 }]
     }
   }
 
   // No tap is wasted, and none turns the car anywhere else.
-  claim if old @is_tidy() and old @has_arrow(fork) { not @takes(fork) }
+  claim if old @fits_in_a_save() and old @has_arrow(fork) { not @takes(fork) }
   claim every other: Branch {
     if old @takes(other) and (other.start() != fork.start() or other.heading != fork.heading) {
       @takes(other)
@@ -211,7 +212,7 @@ pub fn Track.remove(edit self, rail: Rail) {
   }
 
   claim every way: Branch {
-    if old @is_tidy() and old @takes(way) and way.rail != rail { @takes(way) }
+    if old @fits_in_a_save() and old @takes(way) and way.rail != rail { @takes(way) }
   }
 
   // The rails before this one stay where they are.
@@ -223,7 +224,7 @@ pub fn Track.remove(edit self, rail: Rail) {
   @rails.retain(other => other != rail)
   @shut.retain(branch => branch.rail != rail)
   prove every way: Branch {
-    if old @is_tidy() and old @takes(way) and way.rail != rail { @takes(way) }
+    if old @fits_in_a_save() and old @takes(way) and way.rail != rail { @takes(way) }
   } by {
     removing_keeps_way(old self, self, rail, way)
   }
@@ -247,7 +248,7 @@ pub fn Track.move_joint(edit self, joint: Joint, height: Height) {
     }
   }
 
-  claim if old @is_tidy() and old @can_move(joint, height) {
+  claim if old @fits_in_a_save() and old @can_move(joint, height) {
     every way: Branch {
       if old @takes(way)
           and not way.rail.touches(joint)
@@ -261,7 +262,7 @@ pub fn Track.move_joint(edit self, joint: Joint, height: Height) {
   @shut =
     @shut.map(branch => Branch { ..branch, rail: branch.rail.with_joint_moved(joint, height) })
   prove every way: Branch {
-    if old @is_tidy()
+    if old @fits_in_a_save()
         and old @can_move(joint, height)
         and old @takes(way)
         and not way.rail.touches(joint)
@@ -289,8 +290,8 @@ pub fn Track.merge(edit self, joint: Joint, height: Height) {
     }
   }
 
-  claim if old @is_tidy() {
-    @is_tidy() and every way: Branch {
+  claim if old @fits_in_a_save() {
+    @fits_in_a_save() and every way: Branch {
       if old @takes(way) and not way.rail.touches(joint) { @takes(way) }
     }
   }
@@ -301,9 +302,11 @@ pub fn Track.merge(edit self, joint: Joint, height: Height) {
       if before.is_built_on(fixed) and not fixed.uses(joint) { @is_built_on(fixed) }
     }
 
-    invariant if before.is_tidy() { @is_tidy() }
+    invariant if before.fits_in_a_save() { @fits_in_a_save() }
     invariant every way: Branch {
-      if before.is_tidy() and before.takes(way) and not way.rail.touches(joint) { @takes(way) }
+      if before.fits_in_a_save() and before.takes(way) and not way.rail.touches(joint) {
+        @takes(way)
+      }
     }
 
     invariant every kept in @rails { before.rails.has(kept) }

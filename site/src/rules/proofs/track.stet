@@ -22,7 +22,7 @@ proof fn chosen_is_way(track: Track, way: Branch, at: Int) {
 }
 
 proof fn removing_keeps_way(before: Track, after: Track, rail: Rail, way: Branch) {
-  require before.is_tidy(), before.takes(way), way.rail != rail
+  require before.fits_in_a_save(), before.takes(way), way.rail != rail
   require after.rails == before.rails.filter(other => other != rail)
   require after.shut == before.shut.filter(branch => branch.rail != rail)
 
@@ -49,7 +49,7 @@ proof fn removing_keeps_way(before: Track, after: Track, rail: Rail, way: Branch
 }
 
 proof fn moving_keeps_way(before: Track, after: Track, joint: Joint, height: Height, way: Branch) {
-  require before.is_tidy(), before.can_move(joint, height), before.takes(way)
+  require before.fits_in_a_save(), before.can_move(joint, height), before.takes(way)
   require not way.rail.touches(joint), way.start() != (Joint { ..joint, height })
   require after.rails == before.rails.map(rail => rail.with_joint_moved(joint, height))
   require after.shut == before.shut.map(branch => Branch {
