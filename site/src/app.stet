@@ -44,7 +44,7 @@ view Page() {
       >
         view label(number) {
           "{number + 1}"
-          <Medal tale={tales[number]}/>
+          <Medal id={tales[number].id} gold={tales[number].gold}/>
         }
       </tabs.Tabs>
       <MoreTales/>

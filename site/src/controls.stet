@@ -69,7 +69,7 @@ pub view Controls() {
     </div>
     <p class="tally">
       <span>
-        if game.hint_rails is some(rails) and rails != game.gold {
+        if game.hint_rails is some(rails) and rails != game.tale.gold {
           <span class="hint-rails">"Hint: {rails}"</span> " "
         }
         <b>{@laid.with_noun("rail", "rails")}</b>
@@ -77,7 +77,7 @@ pub view Controls() {
       <small>
         if editor.shown.rails.size >= most_rails {
           "There are no more rails"
-        } else if game.gold is some(gold) {
+        } else if game.tale.gold is some(gold) {
           "Gold star: {gold} or fewer"
         } else {
           "No gold figure yet"

@@ -126,7 +126,7 @@ pub fn clear() {
 
 // Changes the tale, and leaves the player's rails where they are. A shared ride is put away.
 pub fn rework(made: Made, typed_in: Text?) {
-  own = game.progress.track(Tale { ..made.tale(), id: game.tale.id })
+  own = game.progress.track(Tale { ..made.design.ground(), id: game.tale.id })
   next = Version { ..current(), bench: Bench(own), made }
   if typed_in is not none and typed_in == @typing_in { restore(next) } else { go_to(next) }
 

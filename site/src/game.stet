@@ -19,11 +19,6 @@ var open_id = @progress.open_tale
 pub live entry = library.shelf.entries.get(@open_id)
 pub live made = @entry?.made
 pub live is_mine = @entry?.is_received == false
-pub live kept_win = if @made is some(made) { made.hint() } else { none }
-
-// A tale that nobody has won yet has no hint, and no gold figure unless one was typed.
-pub live has_hint = @made is none or @kept_win is not none
-pub live gold: Int? = if @made is some(made) { made.gold() } else { @tale.par }
 
 // The eight don't tell their hints' rails.
 pub live hint_rails = if @made is some(made) { made.hint_rails() } else { none }
@@ -35,9 +30,12 @@ pub live tale_number: Int? = if @entry is none {
 }
 
 pub live tale = if @entry is some(entry) { entry.tale() } else { tales[@tale_number else 0] }
+pub live has_hint = @tale.hint is not none
 pub var shows_hint = needs_lesson()
 
-fn needs_lesson() -> Bool { @tale_number == 0 and @progress.medal(@tale) == :untold }
+fn needs_lesson() -> Bool {
+  @tale_number == 0 and @progress.medal(@tale.id, @tale.gold) == :untold
+}
 
 pub fn open_tale(id: Text) {
   if id == @tale.id { return }
@@ -68,11 +66,11 @@ pub fn save(code: Text) {
   if code != @progress.code(id) { @saved.change(it => it.blueprints[id] = copy code) }
 }
 
-// Puts another version of the player's tale in its place. The win that it has now is carried over,
+// Puts another version of the player's tale in its place. The hint that it has now is carried over,
 // if that wins there too and is shorter.
 pub fn rework(take next: Made) {
   before = copy @made else return
-  if before.win is some(code) and code != next.win { next.offer_win(code) }
+  if before.hint_code is some(code) and code != next.hint_code { next.offer_win(code) }
   if next.design != before.design { show.forget() }
   if next != before { library.rework(copy @tale.id, next) }
 }
@@ -82,7 +80,7 @@ fn follow_other_tab() {
   if not latest.is_same_as(editor.bench.own) { editor.catch_up(latest) }
 }
 
-pub fn is_kept_win(track: Track) -> Bool { @kept_win is some(kept) and kept.is_same_as(track) }
+pub fn is_hint(track: Track) -> Bool { @has_hint and @tale.hinted_track().is_same_as(track) }
 
 pub fn toggle_hint() {
   @shows_hint = @has_hint and not @shows_hint
@@ -105,7 +103,7 @@ task record_win {
   if editor.bench.is_borrowed() { return }
   (id, rails) = (@tale.id, @tale.rails_laid(editor.built))
   if @is_mine {
-    keep_win(blueprint.encode(@tale, editor.built))
+    offer_win(blueprint.encode(@tale, editor.built))
   } else {
     @saved.change(it => it.record_win(id, rails))
   }
@@ -113,7 +111,7 @@ task record_win {
   hide_hint()
 }
 
-fn keep_win(code: Str) {
+fn offer_win(code: Str) {
   // Another tab may have had a shorter one.
   library.read_again()
   var best = copy @made else return

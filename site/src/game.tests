@@ -40,7 +40,7 @@ test "a win counts once the car has stopped, and a loss doesn't count" {
   expect tab.texts(css(".medal")) == ["✓"] and tab.is_visible("Gold star: 29 or fewer")
 }
 
-test "a win right on par earns gold, and a longer one doesn't take it away" {
+test "a win right on the figure earns gold, and a longer one doesn't take it away" {
   set_time_limit(120s)
   tab = open_with_hint_built(0)
   tab.click("Erase")

@@ -99,7 +99,7 @@ test "a figure stays through a shorter win, until the field is emptied" {
   tab.click("Build")
   ride_to_end(tab)
   tab.click("Arrange")
-  expect has_gold(tab, "35", 35) and saved_tale(tab).win == short_win
+  expect has_gold(tab, "35", 35) and saved_tale(tab).hint_code == short_win
   set_gold(tab, "")
   expect has_gold(tab, "", 28) and hint_tally(tab) == ""
 }

@@ -2,8 +2,8 @@ import json
 import test_tabs { BrowserTab, TestColor, css, open_tab, wait }
 import ./rules/blueprint
 import ./rules/helpers as rules {
-  ghost_hilltop, ready_ghost, ghost_way_back, ghost_way_out, place_of, wedding_way_back,
-  wedding_way_out,
+  ghost_hilltop, ghost_way_back, ghost_way_out, place_of, ready_ghost, sketches_of,
+  wedding_way_back, wedding_way_out,
 }
 import ./rules/made { Made }
 import ./rules/progress { Progress }
@@ -60,7 +60,7 @@ pub fn drag(tab: BrowserTab, path: [(F64, F64)]) {
 }
 
 pub fn trace_hint(tab: BrowserTab, tale: Int = 0) {
-  for sketch in tales[tale].hint {
+  for sketch in sketches_of(tales[tale]) {
     drag(tab, sketch.joints().map(joint => place_of(joint.point())))
   }
 }

@@ -1,8 +1,7 @@
 import ./game
-import ./rules/tale { Tale }
 
-pub view Medal(tale: Tale) {
-  match game.progress.medal(tale) {
+pub view Medal(id: Str, gold: Int?) {
+  match game.progress.medal(id, gold) {
     :untold => {}
     :told => <span class="medal" role="img" aria-label="told">"✓"</span>
     :gold => <span class="medal gold" role="img" aria-label="gold star">"★"</span>

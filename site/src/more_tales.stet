@@ -66,7 +66,7 @@ view Book(entry: Entry) {
       </small>
       <span class="mark">
         if entry.is_received {
-          <Medal tale={entry.tale()}/>
+          <Medal id={entry.id} gold={entry.made.gold()}/>
         } else if entry.made.is_ready() {
           <span class="badge success">"Ready"</span>
         } else {

@@ -17,7 +17,6 @@ import ./rules/field { Heading, Point }
 import ./rules/pick
 import ./rules/playback { Pose }
 import ./rules/scene { Hoop }
-import ./rules/track { Track }
 import ./show
 import ./workshop
 
@@ -25,9 +24,9 @@ live curves = editor.shown.rails.map(rail => Curve(editor.shown, rail))
 live fork_arrows = arrows(editor.shown)
 live ramp_top = game.tale.ramp().end(:left)
 live loose_ends = Heading.all.flat_map(heading => pick.loose_ends(editor.shown, heading))
-live kept_win = game.kept_win else Track {}
-live hint_curves = @kept_win.rails.map(rail => Curve(@kept_win, rail))
-live hint_arrows = arrows(@kept_win)
+live hinted = game.tale.hinted_track()
+live hint_curves = @hinted.rails.map(rail => Curve(@hinted, rail))
+live hint_arrows = arrows(@hinted)
 
 // A scene that isn't hung yet is shown where it's offered.
 live arranged: Design = if workshop.chosen is some(piece) {
@@ -82,16 +81,23 @@ fn paint_course(pen: CanvasRenderingContext2D, seconds: F64) {
   fixtures.tower(pen, game.tale)
   fixtures.station(pen, game.tale.station)
   is_hinting = game.shows_hint and show.ride is none
-  if is_hinting { marks.hint(pen, game.tale, seconds) }
-  if is_hinting { marks.kept_win(pen, @hint_curves) }
-  if is_hinting and game.tale_number == 0 { marks.lesson(pen) }
+  if is_hinting { paint_hint(pen, seconds) }
   rails.paint(pen, @curves)
   for hoop in game.tale.hoops { fixtures.scene(pen, hoop, flash_of(hoop), seconds) }
 
   rails.lights(pen, @curves)
   for hoop in game.tale.hoops { fixtures.scene_name(pen, hoop) }
-  if is_hinting { marks.hinted_arrows(pen, @hint_arrows) }
+  if is_hinting and game.tale.hint is some(:track(_)) { marks.hinted_arrows(pen, @hint_arrows) }
   for arrow in @fork_arrows { rails.fork_arrow(pen, arrow) }
+}
+
+fn paint_hint(pen: CanvasRenderingContext2D, seconds: F64) {
+  match game.tale.hint else return {
+    :sketches(sketches) => marks.hinted_lines(pen, sketches, @hinted, seconds)
+    :track(_) => marks.hinted_track(pen, @hint_curves)
+  }
+
+  if game.tale_number == 0 { marks.lesson(pen) }
 }
 
 fn paint_chosen(pen: CanvasRenderingContext2D, seconds: F64) {

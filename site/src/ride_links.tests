@@ -136,7 +136,7 @@ test "a shared ride with no rails can be put away too" {
 }
 
 // Tale 1's hint, with two gaps to jump and no top to its hill, wins with just 39 rails.
-const on_par = Track {
+const on_gold = Track {
   rails: tales[0].hinted_track().rails.filter(rail => {
     not [(11, 400), (12, 395), (13, 380), (15, 268), (27, 440)].has(
       (Int(rail.column), Int(rail.left))
@@ -145,7 +145,7 @@ const on_par = Track {
 }
 
 test "a shared win doesn't tell the watcher that they've earned a gold star" {
-  tab = open_fair(address: "/#wedding.{blueprint.encode(tales[0], on_par)}")
+  tab = open_fair(address: "/#wedding.{blueprint.encode(tales[0], on_gold)}")
   tab.click("Skip")
   expect tab.is_visible("A tale well told!") and tab.count(css(".medal")) == 0
   expect not tab.has_text(css(".verdict"), "earns a gold star")
@@ -153,7 +153,7 @@ test "a shared win doesn't tell the watcher that they've earned a gold star" {
 
 test "a verdict gives the player credit just when the tale's tab does" {
   set_time_limit(120s)
-  track = each(on_par, tales[0].hinted_track())
+  track = each(on_gold, tales[0].hinted_track())
   tab = if each(true, false) {
     open_with_built(tales[0], track)
   } else {

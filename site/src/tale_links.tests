@@ -19,7 +19,7 @@ import ./rules/track { Rail }
 with test_tabs
 
 fn link_to(made: Made, ride: Text? = none) -> Text {
-  "/#tale.{forged(made.design, made.win else "", ride: ride)}"
+  "/#tale.{forged(made.design, made.hint_code else "", ride: ride)}"
 }
 
 fn storage_of(tab: BrowserTab) -> List<Text?> {
@@ -237,7 +237,7 @@ test "the largest tale and ride come by a link, as the last on a shelf of others
     shelve(tab, "{i}", made.after(:retitle("{i}")), is_heard: false)
   }
 
-  tab.visit(link_to(made, ride: made.win))
+  tab.visit(link_to(made, ride: made.hint_code))
   tab.click("Skip")
   expect tab.is_visible("A tale well told!") and tally(tab) == "245 rails"
   expect tab.texts(css(".words")) == List.filled(8, "🍰".repeat(100))

@@ -1,6 +1,7 @@
 // The paper that prints the story as the passengers see it.
 import ./editor
 import ./game
+import ./rules/progress { earns_gold }
 import ./rules/ride { Ride }
 import ./rules/story
 import ./rules/tales { tales }
@@ -44,11 +45,15 @@ view Verdict(ride: Ride) {
       if editor.bench.is_borrowed() {
         <p>"This shared ride has {rails} rails. Stars are for tracks of your own."</p>
       } else if game.is_mine {
-        if game.hint_rails is some(kept) { <p>"You used {rails} rails. {makers_news(kept)}"</p> }
-      } else if rails <= game.tale.par {
+        if game.hint_rails is some(hint_rails) and game.tale.gold is some(gold) {
+          <p>"You used {rails} rails. {makers_news(hint_rails, gold)}"</p>
+        }
+      } else if earns_gold(rails, game.tale.gold) {
         <p>"You used {rails} rails, which earns a gold star."</p>
+      } else if game.tale.gold is some(gold) {
+        <p>"You used {rails} rails. Do it in {gold} for a gold star."</p>
       } else {
-        <p>"You used {rails} rails. Do it in {game.tale.par} for a gold star."</p>
+        <p>"You used {rails} rails."</p>
       }
     } else {
       <strong>"Not quite"</strong>
@@ -68,11 +73,10 @@ view Verdict(ride: Ride) {
   </div>
 }
 
-// What a win means in the player's own tale, whose hint has `kept` rails.
-fn makers_news(kept: Int) -> Text {
-  (gold, is_hint) = (game.tale.par, game.is_kept_win(editor.built))
-  earlier = "The hint is still your earlier win, with {kept}."
-  match (is_hint, gold == kept) {
+// What a win means in the player's own tale.
+fn makers_news(hint_rails: Int, gold: Int) -> Text {
+  earlier = "The hint is still your earlier win, with {hint_rails}."
+  match (game.is_hint(editor.built), gold == hint_rails) {
     (true, true) => "That's the tale's hint, and its gold figure."
     (true, false) => "That's the tale's hint. The gold figure is {gold}."
     (false, true) => earlier

@@ -36,7 +36,7 @@ test "a move that spoils the hint leaves a draft, and one Undo brings both back"
     tab.click("Undo")
     expect is_ready_at(tab, 28) and saved_tale(tab) == ready_ghost()
     tab.click("Redo")
-    expect saved_tale(tab).win is none
+    expect saved_tale(tab).hint_code is none
     tab.click("Undo")
   }
 }

@@ -4,13 +4,14 @@ import ../rules/arrows { Arrow }
 import ../rules/car { Car }
 import ../rules/curve { Curve, fine }
 import ../rules/field { Point }
-import ../rules/tale { Tale }
+import ../rules/tale { Sketch }
+import ../rules/track { Track }
 import ./brush { add_line, cream, dashes, disc, gold, night, ring, sign, write, y_of }
 import ./rails
 
-pub fn hint(pen: CanvasRenderingContext2D, tale: Tale, seconds: F64) {
-  track = tale.hinted_track()
-  for i, sketch in tale.hint {
+// `track` is the one that these lines make.
+pub fn hinted_lines(pen: CanvasRenderingContext2D, sketches: [Sketch], track: Track, seconds: F64) {
+  for i, sketch in sketches {
     pen.begin_path()
     add_line(pen, sketch.rails().flat_map(rail => Curve(track, rail).points()))
     pen.line_dash_offset = -14.0 * seconds * F64(sketch.heading.sign())
@@ -25,8 +26,7 @@ pub fn hint(pen: CanvasRenderingContext2D, tale: Tale, seconds: F64) {
   }
 }
 
-// A made tale's hint is a track, and not lines to trace in turn.
-pub fn kept_win(pen: CanvasRenderingContext2D, curves: [Curve]) {
+pub fn hinted_track(pen: CanvasRenderingContext2D, curves: [Curve]) {
   pen.begin_path()
   for curve in curves { add_line(pen, curve.points()) }
 

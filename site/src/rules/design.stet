@@ -165,11 +165,12 @@ pub fn Design.ground(self) -> Tale {
 }
 
 // The tale that's ridden. It's a Tale like the eight, so all that's proved of a ride holds in it.
-pub fn Design.tale(self, par: Int) -> Tale {
+// `Made.tale` adds the gold figure and the hint, which no ride depends on.
+pub fn Design.tale(self) -> Tale {
   proved require @keeps_rules()
 
   claim result.hoops == @hoops and result.start == @start and result.station == @station
-  claim result.par == par and result.beats.size == @order.size
+  claim result.beats.size == @order.size
   claim every i, beat in @order {
     result.beats[i].scene == beat.scene
       and result.beats[i].words
@@ -188,7 +189,7 @@ pub fn Design.tale(self, par: Int) -> Tale {
   })
 
   tip = @brakes()?.tip else ""
-  Tale { ..@ground(), title: @shown_title(), tip, beats, hoops: @hoops, par }
+  Tale { ..@ground(), title: @shown_title(), tip, beats, hoops: @hoops }
 }
 
 // An Int is a position in the order.

@@ -2,15 +2,15 @@ import ./helpers { shy_ghost, wolf_at }
 import ./ride { Ride }
 
 expect blank.fault() is none and blank.title == "Untitled" and blank.hoops.is_empty()
-expect blank.tale(0).bare_track() == tales[0].bare_track() and blank.brakes() == :usual
+expect blank.tale().bare_track() == tales[0].bare_track() and blank.brakes() == :usual
 expect Design.of(tales[6]).brakes() == :worn
 
 test "each of the eight can be remixed, and its hint rides the copy just the same" {
   tale = tales[each(0..tales.size)]
   design = Design.of(tale)
   expect design.fault() is none
-  expect design.tale(0).beats == tale.beats
-  expect Ride(design.tale(0), tale.hinted_track()) == Ride(tale, tale.hinted_track())
+  expect design.tale().beats == tale.beats
+  expect Ride(design.tale(), tale.hinted_track()) == Ride(tale, tale.hinted_track())
 }
 
 fn fault_after(change: Change) -> Fault? { shy_ghost.after(change).fault() }
@@ -63,7 +63,7 @@ test gold_change {
 }
 
 test "a blank line prints the stock one, and a blank title shows as Untitled" {
-  tale = shy_ghost.after(:retitle(each("", " "))).after(:write_line(3, each("", " "))).tale(0)
+  tale = shy_ghost.after(:retitle(each("", " "))).after(:write_line(3, each("", " "))).tale()
   expect tale.title == "Untitled"
   expect tale.beats.map(beat => beat.words)
     == ["A frog stared at them.", "Boo!", `<b>Sorry</b> & "bye" #1.`, "The story stopped for cake."]

@@ -6,7 +6,7 @@ import ./field { Point }
 import ./gesture { Gesture, Tool }
 import ./made { Made }
 import ./scene { Hoop }
-import ./tale { Beat, Tale }
+import ./tale { Beat, Sketch, Tale }
 import ./tales { tales }
 import ./track { Track }
 
@@ -26,6 +26,11 @@ pub fn dragged(
   for point in points[1..] { gesture.move_to(point) }
 
   gesture.outcome()
+}
+
+pub fn sketches_of(tale: Tale) -> List<Sketch> {
+  some(:sketches(sketches)) = tale.hint else panic("it isn't one of the eight")
+  sketches
 }
 
 pub fn place_of(point: Point) -> (F64, F64) { (point.x, point.height) }

@@ -1,24 +1,24 @@
-// A tale that somebody made, with the shortest win that they've had on it.
+// A tale that somebody made. Its hint is the shortest win that they've had on it.
 import ./blueprint
 import ./design { Change, Design }
 import ./ride { Ride }
-import ./tale { Tale }
+import ./tale { Hint, Tale }
 import ./track { Track }
 
 pub const shortest_order = 2
 
-// `win` is a blueprint, so its rails stay where they are as the ramp and the platform move.
-pub type Made { pub readonly design: Design, pub readonly win: Text? = none }
+// `hint_code` is a blueprint, so its rails stay where they are as the ramp and the platform move.
+pub type Made { pub readonly design: Design, pub readonly hint_code: Text? = none }
   claim @design.keeps_rules()
-  claim if @win is some(code) { rails_to_win(@design, code) is not none }
+  claim if @hint_code is some(code) { rails_to_win(@design, code) is not none }
 
-// Fails with the fault, if the design has one. The win is kept only if it wins this design.
+// Fails with the fault, if the design has one. `win` becomes the hint only if it wins this design.
 pub fn Made.new(design: Design, win: Text? = none) -> Made {
   claim never panics
   claim succeeds == design.keeps_rules()
   claim if succeeds {
     result.design == design
-      and result.win
+      and result.hint_code
         == (if win is some(code) and rails_to_win(design, code) is not none { win } else { none })
   }
 
@@ -33,18 +33,18 @@ pub fn Made.after(self, change: Change) -> Made {
   claim succeeds == changed.keeps_rules()
   claim if succeeds {
     result.design == changed
-      and result.win
-        == (if @win is some(code) and rails_to_win(changed, code) is not none {
-          @win
+      and result.hint_code
+        == (if @hint_code is some(code) and rails_to_win(changed, code) is not none {
+          @hint_code
         } else {
           none
         })
   }
 
   // Choosing a figure never costs the maker their hint.
-  claim if succeeds and change is :set_gold(_) { result.win == @win }
+  claim if succeeds and change is :set_gold(_) { result.hint_code == @hint_code }
 
-  Made(@design.after(change), win: @win)
+  Made(@design.after(change), win: @hint_code)
 }
 
 // Whatever the gold figure, each track takes the same path, tells the same scenes and wins or
@@ -61,8 +61,7 @@ fn rails_to_win(design: Design, code: Str) -> Int? {
   proved require design.keeps_rules()
 
   track = try blueprint.fit(design.ground(), code)
-  rails = design.ground().rails_laid(track)
-  if Ride(design.tale(rails), track).is_won { rails } else { none }
+  if Ride(design.tale(), track).is_won { design.ground().rails_laid(track) } else { none }
 }
 
 pub fn Made.offer_win(edit self, code: Str) {
@@ -71,7 +70,7 @@ pub fn Made.offer_win(edit self, code: Str) {
   // Only a win is kept, and only if it's shorter than the last, so a tie keeps the earlier.
   spec best = old @hint_rails()
   spec is_better = rails_to_win(old @design, code) is some(rails) and rails < (best else rails + 1)
-  claim if is_better { @win == code } else { @win == old @win }
+  claim if is_better { @hint_code == code } else { @hint_code == old @hint_code }
 
   // No ride takes away a tale's hint, or makes it longer or its gold easier.
   claim if best is some(before) { @hint_rails() is some(now) and now <= before }
@@ -79,10 +78,10 @@ pub fn Made.offer_win(edit self, code: Str) {
 
   offered = rails_to_win(@design, code) else return
   if @hint_rails() is some(kept) and kept <= offered { return }
-  @win = code
+  @hint_code = code
 }
 
-pub fn Made.hint(self) -> Track? { try blueprint.fit(@design.ground(), try @win) }
+pub fn Made.hint(self) -> Track? { try blueprint.fit(@design.ground(), try @hint_code) }
 
 pub fn Made.hint_rails(self) -> Int? { @design.ground().rails_laid(try @hint()) }
 
@@ -92,16 +91,17 @@ pub fn Made.gold(self) -> Int? {
   @design.gold else try @hint_rails()
 }
 
-// A tale that has no gold figure yet doesn't show its `par`.
 pub fn Made.tale(self) -> Tale {
-  claim if @gold() is some(gold) { result.par == gold }
+  claim result.gold == @gold()
+  claim result.hint == @hint().map(track => Hint.track(track))
+  claim Tale { ..result, gold: none, hint: none } == @design.tale()
 
-  @design.tale(@gold() else 0)
+  Tale { ..@design.tale(), gold: @gold(), hint: @hint().map(track => Hint.track(track)) }
 }
 
 pub fn Made.is_ready(self) -> Bool {
   spec earns_gold = @hint_rails() is some(rails) and rails <= (@design.gold else rails)
-  claim result == (@win is not none and earns_gold and @design.order.size >= 2)
+  claim result == (@hint_code is not none and earns_gold and @design.order.size >= 2)
   claim if result { @is_won_by_its_hint() }
 
   @lacks().is_empty()
@@ -112,15 +112,16 @@ pub spec fn Made.is_won_by_its_hint(self) -> Bool {
   @hint() is some(track)
     and track.is_built_on(@tale().bare_track())
     and Ride(@tale(), track).is_won
-    and @tale().rails_laid(track) <= @tale().par
-    and (if @design.gold is none { @tale().rails_laid(track) == @tale().par })
+    and @tale().gold is some(gold)
+    and @tale().rails_laid(track) <= gold
+    and (if @design.gold is none { @tale().rails_laid(track) == gold })
 }
 
 // What it needs before it's ready.
 pub fn Made.lacks(self) -> List<Text> {
   var needs = List<Text>()
   if @design.order.size < shortest_order { needs.push("{shortest_order} scenes in order") }
-  if @win is none { needs.push("a winning ride") }
+  if @hint_code is none { needs.push("a winning ride") }
   if @design.gold is some(gold) and @hint_rails() is some(rails) and rails > gold {
     needs.push("a win in {gold.with_noun("rail", "rails")} or fewer")
   }

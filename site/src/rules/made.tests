@@ -12,9 +12,10 @@ test "the shortest win is kept, and a loss isn't" {
   var made = Made(shy_ghost)
   made.offer_win(each("", "nonsense", blueprint_of([ghost_way_out])))
   expect made.gold() is none and not made.is_ready()
+  expect made.tale().gold is none and made.tale().hint is none
   for (code, gold) in [(long_win, 30), (short_win, 28), (long_win, 28), ("", 28)] {
     made.offer_win(code)
-    expect made.gold() == gold and made.tale().par == gold and made.is_ready()
+    expect made.gold() == gold and made.tale().gold == gold and made.is_ready()
   }
 
   car = Ride(made.tale(), made.hint() else panic("it has a win")).last_car()
@@ -26,7 +27,7 @@ test "a tie keeps the earlier win" {
   (first, second) = each((long_win, other), (other, long_win))
   var made = Made(shy_ghost, win: first)
   made.offer_win(second)
-  expect first != second and made.gold() == 30 and made.win == first
+  expect first != second and made.gold() == 30 and made.hint_code == first
 }
 
 test "a win's arrows are kept with it" {
@@ -71,7 +72,7 @@ test "a typed figure stays, and the hint is still the shortest win" {
   expect made.gold() == gold and made.lacks() == ["a winning ride"]
   for (code, rails) in [(long_win, 30), (short_win, 28), (long_win, 28)] {
     made.offer_win(code)
-    expect made.hint_rails() == rails and made.tale().par == gold
+    expect made.hint_rails() == rails and made.tale().gold == gold
     expect made.is_ready() == (rails <= gold)
   }
 

@@ -9,7 +9,8 @@ import ./track { Track }
 
 pub data Parcel { made: Made, ride: Track? }
 
-// Links outlast releases, so this counts as saved. `win` and `ride` are blueprints.
+// Links outlast releases, so this counts as saved. `win` is the hint's blueprint, and `ride` is the
+// ride's.
 data Packed { design: Design, win: Text, ride: Text? = none }
 
 Packed is Json { is_saved = true }
@@ -30,7 +31,7 @@ pub fn pack(made: Made, ride: Track?) -> Text? {
 
   if not made.is_ready() { return none }
   code = ride.map(track => blueprint.encode(made.design.ground(), track))
-  text = json.encode(Packed { design: made.design, win: try made.win, ride: code })
+  text = json.encode(Packed { design: made.design, win: try made.hint_code, ride: code })
   proof codec.base64_round_trip(text.bytes, codec.base64_url_safe)
   codec.base64_url(text)
 }
@@ -39,7 +40,7 @@ pub fn pack(made: Made, ride: Track?) -> Text? {
 spec fn holds(letters: Str, made: Made, ride: Text?) -> Bool {
   codec.base64_decoded_strict(letters.bytes, codec.base64_url_safe) is some(bytes)
     and bytes.utf8() is some(text)
-    and made.win is some(win)
+    and made.hint_code is some(win)
     and json.means(text, Packed { design: made.design, win, ride })
 }
 
@@ -68,7 +69,7 @@ pub fn unpack(letters: Str) -> Parcel {
   text = bytes.utf8() else fail Refusal.cut_short
   packed = json.try_decode<Packed>(text) else fail Refusal.cut_short
   made = Made(packed.design, win: packed.win) catch _ { fail Refusal.breaks_rule }
-  if made.win is none { fail Refusal.hint_loses }
+  if made.hint_code is none { fail Refusal.hint_loses }
   if not made.is_ready() { fail Refusal.breaks_rule }
   code = packed.ride else return Parcel { made, ride: none }
   track = blueprint.decode(made.design.ground(), code) else fail Refusal.breaks_rule

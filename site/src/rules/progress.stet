@@ -34,7 +34,9 @@ pub fn Progress.forget(edit self, id: Str) {
   @fewest_rails.retain((other, _) => other != id)
 }
 
-pub fn Progress.medal(self, tale: Tale) -> Medal {
-  rails = @fewest_rails.get(tale.id) else return :untold
-  if rails <= tale.par { :gold } else { :told }
+pub fn Progress.medal(self, id: Str, gold: Int?) -> Medal {
+  rails = @fewest_rails.get(id) else return :untold
+  if earns_gold(rails, gold) { :gold } else { :told }
 }
+
+pub fn earns_gold(rails: Int, gold: Int?) -> Bool { gold is some(most) and rails <= most }

@@ -59,7 +59,7 @@ pub fn Shelf.receive(edit self, new_id: Str, made: Made) -> Text? {
 
   // Whichever tale is opened, it's played for the sender's gold figure.
   claim if result is some(id) and made.gold() is some(gold) {
-    @entries.get(id) is some(entry) and entry.tale().par == gold
+    @entries.get(id) is some(entry) and entry.tale().gold == gold
   }
 
   known = @entries.values().filter(entry => entry.made.is_same_as(made))
@@ -92,7 +92,7 @@ pub fn Shelf.listed(self, are_received: Bool) -> List<Entry> {
   entries.sorted_by(entry => (entry.made.design.shown_title().trim().lower_ascii(), entry.number))
 }
 
-// An entry as the browser keeps it.
+// An entry as the browser keeps it. `win` is the hint's blueprint.
 data Saved { design: Design, win: Text?, is_received: Bool, number: Int }
 
 Saved is Json { is_saved = true }
@@ -100,7 +100,7 @@ Saved is Json { is_saved = true }
 pub fn Entry.encode(self) -> Text {
   json.encode(Saved {
     design: @made.design,
-    win: @made.win,
+    win: @made.hint_code,
     is_received: @is_received,
     number: @number,
   })

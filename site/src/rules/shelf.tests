@@ -68,5 +68,5 @@ test "a tale that was saved before gold could be typed has its hint's rails for 
   var shelf = Shelf()
   shelf.restore("a", first_entry)
   entry = shelf.entries.values()[0]
-  expect entry.made == ready_ghost() and entry.tale().par == 28 and entry.encode() == first_entry
+  expect entry.made == ready_ghost() and entry.tale().gold == 28 and entry.encode() == first_entry
 }

@@ -1,7 +1,9 @@
 import random
 import ./curve { Curve }
 import ./field { Height }
-import ./helpers { bare, dragged, place_of, wedding, wedding_way_back, wedding_way_out }
+import ./helpers {
+  bare, dragged, place_of, sketches_of, wedding, wedding_way_back, wedding_way_out,
+}
 import ./ride { Ride }
 import ./tale { Tale }
 import ./tales { tales }
@@ -66,7 +68,7 @@ test "an unsteady hand that traces a hint wins" {
   tale = tales[each(0..tales.size)]
   var hand = random.new(each(1, 2, 3, 4, 5))
   var track = tale.bare_track()
-  for sketch in tale.hint {
+  for sketch in sketches_of(tale) {
     var path = List<(F64, F64)>()
     for joint in sketch.joints() {
       point = joint.point()
@@ -81,8 +83,8 @@ test "an unsteady hand that traces a hint wins" {
 
 test "a slow, shaky hand can draw the whole journey without lifting the pen" {
   var hand = random.new(each(1, 2, 3))
-  out = tales[0].hint[0].joints()
-  journey = out + [out[out.size - 2]] + tales[0].hint[1].joints()
+  out = sketches_of(tales[0])[0].joints()
+  journey = out + [out[out.size - 2]] + sketches_of(tales[0])[1].joints()
   var path = List<(F64, F64)>()
   for step in 0..(journey.size - 1) * 10 {
     point = journey[step / 10].point().toward(journey[step / 10 + 1].point(), F64(step % 10) / 10.0)

@@ -7,6 +7,9 @@ import ./track { Rail, Track, line }
 
 pub data Beat is Json { scene: Scene, words: Text }
 
+// Each of the eight has lines to trace in turn. A made tale has its maker's shortest win.
+pub type Hint = sketches(List<Sketch>) | track(Track)
+
 // One line of a hint. It has a height for each column, starting at `column`.
 pub data Sketch { column: Int, heading: Heading, heights: List<Int> }
 
@@ -29,7 +32,9 @@ pub const ramp_drop = 24
 // The foot of the ramp has to be in the field too.
 pub type StartHeight = Int where lowest + ramp_drop <= it <= highest
 
-// `id` names the tale in saved games and links. A win with at most `par` rails earns gold.
+// `id` names the tale in saved games and links. A win with at most `gold` rails earns a gold
+// star. A made tale has no hint until it's been won, and no gold figure either unless one was
+// typed.
 pub data Tale {
   key id: Text = "",
   title: Text,
@@ -38,8 +43,8 @@ pub data Tale {
   hoops: Hoops,
   start: StartHeight,
   station: Station,
-  par: Int = 0,
-  hint: List<Sketch> = [],
+  gold: Int? = none,
+  hint: Hint? = none,
 }
 
 pub fn Tale.scenes(self) -> List<Scene> { @beats.map(beat => beat.scene) }
@@ -64,8 +69,12 @@ pub fn Tale.bare_track(self) -> Track {
   Track { rails: [@ramp()] + @platform() }
 }
 
+// The track that the hint shows, with the ramp and the platform.
 pub fn Tale.hinted_track(self) -> Track {
-  Track { rails: @bare_track().rails + @hint.flat_map(sketch => sketch.rails()) }
+  match @hint else return @bare_track() {
+    :sketches(lines) => Track { rails: @bare_track().rails + lines.flat_map(it => it.rails()) }
+    :track(track) => track
+  }
 }
 
 pub fn Tale.is_fixed(self, rail: Rail) -> Bool { @bare_track().rails.has(rail) }

@@ -24,8 +24,8 @@ const wedding = Tale {
   ],
   start: 500,
   station: Station { column: 3, height: 80 },
-  par: 39,
-  hint: [
+  gold: 39,
+  hint: :sketches([
     Sketch {
       column: 3,
       heading: :right,
@@ -42,7 +42,7 @@ const wedding = Tale {
         90, 80,
       ],
     },
-  ],
+  ]),
 }
 
 const frog = Tale {
@@ -63,8 +63,8 @@ const frog = Tale {
   ],
   start: 480,
   station: Station { column: 2, height: 70 },
-  par: 29,
-  hint: [
+  gold: 29,
+  hint: :sketches([
     Sketch {
       column: 3,
       heading: :right,
@@ -78,7 +78,7 @@ const frog = Tale {
       heading: :left,
       heights: [258, 228, 195, 168, 148, 136, 130, 128, 128, 120, 105, 88, 75, 70],
     },
-  ],
+  ]),
 }
 
 const red = Tale {
@@ -100,8 +100,8 @@ const red = Tale {
   ],
   start: 540,
   station: Station { column: 1, height: 60 },
-  par: 37,
-  hint: [
+  gold: 37,
+  hint: :sketches([
     Sketch {
       column: 3,
       heading: :right,
@@ -118,7 +118,7 @@ const red = Tale {
         85, 60,
       ],
     },
-  ],
+  ]),
 }
 
 const whale = Tale {
@@ -142,8 +142,8 @@ const whale = Tale {
   ],
   start: 550,
   station: Station { column: 25, height: 70 },
-  par: 51,
-  hint: [
+  gold: 51,
+  hint: :sketches([
     Sketch {
       column: 3,
       heading: :right,
@@ -167,7 +167,7 @@ const whale = Tale {
         78, 70,
       ],
     },
-  ],
+  ]),
 }
 
 const moon = Tale {
@@ -189,8 +189,8 @@ const moon = Tale {
   ],
   start: 550,
   station: Station { column: 1, height: 120 },
-  par: 37,
-  hint: [
+  gold: 37,
+  hint: :sketches([
     Sketch {
       column: 3,
       heading: :right,
@@ -207,7 +207,7 @@ const moon = Tale {
         120,
       ],
     },
-  ],
+  ]),
 }
 
 const ghost = Tale {
@@ -232,8 +232,8 @@ const ghost = Tale {
   ],
   start: 540,
   station: Station { column: 25, height: 50 },
-  par: 44,
-  hint: [
+  gold: 44,
+  hint: :sketches([
     Sketch {
       column: 3,
       heading: :right,
@@ -252,7 +252,7 @@ const ghost = Tale {
       heading: :right,
       heights: [288, 308, 290, 235, 180, 140, 115, 100, 93, 90, 82, 68, 55, 50],
     },
-  ],
+  ]),
 }
 
 const brakes = Tale {
@@ -274,8 +274,8 @@ const brakes = Tale {
   ],
   start: 500,
   station: Station { column: 25, height: 180, brakes: 680 },
-  par: 62,
-  hint: [
+  gold: 62,
+  hint: :sketches([
     Sketch {
       column: 3,
       heading: :right,
@@ -300,7 +300,7 @@ const brakes = Tale {
         182, 180,
       ],
     },
-  ],
+  ]),
 }
 
 const ever_after = Tale {
@@ -329,8 +329,8 @@ const ever_after = Tale {
   ],
   start: 570,
   station: Station { column: 5, height: 50 },
-  par: 71,
-  hint: [
+  gold: 71,
+  hint: :sketches([
     Sketch {
       column: 3,
       heading: :right,
@@ -360,5 +360,5 @@ const ever_after = Tale {
       heading: :left,
       heights: [240, 165, 120, 100, 92, 90, 92, 96, 99, 99, 95, 90, 78, 64, 54, 50],
     },
-  ],
+  ]),
 }

@@ -1,3 +1,4 @@
+import ./helpers { sketches_of }
 import ./ride { Ride }
 import ./scene { hoop_radius }
 import ./track { Track }
@@ -10,22 +11,23 @@ test "each tale's hint wins, by rolling back through a fork" {
   ride = Ride(tale, tale.hinted_track())
   expect (ride.scenes(), ride.ending) == (tale.scenes(), :in_station)
   expect ride.is_won and ride.last_car().turns > 0
-  expect tale.hinted_track().forks().size == tale.hint.size - 1
+  expect tale.hinted_track().forks().size == sketches_of(tale).size - 1
   expect ride.trail.all(car => car.footing is :rail(_))
 }
 
 test "each tale's gold can be won, but not by tracing its hint" {
   tale = tales[each(0..tales.size)]
+  gold = tale.gold else panic("it has no gold figure")
   var track = tale.hinted_track()
-  expect tale.rails_laid(track) > tale.par
+  expect tale.rails_laid(track) > gold
 
   for rail in tale.hinted_track().rails.reversed() {
-    if tale.is_fixed(rail) or tale.rails_laid(track) <= tale.par { break }
+    if tale.is_fixed(rail) or tale.rails_laid(track) <= gold { break }
     shorter = Track { rails: track.rails.filter(other => other != rail) }
     if Ride(tale, shorter).is_won { track = shorter }
   }
 
-  expect tale.rails_laid(track) <= tale.par
+  expect tale.rails_laid(track) <= gold
 }
 
 test "no two hoops touch, so there's never a tie for which came first" {
