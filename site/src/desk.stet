@@ -50,7 +50,7 @@ view Gold() {
         value={workshop.gold_text else @figure}
         on.input={workshop.type_gold(value)}
         on.keydown={
-          if workshop.gold_text is not none and keys.drops_typing(event) { workshop.cancel() }
+          if workshop.gold_text is not none and keys.drops_typing(event) { workshop.drop_work() }
         }
         on.blur={workshop.leave_gold()}
       />

@@ -1,7 +1,7 @@
-// The track that's being built, the gesture that's changing it, and the history of both it and its
-// tale.
+// The track that's being built, the tool that changes it, and the history of both it and its tale.
 import extra/undo
 import ./game
+import ./hand
 import ./rules/bench { Bench }
 import ./rules/blueprint
 import ./rules/field { Point }
@@ -29,20 +29,19 @@ var typing_in: Text? = none
 tested claim @built.is_built_on(game.tale.bare_track())
 tested claim @bench.own.is_built_on(game.tale.bare_track())
 
-// `pointer` is the id of the mouse, pen or finger that's making the gesture.
-data Hold { pointer: Int, gesture: Gesture }
-
-pub const keyboard = -1
 pub const least_reach = 24.0
 
-var hold: Hold? = none
 pub var cursor: Point? = none
 
-pub live is_held = @hold is not none
-pub live shown = if @hold is some(hold) { hold.gesture.outcome() } else { @built }
+pub live shown = if hand.hold is some(hold) and hold.work is :gesture(gesture) {
+  gesture.outcome()
+} else {
+  @built
+}
 
+// A gesture was made on the old track, so it's dropped. A carried piece doesn't depend on that.
 pub fn open(opened: Track) {
-  cancel()
+  if hand.has_gesture { hand.drop() }
   stop_typing()
   @history.clear()
   @bench = Bench(opened)
@@ -50,7 +49,6 @@ pub fn open(opened: Track) {
 
 // Shows someone else's track. It isn't saved over the player's own until they change it.
 pub fn borrow(borrowed: Track) {
-  wrap_up()
   if not borrowed.is_same_as(@built) {
     @history.record(current())
     @bench = @bench.showing(borrowed)
@@ -66,55 +64,29 @@ pub fn catch_up(saved: Track) {
 }
 
 pub fn choose(chosen: Tool) {
-  wrap_up()
-  workshop.leave()
+  hand.finish_keys_drop_pointer()
+  workshop.finish_and_close()
   @tool = chosen
 }
 
-pub fn press(pointer: Int, point: Point, reach: F64, roll: F64 = 0.0) {
-  // A second finger is ignored, but any pointer can take over from the keyboard.
-  if @hold is some(hold) and hold.pointer != pointer and hold.pointer != keyboard { return }
-  wrap_up()
+pub fn begin_gesture(point: Point, reach: F64, roll: F64) -> Gesture {
   @cursor = point
-  gesture = Gesture(@tool, @built, game.tale.bare_track(), point, reach, roll: roll)
-  @hold = Hold { pointer, gesture }
+  Gesture(@tool, @built, game.tale.bare_track(), point, reach, roll: roll)
 }
 
-pub fn move(pointer: Int, point: Point) {
-  if edit @hold is some(hold) {
-    if hold.pointer != pointer { return }
-    hold.gesture.move_to(point)
-  }
-
+pub fn point_at(point: Point) {
   @cursor = point
   if @shown != @built { show.clear() }
 }
 
-pub fn release(pointer: Int) {
-  if @hold?.pointer == pointer { change_to(copy @shown) }
-}
-
-pub fn abandon(pointer: Int) {
-  if @hold?.pointer == pointer { cancel() }
-}
-
-pub fn cancel() { @hold = none }
-
-// Makes way for other work. The keyboard's gesture is finished, as Enter would finish it, and one
-// that a mouse or a finger is still holding is dropped.
-pub fn wrap_up() {
-  release(keyboard)
-  cancel()
-  stop_typing()
-}
-
 // During a gesture the cursor is its pen, which the keyboard goes on from.
 pub fn hide_cursor() {
-  if not @is_held { @cursor = none }
+  if not hand.has_gesture { @cursor = none }
 }
 
 // A shared ride is only put away, which shows the player's own track again.
 pub fn clear() {
+  hand.drop()
   if @bench.is_borrowed() {
     go_to(Version { ..current(), bench: Bench(@bench.own) })
   } else {
@@ -138,16 +110,14 @@ pub fn stop_typing() { @typing_in = none }
 
 // In the middle of a gesture, or of typing a gold figure, this takes back just that.
 pub fn take_back() {
-  is_busy = @is_held or workshop.is_held or workshop.gold_text is not none
-  cancel()
-  workshop.cancel()
+  is_busy = hand.is_held or workshop.gold_text is not none
+  workshop.drop_work()
   var version = current()
   if not is_busy and @history.undo(edit version) { restore(version) }
 }
 
 pub fn redo() {
-  cancel()
-  workshop.cancel()
+  workshop.drop_work()
   var version = current()
   if @history.redo(edit version) { restore(version) }
 }
@@ -157,13 +127,12 @@ fn current() -> Version {
   Version { bench: @bench, code: game.progress.code(game.tale.id), made }
 }
 
-fn change_to(take changed: Track) {
-  if changed == @built { return cancel() }
+pub fn change_to(take changed: Track) {
+  if changed == @built { return }
   go_to(Version { ..current(), code: blueprint.encode(game.tale, changed), bench: Bench(changed) })
 }
 
 fn go_to(next: Version) {
-  cancel()
   @history.record(current())
   restore(next)
 }
@@ -174,13 +143,5 @@ fn restore(version: Version) {
   show.clear()
   game.save(version.code)
   if version.made is some(made) { game.rework(made) }
-  workshop.cancel()
-}
-
-// A button that's let go in another window is never reported. The keyboard holds none down.
-task cancel_on_blur {
-  loop {
-    await Window.wait_for(["blur"])
-    if @hold?.pointer != keyboard { cancel() }
-  }
+  workshop.drop_work()
 }

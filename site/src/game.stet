@@ -1,6 +1,7 @@
 // Which tale is open, and what the player has achieved.
 import storage
 import ./editor
+import ./hand
 import ./library
 import ./organ
 import ./rules/blueprint
@@ -39,8 +40,8 @@ fn needs_lesson() -> Bool {
 
 pub fn open_tale(id: Text) {
   if id == @tale.id { return }
-  editor.wrap_up()
-  workshop.leave()
+  hand.finish_keys_drop_pointer()
+  workshop.finish_and_close()
   @open_id = id
   reopen()
   @saved.change(it => it.open_tale = copy id)
@@ -48,7 +49,7 @@ pub fn open_tale(id: Text) {
 
 // Starts afresh on the open tale, as it's now saved.
 pub fn reopen() {
-  if @is_mine { workshop.cancel() } else { workshop.reset() }
+  if @is_mine { workshop.drop_work() } else { workshop.drop_and_close() }
   show.forget()
   @shows_hint = needs_lesson()
   editor.open(@progress.track(@tale))
@@ -90,8 +91,8 @@ pub fn toggle_hint() {
 pub fn hide_hint() { @shows_hint = false }
 
 pub fn ride_or_skip() {
-  editor.wrap_up()
-  workshop.leave()
+  hand.finish_keys_drop_pointer()
+  workshop.finish_and_close()
   organ.wake()
   if show.is_running { show.skip_to_end() } else { show.start(@tale, editor.built) }
 }

@@ -2,6 +2,7 @@
 import widgets/shortcuts { Command }
 import ./editor
 import ./game
+import ./hand
 import ./rules/design { grid }
 import ./rules/field { Point, column_width, highest, lowest }
 import ./show
@@ -29,12 +30,12 @@ pub fn hear_shortcut(event: KeyEvent) {
     :draw => editor.choose(:draw)
     :bend => editor.choose(:bend)
     :erase => editor.choose(:erase)
-    :arrange => if workshop.is_arranging { workshop.leave() } else { workshop.enter() }
+    :arrange => if workshop.is_arranging { workshop.finish_and_close() } else { workshop.enter() }
     :hint => game.toggle_hint()
     :undo => editor.take_back()
     :redo => editor.redo()
-    :cancel if workshop.is_arranging => workshop.cancel()
-    :cancel => if editor.is_held { editor.cancel() } else { show.clear() }
+    :cancel if workshop.is_arranging => workshop.drop_work()
+    :cancel => if hand.is_held { hand.drop() } else { show.clear() }
   }
 }
 
@@ -52,12 +53,12 @@ pub fn steer_pen(event: KeyEvent) {
   }
 
   event.prevent_default()
-  editor.move(editor.keyboard, point)
+  hand.move(hand.keyboard, point)
 }
 
 fn toggle_pen(point: Point) {
-  if editor.is_held { return editor.release(editor.keyboard) }
-  editor.press(editor.keyboard, point, editor.least_reach)
+  if hand.is_held { return hand.finish(hand.keyboard) }
+  hand.press(hand.keyboard, point, editor.least_reach)
 }
 
 // The arrow keys carry the chosen piece, and Enter sets it down.

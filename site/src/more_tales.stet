@@ -86,7 +86,7 @@ fn open(id: Str) {
 }
 
 fn remix() {
-  workshop.leave()
+  workshop.finish_and_close()
   start(game.made?.design.without_gold() else Design.of(game.tale))
 }
 

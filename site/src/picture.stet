@@ -2,6 +2,7 @@
 import browser
 import ./editor
 import ./game
+import ./hand
 import ./paint/backdrop
 import ./paint/finale
 import ./paint/fixtures
@@ -102,9 +103,9 @@ fn paint_hint(pen: CanvasRenderingContext2D, seconds: F64) {
 
 fn paint_chosen(pen: CanvasRenderingContext2D, seconds: F64) {
   piece = workshop.chosen else return
-  if workshop.is_held or workshop.is_hanging { pieces.ghost(pen, piece, @arranged, seconds) }
+  if hand.is_held or workshop.is_hanging { pieces.ghost(pen, piece, @arranged, seconds) }
   pieces.halo(pen, piece, @arranged)
-  if workshop.is_hanging and not workshop.is_held { pieces.invitation(pen, piece, @arranged) }
+  if workshop.is_hanging and not hand.is_held { pieces.invitation(pen, piece, @arranged) }
 }
 
 // This is all that the keyboard has to aim by, so it's there during a ride too.
@@ -119,7 +120,7 @@ fn paint_handles(pen: CanvasRenderingContext2D, seconds: F64, reach: F64) {
   }
 
   cursor = editor.cursor else return
-  if editor.tool == :erase or editor.is_held { return }
+  if editor.tool == :erase or hand.is_held { return }
   if pick.arrow_near(@fork_arrows, cursor, reach) is some(arrow) {
     marks.cursor(pen, arrow.point, 18.0)
   } else if pick.joint_near(editor.shown, cursor, reach) is some(joint) {

@@ -5,6 +5,7 @@ import router
 import widgets/toasts
 import ./editor
 import ./game
+import ./hand
 import ./library
 import ./rules/blueprint
 import ./rules/parcel
@@ -80,7 +81,7 @@ fn open_parcel(letters: Str) {
   sent = parcel.unpack(letters) catch refusal { return toasts.show(refusal.reason, kind: :warning) }
 
   // A move that the keyboard is making has to end before the tales are compared.
-  workshop.leave()
+  workshop.finish_and_close()
   id = library.receive(sent.made) else return toasts.show(library.full_notice, kind: :warning)
   game.open_tale(id)
   game.hide_hint()
@@ -90,6 +91,7 @@ fn open_parcel(letters: Str) {
 }
 
 fn watch(track: Track) {
+  hand.finish_keys_drop_pointer()
   editor.borrow(track)
   show.start(game.tale, editor.built)
   if editor.bench.is_borrowed() {

@@ -2,6 +2,7 @@
 import browser
 import ./editor
 import ./game
+import ./hand
 import ./keys
 import ./paint/brush { ground_y, picture_height, picture_width }
 import ./picture
@@ -21,19 +22,10 @@ pub view Stage() {
     class.arranging={workshop.is_arranging}
     on.pointerdown={if event.button == 0 { press(event) }}
     on.keydown={if workshop.is_arranging { keys.steer_piece(event) } else { keys.steer_pen(event) }}
-    on.blur={workshop.release(editor.keyboard)}
-    on.pointermove={
-      editor.move(event.id, point_of(event))
-      workshop.carry(event.id, point_of(event))
-    }
-    on.pointerup={
-      editor.release(event.id)
-      workshop.release(event.id)
-    }
-    on.pointercancel={
-      editor.abandon(event.id)
-      workshop.abandon(event.id)
-    }
+    on.blur={hand.finish_carry_by_keys()}
+    on.pointermove={hand.move(event.id, point_of(event))}
+    on.pointerup={hand.finish(event.id)}
+    on.pointercancel={hand.drop_canceled(event.id)}
     on.pointerleave={editor.hide_cursor()}
   ></canvas>
   <div role="alert">
@@ -45,13 +37,8 @@ pub view Stage() {
 const finger_roll = 10.5
 
 fn press(event: PointerEvent) {
-  (point, reach) = (point_of(event), reach_at(event.width))
-  if workshop.is_arranging {
-    workshop.press(event.id, point, reach, event.touch)
-  } else {
-    roll = if event.touch { finger_roll * picture_width / event.width } else { 0.0 }
-    editor.press(event.id, point, reach, roll: roll)
-  }
+  roll: F64? = if event.touch { finger_roll * picture_width / event.width } else { none }
+  hand.press(event.id, point_of(event), reach_at(event.width), roll: roll)
 }
 
 fn point_of(event: PointerEvent) -> Point {

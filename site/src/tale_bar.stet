@@ -9,7 +9,7 @@ pub view TaleBar(made: Made) {
     if game.is_mine {
       <div class="group" role="group" aria-label="Workshop">
         <button aria-pressed={workshop.is_arranging} on.click={workshop.enter()}>"Arrange"</button>
-        <button aria-pressed={not workshop.is_arranging} on.click={workshop.leave()}>
+        <button aria-pressed={not workshop.is_arranging} on.click={workshop.finish_and_close()}>
           "Build"
         </button>
       </div>

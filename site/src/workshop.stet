@@ -1,8 +1,9 @@
-// Arranging a tale of one's own: the piece that's chosen, the hand that's carrying it, and why the
-// last change was refused.
+// Arranging a tale of one's own: the piece that's chosen, and why the last change was refused.
 import widgets/toasts
-import ./editor { keyboard }
+import ./editor
 import ./game
+import ./hand { keyboard }
+import ./rules/carry { Carry }
 import ./rules/design { Change, Design, Fault, blank, gold_change }
 import ./rules/field { Point }
 import ./rules/piece { Piece, piece_near }
@@ -21,21 +22,10 @@ pub live design = game.made?.design else blank
 // A scene that's chosen and isn't hung goes wherever the picture is next pressed.
 pub live is_hanging = @chosen?.is_in(@design) == false
 
-// The chosen piece was at `origin` when the pointer was at `from`. It stays there until the pointer
-// has gone farther than `slack`.
-data Hold { pointer: Int, origin: Point, from: Point, to: Point, slack: F64 = 0.0 }
-
-var hold: Hold? = none
-
-pub live is_held = @hold is not none
-
 // The move that letting go would make. The tale isn't touched until then, so a piece can be carried
 // across a hoop or the hint's path.
-live move: Change? = if @hold is some(hold) and @chosen is some(piece) {
-  piece.moved_to(Point {
-    x: hold.origin.x + hold.to.x - hold.from.x,
-    height: hold.origin.height + hold.to.height - hold.from.height,
-  })
+pub live move: Change? = if hand.hold is some(hold) and hold.work is :carry(carry) {
+  @chosen?.moved_to(carry.place())
 } else {
   none
 }
@@ -44,92 +34,76 @@ pub live proposed: Design = if @move is some(change) { @design.after(change) } e
 
 pub fn enter() {
   if not game.is_mine { return }
-  editor.wrap_up()
+  if hand.has_gesture { hand.finish_keys_drop_pointer() }
+  editor.stop_typing()
   show.clear()
   @is_arranging = true
 }
 
-pub fn leave() {
-  wrap_up()
-  reset()
+// This leaves a gesture alone, if the workshop is closed already.
+pub fn finish_and_close() {
+  if not @is_arranging { return }
+  finish_work()
+  drop_and_close()
 }
 
-pub fn reset() {
-  cancel()
+pub fn drop_and_close() {
+  drop_work()
   @chosen = none
   @is_arranging = false
 }
 
-pub fn cancel() {
-  @hold = none
+// Sets a gold figure that's being typed, and makes way in the hand.
+fn finish_work() {
+  leave_gold()
+  hand.finish_keys_drop_pointer()
+}
+
+// Drops whatever is in the hand, a gold figure that's being typed, and a scene that's still to be
+// hung.
+pub fn drop_work() {
+  hand.drop()
   @gold_text = none
   @refusal = ""
   if @is_hanging { @chosen = none }
 }
 
 pub fn choose(piece: Piece) {
-  wrap_up()
+  finish_work()
   @refusal = ""
   @chosen = piece
 }
 
-// As with a line, the keyboard's move is finished, and one that's still held is dropped.
-fn wrap_up() {
+// Chooses the piece that a press means. Returns none if it means nothing.
+pub fn pick_up(point: Point, reach: F64, is_finger: Bool) -> Carry? {
   leave_gold()
-  release(keyboard)
-  @hold = none
-}
-
-pub fn press(pointer: Int, point: Point, reach: F64, is_finger: Bool) {
-  if @hold is some(hold) and hold.pointer != pointer and hold.pointer != keyboard { return }
-  wrap_up()
   @refusal = ""
   if @is_hanging and piece_near(@design, point, 0.0) is not some(:hoop(_)) {
-    @hold = Hold { pointer, origin: point, from: point, to: point }
-    return
+    return Carry { origin: point, from: point, to: point }
   }
 
   @chosen = piece_near(@design, point, reach)
-  piece = @chosen else return
+  piece = try @chosen
 
   // A finger can't tap without rolling a little.
-  slack = if is_finger { reach / 2.0 } else { 0.0 }
-  @hold = Hold { pointer, origin: piece.place(@design), from: point, to: point, slack }
-}
-
-pub fn carry(pointer: Int, point: Point) {
-  if edit @hold is some(hold) and hold.pointer == pointer {
-    if point.distance_to(hold.from) < hold.slack { return }
-    hold.slack = 0.0
-    hold.to = point
-  }
+  tap_radius = if is_finger { reach / 2.0 } else { 0.0 }
+  Carry { origin: piece.place(@design), from: point, to: point, tap_radius }
 }
 
 // The keyboard picks the chosen piece up, if it hasn't yet, and carries it this much farther.
 pub fn nudge(across: F64, up: F64) {
   piece = @chosen else return
-  if @hold is some(hold) and hold.pointer != keyboard { return }
+  if not hand.is_free_for(keyboard) { return }
   place = piece.place(@proposed)
   to = Point { x: place.x + across, height: place.height + up }
   @refusal = ""
-  @hold = Hold { pointer: keyboard, origin: place, from: place, to }
+  hand.carry_by_keys(Carry { origin: place, from: place, to })
 }
 
 // Enter also hangs a scene just where it's offered.
 pub fn set_down() {
   nudge(0.0, 0.0)
-  release(keyboard)
-}
-
-pub fn release(pointer: Int) {
-  if @hold?.pointer != pointer { return }
-  change = copy @move
-  @hold = none
-  if change is some(it) { apply(it) }
-}
-
-pub fn abandon(pointer: Int) {
-  if @hold?.pointer == pointer { cancel() }
+  hand.finish(keyboard)
 }
 
 pub fn unhang(scene: Scene) {
@@ -153,7 +127,7 @@ pub fn leave_gold() {
 
 // `typed_in` names the field, if the change is a key's worth of typing.
 pub fn apply(change: Change, typed_in: Text? = none) {
-  wrap_up()
+  finish_work()
   made = copy game.made else return
   changed = made.after(change) catch fault {
     @refusal = fault.reason()
@@ -162,12 +136,4 @@ pub fn apply(change: Change, typed_in: Text? = none) {
 
   @refusal = ""
   if not changed.design.is_same_as(made.design) { editor.rework(changed, typed_in) }
-}
-
-// A button that's let go in another window is never reported.
-task cancel_on_blur {
-  loop {
-    await Window.wait_for(["blur"])
-    if @hold?.pointer != keyboard { @hold = none }
-  }
 }
