@@ -17,6 +17,7 @@ import ./sharing { BrowserCopier, Copier }
 import ./stage { Stage }
 import ./tale_bar { TaleBar }
 import ./ticket { Ticket }
+import ./typing
 import ./workshop
 
 with Copier = BrowserCopier {}
@@ -31,7 +32,7 @@ view Page() {
   <div
     class="fair dark"
     on.keydown={keys.hear_shortcut(event)}
-    on.beforeinput={keys.refuse_browsers_undo(event)}
+    on.beforeinput={typing.refuse_browsers_undo(event)}
   >
     <header>
       <h1>"There " <em>"and"</em> " Back " <small>"Coaster"</small></h1>

@@ -60,7 +60,7 @@ label { gap: 0; margin: 0; font-size: 0.75rem; }
 form { display: flex; flex-flow: row wrap; align-items: end; gap: 0.2rem 0.35rem; margin: 0; }
 form h3, form .brakes { flex: 1 0 100%; }
 form label { flex: 1 1 3rem; }
-form :is(input, select) { font-size: 0.9rem; }
+form :global(:is(input, select)) { font-size: 0.9rem; }
 
 @media (max-width: 60rem) {
   .desk { flex: auto; min-height: 0; contain: none; }

@@ -1,12 +1,10 @@
 // The paper that takes the ticket's place while a tale is being arranged.
 import icons { Icon }
-import ./editor
 import ./game
-import ./keys
 import ./rules/design { Brakes, untitled }
-import ./rules/field { Point }
 import ./rules/piece { Piece, pieces }
 import ./script { Script }
+import ./typing { AcrossInput, HeightInput }
 import ./workshop
 
 pub view Desk() {
@@ -18,8 +16,9 @@ pub view Desk() {
           autocomplete="off"
           placeholder={untitled}
           value={workshop.design.title}
-          on.input={workshop.apply(:retitle(value), typed_in: "title")}
-          on.blur={editor.stop_typing()}
+          on.input={typing.write(:title, :retitle(value))}
+          on.keydown={typing.handle_key(:title, event)}
+          on.blur={typing.end_spell()}
         />
       </label>
       <Gold/>
@@ -37,9 +36,7 @@ pub view Desk() {
 }
 
 view Gold() {
-  live figure = workshop.design.gold.map(rails => "{rails}") else ""
-
-  <form on.submit={workshop.set_gold()}>
+  <form on.submit={typing.submit_gold()}>
     <label class="figure">
       <span>"Gold"</span>
       <input
@@ -47,12 +44,10 @@ view Gold() {
         inputmode="numeric"
         aria-describedby="gold-help"
         placeholder={game.hint_rails.map(rails => "{rails}") else "none"}
-        value={workshop.gold_text else @figure}
-        on.input={workshop.type_gold(value)}
-        on.keydown={
-          if workshop.gold_text is not none and keys.drops_typing(event) { workshop.drop_work() }
-        }
-        on.blur={workshop.leave_gold()}
+        value={typing.gold_text}
+        on.input={typing.write_gold(value)}
+        on.keydown={typing.handle_key(:gold, event)}
+        on.blur={typing.finish()}
       />
     </label>
     <small id="gold-help">"Rails for a gold star. If it's empty, that's your shortest win."</small>
@@ -78,37 +73,16 @@ view Tile(piece: Piece) {
   </label>
 }
 
-// Both figures are taken at once, so that a move never stops off somewhere on its way.
 view Placing(piece: Piece) {
-  var across: Int? = none
-  var height: Int? = none
-  live place = piece.place(workshop.proposed)
   live is_hung = piece.is_in(workshop.design)
 
-  fn show_place() {
-    @across = @place.x.to_int()
-    @height = @place.height.to_int()
-  }
-
-  task follow_piece {
-    restart on @place
-
-    show_place()
-  }
-
-  fn move() {
-    point = Point { x: F64(@across else return), height: F64(@height else return) }
-    workshop.apply(piece.moved_to(point))
-    if workshop.refusal.is_empty() { show_place() }
-  }
-
-  <form aria-label="Place of {piece.title()}" on.submit={move()}>
+  <form aria-label="Place of {piece.title()}" on.submit={typing.submit_place()}>
     <h3>{piece.title()}</h3>
     if piece != :ramp {
-      <Measure label="Across" typed={edit @across} actual={@place.x.to_int()}/>
+      <label>"Across" <AcrossInput/></label>
     }
-    <Measure label="Height" typed={edit @height} actual={@place.height.to_int()}/>
-    <button disabled={@across is none or @height is none}>
+    <label>"Height" <HeightInput/></label>
+    <button disabled={not typing.has_place}>
       if @is_hung { "Move" } else { "Hang" }
     </button>
     if piece is :hoop(scene) and @is_hung {
@@ -134,15 +108,4 @@ view Placing(piece: Piece) {
       </label>
     }
   </form>
-}
-
-view Measure(label: Str, edit typed: Int?, actual: Int?) {
-  <label>
-    "{label}"
-    <input
-      inputmode="numeric"
-      value={edit @typed}
-      on.keydown={if @typed != actual and keys.drops_typing(event) { @typed = actual }}
-    />
-  </label>
 }

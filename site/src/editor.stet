@@ -10,6 +10,7 @@ import ./rules/made { Made }
 import ./rules/tale { Tale }
 import ./rules/track { Track }
 import ./show
+import ./typing
 import ./workshop
 
 pub var bench = Bench(game.progress.track(game.tale))
@@ -21,9 +22,6 @@ pub var tool = Tool.draw
 pub data Version { bench: Bench, code: Text, made: Made? }
 
 pub var history = undo.History<Version>.new(max_steps: 200)
-
-// The field whose typing was the latest step, while more of it would be part of that step.
-var typing_in: Text? = none
 
 // Gestures and links are proved to keep this. Here it's tested that track and tale stay together.
 tested claim @built.is_built_on(game.tale.bare_track())
@@ -42,7 +40,7 @@ pub live shown = if hand.hold is some(hold) and hold.work is :gesture(gesture) {
 // A gesture was made on the old track, so it's dropped. A carried piece doesn't depend on that.
 pub fn open(opened: Track) {
   if hand.has_gesture { hand.drop() }
-  stop_typing()
+  typing.end_spell()
   @history.clear()
   @bench = Bench(opened)
 }
@@ -97,20 +95,15 @@ pub fn clear() {
 }
 
 // Changes the tale, and leaves the player's rails where they are. A shared ride is put away.
-pub fn rework(made: Made, typed_in: Text?) {
+pub fn rework(made: Made, is_new_step: Bool) {
   own = game.progress.track(Tale { ..made.design.ground(), id: game.tale.id })
   next = Version { ..current(), bench: Bench(own), made }
-  if typed_in is not none and typed_in == @typing_in { restore(next) } else { go_to(next) }
-
-  // There's no step to go on with, if another tab's change got in first.
-  if @history.can_undo() { @typing_in = typed_in }
+  if is_new_step { go_to(next) } else { restore(next) }
 }
 
-pub fn stop_typing() { @typing_in = none }
-
-// In the middle of a gesture, or of typing a gold figure, this takes back just that.
+// If some work is unfinished, this drops just that.
 pub fn take_back() {
-  is_busy = hand.is_held or workshop.gold_text is not none
+  is_busy = hand.is_held or typing.is_unfinished
   workshop.drop_work()
   var version = current()
   if not is_busy and @history.undo(edit version) { restore(version) }
@@ -139,7 +132,7 @@ fn go_to(next: Version) {
 
 fn restore(version: Version) {
   @bench = version.bench
-  stop_typing()
+  typing.end_spell()
   show.clear()
   game.save(version.code)
   if version.made is some(made) { game.rework(made) }

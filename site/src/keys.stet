@@ -24,8 +24,14 @@ pub const commands: List<Command<Action>> = [
 
 var listener = shortcuts.Listener()
 
+pub fn action_of(event: KeyEvent) -> Action? {
+  pressed = try shortcuts.keys_of(event)
+  commands.first_where(it => it.keys == pressed)?.id
+}
+
+// A text field gives up only Escape. What Undo's and Redo's keys do there is in typing.stet.
 pub fn hear_shortcut(event: KeyEvent) {
-  match undo_or_redo_in_field(event) else @listener.press(event, commands) else return {
+  match @listener.press(event, commands) else return {
     :ride => game.ride_or_skip()
     :draw => editor.choose(:draw)
     :bend => editor.choose(:bend)
@@ -75,26 +81,4 @@ pub fn steer_piece(event: KeyEvent) {
   }
 
   event.prevent_default()
-}
-
-// The browser's own Undo and Redo run through every field's typing, and know of no other step. So a
-// field gives their keys to the page, once for each press.
-fn undo_or_redo_in_field(event: KeyEvent) -> Action? {
-  if not event.in_text_field { return none }
-  pressed = try shortcuts.keys_of(event)
-  command = try commands.first_where(it => it.id is :undo | :redo and it.keys == pressed)
-  event.prevent_default()
-  if event.repeat { none } else { command.id }
-}
-
-// The browser also has them in its menus, and on other keys.
-pub fn refuse_browsers_undo(event: TextEvent) {
-  if event.input_type is "historyUndo" | "historyRedo" { event.prevent_default() }
-}
-
-// This is for a field whose typing isn't a step yet. Undo is to drop it, and Redo does nothing.
-pub fn drops_typing(event: KeyEvent) -> Bool {
-  asked = undo_or_redo_in_field(event) else return false
-  event.stop_propagation()
-  asked == :undo
 }

@@ -1,11 +1,11 @@
 // The order of a tale's scenes, and the line that each one prints.
 import icons { Icon }
 import extra/sortable { Sortable }
-import ./editor
 import ./rules/design { longest_order }
 import ./rules/scene { Scene }
 import ./rules/story
 import ./rules/tale { Beat }
+import ./typing
 import ./workshop
 
 data Row { id: Int, at: Int, beat: Beat }
@@ -56,8 +56,9 @@ view Line(at: Int, beat: Beat) {
       autocomplete="off"
       placeholder={story.seen_forward(beat.scene)}
       value={beat.words}
-      on.input={workshop.apply(:write_line(at, value), typed_in: "line {at}")}
-      on.blur={editor.stop_typing()}
+      on.input={typing.write(:line(at), :write_line(at, value))}
+      on.keydown={typing.handle_key(:line(at), event)}
+      on.blur={typing.end_spell()}
     />
     <button
       class="ghost icon"

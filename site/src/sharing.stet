@@ -12,6 +12,7 @@ import ./rules/parcel
 import ./rules/tales { tales }
 import ./rules/track { Track }
 import ./show
+import ./typing
 import ./workshop
 
 const parcel_prefix = "tale."
@@ -30,7 +31,7 @@ pub fn share_tale() { share_parcel(none, "tale") }
 
 fn share_parcel(ride: Track?, noun: Text) {
   // Not every browser leaves a field when a button is tapped.
-  workshop.leave_gold()
+  typing.finish()
   letters = parcel.pack(game.made else return, ride) else return
   copy_link("{parcel_prefix}{letters}", noun)
 }

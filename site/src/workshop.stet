@@ -4,18 +4,16 @@ import ./editor
 import ./game
 import ./hand { keyboard }
 import ./rules/carry { Carry }
-import ./rules/design { Change, Design, Fault, blank, gold_change }
+import ./rules/design { Change, Design, Fault, blank }
 import ./rules/field { Point }
 import ./rules/piece { Piece, piece_near }
 import ./rules/scene { Scene }
 import ./show
+import ./typing
 
 pub var is_arranging = false
 pub var chosen: Piece? = none
 pub var refusal = ""
-
-// What's being typed in the Gold field, until it's set or dropped.
-pub var gold_text: Text? = none
 
 pub live design = game.made?.design else blank
 
@@ -35,7 +33,7 @@ pub live proposed: Design = if @move is some(change) { @design.after(change) } e
 pub fn enter() {
   if not game.is_mine { return }
   if hand.has_gesture { hand.finish_keys_drop_pointer() }
-  editor.stop_typing()
+  typing.end_spell()
   show.clear()
   @is_arranging = true
 }
@@ -53,17 +51,15 @@ pub fn drop_and_close() {
   @is_arranging = false
 }
 
-// Sets a gold figure that's being typed, and makes way in the hand.
 fn finish_work() {
-  leave_gold()
+  typing.finish()
   hand.finish_keys_drop_pointer()
 }
 
-// Drops whatever is in the hand, a gold figure that's being typed, and a scene that's still to be
-// hung.
+// This also puts away a scene that's still to be hung.
 pub fn drop_work() {
   hand.drop()
-  @gold_text = none
+  typing.drop()
   @refusal = ""
   if @is_hanging { @chosen = none }
 }
@@ -76,7 +72,7 @@ pub fn choose(piece: Piece) {
 
 // Chooses the piece that a press means. Returns none if it means nothing.
 pub fn pick_up(point: Point, reach: F64, is_finger: Bool) -> Carry? {
-  leave_gold()
+  typing.finish()
   @refusal = ""
   if @is_hanging and piece_near(@design, point, 0.0) is not some(:hoop(_)) {
     return Carry { origin: point, from: point, to: point }
@@ -111,29 +107,17 @@ pub fn unhang(scene: Scene) {
   @chosen = none
 }
 
-pub fn type_gold(text: Text) { @gold_text = text }
-
-pub fn set_gold() {
-  text = @gold_text.take() else return
-  if gold_change(text) is some(change) { apply(change) } else { @refusal = Fault.bad_gold.reason() }
-}
-
-// The press that leaves the field would clear a refusal before it was seen, so that's a toast.
-pub fn leave_gold() {
-  if @gold_text is none { return }
-  set_gold()
-  if not @refusal.is_empty() { toasts.show(replace(edit @refusal, ""), kind: :warning) }
-}
-
-// `typed_in` names the field, if the change is a key's worth of typing.
-pub fn apply(change: Change, typed_in: Text? = none) {
+// A change that's no new step is part of the latest one.
+pub fn apply(change: Change, is_new_step: Bool = true) {
   finish_work()
   made = copy game.made else return
-  changed = made.after(change) catch fault {
-    @refusal = fault.reason()
-    return
-  }
-
+  changed = made.after(change) catch fault { return refuse(fault) }
   @refusal = ""
-  if not changed.design.is_same_as(made.design) { editor.rework(changed, typed_in) }
+  if not changed.design.is_same_as(made.design) { editor.rework(changed, is_new_step) }
+}
+
+pub fn refuse(fault: Fault) { @refusal = fault.reason() }
+
+pub fn toast_refusal() {
+  if not @refusal.is_empty() { toasts.show(replace(edit @refusal, ""), kind: :warning) }
 }
