@@ -1,87 +1,126 @@
 # There and Back Coaster
 
-Draw a coaster that tells a story. The scenes hang at fixed places and the car has no motor, so to
-see one twice it has to stall on a hill, roll backward and leave by a fork. A ticket prints what the
-passengers really saw, however muddled. There are eight tales, and you can make your own and send them
-to a friend.
+This is a puzzle game for the browser, in which you draw a coaster that tells a story. A tale's
+scenes hang at fixed places, and the car has to pass through them in order and then stop in the
+station. It has no motor, so to see a scene twice it has to stall on a hill, roll backward and leave
+by another branch. A ticket prints what the passengers really saw, however muddled. There are eight
+tales, and you can make your own and send them to a friend.
 
-It's written in Stet, whose pages are experimental. It has been tried only in Chromium.
+## Win your first ride
 
-    stet run --watch    # serves it at http://127.0.0.1:8080
-    stet prove          # proves the claims
-    stet test           # runs the tests, which need Node 22.15 and Chromium
+The game is written in Stet, and needs Node 22.15 or later. Run this in the project's folder:
 
-## How to play
+    stet run --watch
 
-- **Draw** from the ramp, through the scenes' hoops, and up a hill that's too tall to climb.
-- Draw off that hill, below where the car stalls, to make a **fork**. The car runs straight through
-  it one way, and follows the arrow the other way. Tap an arrow to switch it. Arrows that would
-  cover each other move back along their branches. In a crowd of forks they may still overlap.
-  With Draw or Bend, a touch that begins on an arrow is a tap while it stays within 10 screen pixels.
-- End on the station's platform, and press **Ride!** Then **Bend** or **Erase** what went wrong.
-  **Hint** shows a track that wins.
-- The car can jump gaps, and a win with few enough rails earns a gold star.
+1. Open http://127.0.0.1:8080. Tale 1 asks for Castle, Dragon, Wedding, Dragon and Home, and shows a
+   hint of two dashed lines.
+2. Drag along line 1, from the ramp through Castle, Dragon and Wedding to the top of the hill.
+3. Drag along line 2, from its dot on that hill through Dragon and Home to the station. An arrow
+   appears where the two lines part.
+4. Press **Ride!** The car stalls on the hill, rolls back and follows the arrow.
+
+The ticket prints this story:
+
+    Castle            Once upon a time, a knight set out from her castle.
+    Dragon            A dragon barred the road, so she promised it some cake.
+    Wedding           She reached her own wedding with minutes to spare.
+    Dragon, backward  The dragon got the whole top tier, and wept with joy.
+    Home, backward    And they all three went home for tea.
+                      The End.
+
+Below that it says "A tale well told!" and "You used 44 rails. Do it in 39 for a gold star." You can
+also [watch this ride](http://127.0.0.1:8080/#wedding.08nisg0b299k0dhiqg0fxnu80ieokw0kwkxw0nex4c0pxp340sg17w0uxhps0xe2ks0ztrtg12919k14ok60173an419ik3k1bycjs1ef0mw1gwkcw1jezq41lyk881ojjbw1r5e441ttfxc1whxk00hobjc0k73js0mqr680pal400ru8qk0ue5v80wyp4o0zjhv412413k14o1co177imk19qk381c9c281erujc1h9x6w1jrgvg1m8r341oqdzc1r960k)
+without drawing it.
+
+## What is proved, and what is only tested
+
+Stet's prover has shown that these things hold for every tale and every track:
+
+- The car never climbs above its starting height, it loses energy at every step, and every ride ends.
+- The story lists the scenes in the order that the car entered them. A ride wins exactly when that
+  list matches the tale and the car stops in the station.
+- No tool changes the ramp or the platform, or makes a track that's too large to save.
+- A tale that's shared, or opened from a link, is won with a gold star by its own hint. That's
+  checked by riding the hint every time.
+
+The rest is mostly only tested. That includes the shape of a jump, which lines join, Undo, saving,
+and all that the page shows. Nobody has listened to the sound. Stet's pages are experimental, and
+this one has been tried only in Chromium. [The checks in full](#the-checks-in-full) has the exact
+lists, and these commands run them:
+
+    stet prove    # proves the claims
+    stet test     # runs the tests, which need Chromium
+
+If the game does something odd, look under [Limits and surprises](#limits-and-surprises).
+
+## Words
+
+- A **unit** is the picture's measure. The picture is 1200 units across, and heights are counted up
+  from the ground. An upright **column** stands every 40 units.
+- A **rail** is one piece of track, from a column to the next. Each end of it is a **joint**, where
+  other rails can meet it. A **line** is the rails that one stroke of the pen lays.
+- A **loose end** is a joint from which no rail goes on. A **fork** is a joint from which several
+  rails go on to the same side, and each of them is a **branch**.
+- The **ramp** is the rail that the car starts on, and the **platform** is the station's four level
+  rails. A **hoop** is the ring in which a scene hangs.
+- The **tally**, by the buttons, counts your rails. The **gold figure** is the most rails that earn a
+  gold star. A tale's **mark** is its tick for a win, or its gold star.
+
+## The rules of play
+
+How the car moves, and when a ride wins, are under [Proved of every ride](#proved-of-every-ride).
+
+### Building and riding
+
+- **Draw** lays track, **Bend** pulls it up or down, and **Erase** rubs it out. **Hint** shows a
+  track that wins. The car can jump gaps, which saves rails.
+- Drawing off a line makes a fork. The car runs straight through it one way, and follows the arrow
+  the other way, so a way back has to leave its hill below where the car stalls.
+- A tap on an arrow switches it. With Draw or Bend, a touch that begins on an arrow is a tap while it
+  stays within 10 screen pixels. Arrows that would cover each other move back along their branches.
 - If the car ends up outside the picture, a sign at that edge points after it until the ride is
   cleared.
-- **Share this ride** copies a link that holds the track. Watching one earns nothing, and your own
-  track stays saved. Undo goes back to it, and so does **Clear**, which only puts the shared ride away.
-  The page says that your track is kept only until then.
-- A link to the very track that you have plays its ride, and says that it's your own. No other track
-  is kept behind it, so Clear clears it.
-- Clear on your own track, or any other change to a shared ride, replaces your track. Only Undo
-  brings it back, and a change of tale or a reload forgets it. A shared ride that you've changed is
-  yours, and can earn a star.
 - The ? button lists the keys. R, Ride!, a change of tool or tale, a press on the picture or opening
   a link first finishes what the keyboard's pen is doing, as Enter would. Escape, Undo, Redo and
   Clear drop it.
 
-### Limits
+### What joins
 
-- Tracks and stars are saved in the browser. A tab takes up what another saves of the same tale, and
-  its Undo starts again from there. A star that was earned stays, even if its track now loses.
-- A track can have 250 rails, counting the ramp and the platform. The tally then says that there are
-  no more, in place of the gold figure.
-- No rail can be laid onto the top of the ramp, so a line that passes near it isn't joined, and one
-  from behind the car just goes on down the ramp. An old save that has a rail there keeps it.
-- A double click on Clear is two clicks. On a shared ride, the first puts it away and the second clears
-  your own track, which only Undo brings back.
-- A link to a ride in one of the eight that's cut off between two rails opens as a shorter track,
-  with no warning.
-- A car that creeps off a loose end can drop through a rail that it hasn't the energy to get onto. To
-  see that, put `#wedding.08nit40b2shc0do7io` after the page's address.
+- An end joins the platform if Draw, Bend or Erase leaves it within 12 units of it, even if another
+  line is nearer. It joins at the nearest or the next joint.
+- Elsewhere, a line that's drawn to within 12 units of another joins it, at an end of the nearest
+  rail. A loose end that Bend moves to within 12 units of one that faces it, the ramp's foot included,
+  joins it at the end that stayed still, in the same step of Undo. A wider gap stays a gap, and a gold
+  ring marks each loose end between rides.
+- Lines that only cross don't join. A line that crosses the platform passes by if it ends over 24
+  units clear, unless it meets one of the platform's loose ends. From 13 to 24 units, it joins only if
+  its last joint is within 12.
+- A line that's drawn along the platform joins where it arrives, and lays no rails along it. A line
+  can't turn off the ramp or the platform between their ends, to join another.
+- A join's fork points along the new line. But one at the ramp's foot or on the platform leaves the
+  car's way as it was, until its arrow is tapped.
+- No rail can be laid onto the top of the ramp. A line that passes near it isn't joined, and one from
+  behind the car just goes on down the ramp.
 
-### Joining lines
+### Saving and sharing a ride
 
-- A line that ends within 12 units of another joins it, at an end of the nearest rail. Lines that only
-  cross don't join.
-- The fork that this makes points along the new line. One at the ramp's foot or on the platform leaves
-  the car's way as it was.
-- A line that ends within 12 units of the platform joins only that, even if another line is nearer.
-- A line can't turn off the ramp or the platform between their ends, to join another.
-- A line may not join if it ends on itself, if it doubles back just before it ends on the ramp, or if
-  there are no more rails.
-- A loose end that Bend moves to within 12 units of one that faces it, the ramp's foot included, joins
-  it at the end that stayed still, in the same step of Undo. Within 12 units of the platform, it joins
-  that instead. A wider gap stays a gap, for the car to jump.
-- Bend doesn't join an end to the middle of a line, and Erase joins no two lines. So those can leave a
-  gap that's too narrow to see, as can an old save. A gold ring marks each loose end between rides.
-
-### Joining the platform
-
-- A line that ends within 12 units of the platform joins it, at the nearest or the next joint. So
-  does a loose end that Bend or Erase leaves there.
-- A line that's drawn along the platform joins where it arrives, and lays no rails along it. One that
-  crosses it and ends well clear, which is over 24 units, passes by, unless it meets one of the
-  platform's loose ends. From 13 to 24 units, it joins only if its last joint is within 12.
-- The fork that a join makes points along the platform, until its arrow is tapped.
-- Joins are made as a track is edited, and a saved or shared track opens just as it was. If it has
-  an end that lies loose on the platform, draw over that end to join it.
+- Tracks and stars are saved in the browser. A star that was earned stays, even if its track now loses.
+- A tab takes up what another saves of the open tale or its track, and its Undo starts again from
+  there. If the tale was deleted, it goes to tale 1.
+- **Share this ride** copies a link that holds the track. Watching one earns nothing, and your own
+  track stays saved behind it. The page says so until Undo or **Clear** puts the shared ride away.
+- Any other change to a shared ride makes it yours, so it can earn a star. That replaces your track,
+  as Clear does when your own is on show. Only Undo brings it back, and a change of tale or a reload
+  forgets it.
+- A link to the very track that you have plays its ride, and says that it's your own. Nothing is kept
+  behind it, so Clear clears it.
 
 ## Tales of your own
 
 **More tales** opens the shelf, where **New tale** starts one and **Remix** copies the open one.
 **Arrange** and **Build** switch between the tale and its track, and so does the A key. R and the
-tools' keys go back to building.
+tools' keys go back to building. A tale's **order** is the scenes that it asks for, and each has a
+line of text to print.
 
 ### Arranging
 
@@ -103,10 +142,6 @@ tools' keys go back to building.
   Redo, from its menus or Ctrl+Y, do nothing in the fields.
 - Your rails stay where they are when the tale changes. One that the ramp or the platform lies exactly
   on isn't counted, and comes back when that moves on, unless you've changed the track meanwhile.
-- So moving the platform or the ramp, even by 5 units, parts it from your line, and the car may drop
-  through. Draw over the line's end to join the platform again, or bend it onto the ramp's foot.
-- Moving the ramp can put its top on a joint of yours, and then the car may not start. Erase that rail,
-  or move the ramp.
 - Changing a tale puts away a shared ride that's on show.
 - A remix keeps the title, and leaves behind the track, the hint, the gold figure and the tip.
 
@@ -118,22 +153,19 @@ tools' keys go back to building.
   you were typing. Other text is refused with the reason, and the field goes back to what it had.
 - A typed figure stays through new wins, changes to the tale and a reload. It never changes how a
   track rides, or whether it wins.
-- A tale can't be sent with a gold figure below its hint's rails. The figure stays, and the tale is a
-  draft until you win in that many rails, raise the figure or empty the field.
 - Where the figure isn't the hint's rails, the tally and your own verdicts give both.
 - Both kinds of link carry it. A friend earns gold with that many rails or fewer, and passes it on.
-- A tab that's still on a version from before the Gold field drops a typed figure, with no warning,
-  when it changes the tale or opens its link. Reload such a tab first.
 
 ### Sending
 
 - Your shortest win on a track of your own is kept as the Hint, arrows included. A tie keeps the
   earlier. After a change to the tale, it's kept only if it still wins.
 - Undo and Redo bring back the win that the tale had then, unless the win that's kept now is shorter
-  and wins there too. So going back through a version that your shorter win loses in forgets it, and
-  the hint gets longer, as does an empty Gold's figure. Redo brings it back, or you can ride it again.
+  and wins there too.
 - A tale with a kept win that earns its gold, and at least 2 scenes in order, is **ready**. Any other
-  is a **draft**, which says what it lacks. Neither a draft nor a ride in one can be shared.
+  is a **draft**, which says what it lacks. Neither a draft nor a ride in one can be shared. So a gold
+  figure below the hint's rails stays, but the tale is a draft until you win in that many rails, raise
+  the figure or empty the field.
 - **Share this tale** copies a link that holds all of it. **Share this ride** brings the tale along.
 - A link is refused, and changes nothing, if it's cut short, breaks a rule, or its hint doesn't win
   with gold.
@@ -144,17 +176,54 @@ tools' keys go back to building.
 
 - It lists your own tales and then those received, each in order of title, and holds 50 in all. When
   it's full, a new tale, a remix and a link to another tale are refused.
-- That order knows only the letters A to Z, so Écureuil comes after Zebra.
-- A double click on a tale also presses the picture behind the shelf. With Erase chosen, that can take
-  out a rail, which Undo brings back.
 - A link to exactly a tale that's there, with the same hint and gold figure, just opens it, even if
   it's your own. Whether the figure was typed doesn't count.
 - Deleting a tale asks first, and takes its track and its mark too.
-- A tab takes up another's change to the open tale, and its Undo starts again from there. If the tale
-  was deleted, it goes to tale 1. If two tabs change one tale within a few milliseconds, the later
-  change stands.
 
-## The rules
+## Limits and surprises
+
+### In building and riding
+
+- A track can have 250 rails, counting the ramp and the platform. The tally then says that there are
+  no more, in place of the gold figure.
+- A line may not join if it ends on itself, if it doubles back just before it ends on the ramp, or if
+  there are no more rails.
+- Bend doesn't join an end to the middle of a line, and Erase joins no two lines. So those can leave a
+  gap that's too narrow to see.
+- Joins are made as a track is edited, and a saved or shared track opens just as it was. So an old
+  one keeps any narrow gap, rail on the ramp's top, or end that lies loose on the platform. Drawing
+  over that end joins it.
+- In a crowd of forks, arrows may still overlap.
+- A car that creeps off a loose end can drop through a rail that it hasn't the energy to get onto. To
+  see that, put `#wedding.08nit40b2shc0do7io` after the page's address.
+- The picture can't be zoomed, so on a phone it's best played sideways. The controls and the ticket
+  are then beside the picture, and a verdict goes at the top of the ticket, with the story to scroll
+  below it.
+
+### In links, tabs and double clicks
+
+- A link to a ride in one of the eight that's cut off between two rails opens as a shorter track,
+  with no warning.
+- A double click on Clear is two clicks. On a shared ride, the first puts it away and the second clears
+  your own track, which only Undo brings back.
+- A double click on a tale in the shelf also presses the picture behind it. With Erase chosen, that
+  can take out a rail, which Undo brings back.
+- If two tabs change one tale within a few milliseconds, the later change stands.
+- A tab that's still on a version from before the Gold field drops a typed figure, with no warning,
+  when it changes the tale or opens its link. Reload such a tab first.
+
+### In tales of your own
+
+- Moving the platform or the ramp, even by 5 units, parts it from your line, and the car may drop
+  through. Draw over the line's end to join the platform again, or bend it onto the ramp's foot.
+- Moving the ramp can put its top on a joint of yours, and then the car may not start. Erase that rail,
+  or move the ramp.
+- Undo forgets your shorter win if it goes back through a version of the tale in which that loses. The
+  hint then gets longer, as does an empty Gold's figure. Redo brings it back, or you can ride it again.
+- You can't dare a friend to beat your own best, since a gold figure below it leaves the tale a draft.
+- The shelf's order knows only the letters A to Z, so Écureuil comes after Zebra.
+
+## The checks in full
 
 ### Proved of every ride
 
@@ -202,9 +271,9 @@ Four smaller rules are proved too. Calling them at the right time is only tested
 
 ### Proved of Draw, Bend and Erase
 
-The claims are on `Gesture.outcome` and `close_gap`. It's only tested that a tool never panics or
-hangs. They don't cover moving the ramp or the platform in Arrange, which can make a fork where it
-meets your rails.
+The claims are on `Gesture.outcome`, and on `close_gap` in `bend.stet`. They don't cover moving the
+ramp or the platform in Arrange, which can make a fork where it meets your rails. It's only tested
+that a tool never panics or hangs.
 
 - No tool changes the ramp or the platform, and the platform stays level.
 - A track has at most 250 rails, with none twice, and fits in a save. That goes for a track from a
@@ -287,12 +356,14 @@ only been checked in pictures.
 ## The code
 
 In `site/src`, `rules/` has the plain functions, with no vars or views, and `paint/` draws on the
-canvas. `game`, `editor`, `workshop`, `library` and `show` hold the state, and the other files are
-the views and their input. In `rules/`, `losses.stet` and `proofs/` are only for the proofs.
+canvas. `game`, `editor`, `workshop`, `library` and `show` hold the state, along with `hand`, which
+knows who is holding the picture, and `typing`, which knows what Undo does in each field. The other
+files are the views and their input.
+
+In `rules/`, Draw is in `stroke` and `line_end`, beside `bend` and `erase`. `losses` and `proofs/` are
+only for the proofs. Tests are filed by subject, and each folder's `helpers.tests` has what they share.
 
 The page uses Stet's look, icons, tabs, dialog, toasts, tooltips, shortcuts, extra/undo and
 extra/sortable. The shelf is a plain list, since extra/data_table's columns, search and pages would
 crowd a phone, and it has just titles and marks. The page also leaves out extra/zoomable, which pans
-by a drag and by the arrow keys, since here both of those draw track. So on a phone, it's best
-played sideways. The controls and the ticket are then beside the picture, and a verdict goes at the
-top of the ticket, with the story to scroll below it.
+by a drag and by the arrow keys, since here both of those draw track.

@@ -14,6 +14,36 @@ test "each tale has a tab" {
   expect tab.texts(css("h2")) == ["One Kiss Too Many"]
 }
 
+const first_ride =
+  "/#wedding.08nisg0b299k0dhiqg0fxnu80ieokw0kwkxw0nex4c0pxp340sg17w0uxhps0xe2ks0ztrtg12919k"
+    + "14ok60173an419ik3k1bycjs1ef0mw1gwkcw1jezq41lyk881ojjbw1r5e441ttfxc1whxk00hobjc0k73js0mqr68"
+    + "0pal400ru8qk0ue5v80wyp4o0zjhv412413k14o1co177imk19qk381c9c281erujc1h9x6w1jrgvg1m8r341oqdzc"
+    + "1r960k"
+
+test "README's first ride prints its story, whether it's traced or watched" {
+  set_time_limit(120s)
+  is_traced = each(true, false)
+  tab = open_fair(address: if is_traced { "/" } else { first_ride })
+  if is_traced {
+    trace_hint(tab)
+    tab.click("Ride!")
+  }
+
+  tab.click("Skip")
+  expect tab.texts(css("aside small"))
+    == ["Castle", "Dragon", "Wedding", "Dragon, backward", "Home, backward"]
+  expect tab.texts(css(".words, .last-line")) == [
+    "Once upon a time, a knight set out from her castle.",
+    "A dragon barred the road, so she promised it some cake.",
+    "She reached her own wedding with minutes to spare.",
+    "The dragon got the whole top tier, and wept with joy.",
+    "And they all three went home for tea.",
+    "The End.",
+  ]
+  expect tab.is_visible("A tale well told!")
+  expect tab.is_visible("You used 44 rails. Do it in 39 for a gold star.") == is_traced
+}
+
 test "the story prints as the car rolls, and the verdict waits for it to stop" {
   set_time_limit(120s)
   tab = open_fair()
